@@ -1,0 +1,120 @@
+// A pantry as it's saved, and what a volunteer's call can do to it.
+import calls
+import ../share/details { Address, Detail, Phone, Value }
+import ../share/freshness { Standing, Trust, TrustPeriods }
+import ../share/hours { Hours }
+
+pub type PantryName = Text
+  where not it.is_blank() and it.char_count() <= 100, "Enter a name of up to 100 characters."
+
+pub type VisitorNote = Text where it.char_count() <= 300, "Keep this to 300 characters."
+
+// The part of a listing that a coordinator writes, and that has no deadline.
+pub data Profile { name: PantryName, neighborhood_id: Text, visitor_note: VisitorNote }
+
+// `revision` goes up whenever the detail is corrected or marked as doubtful. Comparing values
+// wouldn't do, since that misses one that has been changed and then changed back.
+pub data Tracked<T> { value: T, standing: Standing = :unconfirmed, revision: Int = 1 }
+
+pub data Pantry {
+  profile: Profile,
+  hours: Tracked<Hours>,
+  address: Tracked<Address>,
+  phone: Tracked<Phone>,
+  is_retired: Bool = false,
+}
+
+// Returns any of the three details in the same form.
+pub fn Pantry.detail(self, detail: Detail) -> Tracked<Value> {
+  match detail {
+    :hours => @hours.with_value(Value.hours(@hours.value))
+    :address => @address.with_value(Value.address(@address.value))
+    :phone => @phone.with_value(Value.phone(@phone.value))
+  }
+}
+
+fn Tracked.with_value<T>(self, take value: Value) -> Tracked<Value> {
+  Tracked { value, standing: @standing, revision: @revision }
+}
+
+pub fn Pantry.trust(self, detail: Detail, periods: TrustPeriods, now: Moment) -> Trust {
+  match detail {
+    :hours => @hours.standing.trust(periods.hours, now)
+    :address => @address.standing.trust(periods.address, now)
+    :phone => @phone.standing.trust(periods.phone, now)
+  }
+}
+
+// The phone number doesn't count, since a wrong one sends nobody across town.
+pub fn Pantry.is_trustworthy(self, periods: TrustPeriods, now: Moment) -> Bool {
+  not @is_retired
+    and @trust(:hours, periods, now).freshness.is_trustworthy()
+    and @trust(:address, periods, now).freshness.is_trustworthy()
+}
+
+// ## What a call finds
+
+pub type Finding = confirmed(Detail) | corrected(Value) | doubted(Detail)
+
+pub fn Finding.detail(self) -> Detail {
+  match self {
+    :confirmed(detail) | :doubted(detail) => detail
+    :corrected(value) => value.detail()
+  }
+}
+
+// `seen_revision` is the one that the detail had on the volunteer's screen.
+pub fn Pantry.record(edit self, finding: Finding, seen_revision: Int, now: Moment) {
+  spec was = (old self).detail(finding.detail())
+  claim succeeds == (not (old self).is_retired and seen_revision == was.revision)
+  claim if fails { self == old self }
+  claim every other: Detail {
+    other == finding.detail() or @detail(other) == (old self).detail(other)
+  }
+
+  claim if succeeds {
+    saved = @detail(finding.detail())
+    match finding {
+      :confirmed(_) => saved.value == was.value and saved.standing == :confirmed(now)
+      :corrected(value) => saved.value == value and saved.standing == :confirmed(now)
+      :doubted(_) => saved.value == was.value and saved.standing == :doubtful
+    }
+  }
+
+  if @is_retired {
+    fail calls.invalid("{@profile.name} has been taken off the directory.")
+  }
+
+  if seen_revision != @detail(finding.detail()).revision { fail changed_since(finding.detail()) }
+
+  match finding {
+    :confirmed(:hours) => @hours.confirm(now)
+    :confirmed(:address) => @address.confirm(now)
+    :confirmed(:phone) => @phone.confirm(now)
+    :corrected(:hours(value)) => @hours.correct(value, now)
+    :corrected(:address(value)) => @address.correct(value, now)
+    :corrected(:phone(value)) => @phone.correct(value, now)
+    :doubted(:hours) => @hours.doubt()
+    :doubted(:address) => @address.doubt()
+    :doubted(:phone) => @phone.doubt()
+  }
+}
+
+fn changed_since(detail: Detail) -> calls.CallError {
+  calls.invalid(
+    "Someone else has changed the {detail.noun} since you looked, so nothing was saved. Check what it says now, and try again."
+  ).with_code("changed_elsewhere")
+}
+
+fn Tracked.confirm<T>(edit self, now: Moment) { @standing = :confirmed(now) }
+
+fn Tracked.correct<T: Equal + Copy>(edit self, take value: T, now: Moment) {
+  if value != @value { @revision += 1 }
+  @value = value
+  @confirm(now)
+}
+
+fn Tracked.doubt<T>(edit self) {
+  @standing = :doubtful
+  @revision += 1
+}

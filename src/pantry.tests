@@ -1,0 +1,51 @@
+import ../share/hours { opening }
+
+pub const noon = Moment.from_seconds(1_800_014_400)
+
+pub fn days_ago(days: Int) -> Standing { :confirmed(noon - 24h * days) }
+
+// A pantry whose details were all confirmed yesterday.
+pub fn sample_pantry(
+  name: PantryName = "Grace Pantry",
+  neighborhood_id: Str = "riverside",
+) -> Pantry {
+  Pantry {
+    profile: Profile { name, neighborhood_id, visitor_note: "" },
+    hours: Tracked { value: [opening(:monday, "10:00", "12:00")], standing: days_ago(1) },
+    address: Tracked { value: "12 Mill St", standing: days_ago(1) },
+    phone: Tracked { value: "555-0100", standing: days_ago(1) },
+  }
+}
+
+test "confirming one detail dates that one alone" {
+  var pantry = sample_pantry()
+  confirmed = each(Detail.all)
+  pantry.record(:confirmed(confirmed), 1, noon)
+  for detail in Detail.all {
+    expect pantry.detail(detail).standing == days_ago(if detail == confirmed { 0 } else { 1 })
+  }
+}
+
+test "a detail that was changed and changed back can't be confirmed from before that" {
+  var pantry = sample_pantry()
+  pantry.record(:corrected(:address("9 Elm St")), 1, noon)
+  pantry.record(:corrected(:address("12 Mill St")), 2, noon)
+  expect pantry.record(:confirmed(:address), 1, noon) fails e and e.code == "changed_elsewhere"
+  pantry.record(:confirmed(:address), 3, noon)
+}
+
+test "marking a detail as doubtful is a change, but confirming it or retyping it isn't" {
+  var pantry = sample_pantry()
+  pantry.record(:confirmed(:phone), 1, noon)
+  pantry.record(:corrected(:phone("555-0100")), 1, noon)
+  pantry.record(:doubted(:phone), 1, noon)
+  expect pantry.record(:confirmed(:phone), 1, noon) fails e and e.code == "changed_elsewhere"
+  pantry.record(:confirmed(:hours), 1, noon)
+}
+
+test "a pantry is trustworthy while its hours and its address are" {
+  var pantry = sample_pantry()
+  doubted = each(Detail.all)
+  pantry.record(:doubted(doubted), 1, noon)
+  expect pantry.is_trustworthy(TrustPeriods {}, noon) == (doubted is :phone)
+}
