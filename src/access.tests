@@ -3,6 +3,7 @@ import server/scenarios { anonymous }
 import server/two_worlds
 import ./account { joined, signed_in }
 import ./main { play }
+import ./pantries { add_pantry }
 import ./people { invited }
 
 // The whole team works on the same pantries, so this is about roles. It finds each export by
@@ -36,7 +37,7 @@ const refused_to_visitors = """
 
 const refused_to_volunteers = """
   /_calls/* except /_calls/session /_calls/sign_out /_calls/reset/* /_calls/account/*
-  /_calls/neighborhoods/list
+  /_calls/neighborhoods/list /_calls/pantries/list
   """
 
 const refused_to_coordinators = """
@@ -52,6 +53,7 @@ fn set_up_users(name: Str) -> Customer {
   ((coordinator, _), (leaver, leaver_id)) =
     (invited("lead-{name}", :coordinator), invited("left-{name}", :coordinator))
   admin.send(Server.people.set_disabled(leaver_id, true))
+  _ = add_pantry(admin, "{name} pantry", "{name} hill")
   Customer {
     people: [copy volunteer],
     staff: [admin, copy coordinator],

@@ -52,6 +52,12 @@ pub fn Pantry.is_trustworthy(self, periods: TrustPeriods, now: Moment) -> Bool {
     and @trust(:address, periods, now).freshness.is_trustworthy()
 }
 
+pub type Visibility = shown | hidden | retired
+
+pub fn Pantry.visibility(self, periods: TrustPeriods, now: Moment) -> Visibility {
+  if @is_retired { :retired } else if @is_trustworthy(periods, now) { :shown } else { :hidden }
+}
+
 // ## What a call finds
 
 pub type Finding = confirmed(Detail) | corrected(Value) | doubted(Detail)

@@ -4,6 +4,8 @@ import unicode
 import server/members
 import server/saved_state
 import server/store
+import ../share/freshness { TrustPeriods }
+import ./pantry { Pantry }
 import ./roles { Role }
 
 // A form shows the message that follows each `where`.
@@ -23,11 +25,22 @@ pub NeighborhoodIndexes is store.Indexes<Text, Neighborhood> {
   }
 }
 
+pub data PantryIndexes { neighborhood: store.Index<Text> }
+
+pub PantryIndexes is store.Indexes<Text, Pantry> {
+  fn add_keys(edit self, _id: Text, pantry: Pantry) {
+    @neighborhood.add(pantry.profile.neighborhood_id)
+  }
+}
+
 pub type State {
+  pub periods: TrustPeriods = TrustPeriods {},
+
   // By user id. Show these to other volunteers, and not email addresses.
   pub names: store.Table<Text, UserName> = store.Table(),
   pub neighborhoods: store.Table<Text, Neighborhood, store.InMemory, NeighborhoodIndexes> =
     store.Table(),
+  pub pantries: store.Table<Text, Pantry, store.InMemory, PantryIndexes> = store.Table(),
 }
 
 pub State is store.Tables
@@ -51,7 +64,7 @@ pub State is saved_state.Stored {
   // This runs after every change, whichever mutation made it. If a rule is broken, nothing is
   // saved. `proved require` has `stet prove` show that no mutation can break one.
   fn rules(before: State, after: State, edit tx: saved_state.Tx) {
-    State { names, neighborhoods } = after
+    State { periods, names, neighborhoods, pantries } = after
     is_coordinator = tx.role >= Role.coordinator.rank()
 
     only_own_name = names.all_changes(before.names, (member_id, _, _) => member_id == tx.user_id)
@@ -62,5 +75,42 @@ pub State is saved_state.Stored {
       neighborhoods.all_changes(before.neighborhoods, (_, _, _) => is_coordinator),
     )
     proved require kept_neighborhoods
+
+    kept_periods = tx.keeps_rule(
+      "only a coordinator can set the trust periods",
+      is_coordinator or periods == before.periods,
+    )
+    proved require kept_periods
+
+    kept_listings = tx.keeps_rule(
+      "only a coordinator can list a pantry, describe it or take it off",
+      pantries.all_changes(before.pantries, (_, was, now) => {
+        is_coordinator or (was?.profile == now?.profile and was?.is_retired == now?.is_retired)
+      }),
+    )
+    proved require kept_listings
+  }
+
+  // These are true of all the rows, and a new release tests them when it starts.
+  fn invariants(before: State, after: State, edit checks: saved_state.Checks) {
+    State { neighborhoods, pantries, .. } = after
+
+    kept_placed = checks.keeps_rule(
+      "a pantry's neighborhood exists",
+      pantries.all_new_values(
+        before.pantries,
+        pantry => pantry.profile.neighborhood_id,
+        id => neighborhoods.has(id),
+      ),
+    )
+    proved require kept_placed
+
+    kept_occupied = checks.keeps_rule(
+      "a neighborhood that has pantries isn't removed",
+      neighborhoods.all_changes(before.neighborhoods, (id, _, _) => {
+        neighborhoods.has(id) or pantries.count_by(it => it.neighborhood, id) == 0
+      }),
+    )
+    proved require kept_occupied
   }
 }

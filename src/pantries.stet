@@ -1,0 +1,94 @@
+// The team's list of every pantry, and what a coordinator does to it.
+import calls { Edit, Seen }
+import unicode
+import server/backend { Now, Staff, Tx, User }
+import ../share/details { Address, Phone }
+import ../share/freshness { Freshness }
+import ../share/hours { Hours, in_week_order }
+import ./access
+import ./pantry { Pantry, Tracked }
+import ./state { State }
+
+pub type Profile = pantry.Profile
+pub type Visibility = pantry.Visibility
+
+pub data PantrySummary {
+  key id: Text,
+  name: Text,
+  neighborhood: Text,
+  visibility: Visibility,
+  hours: Freshness,
+  address: Freshness,
+  phone: Freshness,
+}
+
+export query list(user: User, db: State, now: Now) -> List<PantrySummary> {
+  access.all_pantries(db, user).map(((id, saved)) => PantrySummary {
+    id,
+    name: saved.profile.name,
+    neighborhood: access.neighborhood_name(db, saved.profile.neighborhood_id),
+    visibility: saved.visibility(db.periods, now),
+    hours: saved.trust(:hours, db.periods, now).freshness,
+    address: saved.trust(:address, db.periods, now).freshness,
+    phone: saved.trust(:phone, db.periods, now).freshness,
+  })
+}
+
+// The details may have come from an old flyer, so they start out unconfirmed.
+export mutation add(
+  _: Staff,
+  edit db: State,
+  edit tx: Tx,
+  profile: Profile,
+  address: Address,
+  phone: Phone,
+  hours: Hours,
+) -> Text {
+  id = tx.new_id()
+  check_profile(db, id, profile)
+  db.pantries.insert(id, Pantry {
+    profile,
+    hours: Tracked { value: in_week_order(hours) },
+    address: Tracked { value: address },
+    phone: Tracked { value: phone },
+  })
+
+  id
+}
+
+export query profile(staff: Staff, db: State, id: Text) -> Profile {
+  access.pantry_to_manage(db, staff, id).profile
+}
+
+export mutation set_profile(
+  staff: Staff,
+  edit db: State,
+  id: Text,
+  change: Edit<Profile>,
+) -> Profile {
+  saved = access.pantry_to_manage(db, staff, id)
+  changed = change.over(saved.profile)
+  check_profile(db, id, changed)
+  db.pantries.put(id, Pantry { ..saved, profile: changed })
+  changed
+}
+
+// A pantry that has closed is taken off and not deleted, so that it keeps its history.
+export mutation set_retired(staff: Staff, edit db: State, id: Text, is_retired: Bool) {
+  db.pantries.put(id, Pantry { ..access.pantry_to_manage(db, staff, id), is_retired })
+}
+
+// A pantry that was listed twice would make its neighborhood look better served than it is.
+fn check_profile(db: State, id: Str, profile: Profile) {
+  if not db.neighborhoods.has(profile.neighborhood_id) {
+    fail calls.invalid("Choose a neighborhood from the list.", field: "neighborhood_id")
+  }
+
+  name_key = unicode.name_key(profile.name)
+  for row in db.pantries.all_with_key(it => it.neighborhood, profile.neighborhood_id) {
+    name = row.value().profile.name
+    if row.key() != id and unicode.name_key(name) == name_key {
+      fail calls.invalid("That neighborhood already has a pantry called {name}.", field: "name")
+    }
+  }
+}

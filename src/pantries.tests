@@ -1,0 +1,75 @@
+import server/scenarios { TestClient }
+import ../share/hours { opening }
+import ./account { joined, signed_in }
+import ./main { play }
+import ./neighborhoods
+import ./pantry { PantryName }
+
+with scenarios
+
+// Returns the id of the neighborhood that has this name, after adding it if there's none.
+pub fn neighborhood_id(coordinator: TestClient, name: Str) -> Text {
+  known = coordinator.send(Server.neighborhoods.list())
+  known.first_where(it => it.name == name)?.id else coordinator.send(Server.neighborhoods.add(name))
+}
+
+// Lists a pantry, and returns its id. Unless it's given other hours, it opens on Monday mornings.
+pub fn add_pantry(
+  coordinator: TestClient,
+  name: PantryName,
+  neighborhood: Str,
+  hours: Hours = [opening(:monday, "09:00", "12:00")],
+) -> Text {
+  profile = Profile {
+    name,
+    neighborhood_id: neighborhood_id(coordinator, neighborhood),
+    visitor_note: "",
+  }
+
+  coordinator.send(Server.pantries.add(profile, "12 Mill St", "555-0100", hours))
+}
+
+test "a new pantry is hidden, with nothing confirmed" {
+  play(() => {
+    id = add_pantry(signed_in("admin"), "Grace Pantry", "Riverside")
+    expect joined("ann").send(Server.pantries.list()) == [
+      PantrySummary {
+        id,
+        name: "Grace Pantry",
+        neighborhood: "Riverside",
+        visibility: :hidden,
+        hours: :unconfirmed,
+        address: :unconfirmed,
+        phone: :unconfirmed,
+      },
+    ]
+  })
+}
+
+test "two pantries can only share a name if they're in different neighborhoods" {
+  play(() => {
+    admin = signed_in("admin")
+    (_, second) = (add_pantry(admin, "Grace", "Riverside"), add_pantry(admin, "Grace", "Hilltop"))
+    taken = "That neighborhood already has a pantry called Grace."
+    expect add_pantry(admin, "grace ", "Riverside") fails e and e.message == taken
+
+    was = admin.send(Server.pantries.profile(second))
+    moved = Profile { ..was, neighborhood_id: neighborhood_id(admin, "Riverside") }
+    expect admin.send(Server.pantries.set_profile(second, Edit.of(was, moved))) fails e
+      and e.message == taken
+  })
+}
+
+test "a profile isn't saved over a newer one, or in a neighborhood that doesn't exist" {
+  play(() => {
+    admin = signed_in("admin")
+    id = add_pantry(admin, "Grace", "Riverside")
+    was = admin.send(Server.pantries.profile(id))
+    nowhere = Edit.of(was, Profile { ..was, neighborhood_id: "nowhere" })
+    expect admin.send(Server.pantries.set_profile(id, nowhere)) fails e and e.kind is :invalid
+
+    renaming = Server.pantries.set_profile(id, Edit.of(was, Profile { ..was, name: "Hope" }))
+    _ = admin.send(renaming)
+    expect admin.send(renaming) fails e and e.code == "changed_elsewhere"
+  })
+}
