@@ -3,6 +3,8 @@
 // team, and one that takes `Staff` is for coordinators.
 import calls
 import server/backend { Staff, User }
+import server/private_rows
+import ./history { Entry, team }
 import ./pantry { Pantry }
 import ./state { Neighborhood, State }
 
@@ -26,4 +28,13 @@ pub fn pantry_to_manage(db: State, _coordinator: Staff, id: Str) -> Pantry { sav
 
 fn saved_pantry(db: State, id: Str) -> Pantry {
   db.pantries.get(id) else fail calls.not_found("There's no such pantry.")
+}
+
+// Returns a pantry's entries with their ids, newest first. Nothing else can look inside an entry,
+// as main.stet claims, and a query for visitors has no `User` to pass.
+pub fn history(db: State, _volunteer: User, pantry_id: Str) -> List<(Text, Entry)> {
+  reader = private_rows.read_as(team)
+  db.history.all().under(pantry_id).reversed().to_list().map(((key, stored)) => {
+    (key.1, copy (stored.read(reader) else panic("every entry is the team's")))
+  })
 }

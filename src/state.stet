@@ -2,10 +2,13 @@
 // and each change is synced to a log on disk before the reply is sent.
 import unicode
 import server/members
+import server/private_rows { Private }
 import server/saved_state
 import server/store
 import ../share/freshness { TrustPeriods }
+import ./history { Entry, Event, team }
 import ./pantry { Pantry }
+import ./pantry_rules
 import ./roles { Role }
 
 // A form shows the message that follows each `where`.
@@ -41,9 +44,18 @@ pub type State {
   pub neighborhoods: store.Table<Text, Neighborhood, store.InMemory, NeighborhoodIndexes> =
     store.Table(),
   pub pantries: store.Table<Text, Pantry, store.InMemory, PantryIndexes> = store.Table(),
+
+  // By pantry id and then entry id, which puts a pantry's entries together, oldest first.
+  pub history: store.Table<(Text, Text), Private<Entry>> = store.Table(),
 }
 
 pub State is store.Tables
+
+pub fn State.log(edit self, edit tx: saved_state.Tx, pantry_id: Str, take event: Event) {
+  if tx.user_id == "" { panic("only a volunteer's call is logged") }
+  entry = Entry { at: tx.now, user_id: tx.user_id, event }
+  @history.insert((pantry_id, tx.new_id()), Private(team, entry))
+}
 
 pub const database = saved_state.Database<State>.new()
 
@@ -64,7 +76,7 @@ pub State is saved_state.Stored {
   // This runs after every change, whichever mutation made it. If a rule is broken, nothing is
   // saved. `proved require` has `stet prove` show that no mutation can break one.
   fn rules(before: State, after: State, edit tx: saved_state.Tx) {
-    State { periods, names, neighborhoods, pantries } = after
+    State { periods, names, neighborhoods, pantries, history } = after
     is_coordinator = tx.role >= Role.coordinator.rank()
 
     only_own_name = names.all_changes(before.names, (member_id, _, _) => member_id == tx.user_id)
@@ -89,6 +101,51 @@ pub State is saved_state.Stored {
       }),
     )
     proved require kept_listings
+
+    kept_signed_in = tx.keeps_rule(
+      "a visitor can't change a pantry",
+      pantries.all_changes(before.pantries, (_, _, _) => is_coordinator or tx.user_id != ""),
+    )
+    proved require kept_signed_in
+
+    kept_separate = tx.keeps_rule(
+      "confirming one detail never refreshes another",
+      pantries.all_changes(
+        before.pantries,
+        (_, was, now) => pantry_rules.changed_details(was, now) <= 1,
+      ),
+    )
+    proved require kept_separate
+
+    kept_dated = tx.keeps_rule(
+      "a detail is dated by when it was confirmed",
+      pantries.all_changes(
+        before.pantries,
+        (_, was, now) => pantry_rules.is_dated(was, now, tx.now),
+      ),
+    )
+    proved require kept_dated
+
+    kept_revised = tx.keeps_rule(
+      "a detail that's changed gets a new revision",
+      pantries.all_changes(before.pantries, (_, was, now) => pantry_rules.is_revised(was, now)),
+    )
+    proved require kept_revised
+
+    kept_logged = tx.keeps_rule(
+      "every change to a detail goes in the history",
+      pantries.all_changes(before.pantries, (id, was, now) => {
+        pantry_rules.changed_details(was, now) == 0
+          or history.count_under(id) > before.history.count_under(id)
+      }),
+    )
+    proved require kept_logged
+
+    kept_history = tx.keeps_rule(
+      "the history is never rewritten",
+      history.all_old_rows(before.history, _ => false),
+    )
+    proved require kept_history
   }
 
   // These are true of all the rows, and a new release tests them when it starts.

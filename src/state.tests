@@ -1,18 +1,24 @@
 // These tests break each rule in `State.rules` on purpose. The mutations never do, so nothing else
 // would notice if a rule were weakened or removed.
-import ./pantry { sample_pantry }
+import ../share/details { Address }
+import ./pantry { days_ago, noon, sample_pantry }
 
 fn sample_state() -> State {
   var sample = State {}
   sample.neighborhoods.insert("riverside", Neighborhood { name: "Riverside" })
   sample.pantries.insert("grace", sample_pantry())
+  sample.history.insert(("grace", "1"), sample_entry())
   sample
 }
 
-// Returns the rule that stops Ann from making this edit, if any does.
-fn broken_rule(role: Role, make_edit: fn(edit State)) -> Text? {
+fn sample_entry() -> Private<Entry> {
+  Private(team, Entry { at: noon, user_id: "bo", event: :no_answer })
+}
+
+// Returns the rule that stops this edit from being made at noon, if any does.
+fn broken_rule(role: Role, user_id: Str = "ann", make_edit: fn(edit State)) -> Text? {
   before = sample_state()
-  var after = copy before, tx = saved_state.fake_tx("ann", Moment.epoch(), role.rank())
+  var after = copy before, tx = saved_state.fake_tx(user_id, noon, role.rank())
   make_edit(edit after)
   saved_state.run_rules(before, after, edit tx)
   "{(try tx.broken_rule).text()}"
@@ -58,4 +64,61 @@ test "every pantry is in a neighborhood" {
 
   expect broken_rule(:coordinator, db => db.neighborhoods.remove("riverside"))
     == "a neighborhood that has pantries isn't removed"
+}
+
+// Returns the rule that stops a volunteer from making this edit to a pantry and logging it.
+fn broken_by_call(user_id: Str = "ann", make_edit: fn(edit Pantry)) -> Text? {
+  broken_rule(:volunteer, user_id, db => {
+    edit_grace(edit db, make_edit)
+    db.history.insert(("grace", "2"), sample_entry())
+  })
+}
+
+test "a visitor can't change a pantry" {
+  expect broken_by_call(it => { it.hours.standing = days_ago(0) }) is none
+  expect broken_by_call("", it => { it.hours.standing = days_ago(0) })
+    == "a visitor can't change a pantry"
+}
+
+test "confirming one detail never refreshes another" {
+  spared = each(0..3)
+  broken = broken_by_call(it => {
+    if spared != 0 { it.hours.standing = days_ago(0) }
+    if spared != 1 { it.address.standing = days_ago(0) }
+    if spared != 2 { it.phone.standing = days_ago(0) }
+  })
+
+  expect broken == "confirming one detail never refreshes another"
+}
+
+test "a detail is dated by when it was confirmed" {
+  (rule, chosen) = ("a detail is dated by when it was confirmed", days_ago(each(-1, 2)))
+  expect broken_by_call(it => { it.hours.standing = chosen }) == rule
+  expect broken_by_call(it => { it.address.standing = chosen }) == rule
+  expect broken_by_call(it => { it.phone.standing = chosen }) == rule
+  expect broken_rule(:coordinator, db => db.pantries.put("new", sample_pantry())) == rule
+
+  // A new address can't borrow the old one's confirmation.
+  moved: pantry.Tracked<Address> = pantry.Tracked {
+    value: "9 Elm St",
+    standing: days_ago(1),
+    revision: 2,
+  }
+
+  expect broken_by_call(it => { it.address = moved }) == rule
+}
+
+test "a detail that's changed gets a new revision" {
+  rule = "a detail that's changed gets a new revision"
+  expect broken_by_call(it => { it.hours.standing = :doubtful }) == rule
+  expect broken_by_call(it => { it.phone.revision = 0 }) == rule
+  moved: pantry.Tracked<Address> = pantry.Tracked { value: "9 Elm St", standing: days_ago(0) }
+  expect broken_by_call(it => { it.address = moved }) == rule
+}
+
+test "every change to a detail goes in the history, which is never rewritten" {
+  expect broken_rule(:admin, db => edit_grace(edit db, it => { it.hours.standing = days_ago(0) }))
+    == "every change to a detail goes in the history"
+  expect broken_rule(:admin, db => db.history.remove(("grace", "1")))
+    == "the history is never rewritten"
 }

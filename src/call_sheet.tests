@@ -1,0 +1,111 @@
+import tasks
+import server/scenarios { TestClient, kill, start, wait }
+import ../share/freshness { Freshness }
+import ./account { joined, signed_in }
+import ./main { play }
+import ./pantries { add_pantry }
+
+with scenarios
+
+// Returns a detail as it would appear on this volunteer's screen now.
+pub fn look(volunteer: TestClient, id: Str, detail: Detail) -> Seen<SeenDetail> {
+  Seen.of(volunteer.send(Server.call_sheet.get(id)).details[Int(detail)].seen)
+}
+
+pub fn confirm_details(volunteer: TestClient, id: Str, details: [Detail] = Detail.all) {
+  for detail in details {
+    volunteer.send(Server.call_sheet.confirm(look(volunteer, id, detail)))
+  }
+}
+
+fn freshness_of(volunteer: TestClient, id: Str) -> List<Freshness> {
+  volunteer.send(Server.call_sheet.get(id)).details.map(it => it.trust.freshness)
+}
+
+test "confirming the phone number doesn't refresh the hours, or another pantry's number" {
+  play(() => {
+    admin = signed_in("admin")
+    (grace, hope) =
+      (add_pantry(admin, "Grace", "Riverside"), add_pantry(admin, "Hope", "Riverside"))
+    confirm_details(admin, grace, [:hours])
+    wait(24h * 21)
+    confirm_details(admin, grace, [:phone])
+    expect freshness_of(admin, grace) == [:aging, :unconfirmed, :fresh]
+    expect freshness_of(admin, hope) == [:unconfirmed, :unconfirmed, :unconfirmed]
+  })
+}
+
+test "nothing is saved from a screen that's behind, even after a restart" {
+  play(() => {
+    (id, ann, bo) =
+      (add_pantry(signed_in("admin"), "Grace", "Riverside"), joined("ann"), joined("bo"))
+    (address, phone) = (look(ann, id, :address), look(ann, id, :phone))
+    bo.send(Server.call_sheet.correct(look(bo, id, :address), :address("9 Elm St")))
+    kill()
+    start([])
+
+    late = each(
+      Server.call_sheet.confirm(address),
+      Server.call_sheet.correct(address, :address("1 Oak St")),
+      Server.call_sheet.doubt(address),
+    )
+    expect ann.send(late) fails e and e.message.starts_with("Someone else has changed the address")
+    ann.send(Server.call_sheet.confirm(phone))
+
+    sheet = ann.send(Server.call_sheet.get(id))
+    expect sheet.details[1].value == :address("9 Elm St")
+    expect sheet.details.map(it => it.checked_by else "") == ["", "bo", "ann"]
+    expect sheet.history.map(it => it.event)
+      == [:confirmed(:phone), :corrected(:address("12 Mill St"), :address("9 Elm St"))]
+  })
+}
+
+test "of four volunteers who correct an address at once, just one succeeds" {
+  play(() => {
+    simulate(only: [], () => {
+      admin = signed_in("admin")
+      id = add_pantry(admin, "Grace", "Riverside")
+      (seen, team) =
+        (look(admin, id, :address), ["ann", "bo", "cy", "di"].map(name => joined(name)))
+      replies = tasks.map_index(team.size, i => {
+        team[i].post_call(Server.call_sheet.correct(seen, :address("{i} Elm St")))
+      })
+
+      expect replies.count(reply => reply.status() == 200) == 1
+      winner = replies.find_where(reply => reply.status() == 200) else never
+      expect admin.send(Server.call_sheet.get(id)).details[1].value == :address("{winner} Elm St")
+    })
+  })
+}
+
+test "a correction is saved once, even if the server crashes or its disk fails" {
+  play(() => {
+    admin = signed_in("admin")
+    id = add_pantry(admin, "Grace", "Riverside")
+    correcting = Server.call_sheet.correct(look(admin, id, :phone), :phone("555-0199"))
+    same_call = admin.with_header("idempotency-key", "first-try")
+    _ = simulate(() => same_call.post_call(correcting))
+    same_call.send(correcting)
+    sheet = admin.send(Server.call_sheet.get(id))
+    expect sheet.phone == "555-0199" and sheet.history.size == 1
+  })
+}
+
+test "seeing one detail doesn't let a volunteer correct another" {
+  play(() => {
+    admin = signed_in("admin")
+    phone = look(admin, add_pantry(admin, "Grace", "Riverside"), :phone)
+    expect admin.send(Server.call_sheet.correct(phone, :address("9 Elm St"))) fails e
+      and e.message == "That isn't a correction to the phone number."
+  })
+}
+
+test "a pantry that has been taken off can't be confirmed" {
+  play(() => {
+    admin = signed_in("admin")
+    id = add_pantry(admin, "Grace", "Riverside")
+    admin.send(Server.pantries.set_retired(id, true))
+    expect confirm_details(admin, id) fails e
+      and e.message == "Grace has been taken off the directory."
+  })
+}

@@ -1,0 +1,25 @@
+// What has happened on the calls to a pantry.
+import ../share/details { Detail, Value }
+
+pub type CallNote = Text
+  where not it.is_blank() and it.char_count() <= 500, "Write a note of up to 500 characters."
+
+pub type Event =
+  | confirmed(Detail)
+  | corrected(was: Value, now: Value)
+  | doubted(Detail)
+  | no_answer
+  | noted(CallNote)
+
+pub data Entry { at: Moment, user_id: Text, event: Event }
+
+// Entries are private rows, and all of them have this owner.
+pub const team = "team"
+
+pub fn Event.is_about(self, detail: Detail) -> Bool {
+  match self {
+    :confirmed(subject) | :doubted(subject) => subject == detail
+    :corrected(_, now) => now.detail() == detail
+    :no_answer | :noted(_) => false
+  }
+}

@@ -1,0 +1,40 @@
+// The tests that `State.rules` makes of each pantry that a change has touched. `was` is none for a
+// new pantry, and `now` for one that's removed. They go by the saved fields alone, so that they
+// share no mistake with the code in pantry.stet that they judge.
+import ./pantry { Pantry, Tracked }
+
+pub fn changed_details(was: Pantry?, now: Pantry?) -> Int {
+  (some(before), some(after)) = (was, now) else return 0
+  [before.hours != after.hours, before.address != after.address, before.phone != after.phone].count(
+    is_changed => is_changed
+  )
+}
+
+// Whether each confirmation was either made at `time`, or was already there for the same value.
+pub fn is_dated(was: Pantry?, now: Pantry?, time: Moment) -> Bool {
+  after = now else return true
+  has_own_date(was?.hours, after.hours, time)
+    and has_own_date(was?.address, after.address, time)
+    and has_own_date(was?.phone, after.phone, time)
+}
+
+fn has_own_date<T: Equal>(was: Tracked<T>?, now: Tracked<T>, time: Moment) -> Bool {
+  :confirmed(at) = now.standing else return true
+  at == time
+    or (was is some(before) and before.standing == now.standing and before.value == now.value)
+}
+
+// Whether each detail that has a new value, or has become doubtful, has a revision that no screen
+// has shown yet.
+pub fn is_revised(was: Pantry?, now: Pantry?) -> Bool {
+  (some(before), some(after)) = (was, now) else return true
+  has_own_revision(before.hours, after.hours)
+    and has_own_revision(before.address, after.address)
+    and has_own_revision(before.phone, after.phone)
+}
+
+fn has_own_revision<T: Equal>(was: Tracked<T>, now: Tracked<T>) -> Bool {
+  is_changed =
+    now.value != was.value or (now.standing is :doubtful and was.standing is not :doubtful)
+  if is_changed { now.revision > was.revision } else { now.revision >= was.revision }
+}
