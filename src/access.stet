@@ -5,14 +5,37 @@ import calls
 import server/backend { Staff, User }
 import server/private_rows
 import ./history { Entry, team }
+import ./listing { Listing, listing_for }
 import ./pantry { Pantry }
 import ./state { Neighborhood, State }
 
-// Anyone may see these.
+// ## For anyone
+
 pub fn neighborhoods(db: State) -> List<(Text, Neighborhood)> { db.neighborhoods.all().to_list() }
 
 pub fn neighborhood_name(db: State, id: Str) -> Text {
   db.neighborhoods.get(id)?.name else panic("a pantry's neighborhood exists")
+}
+
+// Returns the pantries that visitors may see, in one neighborhood or else in all of them.
+pub fn listings(db: State, neighborhood_id: Text?, now: Moment) -> List<Listing> {
+  db.pantries.all()
+    .to_list()
+    .filter(((_, saved)) => is_in(saved, neighborhood_id))
+    .filter_map(((id, saved)) => {
+      listing_for(id, saved, neighborhood_name(db, saved.profile.neighborhood_id), db.periods, now)
+    })
+}
+
+// This is all that a visitor may know about the others.
+pub fn hidden_count(db: State, neighborhood_id: Text?, now: Moment) -> Int {
+  db.pantries.all()
+    .values()
+    .count(saved => is_in(saved, neighborhood_id) and saved.visibility(db.periods, now) is :hidden)
+}
+
+fn is_in(saved: Pantry, neighborhood_id: Text?) -> Bool {
+  neighborhood_id is none or neighborhood_id == saved.profile.neighborhood_id
 }
 
 // ## For the team

@@ -10,7 +10,11 @@ import ./people { invited }
 // itself, and fails if one serves somebody whom `set_up_users` says it should refuse.
 test "each route refuses those who may not use it" with scenarios {
   set_time_limit(5m)
-  access_test.run(play, set_up_users, [:shared("/*"), :shared_reply("/_calls/neighborhoods/list")])
+  access_test.run(play, set_up_users, [
+    :shared("/*"),
+    :shared_reply("/_calls/neighborhoods/list"),
+    :shared_reply("/_calls/directory/search"),
+  ])
 }
 
 // The test above lets a `:shared` route send anything. This one plays a scene twice, changing only
@@ -32,12 +36,12 @@ test "only a coordinator can tell what a volunteer's email address is" with scen
 // refused too.
 const refused_to_visitors = """
   /_calls/* except /_calls/session /_calls/sign_out /_calls/reset/* /_calls/account/me
-  /_calls/account/join /_calls/account/sign_in /_calls/neighborhoods/list
+  /_calls/account/join /_calls/account/sign_in /_calls/neighborhoods/list /_calls/directory/*
   """
 
 const refused_to_volunteers = """
   /_calls/* except /_calls/session /_calls/sign_out /_calls/reset/* /_calls/account/*
-  /_calls/neighborhoods/list /_calls/pantries/list /_calls/call_sheet/*
+  /_calls/neighborhoods/list /_calls/pantries/list /_calls/call_sheet/* /_calls/directory/*
   """
 
 const refused_to_coordinators = """

@@ -4,9 +4,11 @@ import server/http
 import ./account
 import ./account_mail
 import ./call_sheet
+import ./directory
 import ./neighborhoods
 import ./pantries
 import ./people
+import ./policy
 import ./reset
 import ./state { database }
 
@@ -21,9 +23,11 @@ pub fn config() -> http.Config {
 pub fn add(edit router: backend.Router) {
   account.add_routes(edit router)
   call_sheet.add_routes(edit router)
+  directory.add_routes(edit router)
   neighborhoods.add_routes(edit router)
   pantries.add_routes(edit router)
   people.add_routes(edit router)
+  policy.add_routes(edit router)
   reset.add_routes(edit router)
   backend.add_sign_out(edit router, database)
   router.background(() => account_mail.send_codes(database))

@@ -38,6 +38,7 @@ pub PantryIndexes is store.Indexes<Text, Pantry> {
 
 pub type State {
   pub periods: TrustPeriods = TrustPeriods {},
+  pub time_zone: Text? = none,  // such as America/Chicago
 
   // By user id. Show these to other volunteers, and not email addresses.
   pub names: store.Table<Text, UserName> = store.Table(),
@@ -76,7 +77,7 @@ pub State is saved_state.Stored {
   // This runs after every change, whichever mutation made it. If a rule is broken, nothing is
   // saved. `proved require` has `stet prove` show that no mutation can break one.
   fn rules(before: State, after: State, edit tx: saved_state.Tx) {
-    State { periods, names, neighborhoods, pantries, history } = after
+    State { periods, time_zone, names, neighborhoods, pantries, history } = after
     is_coordinator = tx.role >= Role.coordinator.rank()
 
     only_own_name = names.all_changes(before.names, (member_id, _, _) => member_id == tx.user_id)
@@ -88,11 +89,11 @@ pub State is saved_state.Stored {
     )
     proved require kept_neighborhoods
 
-    kept_periods = tx.keeps_rule(
-      "only a coordinator can set the trust periods",
-      is_coordinator or periods == before.periods,
+    kept_policy = tx.keeps_rule(
+      "only a coordinator can set the trust periods and the time zone",
+      is_coordinator or (periods == before.periods and time_zone == before.time_zone),
     )
-    proved require kept_periods
+    proved require kept_policy
 
     kept_listings = tx.keeps_rule(
       "only a coordinator can list a pantry, describe it or take it off",

@@ -42,10 +42,11 @@ fn edit_grace(edit db: State, make_edit: fn(edit Pantry)) {
   expect db.pantries.update("grace", make_edit)
 }
 
-test "only a coordinator can set the trust periods" {
+test "only a coordinator can set the trust periods and the time zone" {
+  rule = "only a coordinator can set the trust periods and the time zone"
   expect broken_rule(:coordinator, db => { db.periods.hours = 7 }) is none
-  expect broken_rule(:volunteer, db => { db.periods.hours = 7 })
-    == "only a coordinator can set the trust periods"
+  expect broken_rule(:volunteer, db => { db.periods.hours = 7 }) == rule
+  expect broken_rule(:volunteer, db => { db.time_zone = "UTC" }) == rule
 }
 
 test "only a coordinator can list a pantry, describe it or take it off" {

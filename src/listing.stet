@@ -1,0 +1,76 @@
+// What a visitor is told about one pantry.
+import time
+import zone { Zone }
+import ../share/details { Address, Phone }
+import ../share/freshness { Days, TrustPeriods }
+import ../share/hours { Hours, Opening, Session, Weekday }
+import ./pantry { Pantry, Tracked }
+
+// A detail that's fit to show. It has its deadline, for a page that can't reach the server by then.
+pub data Published<T> { value: T, confirmed_at: Moment, deadline: Moment, is_aging: Bool }
+
+pub type Door = open(until: time.TimeOfDay) | opens(session: Session, days_ahead: Int)
+
+// Whether the pantry is open, or when it next will be. That's out of date from `good_until` on.
+pub data Status { door: Door, good_until: Moment }
+
+// `status` is none until a coordinator has said which time zone the pantries are in.
+pub data Listing {
+  key id: Text,
+  name: Text,
+  neighborhood: Text,
+  visitor_note: Text,
+  hours: Published<Hours>,
+  address: Published<Address>,
+  phone: Published<Phone>?,
+  status: Status? = none,
+}
+
+// Returns none for a pantry that visitors mustn't see.
+pub fn listing_for(
+  id: Str,
+  pantry: Pantry,
+  neighborhood: Str,
+  periods: TrustPeriods,
+  now: Moment,
+) -> Listing? {
+  claim (result is not none) == pantry.is_trustworthy(periods, now)
+
+  if pantry.is_retired { return none }
+  Listing {
+    id,
+    name: pantry.profile.name,
+    neighborhood,
+    visitor_note: pantry.profile.visitor_note,
+    hours: try published(pantry.hours, periods.hours, now),
+    address: try published(pantry.address, periods.address, now),
+    phone: published(pantry.phone, periods.phone, now),
+  }
+}
+
+fn published<T: Copy + Owned>(detail: Tracked<T>, days: Days, now: Moment) -> Published<T>? {
+  trust = detail.standing.trust(days, now)
+  if not trust.freshness.is_trustworthy() { return none }
+  Published {
+    value: detail.value,
+    confirmed_at: try trust.confirmed_at,
+    deadline: try trust.deadline,
+    is_aging: trust.freshness is :aging,
+  }
+}
+
+// If a visitor has asked about one weekday, only that day's openings count.
+pub fn status_of(all_hours: [Opening], day: Weekday?, local_zone: Zone, now: Moment) -> Status? {
+  openings = all_hours.filter(opening => day is none or day == opening.day)
+  second = now.round_down(1s)
+  local = local_zone.to_local(second)
+  midnight = second - 1ms * local.time.ms_since_midnight()
+  if hours.open_until(openings, local.date, local.time) is some(closes) {
+    return Status { door: :open(closes), good_until: midnight + 1ms * closes.ms_since_midnight() }
+  }
+
+  session = try hours.next_session(openings, local.date, local.time)
+  days_ahead = time.days_between(local.date, session.date)
+  lasts = if days_ahead == 0 { 1ms * session.opens.ms_since_midnight() } else { 24h }
+  Status { door: :opens(session, days_ahead), good_until: midnight + lasts }
+}

@@ -1,0 +1,26 @@
+// The directory's settings, which a coordinator chooses.
+import calls { Edit }
+import tzdata
+import server/backend { Staff }
+import ../share/freshness { Days, TrustPeriods }
+import ./state { State }
+
+pub data Policy { hours: Days, address: Days, phone: Days, time_zone: Text? }
+
+fn Policy.new(db: State) -> Policy {
+  TrustPeriods { hours, address, phone } = db.periods
+  Policy { hours, address, phone, time_zone: db.time_zone }
+}
+
+export query get(_: Staff, db: State) -> Policy { Policy(db) }
+
+export mutation set(_: Staff, edit db: State, change: Edit<Policy>) -> Policy {
+  policy = change.over(Policy(db))
+  if policy.time_zone is some(name) and tzdata.load(name) is none {
+    fail calls.invalid("Choose a time zone from the list.", field: "time_zone")
+  }
+
+  db.periods = TrustPeriods { hours: policy.hours, address: policy.address, phone: policy.phone }
+  db.time_zone = policy.time_zone
+  policy
+}
