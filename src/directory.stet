@@ -10,6 +10,7 @@ import ./pantry { Tracked }
 import ./state { State }
 
 pub type Listing = listing.Listing
+pub type Door = listing.Door
 
 // `hidden_count` takes no notice of the weekday, since a hidden pantry's hours may be wrong.
 pub data Found { listings: List<Listing>, hidden_count: Int }

@@ -7,7 +7,7 @@ with scenarios
 
 test "a coordinator adds neighborhoods, but not the same one twice" with test_tabs {
   play(() => {
-    tab = signed_in("admin").open_tab("/")
+    tab = signed_in("admin").open_tab("/neighborhoods")
     for name in ["Riverside", "eastgate", " RIVERSIDE"] {
       tab.type("New neighborhood", name)
       tab.click("Add")

@@ -43,9 +43,12 @@ view TeamLinks(me: Me) {
 
   <nav>
     <a href="/" aria-current={if @section == "" { "page" }}>
-      <Icon name={icons.map_pin}/>"Areas"
+      <Icon name={icons.search}/>"Directory"
     </a>
     if me.is_coordinator {
+      <a href="/neighborhoods" aria-current={if @section == "neighborhoods" { "page" }}>
+        <Icon name={icons.map_pin}/>"Neighborhoods"
+      </a>
       <a href="/people" aria-current={if @section == "people" { "page" }}>
         <Icon name={icons.users}/>"People"
       </a>

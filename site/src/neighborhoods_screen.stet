@@ -3,7 +3,7 @@ import ../../src/account
 import ../../src/neighborhoods
 import ./layout { Layout }
 
-view NeighborhoodsScreen() at "/" in Layout {
+view NeighborhoodsScreen() at "/neighborhoods" in Layout {
   live me = await Server.account.me()
   live all = await Server.neighborhoods.list()
 

@@ -1,0 +1,83 @@
+// The visitors' search. What they choose is kept in the address, so that it can be passed on.
+import icons { Icon }
+import ../../share/hours { Weekday }
+import ../../src/directory
+import ../../src/neighborhoods
+import ./clock
+import ./layout { Layout }
+import ./listing_card { ListingCard }
+
+view DirectoryScreen(edit neighborhood: Text = "", edit day: Weekday? = none) at "/" in Layout {
+  live choices = await Server.neighborhoods.list()
+  live found =
+    await Server.directory.search(if @neighborhood != "" { @neighborhood } else { none }, @day)
+
+  // The server only sends what's trustworthy, but a phone that has lost its signal goes on showing
+  // the last answer. So the deadlines are tested here too.
+  live listings =
+    @found.listings.filter(it => clock.now < it.hours.deadline and clock.now < it.address.deadline)
+  live hidden_count = @found.hidden_count + @found.listings.size - @listings.size
+
+  live place = @choices.first_where(it => it.id == @neighborhood)?.name
+
+  <title>"Find a food pantry"</title>
+  <div class="hero">
+    <hgroup>
+      <h1>"Find a food pantry"</h1>
+      <p>
+        "Volunteers phone these pantries to check the details. We only list those that have been confirmed recently."
+      </p>
+    </hgroup>
+    <div class="filters">
+      <label>
+        "Neighborhood"
+        <select value={edit @neighborhood}>
+          <option value="">"All neighborhoods"</option>
+          for choice in @choices { <option value={choice.id}>{choice.name}</option> }
+        </select>
+      </label>
+      <DayPicker day={edit @day}/>
+    </div>
+  </div>
+
+  <h2 aria-live="polite">{summary(@listings.size, @place, @day)}</h2>
+  if @listings.is_empty() {
+    <div class="empty">
+      <p>"We have no confirmed pantry to send you to for this search."</p>
+      <div class="row">
+        if @day is not none { <button on.click={@day = none}>"Try any day"</button> }
+        if @neighborhood != "" {
+          <button on.click={@neighborhood = ""}>"Try all neighborhoods"</button>
+        }
+      </div>
+    </div>
+  } else {
+    <ul class="listings">
+      for listing in @listings { <ListingCard listing={listing} chosen_day={@day}/> }
+    </ul>
+  }
+  if @hidden_count > 0 {
+    <p class="hidden-count muted">
+      <Icon name={icons.eye_off}/>
+      "{@hidden_count.with_noun("pantry is", "pantries are")} hidden until a volunteer can confirm the hours and address."
+    </p>
+  }
+}
+
+fn summary(count: Int, place: Text?, day: Weekday?) -> Text {
+  var text: Text = if count == 0 { "No pantries" } else { count.with_noun("pantry", "pantries") }
+  if place is some(name) { text.add(" in {name}") }
+  if day is some(weekday) { text.add(" with {weekday.label} hours") }
+  text
+}
+
+view DayPicker(edit day: Weekday?) {
+  <div class="days" role="group" aria-label="Day">
+    <button aria-pressed={@day is none} on.click={@day = none}>"Any day"</button>
+    for weekday in Weekday.all {
+      <button aria-label={weekday.label} aria-pressed={@day == weekday} on.click={@day = weekday}>
+        {weekday.short_label}
+      </button>
+    }
+  </div>
+}

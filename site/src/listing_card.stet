@@ -1,0 +1,81 @@
+// One pantry, as a visitor sees it.
+import icons { Icon }
+import locale
+import ../../share/details { Detail, dialed }
+import ../../share/hours { Weekday }
+import ../../src/directory { Door, Listing }
+import ./clock
+import ./hours_list { HoursList }
+import ./wording
+
+pub view ListingCard(listing: Listing, chosen_day: Weekday?) {
+  live phone = if listing.phone is some(phone) and clock.now < phone.deadline {
+    phone
+  } else {
+    none
+  }
+
+  live advice = if @phone is none { "This may have changed." } else { "Please call before you go." }
+
+  <li class="card listing">
+    <hgroup><h3>{listing.name}</h3><p>{listing.neighborhood}</p></hgroup>
+    if listing.status is some(status) and clock.now < status.good_until {
+      <p class="door badge" class.success={status.door is :open(_)}>{door_text(status.door)}</p>
+    }
+    <Line icon={icons.clock} detail={:hours}>
+      <HoursList hours={listing.hours.value} chosen_day={chosen_day}/>
+      <Age at={listing.hours.confirmed_at} is_aging={listing.hours.is_aging} advice={@advice}/>
+    </Line>
+    <Line icon={icons.map_pin} detail={:address}>
+      <a
+        href="https://www.openstreetmap.org/search?query={listing.address.value}"
+        target="_blank"
+        rel="noreferrer"
+      >
+        {listing.address.value}
+      </a>
+      <Age at={listing.address.confirmed_at} is_aging={listing.address.is_aging} advice={@advice}/>
+    </Line>
+    <Line icon={icons.phone} detail={:phone}>
+      if @phone is some(phone) {
+        <a href="tel:{dialed(phone.value)}">{phone.value}</a>
+        <Age at={phone.confirmed_at} is_aging={phone.is_aging} advice="This may have changed."/>
+      } else {
+        <span class="muted">"We don't have a confirmed number."</span>
+      }
+    </Line>
+    if not listing.visitor_note.is_blank() { <p class="visitor-note">{listing.visitor_note}</p> }
+  </li>
+}
+
+fn door_text(door: Door) -> Text {
+  match door {
+    :open(until) => "Open now, until {locale.time(until)}"
+    :opens(session, days_ahead) => {
+      day: Text = match days_ahead {
+        0 => "today"
+        1 => "tomorrow"
+        else => "{locale.date(session.date, :weekday)}, {locale.date(session.date, :month_and_day)}"
+      }
+
+      "Opens {day} at {locale.time(session.opens)}"
+    }
+  }
+}
+
+view Line(icon: icons.Drawing, detail: Detail, children: view()) {
+  <div class="line line-{detail.name}" role="group" aria-label={detail.label}>
+    <Icon name={icon}/>
+    <div>children()</div>
+  </div>
+}
+
+view Age(at: Moment, is_aging: Bool, advice: Str) {
+  day = wording.day_from_now(at, clock.now)
+
+  if is_aging {
+    <p class="caution"><Icon name={icons.triangle_alert}/>"Last confirmed {day}. {advice}"</p>
+  } else {
+    <p class="confirmed">"Confirmed {day}"</p>
+  }
+}

@@ -1,0 +1,29 @@
+// How hours and dates are put into words.
+import locale
+import time
+import ../../share/hours { Opening }
+
+pub fn days_of(opening: Opening) -> Text {
+  match opening.weeks {
+    :weekly => "{opening.day.label}s"
+    :first_and_third | :second_and_fourth => "{opening.weeks.label} {opening.day.label}s"
+    else => "{opening.weeks.label} {opening.day.label} of the month"
+  }
+}
+
+pub fn times_of(opening: Opening) -> Text {
+  "{locale.time(opening.opens)} – {locale.time(opening.closes)}"
+}
+
+// Trust periods are set in days, so this counts in those, and never rounds to weeks or months.
+pub fn day_from_now(at: Moment, now: Moment) -> Text {
+  (some(today), some(day)) =
+    (locale.local_date(now), locale.local_date(at)) else return "on {locale.moment_date(at)}"
+  days = time.days_between(today, day)
+  match days {
+    0 => "today"
+    1 => "tomorrow"
+    -1 => "yesterday"
+    else => if days < 0 { "{-days} days ago" } else { "in {days} days" }
+  }
+}

@@ -1,0 +1,110 @@
+import test_tabs { css, open_tab }
+import server/scenarios { becomes_true, wait }
+import ../share/freshness { TrustPeriods }
+import ./call_sheet { confirm_details, look }
+import ./main { play }
+import ./policy { set_policy }
+import ./town { sample_town }
+
+with scenarios, test_tabs
+
+test "a visitor sees the trustworthy pantries, with cautions on just the aging details" {
+  play(() => {
+    (_, tab) = (sample_town(), open_tab("/"))
+    expect tab.texts(css(".listing h3")) == ["Canal Street", "Grace Kitchen", "Bethel Church"]
+    expect tab.texts(css(".door")) == [
+      "Open now, until 12:00 PM",
+      "Opens tomorrow at 10:00 AM",
+      "Opens Wednesday, Mar 24 at 4:00 PM",
+    ]
+    expect tab.texts(css(".hours li")) == [
+      "Mondays 9:00 AM – 12:00 PM",
+      "Fridays 2:00 PM – 5:00 PM",
+      "Tuesdays 10:00 AM – 1:00 PM",
+      "Wednesdays 4:00 PM – 7:00 PM",
+      "2nd and 4th Saturdays 9:00 AM – 11:30 AM",
+    ]
+    expect tab.texts(css(".line-hours p")) == [
+      "Confirmed today",
+      "Last confirmed 21 days ago. This may have changed.",
+      "Last confirmed 21 days ago. Please call before you go.",
+    ]
+    expect tab.texts(css(".line-address a")) == ["88 Canal St", "25 Ferry Ln", "410 Summit Ave"]
+    expect tab.texts(css(".line-address p"))
+      == ["Confirmed today", "Confirmed today", "Confirmed 21 days ago"]
+    expect tab.texts(css(".line-phone a")) == ["(312) 555-0110 ext. 4", "(312) 555-0147"]
+    expect tab.attribute("(312) 555-0110 ext. 4", "href") == "tel:3125550110"
+    expect tab.is_visible(
+      "2 pantries are hidden until a volunteer can confirm the hours and address."
+    )
+    expect not tab.received_text().contains("Mill") and not tab.received_text().contains("555-0125")
+  })
+}
+
+test "an aging address or phone number has its own caution" {
+  play(() => {
+    set_policy(sample_town().admin, "UTC", TrustPeriods { hours: 90, address: 30, phone: 30 })
+    tab = open_tab("/?day=saturday")
+    expect tab.texts(css(".line p")) == [
+      "Confirmed 21 days ago",
+      "Last confirmed 21 days ago. Please call before you go.",
+      "Last confirmed 21 days ago. This may have changed.",
+    ]
+    expect tab.texts(css(".door")) == ["Opens Saturday, Mar 27 at 9:00 AM"]
+  })
+}
+
+test "a visitor narrows the search, and is helped out of an empty one" {
+  play(() => {
+    (_, tab) = (sample_town(), open_tab("/"))
+    tab.type("Neighborhood", "Riverside")
+    tab.click("Tuesday")
+    tab.reload()
+    expect tab.is_visible("1 pantry in Riverside with Tuesday hours")
+    expect tab.texts(css(".listing h3")) == ["Grace Kitchen"]
+    expect tab.has_text(css(".hidden-count"), "1 pantry is hidden")
+
+    tab.click("Wednesday")
+    expect tab.is_visible("No pantries in Riverside with Wednesday hours")
+    tab.click("Try all neighborhoods")
+    expect tab.texts(css(".listing h3")) == ["Bethel Church"]
+  })
+}
+
+test "a pantry leaves an open screen when a volunteer doubts its hours" {
+  play(() => {
+    (town, tab) = (sample_town(), open_tab("/"))
+    town.ann.send(Server.call_sheet.doubt(look(town.ann, town.canal, :hours)))
+    expect becomes_true(3s, () => not tab.is_visible("Canal Street"))
+  })
+}
+
+test "a phone that has lost its signal still drops a pantry at its deadline" {
+  play(() => {
+    town = sample_town()
+    periods = each(TrustPeriods { hours: 7 }, TrustPeriods { address: 7 })
+    set_policy(town.admin, "UTC", periods)
+    wait(24h * 7 - 1m)
+    tab = open_tab("/?day=friday")
+    tab.set_network(:offline)
+    expect tab.is_visible("Canal Street")
+    wait(70s)
+    expect not tab.is_visible("Canal Street")
+  })
+}
+
+test "a phone that has lost its signal stops saying that a pantry is open when it closes" {
+  play(() => {
+    _ = sample_town()
+    wait(2h + 58m)
+    tab = open_tab("/")
+    tab.set_network(:offline)
+    expect tab.is_visible("Open now, until 12:00 PM")
+    wait(2m + 10s)
+    expect tab.is_visible("Canal Street") and not tab.screen().contains("Open now")
+  })
+}
+
+test "a new directory says that it has nothing yet" {
+  play(() => { expect open_tab("/").is_visible("No pantries") })
+}
