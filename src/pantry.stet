@@ -52,6 +52,11 @@ pub fn Pantry.is_trustworthy(self, periods: TrustPeriods, now: Moment) -> Bool {
     and @trust(:address, periods, now).freshness.is_trustworthy()
 }
 
+// Returns the first of the deadlines that hide it, or none if one of those details has no deadline.
+pub fn Pantry.shown_until(self, periods: TrustPeriods, now: Moment) -> Moment? {
+  min(try @trust(:hours, periods, now).deadline, try @trust(:address, periods, now).deadline)
+}
+
 pub type Visibility = shown | hidden | retired
 
 pub fn Pantry.visibility(self, periods: TrustPeriods, now: Moment) -> Visibility {

@@ -1,0 +1,55 @@
+import ./pantry { PantryName, days_ago, noon, sample_pantry }
+
+// With the usual periods, hours are aging after 20 days and expire after 30.
+fn aged(name: PantryName, neighborhood: Str, hours_age: Int) -> (Text, Pantry) {
+  var pantry = sample_pantry(name, neighborhood)
+  pantry.hours.standing = days_ago(hours_age)
+  (name, pantry)
+}
+
+fn order_of(pantries: [(Text, Pantry)]) -> List<Text> {
+  in_order(pantries, TrustPeriods {}, noon).map(call => "{call.id}: {call.reason.name}")
+}
+
+test "a neighborhood's last trustworthy pantry comes before any that's more overdue" {
+  pantries = [
+    aged("Fresh", "east", 1),
+    aged("Aging", "east", 29),
+    aged("Long gone", "east", 400),
+    aged("Alone and gone", "south", 31),
+    aged("Last", "north", 21),
+    aged("Beside the last", "north", 30),
+    aged("Last and sooner", "west", 25),
+    aged("Last but fresh", "center", 0),
+  ]
+
+  expect order_of(each(pantries[..], pantries.reversed()[..])) == [
+    "Last and sooner: last_trustworthy",
+    "Last: last_trustworthy",
+    "Alone and gone: neighborhood_has_none",
+    "Long gone: hidden",
+    "Beside the last: hidden",
+    "Aging: aging",
+    "Last but fresh: up_to_date",
+    "Fresh: up_to_date",
+  ]
+}
+
+test "a pantry that has been taken off is neither called nor counted on" {
+  var closed = aged("Closed", "east", 1)
+  closed.1.is_retired = true
+  expect order_of([closed, aged("Left", "east", 22)]) == ["Left: last_trustworthy"]
+}
+
+test "a lapsed phone number is reason enough for a call" {
+  var pantry = aged("Quiet", "east", 1)
+  pantry.1.phone.standing = days_ago(90)
+  expect order_of([pantry]) == ["Quiet: last_trustworthy"]
+}
+
+test "ties go by name" {
+  expect order_of([aged("b", "x", 22), aged("C", "x", 22), aged("A", "x", 22)])
+    == ["A: aging", "b: aging", "C: aging"]
+}
+
+expect order_of([]).is_empty()
