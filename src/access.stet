@@ -53,11 +53,11 @@ fn saved_pantry(db: State, id: Str) -> Pantry {
   db.pantries.get(id) else fail calls.not_found("There's no such pantry.")
 }
 
-// Returns a pantry's entries with their ids, newest first. Nothing else can look inside an entry,
+// Returns a pantry's newest entries with their ids. Nothing else can look inside an entry,
 // as main.stet claims, and a query for visitors has no `User` to pass.
-pub fn history(db: State, _volunteer: User, pantry_id: Str) -> List<(Text, Entry)> {
+pub fn history(db: State, _volunteer: User, pantry_id: Str, count: Size) -> List<(Text, Entry)> {
   reader = private_rows.read_as(team)
-  db.history.all().under(pantry_id).reversed().to_list().map(((key, stored)) => {
+  db.history.all().under(pantry_id).reversed().limit(count).to_list().map(((key, stored)) => {
     (key.1, copy (stored.read(reader) else panic("every entry is the team's")))
   })
 }

@@ -41,7 +41,8 @@ const refused_to_visitors = """
 
 const refused_to_volunteers = """
   /_calls/* except /_calls/session /_calls/sign_out /_calls/reset/* /_calls/account/*
-  /_calls/neighborhoods/list /_calls/pantries/list /_calls/call_sheet/* /_calls/directory/*
+  /_calls/neighborhoods/list /_calls/pantries/list /_calls/directory/*
+  /_calls/call_list/* /_calls/call_sheet/*
   """
 
 const refused_to_coordinators = """

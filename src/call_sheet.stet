@@ -16,7 +16,7 @@ pub type Event = history.Event
 // A detail as it appeared on a volunteer's screen. The page passes this back with what they found.
 pub data SeenDetail { pantry_id: Text, detail: Detail, revision: Int }
 
-// `checked_by` is whoever last confirmed, corrected or doubted it.
+// `checked_by` is whoever last confirmed, corrected or doubted it, if that's in the history shown.
 pub data SheetDetail { seen: SeenDetail, value: Value, trust: Trust, checked_by: Text? }
 
 pub data SheetEntry { key id: Text, at: Moment, name: Text, event: Event }
@@ -30,17 +30,11 @@ pub data Sheet {
   history: List<SheetEntry>,  // newest first
 }
 
-const entries_shown = 50
+const entries_shown = 100
 
 export query get(user: User, db: State, now: Now, id: Text) -> Sheet {
   saved = access.pantry(db, user, id)
-  entries = access.history(db, user, id).map(((entry_id, entry)) => SheetEntry {
-    id: entry_id,
-    at: entry.at,
-    name: account.name_of(db, entry.user_id),
-    event: entry.event,
-  })
-
+  entries = newest_entries(db, user, id, entries_shown)
   Sheet {
     name: saved.profile.name,
     neighborhood: access.neighborhood_name(db, saved.profile.neighborhood_id),
@@ -52,8 +46,17 @@ export query get(user: User, db: State, now: Now, id: Text) -> Sheet {
       trust: saved.trust(detail, db.periods, now),
       checked_by: entries.first_where(it => it.event.is_about(detail))?.name,
     }),
-    history: entries[..min(entries.size, entries_shown)],
+    history: entries,
   }
+}
+
+pub fn newest_entries(db: State, user: User, pantry_id: Str, count: Size) -> List<SheetEntry> {
+  access.history(db, user, pantry_id, count).map(((id, entry)) => SheetEntry {
+    id,
+    at: entry.at,
+    name: account.name_of(db, entry.user_id),
+    event: entry.event,
+  })
 }
 
 export mutation confirm(user: User, edit db: State, edit tx: Tx, seen: Seen<SeenDetail>) {

@@ -3,6 +3,7 @@ import server/backend
 import server/http
 import ./account
 import ./account_mail
+import ./call_list
 import ./call_sheet
 import ./directory
 import ./neighborhoods
@@ -22,6 +23,7 @@ pub fn config() -> http.Config {
 // A file's add_routes serves its queries and mutations.
 pub fn add(edit router: backend.Router) {
   account.add_routes(edit router)
+  call_list.add_routes(edit router)
   call_sheet.add_routes(edit router)
   directory.add_routes(edit router)
   neighborhoods.add_routes(edit router)

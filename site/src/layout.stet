@@ -45,6 +45,9 @@ view TeamLinks(me: Me) {
     <a href="/" aria-current={if @section == "" { "page" }}>
       <Icon name={icons.search}/>"Directory"
     </a>
+    <a href="/calls" aria-current={if @section == "calls" { "page" }}>
+      <Icon name={icons.phone_call}/>"Calls"
+    </a>
     if me.is_coordinator {
       <a href="/neighborhoods" aria-current={if @section == "neighborhoods" { "page" }}>
         <Icon name={icons.map_pin}/>"Neighborhoods"

@@ -11,7 +11,7 @@ view SignInScreen() at "/sign-in" in Layout {
   task move_on {
     run while @me is not none
 
-    router.replace("/")
+    router.replace("/calls")
   }
 
   <title>"Sign in"</title>

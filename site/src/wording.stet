@@ -1,7 +1,8 @@
-// How hours and dates are put into words.
+// How hours, dates and calls are put into words.
 import locale
 import time
 import ../../share/hours { Opening }
+import ../../src/call_sheet { Event }
 
 pub fn days_of(opening: Opening) -> Text {
   match opening.weeks {
@@ -25,5 +26,16 @@ pub fn day_from_now(at: Moment, now: Moment) -> Text {
     1 => "tomorrow"
     -1 => "yesterday"
     else => if days < 0 { "{-days} days ago" } else { "in {days} days" }
+  }
+}
+
+// This follows the name of whoever did it.
+pub fn event_text(event: Event) -> Text {
+  match event {
+    :confirmed(detail) => "confirmed the {detail.noun}"
+    :corrected(_, now) => "corrected the {now.detail().noun}"
+    :doubted(detail) => "marked the {detail.noun} as doubtful"
+    :no_answer => "got no answer"
+    :noted(_) => "left a note"
   }
 }

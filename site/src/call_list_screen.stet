@@ -1,0 +1,91 @@
+// The calls to make, in the server's order, under a heading for each reason.
+import icons { Icon }
+import widgets/relative_time { RelativeTime }
+import ../../src/call_list { ListedCall, Reason }
+import ./clock
+import ./freshness_badge { FreshnessBadge }
+import ./layout { Layout }
+import ./wording
+
+table heading_for(reason: Reason) -> Str {
+  :last_trustworthy      => "Last trustworthy pantry in its neighborhood"
+  :neighborhood_has_none => "Neighborhood has nothing to show"
+  :hidden                => "Hidden from visitors"
+  :aging                 => "Due for a check"
+  :up_to_date            => "Up to date"
+}
+
+table explanation_for(reason: Reason) -> Str {
+  :last_trustworthy      => "If one of these lapses, we have nowhere nearby to send people."
+  :neighborhood_has_none => "One call could put the neighborhood back in the directory."
+  :hidden                => "Each comes back once its hours and address are confirmed."
+  :aging                 => "Visitors still see these, with a caution or no phone number."
+  :up_to_date            => "These need no call yet."
+}
+
+view CallListScreen() at "/calls" in Layout {
+  live all = await Server.call_list.get()
+  live due_count = @all.count(call => call.reason is not :up_to_date)
+
+  <title>"Call list"</title>
+  <header>
+    <hgroup>
+      <h1>"Call list"</h1>
+      if @due_count > 0 {
+        <p>"{@due_count.with_noun("pantry needs", "pantries need")} a call. Start at the top."</p>
+      }
+    </hgroup>
+  </header>
+  if @all.is_empty() {
+    <p class="empty">"There's nobody to call until a coordinator lists a pantry."</p>
+  } else if @due_count == 0 {
+    <p class="empty"><Icon name={icons.party_popper}/>"Every pantry is up to date. Thank you!"</p>
+  }
+  for reason in Reason.all {
+    if @all.any(call => call.reason == reason) {
+      <div class="group group-{reason.name}">
+        <hgroup><h2>{heading_for(reason)}</h2><p>{explanation_for(reason)}</p></hgroup>
+        <ol>
+          for index, call in @all if call.reason == reason {
+            <CallRow call={call} place={index + 1}/>
+          }
+        </ol>
+      </div>
+    }
+  }
+}
+
+view CallRow(call: ListedCall, place: Int) {
+  <li class="call">
+    <span class="place">
+      if call.reason is :up_to_date { <Icon name={icons.check}/> } else { "{place}" }
+    </span>
+    <div class="who">
+      <a href="/pantries/{call.id}">{call.name}</a>
+      <small>"{call.neighborhood} · {call.phone}"</small>
+    </div>
+    <div class="questions">
+      for question in call.questions {
+        <FreshnessBadge freshness={question.freshness} subject={question.detail.label}/>
+      }
+      if call.is_last and call.reason is :up_to_date {
+        <span class="badge">"Last in {call.neighborhood}"</span>
+      }
+    </div>
+    <div class="progress">
+      if call.shown_until is some(deadline) {
+        verb = if clock.now < deadline { "Will be hidden" } else { "Hidden" }
+        <span class="deadline">"{verb} {wording.day_from_now(deadline, clock.now)}"</span>
+      }
+      if call.latest is some(entry) {
+        <small>
+          "{entry.name} {wording.event_text(entry.event)}, "
+          <RelativeTime at={entry.at} is_past={true}/>
+        </small>
+      } else {
+        <small>"Never called"</small>
+      }
+    </div>
+    <Icon name={icons.chevron_right} class="go"/>
+  </li>
+}

@@ -1,0 +1,2 @@
+.freshness { display: inline-block }
+.freshness::first-letter { text-transform: uppercase }

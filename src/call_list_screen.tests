@@ -1,0 +1,54 @@
+import test_tabs { css, open_tab }
+import server/scenarios { becomes_true }
+import ./account { joined, sign_in_by_form }
+import ./call_sheet { confirm_details, look }
+import ./main { play }
+import ./town { sample_town }
+
+with scenarios, test_tabs
+
+test "a volunteer signs in to a list that says whom to call first, and why" {
+  play(() => {
+    (town, tab) = (sample_town(), open_tab("/"))
+    town.ann.send(Server.call_sheet.log_no_answer(town.bethel))
+    tab.click("Volunteer sign-in")
+    sign_in_by_form(tab, "ann", "a-password")
+
+    expect tab.is_visible("4 pantries need a call. Start at the top.")
+    expect tab.texts(css("h2")) == [
+      "Last trustworthy pantry in its neighborhood",
+      "Neighborhood has nothing to show",
+      "Hidden from visitors",
+      "Due for a check",
+      "Up to date",
+    ]
+    expect tab.texts(css(".who a"))
+      == ["Bethel Church", "Corner Cupboard", "Mill Road", "Grace Kitchen", "Canal Street"]
+    expect tab.texts(css(".place"))[..4] == ["1", "2", "3", "4"]
+    expect tab.texts(css(".who small"))[0] == "Hilltop · (312) 555-0147"
+    expect tab.texts(css(".group-aging .badge")) == ["Hours aging", "Phone doubtful"]
+    expect tab.texts(css(".deadline"))
+      == ["Will be hidden in 9 days", "Will be hidden in 9 days", "Will be hidden in 30 days"]
+    expect tab.texts(css(".progress small"))[..3]
+      == ["ann got no answer, now", "Never called", "ann marked the hours as doubtful, now"]
+  })
+}
+
+test "a pantry goes to the top of an open list when the other one nearby is hidden" {
+  play(() => {
+    town = sample_town()
+    confirm_details(town.ann, town.bethel)
+    tab = town.admin.open_tab("/calls")
+    expect tab.texts(css(".who a"))[0] == "Corner Cupboard" and tab.is_visible("Last in Hilltop")
+
+    town.ann.send(Server.call_sheet.doubt(look(town.ann, town.canal, :address)))
+    expect becomes_true(3s, () => tab.texts(css(".who a"))[0] == "Grace Kitchen")
+  })
+}
+
+test "a visitor is asked to sign in, and a volunteer is told when there's nobody to call" {
+  play(() => {
+    expect open_tab("/calls").is_visible("Sign in")
+    expect joined("ann").open_tab("/calls").screen().contains("There's nobody to call")
+  })
+}
