@@ -42,7 +42,10 @@ fn Weeks.includes(self, date: Date) -> Bool {
 pub data Opening { weeks: Weeks = :weekly, day: Weekday, opens: TimeOfDay, closes: TimeOfDay }
   where opens < closes, "The closing time has to be after the opening time."
 
-pub type Hours = List<Opening> where 1 <= it.size <= 21, "Give from 1 to 21 opening times."
+pub const max_openings = 21
+
+pub type Hours = List<Opening>
+  where 1 <= it.size <= max_openings, "Give from 1 to 21 opening times."
 
 pub fn Opening.falls_on(self, date: Date) -> Bool {
   @day == weekday_of(date) and @weeks.includes(date)

@@ -10,6 +10,7 @@
 
 .brand { font-family: var(--font-heading); font-size: 1.15rem }
 .account-link { margin-inline-start: auto; text-decoration: none }
+main .alert { max-width: none }
 .compact { max-width: 34rem }
 
 .sign-in { width: 100%; max-width: 24rem; margin-inline: auto }

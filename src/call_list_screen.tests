@@ -41,7 +41,7 @@ test "a pantry goes to the top of an open list when the other one nearby is hidd
     tab = town.admin.open_tab("/calls")
     expect tab.texts(css(".who a"))[0] == "Corner Cupboard" and tab.is_visible("Last in Hilltop")
 
-    town.ann.send(Server.call_sheet.doubt(look(town.ann, town.canal, :address)))
+    _ = town.ann.send(Server.call_sheet.doubt(look(town.ann, town.canal, :address)))
     expect becomes_true(3s, () => tab.texts(css(".who a"))[0] == "Grace Kitchen")
   })
 }

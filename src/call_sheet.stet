@@ -60,7 +60,7 @@ pub fn newest_entries(db: State, user: User, pantry_id: Str, count: Size) -> Lis
 }
 
 export mutation confirm(user: User, edit db: State, edit tx: Tx, seen: Seen<SeenDetail>) {
-  record(edit db, edit tx, user, seen.value, :confirmed(seen.value.detail))
+  _ = record(edit db, edit tx, user, seen.value, :confirmed(seen.value.detail))
 }
 
 // A correction comes from the pantry itself, so it confirms the new value too.
@@ -70,7 +70,7 @@ export mutation correct(
   edit tx: Tx,
   seen: Seen<SeenDetail>,
   value: Value,
-) {
+) -> SeenDetail {
   if value.detail() != seen.value.detail {
     fail calls.invalid("That isn't a correction to the {seen.value.detail.noun}.")
   }
@@ -80,7 +80,12 @@ export mutation correct(
 }
 
 // This is for a detail that's known to be wrong, when nobody can say what's right.
-export mutation doubt(user: User, edit db: State, edit tx: Tx, seen: Seen<SeenDetail>) {
+export mutation doubt(
+  user: User,
+  edit db: State,
+  edit tx: Tx,
+  seen: Seen<SeenDetail>,
+) -> SeenDetail {
   record(edit db, edit tx, user, seen.value, :doubted(seen.value.detail))
 }
 
@@ -94,12 +99,21 @@ export mutation add_note(user: User, edit db: State, edit tx: Tx, id: Text, note
   db.log(edit tx, id, :noted(note))
 }
 
-fn record(edit db: State, edit tx: Tx, user: User, seen: SeenDetail, finding: Finding) {
+// Returns the detail as the volunteer has left it, so that their own change doesn't stop their
+// next.
+fn record(
+  edit db: State,
+  edit tx: Tx,
+  user: User,
+  seen: SeenDetail,
+  finding: Finding,
+) -> SeenDetail {
   var saved = access.pantry(db, user, seen.pantry_id)
   event = event_for(finding, saved.detail(finding.detail()).value)
   saved.record(finding, seen.revision, tx.now)
   db.pantries.put(seen.pantry_id, saved)
   db.log(edit tx, seen.pantry_id, event)
+  SeenDetail { ..seen, revision: saved.detail(seen.detail).revision }
 }
 
 fn event_for(finding: Finding, was: Value) -> Event {

@@ -40,16 +40,18 @@ test "nothing is saved from a screen that's behind, even after a restart" {
     (id, ann, bo) =
       (add_pantry(signed_in("admin"), "Grace", "Riverside"), joined("ann"), joined("bo"))
     (address, phone) = (look(ann, id, :address), look(ann, id, :phone))
-    bo.send(Server.call_sheet.correct(look(bo, id, :address), :address("9 Elm St")))
+    _ = bo.send(Server.call_sheet.correct(look(bo, id, :address), :address("9 Elm St")))
     kill()
     start([])
 
-    late = each(
-      Server.call_sheet.confirm(address),
-      Server.call_sheet.correct(address, :address("1 Oak St")),
-      Server.call_sheet.doubt(address),
-    )
-    expect ann.send(late) fails e and e.message.starts_with("Someone else has changed the address")
+    for reply in [
+      ann.post_call(Server.call_sheet.confirm(address)),
+      ann.post_call(Server.call_sheet.correct(address, :address("1 Oak St"))),
+      ann.post_call(Server.call_sheet.doubt(address)),
+    ] {
+      expect reply.contains("Someone else has changed the address")
+    }
+
     ann.send(Server.call_sheet.confirm(phone))
 
     sheet = ann.send(Server.call_sheet.get(id))
@@ -85,7 +87,7 @@ test "a correction is saved once, even if the server crashes or its disk fails" 
     correcting = Server.call_sheet.correct(look(admin, id, :phone), :phone("555-0199"))
     same_call = admin.with_header("idempotency-key", "first-try")
     _ = simulate(() => same_call.post_call(correcting))
-    same_call.send(correcting)
+    _ = same_call.send(correcting)
     sheet = admin.send(Server.call_sheet.get(id))
     expect sheet.phone == "555-0199" and sheet.history.size == 1
   })

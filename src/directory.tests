@@ -58,7 +58,7 @@ test "a doubtful detail hides a pantry until it's confirmed again" {
     admin = signed_in("admin")
     (id, detail) = (add_pantry(admin, "Grace", "Riverside"), each<Detail>(:hours, :address))
     confirm_details(admin, id)
-    admin.send(Server.call_sheet.doubt(look(admin, id, detail)))
+    _ = admin.send(Server.call_sheet.doubt(look(admin, id, detail)))
     expect everything().listings.is_empty()
     confirm_details(admin, id, [detail])
     expect everything().listings.size == 1

@@ -74,7 +74,7 @@ test "a visitor narrows the search, and is helped out of an empty one" {
 test "a pantry leaves an open screen when a volunteer doubts its hours" {
   play(() => {
     (town, tab) = (sample_town(), open_tab("/"))
-    town.ann.send(Server.call_sheet.doubt(look(town.ann, town.canal, :hours)))
+    _ = town.ann.send(Server.call_sheet.doubt(look(town.ann, town.canal, :hours)))
     expect becomes_true(3s, () => not tab.is_visible("Canal Street"))
   })
 }

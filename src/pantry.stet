@@ -113,7 +113,7 @@ pub fn Pantry.record(edit self, finding: Finding, seen_revision: Int, now: Momen
 
 fn changed_since(detail: Detail) -> calls.CallError {
   calls.invalid(
-    "Someone else has changed the {detail.noun} since you looked, so nothing was saved. Check what it says now, and try again."
+    "Someone else has changed the {detail.noun} since you opened this pantry, so nothing was saved. Look at their change first."
   ).with_code("changed_elsewhere")
 }
 

@@ -72,8 +72,8 @@ pub fn sample_town() -> Town {
   wait(24h * 21)
   confirm_details(town.ann, town.canal)
   confirm_details(town.ann, town.grace, [:address])
-  town.ann.send(Server.call_sheet.doubt(look(town.ann, town.grace, :phone)))
-  town.ann.send(Server.call_sheet.doubt(look(town.ann, town.mill, :hours)))
+  _ = town.ann.send(Server.call_sheet.doubt(look(town.ann, town.grace, :phone)))
+  _ = town.ann.send(Server.call_sheet.doubt(look(town.ann, town.mill, :hours)))
   town
 }
 

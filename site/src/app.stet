@@ -4,6 +4,7 @@ import calls { CallError }
 import ./layout { Layout }
 import ./account_screen
 import ./call_list_screen
+import ./call_sheet_screen
 import ./directory_screen
 import ./neighborhoods_screen
 import ./people_screen

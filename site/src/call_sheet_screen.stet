@@ -1,0 +1,43 @@
+// The screen that a volunteer has open while they phone a pantry.
+import icons { Icon }
+import ../../share/details { dialed }
+import ../../src/call_sheet
+import ../../src/pantries { Visibility }
+import ./detail_card { DetailCard }
+import ./layout { Layout }
+
+view CallSheetScreen(id: Text) at "/pantries/{id}" in Layout {
+  live sheet = await Server.call_sheet.get(id)
+
+  <title>{@sheet.name}</title>
+  <header>
+    <hgroup><h1>{@sheet.name}</h1><p>{@sheet.neighborhood}</p></hgroup>
+    <a class="button" href="/calls"><Icon name={icons.arrow_left}/>"Back to the call list"</a>
+  </header>
+  <VisibilityNotice visibility={@sheet.visibility}/>
+  <div class="sheet">
+    <div class="card stack dialer">
+      <a class="number" href="tel:{dialed(@sheet.phone)}">
+        <Icon name={icons.phone}/>{@sheet.phone}
+      </a>
+      <p class="muted">
+        "Read each detail out, and confirm only the ones that you've asked about."
+      </p>
+    </div>
+    <ul class="details">
+      for shown in @sheet.details key shown.seen.detail {
+        <DetailCard shown={shown} is_locked={@sheet.visibility is :retired}/>
+      }
+    </ul>
+  </div>
+}
+
+view VisibilityNotice(visibility: Visibility) {
+  match visibility {
+    :shown => <p class="alert success">"Visitors can see this pantry."</p>
+    :hidden => <p class="alert warning">
+      "Visitors can't see this pantry until its hours and address are both confirmed."
+    </p>
+    :retired => <p class="alert">"A coordinator has taken this pantry off the directory."</p>
+  }
+}

@@ -1,0 +1,157 @@
+// One detail on the call sheet, with the buttons that say what the volunteer heard.
+import calls { Seen }
+import icons { Icon }
+import widgets/dialog
+import widgets/toasts
+import ../../share/details { Address, Detail, Phone, Value }
+import ../../share/hours { Hours }
+import ../../src/call_sheet { SheetDetail }
+import ./clock
+import ./freshness_badge { FreshnessBadge }
+import ./hours_fields { HoursFields }
+import ./hours_list { HoursList }
+import ./layout { Field }
+import ./wording
+
+pub view DetailCard(shown: SheetDetail, is_locked: Bool) {
+  live detail = shown.seen.detail
+
+  // This is the detail as it first appeared, and the server refuses a press that's based on it once
+  // someone else has changed it. `calls.deciding_on` wouldn't do, since that forgets a change after
+  // ten minutes, and a volunteer can be on hold for longer.
+  var seen = shown.seen
+  var is_correcting = false
+
+  fn confirm() {
+    await Server.call_sheet.confirm(Seen.of(@seen))
+    toasts.show("{@detail.label} confirmed", kind: :success)
+  }
+
+  fn correct(value: Value) {
+    @seen = await Server.call_sheet.correct(Seen.of(@seen), value)
+    @is_correcting = false
+    toasts.show("{@detail.label} saved and confirmed", kind: :success)
+  }
+
+  fn doubt() {
+    title = "Mark the {@detail.noun} as doubtful?"
+    if await dialog.confirm(
+      title,
+      effect_of_doubt(@detail),
+      accept: "Mark as doubtful",
+      is_destructive: true,
+    ) {
+      @seen = await Server.call_sheet.doubt(Seen.of(@seen))
+    }
+  }
+
+  <li class="card detail detail-{@detail.name}">
+    <div class="row">
+      <h2>{@detail.label}</h2>
+      <FreshnessBadge freshness={shown.trust.freshness}/>
+    </div>
+    <div class="value"><ValueText value={shown.value}/></div>
+    <p class="trust muted">{trust_text(shown, clock.now)}</p>
+    if shown.seen.revision > @seen.revision {
+      <div class="alert warning changed" role="alert">
+        <p>"This has changed since you opened the pantry. Go by what it says now."</p>
+        <button
+          aria-label="I've seen the change to the {@detail.noun}"
+          on.click={@seen = shown.seen}
+        >
+          "I've seen the change"
+        </button>
+      </div>
+    }
+    if @is_correcting {
+      <Correction
+        current={shown.value}
+        on.save={await correct(value)}
+        on.cancel={@is_correcting = false}
+      />
+    } else if not is_locked {
+      <div class="row">
+        <button
+          class={if shown.trust.freshness is not :fresh { "primary" }}
+          aria-label="Confirm the {@detail.noun}"
+          on.click={await confirm()}
+        >
+          <Icon name={icons.check}/>"Confirm"
+        </button>
+        <button aria-label="Change the {@detail.noun}" on.click={@is_correcting = true}>
+          <Icon name={icons.pencil}/>"Change"
+        </button>
+        if shown.trust.freshness is not :doubtful {
+          <button
+            class="ghost end"
+            aria-label="Mark the {@detail.noun} as doubtful"
+            on.click={await doubt()}
+          >
+            "Mark as doubtful"
+          </button>
+        }
+      </div>
+    }
+  </li>
+}
+
+table effect_of_doubt(detail: Detail) -> Str {
+  :hours or :address => "Visitors won't see this pantry until someone confirms or corrects it."
+  :phone             => "Visitors won't see the number until someone confirms or corrects it."
+}
+
+fn trust_text(shown: SheetDetail, now: Moment) -> Text {
+  by: Text = if shown.checked_by is some(name) { " by {name}" } else { "" }
+  if shown.trust.freshness is :doubtful { return "Marked as doubtful{by}." }
+  (some(at), some(deadline)) =
+    (shown.trust.confirmed_at, shown.trust.deadline) else return "Nobody has confirmed this yet."
+  verb = if shown.trust.freshness is :expired { "Expired" } else { "Expires" }
+  "Confirmed {wording.day_from_now(at, now)}{by}. {verb} {wording.day_from_now(deadline, now)}."
+}
+
+pub view ValueText(value: Value) {
+  match value {
+    :hours(hours) => <HoursList hours={hours}/>
+    :address(address) => "{address}"
+    :phone(phone) => "{phone}"
+  }
+}
+
+view Correction(current: Value, on.save: Value, on.cancel) {
+  fn save_hours(hours: Hours) { await on.save(:hours(hours)) }
+  fn save_address(address: Address) { await on.save(:address(address)) }
+  fn save_phone(phone: Phone) { await on.save(:phone(phone)) }
+
+  <form
+    on.submit={match current {
+      :hours(_) => await save_hours(form)
+      :address(_) => await save_address(form)
+      :phone(_) => await save_phone(form)
+    }}
+  >
+    match current {
+      :hours(hours) => <HoursFields start={hours}/>
+      :address(address) => <Field
+        label="New address"
+        name="address"
+        value={address}
+        required
+        autofocus
+        autocomplete="off"
+      />
+      :phone(phone) => <Field
+        label="New phone number"
+        name="phone"
+        type="tel"
+        value={phone}
+        required
+        autofocus
+        autocomplete="off"
+      />
+    }
+    <div class="row">
+      <button class="primary">"Save and confirm"</button>
+      <button type="button" on.click={on.cancel()}>"Cancel"</button>
+    </div>
+  </form>
+}
