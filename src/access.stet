@@ -7,7 +7,7 @@ import server/private_rows
 import ./history { Entry, team }
 import ./listing { Listing, listing_for }
 import ./pantry { Pantry }
-import ./state { Neighborhood, State }
+import ./state { Caller, Neighborhood, State }
 
 // ## For anyone
 
@@ -46,6 +46,8 @@ pub fn all_pantries(db: State, _volunteer: User) -> List<(Text, Pantry)> {
 }
 
 pub fn pantry(db: State, _volunteer: User, id: Str) -> Pantry { saved_pantry(db, id) }
+
+pub fn caller(db: State, _volunteer: User, pantry_id: Str) -> Caller? { db.callers.get(pantry_id) }
 
 pub fn pantry_to_manage(db: State, _coordinator: Staff, id: Str) -> Pantry { saved_pantry(db, id) }
 

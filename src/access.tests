@@ -42,7 +42,7 @@ const refused_to_visitors = """
 const refused_to_volunteers = """
   /_calls/* except /_calls/session /_calls/sign_out /_calls/reset/* /_calls/account/*
   /_calls/neighborhoods/list /_calls/pantries/list /_calls/directory/*
-  /_calls/call_list/* /_calls/call_sheet/*
+  /_calls/call_list/* /_calls/call_sheet/* /_calls/callers/*
   """
 
 const refused_to_coordinators = """

@@ -5,6 +5,7 @@ import ../share/freshness { Freshness }
 import ./access
 import ./call_order
 import ./call_sheet { SheetEntry }
+import ./callers { Line }
 import ./state { State }
 
 pub type Reason = call_order.Reason
@@ -16,6 +17,7 @@ pub data ListedCall {
   name: Text,
   neighborhood: Text,
   phone: Text,
+  line: Line,
   reason: Reason,
   is_last: Bool,
   shown_until: Moment?,
@@ -29,6 +31,7 @@ export query get(user: User, db: State, now: Now) -> List<ListedCall> {
     name: call.pantry.profile.name,
     neighborhood: access.neighborhood_name(db, call.pantry.profile.neighborhood_id),
     phone: call.pantry.phone.value,
+    line: callers.line_to(db, user, call.id, now),
     reason: call.reason,
     is_last: call.is_last,
     shown_until: call.pantry.shown_until(db.periods, now),

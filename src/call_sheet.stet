@@ -6,6 +6,7 @@ import ../share/freshness { Trust }
 import ../share/hours { in_week_order }
 import ./access
 import ./account
+import ./callers { Line }
 import ./history
 import ./pantry { Finding }
 import ./state { State }
@@ -25,6 +26,7 @@ pub data Sheet {
   name: Text,
   neighborhood: Text,
   phone: Text,
+  line: Line,
   visibility: pantry.Visibility,
   details: List<SheetDetail>,
   history: List<SheetEntry>,  // newest first
@@ -39,6 +41,7 @@ export query get(user: User, db: State, now: Now, id: Text) -> Sheet {
     name: saved.profile.name,
     neighborhood: access.neighborhood_name(db, saved.profile.neighborhood_id),
     phone: saved.phone.value,
+    line: callers.line_to(db, user, id, now),
     visibility: saved.visibility(db.periods, now),
     details: Detail.all.map(detail => SheetDetail {
       seen: SeenDetail { pantry_id: id, detail, revision: saved.detail(detail).revision },
@@ -92,6 +95,7 @@ export mutation doubt(
 export mutation log_no_answer(user: User, edit db: State, edit tx: Tx, id: Text) {
   _ = access.pantry(db, user, id)
   db.log(edit tx, id, :no_answer)
+  callers.hang_up(edit db, user, id, tx.now)
 }
 
 export mutation add_note(user: User, edit db: State, edit tx: Tx, id: Text, note: CallNote) {

@@ -134,3 +134,19 @@ test "a correction is saved once, and isn't taken for someone else's, whatever t
     expect tab.is_visible("1 Oak St") and not tab.screen().contains("changed")
   })
 }
+
+test "the history has each call's findings and notes, newest first" {
+  play(() => {
+    town = sample_town()
+    seen = look(town.admin, town.corner, :address)
+    _ = town.admin.send(Server.call_sheet.correct(seen, :address("9 Elm St")))
+    tab = town.ann.open_tab("/pantries/{town.corner}")
+    tab.click("Confirm the phone number")
+    tab.type("Note for the team", "Ask for Rosa.")
+    tab.click("Add note")
+    expect tab.texts(css(".what"))
+      == ["ann left a note", "ann confirmed the phone number", "Admin corrected the address"]
+    expect tab.texts(css(".note")) == ["Ask for Rosa."] and tab.value("Note for the team") == ""
+    expect tab.texts(css("del")) == ["7 Market Sq"] and tab.texts(css("ins")) == ["9 Elm St"]
+  })
+}

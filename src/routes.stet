@@ -5,6 +5,7 @@ import ./account
 import ./account_mail
 import ./call_list
 import ./call_sheet
+import ./callers
 import ./directory
 import ./neighborhoods
 import ./pantries
@@ -25,6 +26,7 @@ pub fn add(edit router: backend.Router) {
   account.add_routes(edit router)
   call_list.add_routes(edit router)
   call_sheet.add_routes(edit router)
+  callers.add_routes(edit router)
   directory.add_routes(edit router)
   neighborhoods.add_routes(edit router)
   pantries.add_routes(edit router)

@@ -36,6 +36,8 @@ pub PantryIndexes is store.Indexes<Text, Pantry> {
   }
 }
 
+pub data Caller { user_id: Text, since: Moment }
+
 pub type State {
   pub periods: TrustPeriods = TrustPeriods {},
   pub time_zone: Text? = none,  // such as America/Chicago
@@ -48,6 +50,7 @@ pub type State {
 
   // By pantry id and then entry id, which puts a pantry's entries together, oldest first.
   pub history: store.Table<(Text, Text), Private<Entry>> = store.Table(),
+  pub callers: store.Table<Text, Caller> = store.Table(),  // by pantry id
 }
 
 pub State is store.Tables
@@ -77,7 +80,7 @@ pub State is saved_state.Stored {
   // This runs after every change, whichever mutation made it. If a rule is broken, nothing is
   // saved. `proved require` has `stet prove` show that no mutation can break one.
   fn rules(before: State, after: State, edit tx: saved_state.Tx) {
-    State { periods, time_zone, names, neighborhoods, pantries, history } = after
+    State { periods, time_zone, names, neighborhoods, pantries, history, callers } = after
     is_coordinator = tx.role >= Role.coordinator.rank()
 
     only_own_name = names.all_changes(before.names, (member_id, _, _) => member_id == tx.user_id)
@@ -147,6 +150,12 @@ pub State is saved_state.Stored {
       history.all_old_rows(before.history, _ => false),
     )
     proved require kept_history
+
+    kept_callers = tx.keeps_rule(
+      "nobody starts a call in someone else's name",
+      callers.all_new_values(before.callers, caller => caller.user_id, id => id == tx.user_id),
+    )
+    proved require kept_callers
   }
 
   // These are true of all the rows, and a new release tests them when it starts.

@@ -123,3 +123,10 @@ test "every change to a detail goes in the history, which is never rewritten" {
   expect broken_rule(:admin, db => db.history.remove(("grace", "1")))
     == "the history is never rewritten"
 }
+
+test "nobody starts a call in someone else's name" {
+  anns = Caller { user_id: "ann", since: noon }
+  expect broken_rule(:volunteer, "ann", db => db.callers.put("grace", anns)) is none
+  expect broken_rule(:admin, "bo", db => db.callers.put("grace", anns))
+    == "nobody starts a call in someone else's name"
+}

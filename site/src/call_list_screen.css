@@ -43,6 +43,7 @@
 .who a { font-size: 1.05rem; font-weight: 650; color: inherit; text-decoration: none }
 .call small, .go { color: var(--muted-foreground) }
 .questions { display: flex; flex-wrap: wrap; gap: 0.375rem }
+.on-the-line { color: var(--primary-text) }
 
 /* The whole row is the link. */
 .who a::after { content: ""; position: absolute; inset: 0 }

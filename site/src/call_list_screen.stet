@@ -77,7 +77,11 @@ view CallRow(call: ListedCall, place: Int) {
         verb = if clock.now < deadline { "Will be hidden" } else { "Hidden" }
         <span class="deadline">"{verb} {wording.day_from_now(deadline, clock.now)}"</span>
       }
-      if call.latest is some(entry) {
+      if call.line is :busy(name) {
+        <strong class="on-the-line">"{name} is calling now"</strong>
+      } else if call.line is :mine {
+        <strong class="on-the-line">"You're calling now"</strong>
+      } else if call.latest is some(entry) {
         <small>
           "{entry.name} {wording.event_text(entry.event)}, "
           <RelativeTime at={entry.at} is_past={true}/>

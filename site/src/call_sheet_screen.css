@@ -2,8 +2,6 @@ h1 { overflow-wrap: anywhere }
 
 .sheet { display: grid; grid-template-columns: minmax(0, 1fr); align-items: start; gap: 1rem }
 .details { display: grid; gap: 1rem; margin: 0; padding: 0; list-style: none }
-.dialer p { margin: 0 }
-.number { display: flex; align-items: center; gap: 0.625rem; font-size: 1.375rem; font-weight: 650 }
 
 @media (width >= 60rem) {
   .sheet { grid-template: auto 1fr / minmax(0, 1fr) 23rem }

@@ -1,9 +1,10 @@
 // The screen that a volunteer has open while they phone a pantry.
 import icons { Icon }
-import ../../share/details { dialed }
 import ../../src/call_sheet
 import ../../src/pantries { Visibility }
 import ./detail_card { DetailCard }
+import ./dialer { Dialer }
+import ./history_panel { HistoryPanel }
 import ./layout { Layout }
 
 view CallSheetScreen(id: Text) at "/pantries/{id}" in Layout {
@@ -16,19 +17,13 @@ view CallSheetScreen(id: Text) at "/pantries/{id}" in Layout {
   </header>
   <VisibilityNotice visibility={@sheet.visibility}/>
   <div class="sheet">
-    <div class="card stack dialer">
-      <a class="number" href="tel:{dialed(@sheet.phone)}">
-        <Icon name={icons.phone}/>{@sheet.phone}
-      </a>
-      <p class="muted">
-        "Read each detail out, and confirm only the ones that you've asked about."
-      </p>
-    </div>
+    <Dialer pantry_id={id} phone={@sheet.phone} line={@sheet.line}/>
     <ul class="details">
       for shown in @sheet.details key shown.seen.detail {
         <DetailCard shown={shown} is_locked={@sheet.visibility is :retired}/>
       }
     </ul>
+    <HistoryPanel pantry_id={id} entries={@sheet.history}/>
   </div>
 }
 
