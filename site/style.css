@@ -12,6 +12,7 @@
 .account-link { margin-inline-start: auto; text-decoration: none }
 main .alert { max-width: none }
 .compact { max-width: 34rem }
+.roomy { max-width: 46rem }
 
 .sign-in { width: 100%; max-width: 24rem; margin-inline: auto }
 .signed-out { visibility: hidden }

@@ -6,6 +6,7 @@ import ../share/details { Address, Phone }
 import ../share/freshness { Freshness }
 import ../share/hours { Hours, in_week_order }
 import ./access
+import ./neighborhoods { NamedNeighborhood }
 import ./pantry { Pantry, Tracked }
 import ./state { State }
 
@@ -56,8 +57,16 @@ export mutation add(
   id
 }
 
-export query profile(staff: Staff, db: State, id: Text) -> Profile {
-  access.pantry_to_manage(db, staff, id).profile
+pub data ListedPantry { profile: Profile, is_retired: Bool }
+
+export query get(staff: Staff, db: State, id: Text) -> ListedPantry {
+  Pantry { profile, is_retired, .. } = access.pantry_to_manage(db, staff, id)
+  ListedPantry { profile, is_retired }
+}
+
+// Anyone may see these, but asking as a coordinator keeps others off a form that they can't send.
+export query neighborhood_choices(_: Staff, db: State) -> List<NamedNeighborhood> {
+  neighborhoods.list(db)
 }
 
 export mutation set_profile(

@@ -53,7 +53,7 @@ test "two pantries can only share a name if they're in different neighborhoods" 
     taken = "That neighborhood already has a pantry called Grace."
     expect add_pantry(admin, "grace ", "Riverside") fails e and e.message == taken
 
-    was = admin.send(Server.pantries.profile(second))
+    was = admin.send(Server.pantries.get(second)).profile
     moved = Profile { ..was, neighborhood_id: neighborhood_id(admin, "Riverside") }
     expect admin.send(Server.pantries.set_profile(second, Edit.of(was, moved))) fails e
       and e.message == taken
@@ -64,7 +64,7 @@ test "a profile isn't saved over a newer one, or in a neighborhood that doesn't 
   play(() => {
     admin = signed_in("admin")
     id = add_pantry(admin, "Grace", "Riverside")
-    was = admin.send(Server.pantries.profile(id))
+    was = admin.send(Server.pantries.get(id)).profile
     nowhere = Edit.of(was, Profile { ..was, neighborhood_id: "nowhere" })
     expect admin.send(Server.pantries.set_profile(id, nowhere)) fails e and e.kind is :invalid
 

@@ -7,6 +7,8 @@ import ./call_list_screen
 import ./call_sheet_screen
 import ./directory_screen
 import ./neighborhoods_screen
+import ./pantries_screen
+import ./pantry_forms
 import ./people_screen
 import ./reset_screens
 import ./sign_in { SignInForm }
@@ -18,7 +20,9 @@ view ErrorPage(error: CallError) at else in Layout {
   if error.kind is :signed_out and not Server.session_ended {
     <SignInForm/>
   } else {
-    <h1>{error.message}</h1>
+    <h1>
+      if error.kind is :forbidden { "That's only for coordinators." } else { "{error.message}" }
+    </h1>
     <p><a href="/">"Go to the directory"</a></p>
   }
 }

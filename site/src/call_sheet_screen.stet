@@ -1,5 +1,6 @@
 // The screen that a volunteer has open while they phone a pantry.
 import icons { Icon }
+import ../../src/account
 import ../../src/call_sheet
 import ../../src/pantries { Visibility }
 import ./detail_card { DetailCard }
@@ -8,11 +9,15 @@ import ./history_panel { HistoryPanel }
 import ./layout { Layout }
 
 view CallSheetScreen(id: Text) at "/pantries/{id}" in Layout {
+  live me = await Server.account.profile()
   live sheet = await Server.call_sheet.get(id)
 
   <title>{@sheet.name}</title>
   <header>
     <hgroup><h1>{@sheet.name}</h1><p>{@sheet.neighborhood}</p></hgroup>
+    if @me.is_coordinator {
+      <a class="button ghost" href="/pantries/{id}/edit"><Icon name={icons.pencil}/>"Edit"</a>
+    }
     <a class="button" href="/calls"><Icon name={icons.arrow_left}/>"Back to the call list"</a>
   </header>
   <VisibilityNotice visibility={@sheet.visibility}/>

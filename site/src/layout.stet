@@ -39,24 +39,24 @@ pub view Layout(children: view()) {
 }
 
 view TeamLinks(me: Me) {
-  live section = router.segments().first() else ""
-
   <nav>
-    <a href="/" aria-current={if @section == "" { "page" }}>
-      <Icon name={icons.search}/>"Directory"
-    </a>
-    <a href="/calls" aria-current={if @section == "calls" { "page" }}>
-      <Icon name={icons.phone_call}/>"Calls"
-    </a>
+    <NavLink section="" icon={icons.search} label="Directory"/>
+    <NavLink section="calls" icon={icons.phone_call} label="Calls"/>
+    <NavLink section="pantries" icon={icons.store} label="Pantries"/>
     if me.is_coordinator {
-      <a href="/neighborhoods" aria-current={if @section == "neighborhoods" { "page" }}>
-        <Icon name={icons.map_pin}/>"Neighborhoods"
-      </a>
-      <a href="/people" aria-current={if @section == "people" { "page" }}>
-        <Icon name={icons.users}/>"People"
-      </a>
+      <NavLink section="neighborhoods" icon={icons.map_pin} label="Coverage"/>
+      <NavLink section="people" icon={icons.users} label="People"/>
     }
   </nav>
+}
+
+view NavLink(section: Str, icon: icons.Drawing, label: Str) {
+  live is_current = (router.segments().first() else "") == section
+  live address: Href = if section == "" { "/" } else { "/{section}" }
+
+  <a href={@address} aria-current={if @is_current { "page" }}>
+    <Icon name={icon}/>{label}
+  </a>
 }
 
 // An input and its label. If what's typed is refused, Stet puts the reason after the label, inside
