@@ -29,7 +29,7 @@ export query search(db: State, now: Now, neighborhood_id: Text?, day: Weekday?) 
 
   local_zone = if db.time_zone is some(name) { tzdata.load(name) } else { none }
   var listings = access.listings(db, neighborhood_id, now)
-    .filter(it => day is none or it.hours.value.any(opening => day == opening.day))
+    .filter(it => if day is some(chosen) { it.has_hours_on(chosen) } else { true })
     .map(it => Listing {
       ..it,
       status: if local_zone is some(local) {

@@ -26,6 +26,8 @@ pub data Listing {
   status: Status? = none,
 }
 
+pub fn Listing.has_hours_on(self, day: Weekday) -> Bool { @hours.value.any(it => it.day == day) }
+
 // Returns none for a pantry that visitors mustn't see.
 pub fn listing_for(
   id: Str,

@@ -1,7 +1,8 @@
 // The neighborhoods that a coordinator lists pantries under.
-import calls
+import calls { Edit, Seen }
 import unicode
-import server/backend { Staff, Tx }
+import server/backend { Now, Staff, Tx }
+import ../share/hours { Weekday }
 import ./access
 import ./state { Neighborhood, State }
 
@@ -15,12 +16,60 @@ export query list(db: State) -> List<NamedNeighborhood> by anyone {
     .sorted_by(neighborhood => unicode.name_key(neighborhood.name))
 }
 
+// `open_on` counts the shown pantries that have hours on each weekday, from Monday.
+pub data Coverage {
+  neighborhood: NamedNeighborhood,
+  shown: Int,
+  hidden: Int,
+  open_on: List<Int>,
+  may_remove: Bool,
+}
+
+export query coverage(_: Staff, db: State, now: Now) -> List<Coverage> {
+  list(db).map(neighborhood => {
+    shown = access.listings(db, neighborhood.id, now)
+    Coverage {
+      neighborhood,
+      shown: shown.size,
+      hidden: access.hidden_count(db, neighborhood.id, now),
+      open_on: Weekday.all.map(day => shown.count(it => it.has_hours_on(day))),
+      may_remove: is_empty(db, neighborhood.id),
+    }
+  })
+}
+
 export mutation add(_: Staff, edit db: State, edit tx: Tx, name: NeighborhoodName) -> Text {
   id = tx.new_id()
   check_name_is_free(db, id, name)
   db.neighborhoods.insert(id, Neighborhood { name })
   id
 }
+
+export mutation rename(
+  _: Staff,
+  edit db: State,
+  id: Text,
+  change: Edit<NamedNeighborhood>,
+) -> NamedNeighborhood {
+  saved = db.neighborhoods.get(id) else fail calls.not_found("That neighborhood has been removed.")
+  name = change.over(NamedNeighborhood { id, name: saved.name }).name
+  check_name_is_free(db, id, name)
+  db.neighborhoods.put(id, Neighborhood { name })
+  NamedNeighborhood { id, name }
+}
+
+export mutation remove(_: Staff, edit db: State, seen: Seen<NamedNeighborhood>) {
+  id = seen.value.id
+  saved = db.neighborhoods.get(id) else return
+  seen.check_unchanged(NamedNeighborhood { id, name: saved.name })
+  if not is_empty(db, id) {
+    fail calls.invalid("{saved.name} has pantries. Move them to another neighborhood first.")
+  }
+
+  db.neighborhoods.remove(id)
+}
+
+fn is_empty(db: State, id: Str) -> Bool { db.pantries.count_by(it => it.neighborhood, id) == 0 }
 
 fn check_name_is_free(db: State, id: Str, name: Str) {
   (holder_id, holder) = db.neighborhoods.find(it => it.name, unicode.name_key(name)) else return
