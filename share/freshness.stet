@@ -28,7 +28,10 @@ pub data Trust { freshness: Freshness, confirmed_at: Moment? = none, deadline: M
 // It would otherwise stay fresh for as long as the clock was out.
 const clock_tolerance = 1h
 
-// A detail is aging for the last third of its period, and has expired from its deadline on.
+// A detail is aging for the last third of its period.
+pub fn fresh_for(days: Days) -> Duration { 24h * days * 2 / 3 }
+
+// A detail has expired from the very moment of its deadline.
 pub fn Standing.trust(self, days: Days, now: Moment) -> Trust {
   claim result.freshness.is_trustworthy()
     == (self is :confirmed(at) and at <= now + 1h and now < at + 24h * days)
@@ -37,11 +40,10 @@ pub fn Standing.trust(self, days: Days, now: Moment) -> Trust {
 
   match self {
     :confirmed(at) if at <= now + clock_tolerance => {
-      period = 24h * days
-      deadline = at + period
+      deadline = at + 24h * days
       freshness: Freshness = if now >= deadline {
         :expired
-      } else if now >= at + period * 2 / 3 {
+      } else if now >= at + fresh_for(days) {
         :aging
       } else {
         :fresh

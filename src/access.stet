@@ -49,6 +49,10 @@ pub fn pantry(db: State, _volunteer: User, id: Str) -> Pantry { saved_pantry(db,
 
 pub fn caller(db: State, _volunteer: User, pantry_id: Str) -> Caller? { db.callers.get(pantry_id) }
 
+pub fn pantries_to_manage(db: State, _coordinator: Staff) -> List<Pantry> {
+  db.pantries.all().values()
+}
+
 pub fn pantry_to_manage(db: State, _coordinator: Staff, id: Str) -> Pantry { saved_pantry(db, id) }
 
 fn saved_pantry(db: State, id: Str) -> Pantry {

@@ -1,8 +1,9 @@
 // The directory's settings, which a coordinator chooses.
 import calls { Edit }
 import tzdata
-import server/backend { Staff }
+import server/backend { Now, Staff }
 import ../share/freshness { Days, TrustPeriods }
+import ./access
 import ./state { State }
 
 pub data Policy { hours: Days, address: Days, phone: Days, time_zone: Text? }
@@ -13,6 +14,18 @@ fn Policy.new(db: State) -> Policy {
 }
 
 export query get(_: Staff, db: State) -> Policy { Policy(db) }
+
+export query time_zones(_: Staff) -> List<Text> { tzdata.names() }
+
+pub data Effect { shown: Int, would_show: Int }
+
+export query effect_of(staff: Staff, db: State, now: Now, hours: Days, address: Days) -> Effect {
+  (pantries, proposed) = (access.pantries_to_manage(db, staff), TrustPeriods { hours, address })
+  Effect {
+    shown: pantries.count(it => it.is_trustworthy(db.periods, now)),
+    would_show: pantries.count(it => it.is_trustworthy(proposed, now)),
+  }
+}
 
 export mutation set(_: Staff, edit db: State, change: Edit<Policy>) -> Policy {
   policy = change.over(Policy(db))

@@ -10,6 +10,7 @@ import ./neighborhoods_screen
 import ./pantries_screen
 import ./pantry_forms
 import ./people_screen
+import ./policy_screen
 import ./reset_screens
 import ./sign_in { SignInForm }
 

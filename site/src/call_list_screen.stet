@@ -1,10 +1,12 @@
 // The calls to make, in the server's order, under a heading for each reason.
 import icons { Icon }
 import widgets/relative_time { RelativeTime }
+import ../../src/account
 import ../../src/call_list { ListedCall, Reason }
 import ./clock
 import ./freshness_badge { FreshnessBadge }
 import ./layout { Layout }
+import ./policy_screen { TimeZoneReminder }
 import ./wording
 
 table heading_for(reason: Reason) -> Str {
@@ -24,6 +26,7 @@ table explanation_for(reason: Reason) -> Str {
 }
 
 view CallListScreen() at "/calls" in Layout {
+  live me = await Server.account.profile()
   live all = await Server.call_list.get()
   live due_count = @all.count(call => call.reason is not :up_to_date)
 
@@ -36,8 +39,14 @@ view CallListScreen() at "/calls" in Layout {
       }
     </hgroup>
   </header>
+  if @me.is_coordinator { <TimeZoneReminder/> }
   if @all.is_empty() {
-    <p class="empty">"There's nobody to call until a coordinator lists a pantry."</p>
+    <div class="empty">
+      <p>"There's nobody to call until a coordinator lists a pantry."</p>
+      if @me.is_coordinator {
+        <a class="button primary" href="/new-pantry">"List a pantry"</a>
+      }
+    </div>
   } else if @due_count == 0 {
     <p class="empty"><Icon name={icons.party_popper}/>"Every pantry is up to date. Thank you!"</p>
   }

@@ -46,6 +46,7 @@ view TeamLinks(me: Me) {
     if me.is_coordinator {
       <NavLink section="neighborhoods" icon={icons.map_pin} label="Coverage"/>
       <NavLink section="people" icon={icons.users} label="People"/>
+      <NavLink section="settings" icon={icons.settings} label="Settings"/>
     }
   </nav>
 }
