@@ -11,7 +11,7 @@ The brief leaves these open. Each has the answer that the app gives today.
 ## Rules that must always hold
 
 ### Who may do what
-- A **visitor** needs no account. They can search the directory, and can't change a listing.
+- A **visitor** needs no account. They can search the directory and report that a detail is wrong, but can't change a listing.
 - A **volunteer** can also see every pantry, the call list and the history of calls. They can confirm a detail, correct it or mark it as doubtful.
 - A **coordinator** can also list pantries and take them off, manage neighborhoods, set the trust periods, and invite or disable volunteers.
 - An **admin** is a coordinator who also gives out roles.

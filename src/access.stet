@@ -4,6 +4,7 @@
 import calls
 import server/backend { Staff, User }
 import server/private_rows
+import ../share/details { Detail }
 import ./history { Entry, team }
 import ./listing { Listing, listing_for }
 import ./pantry { Pantry }
@@ -27,6 +28,10 @@ pub fn listings(db: State, neighborhood_id: Text?, now: Moment) -> List<Listing>
     })
 }
 
+pub fn is_shown(db: State, id: Str, now: Moment) -> Bool {
+  db.pantries.get(id) is some(saved) and saved.is_trustworthy(db.periods, now)
+}
+
 // This is all that a visitor may know about the others.
 pub fn hidden_count(db: State, neighborhood_id: Text?, now: Moment) -> Int {
   db.pantries.all()
@@ -46,6 +51,8 @@ pub fn all_pantries(db: State, _volunteer: User) -> List<(Text, Pantry)> {
 }
 
 pub fn pantry(db: State, _volunteer: User, id: Str) -> Pantry { saved_pantry(db, id) }
+
+pub fn reports(db: State, _volunteer: User) -> Map<Text, List<Detail>> { db.reports.all().to_map() }
 
 pub fn caller(db: State, _volunteer: User, pantry_id: Str) -> Caller? { db.callers.get(pantry_id) }
 

@@ -37,12 +37,13 @@ test "only a coordinator can tell what a volunteer's email address is" with scen
 const refused_to_visitors = """
   /_calls/* except /_calls/session /_calls/sign_out /_calls/reset/* /_calls/account/me
   /_calls/account/join /_calls/account/sign_in /_calls/neighborhoods/list /_calls/directory/*
+  /_calls/reports/add
   """
 
 const refused_to_volunteers = """
   /_calls/* except /_calls/session /_calls/sign_out /_calls/reset/* /_calls/account/*
   /_calls/neighborhoods/list /_calls/pantries/list /_calls/directory/*
-  /_calls/call_list/* /_calls/call_sheet/* /_calls/callers/*
+  /_calls/call_list/* /_calls/call_sheet/* /_calls/callers/* /_calls/reports/add
   """
 
 const refused_to_coordinators = """

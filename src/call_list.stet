@@ -22,25 +22,29 @@ pub data ListedCall {
   is_last: Bool,
   shown_until: Moment?,
   questions: List<Question>,  // the details that aren't fresh
+  reported: List<Detail>,
   latest: SheetEntry?,
 }
 
 export query get(user: User, db: State, now: Now) -> List<ListedCall> {
-  call_order.in_order(access.all_pantries(db, user), db.periods, now).map(call => ListedCall {
-    id: call.id,
-    name: call.pantry.profile.name,
-    neighborhood: access.neighborhood_name(db, call.pantry.profile.neighborhood_id),
-    phone: call.pantry.phone.value,
-    line: callers.line_to(db, user, call.id, now),
-    reason: call.reason,
-    is_last: call.is_last,
-    shown_until: call.pantry.shown_until(db.periods, now),
-    questions: Detail.all
-      .map(detail => Question {
-        detail,
-        freshness: call.pantry.trust(detail, db.periods, now).freshness,
-      })
-      .filter(question => question.freshness is not :fresh),
-    latest: call_sheet.newest_entries(db, user, call.id, 1).first(),
-  })
+  reports = access.reports(db, user)
+  call_order.in_order(access.all_pantries(db, user), reports.keys(), db.periods, now)
+    .map(call => ListedCall {
+      id: call.id,
+      name: call.pantry.profile.name,
+      neighborhood: access.neighborhood_name(db, call.pantry.profile.neighborhood_id),
+      phone: call.pantry.phone.value,
+      line: callers.line_to(db, user, call.id, now),
+      reason: call.reason,
+      is_last: call.is_last,
+      shown_until: call.pantry.shown_until(db.periods, now),
+      questions: Detail.all
+        .map(detail => Question {
+          detail,
+          freshness: call.pantry.trust(detail, db.periods, now).freshness,
+        })
+        .filter(question => question.freshness is not :fresh),
+      reported: reports.get(call.id) else [],
+      latest: call_sheet.newest_entries(db, user, call.id, 1).first(),
+    })
 }

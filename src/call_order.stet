@@ -5,19 +5,25 @@ import ../share/freshness { TrustPeriods }
 import ./pantry { Pantry }
 
 // Why a pantry needs a call, with the most pressing reason first.
-pub type Reason = last_trustworthy | neighborhood_has_none | hidden | aging | up_to_date
+pub type Reason = last_trustworthy | neighborhood_has_none | reported | hidden | aging | up_to_date
 
 // `is_last` says that it's its neighborhood's only trustworthy pantry, whether or not it's due.
 pub data Call { id: Text, pantry: Pantry, reason: Reason, is_last: Bool }
 
 // Orders every pantry that hasn't been taken off the directory.
-pub fn in_order(pantries: [(Text, Pantry)], periods: TrustPeriods, now: Moment) -> List<Call> {
+pub fn in_order(
+  pantries: [(Text, Pantry)],
+  reported_ids: [Text],
+  periods: TrustPeriods,
+  now: Moment,
+) -> List<Call> {
   claim every (id, pantry) in pantries {
     pantry.is_retired or any call in result { call.id == id and call.pantry == pantry }
   }
 
   claim every call in result {
-    (call.reason is :up_to_date) == is_all_fresh(call.pantry, periods, now)
+    (call.reason is :up_to_date)
+      == (is_all_fresh(call.pantry, periods, now) and not reported_ids.has(call.id))
   }
 
   claim every call in result {
@@ -40,32 +46,40 @@ pub fn in_order(pantries: [(Text, Pantry)], periods: TrustPeriods, now: Moment) 
     .filter(((_, pantry)) => not pantry.is_retired)
     .map(((id, pantry)) => {
       nearby = served.count(it => it == pantry.profile.neighborhood_id)
-      is_trustworthy = pantry.is_trustworthy(periods, now)
-      is_due = Detail.all.any(detail => pantry.trust(detail, periods, now).freshness is not :fresh)
-      Call {
-        id,
-        pantry,
-        reason: reason_for(is_due, is_trustworthy, nearby),
-        is_last: is_trustworthy and nearby == 1,
-      }
+      call_to(id, pantry, nearby, reported_ids.has(id), periods, now)
     })
-    .sorted_by(
-      call => (
-        Int(call.reason),
-        not call.is_last,
-        call.pantry.shown_until(periods, now) else Moment.epoch(),
-        unicode.name_key(call.pantry.profile.name),
-      )
-    )
+    .sorted_by(call => {
+      deadline = call.pantry.shown_until(periods, now) else Moment.epoch()
+      (Int(call.reason), not call.is_last, deadline, unicode.name_key(call.pantry.profile.name))
+    })
 }
 
 // `nearby` is how many trustworthy pantries its neighborhood has, counting itself.
-table reason_for(is_due: Bool, is_trustworthy: Bool, nearby: Int) -> Reason {
-  false | _     | _ => :up_to_date
-  true  | true  | 1 => :last_trustworthy
-  true  | true  | _ => :aging
-  true  | false | 0 => :neighborhood_has_none
-  true  | false | _ => :hidden
+fn call_to(
+  id: Str,
+  pantry: Pantry,
+  nearby: Int,
+  is_reported: Bool,
+  periods: TrustPeriods,
+  now: Moment,
+) -> Call {
+  is_trustworthy = pantry.is_trustworthy(periods, now)
+  is_fresh = Detail.all.all(detail => pantry.trust(detail, periods, now).freshness is :fresh)
+  Call {
+    id,
+    pantry,
+    reason: reason_for(is_fresh, is_reported, is_trustworthy, nearby),
+    is_last: is_trustworthy and nearby == 1,
+  }
+}
+
+table reason_for(is_fresh: Bool, is_reported: Bool, is_trustworthy: Bool, nearby: Int) -> Reason {
+  true | false | _     | _ => :up_to_date
+  _    | _     | true  | 1 => :last_trustworthy
+  _    | _     | false | 0 => :neighborhood_has_none
+  _    | true  | true  | _ => :reported
+  _    | _     | false | _ => :hidden
+  _    | _     | true  | _ => :aging
 }
 
 spec fn is_all_fresh(pantry: Pantry, periods: TrustPeriods, now: Moment) -> Bool {

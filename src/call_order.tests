@@ -7,8 +7,8 @@ fn aged(name: PantryName, neighborhood: Str, hours_age: Int) -> (Text, Pantry) {
   (name, pantry)
 }
 
-fn order_of(pantries: [(Text, Pantry)]) -> List<Text> {
-  in_order(pantries, TrustPeriods {}, noon).map(call => "{call.id}: {call.reason.name}")
+fn order_of(pantries: [(Text, Pantry)], reported: [Text] = []) -> List<Text> {
+  in_order(pantries, reported, TrustPeriods {}, noon).map(call => "{call.id}: {call.reason.name}")
 }
 
 test "a neighborhood's last trustworthy pantry comes before any that's more overdue" {
@@ -45,6 +45,11 @@ test "a lapsed phone number is reason enough for a call" {
   var pantry = aged("Quiet", "east", 1)
   pantry.1.phone.standing = days_ago(90)
   expect order_of([pantry]) == ["Quiet: last_trustworthy"]
+}
+
+test "a report doesn't put a pantry ahead of a neighborhood's last" {
+  pantries = [aged("A", "east", 1), aged("B", "east", 29), aged("C", "west", 1)]
+  expect order_of(pantries, ["A", "C"]) == ["C: last_trustworthy", "A: reported", "B: aging"]
 }
 
 test "ties go by name" {

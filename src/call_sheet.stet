@@ -9,6 +9,7 @@ import ./account
 import ./callers { Line }
 import ./history
 import ./pantry { Finding }
+import ./reports
 import ./state { State }
 
 pub type CallNote = history.CallNote
@@ -18,7 +19,13 @@ pub type Event = history.Event
 pub data SeenDetail { pantry_id: Text, detail: Detail, revision: Int }
 
 // `checked_by` is whoever last confirmed, corrected or doubted it, if that's in the history shown.
-pub data SheetDetail { seen: SeenDetail, value: Value, trust: Trust, checked_by: Text? }
+pub data SheetDetail {
+  seen: SeenDetail,
+  value: Value,
+  trust: Trust,
+  checked_by: Text?,
+  is_reported: Bool,
+}
 
 pub data SheetEntry { key id: Text, at: Moment, name: Text, event: Event }
 
@@ -37,6 +44,7 @@ const entries_shown = 100
 export query get(user: User, db: State, now: Now, id: Text) -> Sheet {
   saved = access.pantry(db, user, id)
   entries = newest_entries(db, user, id, entries_shown)
+  reported = access.reports(db, user).get(id) else []
   Sheet {
     name: saved.profile.name,
     neighborhood: access.neighborhood_name(db, saved.profile.neighborhood_id),
@@ -48,6 +56,7 @@ export query get(user: User, db: State, now: Now, id: Text) -> Sheet {
       value: saved.detail(detail).value,
       trust: saved.trust(detail, db.periods, now),
       checked_by: entries.first_where(it => it.event.is_about(detail))?.name,
+      is_reported: reported.has(detail),
     }),
     history: entries,
   }
@@ -117,6 +126,7 @@ fn record(
   saved.record(finding, seen.revision, tx.now)
   db.pantries.put(seen.pantry_id, saved)
   db.log(edit tx, seen.pantry_id, event)
+  reports.answer(edit db, seen.pantry_id, seen.detail)
   SeenDetail { ..seen, revision: saved.detail(seen.detail).revision }
 }
 

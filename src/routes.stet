@@ -11,6 +11,7 @@ import ./neighborhoods
 import ./pantries
 import ./people
 import ./policy
+import ./reports
 import ./reset
 import ./state { database }
 
@@ -32,6 +33,7 @@ pub fn add(edit router: backend.Router) {
   pantries.add_routes(edit router)
   people.add_routes(edit router)
   policy.add_routes(edit router)
+  reports.add_routes(edit router)
   reset.add_routes(edit router)
   backend.add_sign_out(edit router, database)
   router.background(() => account_mail.send_codes(database))

@@ -5,6 +5,7 @@ import server/members
 import server/private_rows { Private }
 import server/saved_state
 import server/store
+import ../share/details { Detail }
 import ../share/freshness { TrustPeriods }
 import ./history { Entry, Event, team }
 import ./pantry { Pantry }
@@ -51,6 +52,9 @@ pub type State {
   // By pantry id and then entry id, which puts a pantry's entries together, oldest first.
   pub history: store.Table<(Text, Text), Private<Entry>> = store.Table(),
   pub callers: store.Table<Text, Caller> = store.Table(),  // by pantry id
+
+  // The details that visitors have said are wrong, by pantry id.
+  pub reports: store.Table<Text, List<Detail>> = store.Table(),
 }
 
 pub State is store.Tables
@@ -80,7 +84,8 @@ pub State is saved_state.Stored {
   // This runs after every change, whichever mutation made it. If a rule is broken, nothing is
   // saved. `proved require` has `stet prove` show that no mutation can break one.
   fn rules(before: State, after: State, edit tx: saved_state.Tx) {
-    State { periods, time_zone, names, neighborhoods, pantries, history, callers } = after
+    State { periods, time_zone, names, neighborhoods, pantries, history, callers, reports: _ } =
+      after
     is_coordinator = tx.role >= Role.coordinator.rank()
 
     only_own_name = names.all_changes(before.names, (member_id, _, _) => member_id == tx.user_id)

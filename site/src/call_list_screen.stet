@@ -12,6 +12,7 @@ import ./wording
 table heading_for(reason: Reason) -> Str {
   :last_trustworthy      => "Last trustworthy pantry in its neighborhood"
   :neighborhood_has_none => "Neighborhood has nothing to show"
+  :reported              => "Reported by a visitor"
   :hidden                => "Hidden from visitors"
   :aging                 => "Due for a check"
   :up_to_date            => "Up to date"
@@ -20,6 +21,7 @@ table heading_for(reason: Reason) -> Str {
 table explanation_for(reason: Reason) -> Str {
   :last_trustworthy      => "If one of these lapses, we have nowhere nearby to send people."
   :neighborhood_has_none => "One call could put the neighborhood back in the directory."
+  :reported              => "We may be sending people to these for nothing."
   :hidden                => "Each comes back once its hours and address are confirmed."
   :aging                 => "Visitors still see these, with a caution or no phone number."
   :up_to_date            => "These need no call yet."
@@ -77,6 +79,7 @@ view CallRow(call: ListedCall, place: Int) {
       for question in call.questions {
         <FreshnessBadge freshness={question.freshness} subject={question.detail.label}/>
       }
+      for detail in call.reported { <span class="badge danger">"{detail.label} reported"</span> }
       if call.is_last and call.reason is :up_to_date {
         <span class="badge">"Last in {call.neighborhood}"</span>
       }

@@ -20,15 +20,18 @@ pub view DetailCard(shown: SheetDetail, is_locked: Bool) {
   // someone else has changed it. `calls.deciding_on` wouldn't do, since that forgets a change after
   // ten minutes, and a volunteer can be on hold for longer.
   var seen = shown.seen
+
+  // allow(unchecked-edit): a refresh doesn't change `seen`, and only the volunteer's own press does.
+  live decision = Seen.of(@seen)
   var is_correcting = false
 
   fn confirm() {
-    await Server.call_sheet.confirm(Seen.of(@seen))
+    await Server.call_sheet.confirm(@decision)
     toasts.show("{@detail.label} confirmed", kind: :success)
   }
 
   fn correct(value: Value) {
-    @seen = await Server.call_sheet.correct(Seen.of(@seen), value)
+    @seen = await Server.call_sheet.correct(@decision, value)
     @is_correcting = false
     toasts.show("{@detail.label} saved and confirmed", kind: :success)
   }
@@ -41,7 +44,7 @@ pub view DetailCard(shown: SheetDetail, is_locked: Bool) {
       accept: "Mark as doubtful",
       is_destructive: true,
     ) {
-      @seen = await Server.call_sheet.doubt(Seen.of(@seen))
+      @seen = await Server.call_sheet.doubt(@decision)
     }
   }
 
@@ -52,6 +55,9 @@ pub view DetailCard(shown: SheetDetail, is_locked: Bool) {
     </div>
     <div class="value"><ValueText value={shown.value}/></div>
     <p class="trust muted">{trust_text(shown, clock.now)}</p>
+    if shown.is_reported {
+      <p class="alert danger">"A visitor says that this is wrong."</p>
+    }
     if shown.seen.revision > @seen.revision {
       <div class="alert warning changed" role="alert">
         <p>"This has changed since you opened the pantry. Go by what it says now."</p>

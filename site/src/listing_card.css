@@ -20,9 +20,11 @@
 .caution :global(svg) { flex: none; margin-top: 0.15rem }
 
 .visitor-note {
-  margin-top: auto;
   padding-top: 0.75rem;
   border-top: 1px solid var(--border);
   font-size: 0.9rem;
   white-space: pre-line;
 }
+
+.report { align-self: end; margin-block: auto -0.5rem; margin-inline-end: -0.5rem }
+.report > :global(button) { color: var(--muted-foreground) }

@@ -6,6 +6,7 @@ import ../../share/hours { Weekday }
 import ../../src/directory { Door, Listing }
 import ./clock
 import ./hours_list { HoursList }
+import ./report_menu { ReportMenu }
 import ./wording
 
 pub view ListingCard(listing: Listing, chosen_day: Weekday?) {
@@ -45,6 +46,9 @@ pub view ListingCard(listing: Listing, chosen_day: Weekday?) {
       }
     </Line>
     if not listing.visitor_note.is_blank() { <p class="visitor-note">{listing.visitor_note}</p> }
+    <div class="report">
+      <ReportMenu pantry_id={listing.id} name={listing.name} has_phone={@phone is not none}/>
+    </div>
   </li>
 }
 

@@ -50,7 +50,8 @@ view PeriodField(label: Str, edit days: Draft<Days>, lapse: Str) {
       <label>
         {label}
         <span class="input">
-          <input aria-label={label} inputmode="numeric" value={edit @days} required/><span>"days"</span>
+          <input aria-label={label} inputmode="numeric" value={edit @days} required/>
+          <span>"days"</span>
         </span>
       </label>
     </div>

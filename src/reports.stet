@@ -1,0 +1,23 @@
+// A visitor who finds a locked door or a dead line can say so. Anyone could send such a report, so
+// it only asks the volunteers for a call, and changes nothing that other visitors see.
+import calls
+import server/backend { Now }
+import ../share/details { Detail }
+import ./access
+import ./state { State }
+
+// Reporting a detail twice is the same as reporting it once, so strangers can't fill the table.
+export mutation add(edit db: State, now: Now, pantry_id: Text, detail: Detail) by anyone {
+  if not access.is_shown(db, pantry_id, now) {
+    fail calls.not_found("That pantry is no longer in the directory.")
+  }
+
+  reported = db.reports.get(pantry_id) else []
+  if not reported.has(detail) { db.reports.put(pantry_id, reported + [detail]) }
+}
+
+// Whatever a volunteer finds out about a detail answers the reports of it.
+pub fn answer(edit db: State, pantry_id: Str, detail: Detail) {
+  left = (db.reports.get(pantry_id) else return).filter(it => it != detail)
+  if left.is_empty() { db.reports.remove(pantry_id) } else { db.reports.put(pantry_id, left) }
+}

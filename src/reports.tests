@@ -1,0 +1,55 @@
+import test_tabs { css, open_tab }
+import server/scenarios { anonymous }
+import ./call_list
+import ./call_sheet { confirm_details }
+import ./directory
+import ./main { play }
+import ./town { sample_town }
+
+with scenarios
+
+test "a visitor's report puts a fresh pantry on the call list, until that detail is checked"
+    with test_tabs {
+  play(() => {
+    (town, visitor) = (sample_town(), open_tab("/", browser: "visitor"))
+    visitor.click("Something wrong with Canal Street?")
+    visitor.click("It wasn't open at these hours")
+    expect visitor.is_visible("Thank you. A volunteer will check the hours.")
+
+    tab = town.ann.open_tab("/calls")
+    expect tab.texts(css(".who a"))
+      == ["Bethel Church", "Corner Cupboard", "Canal Street", "Mill Road", "Grace Kitchen"]
+    expect tab.texts(css(".group-reported .badge")) == ["Hours reported"]
+
+    tab.click("Canal Street")
+    tab.click("Confirm the address")
+    expect tab.has_text(css(".detail-hours"), "A visitor says that this is wrong.")
+    tab.click("Confirm the hours")
+    tab.click("Back to the call list")
+    expect tab.texts(css(".group-up_to_date .who a")) == ["Canal Street"]
+  })
+}
+
+test "reports change nothing that visitors see, and don't pile up" {
+  play(() => {
+    (town, search) = (sample_town(), Server.directory.search(none, none))
+    before = anonymous().send(search)
+    for detail in Detail.all[..] + Detail.all {
+      anonymous().send(Server.reports.add(town.canal, detail))
+    }
+
+    expect anonymous().send(search) == before
+
+    confirm_details(town.ann, town.canal, [:address])
+    listed = town.ann.send(Server.call_list.get()).first_where(it => it.id == town.canal) else never
+    expect listed.reported == [:hours, :phone]
+  })
+}
+
+test "a report of a hidden pantry is answered as if there were no such pantry" {
+  play(() => {
+    id = each(sample_town().mill, "nothing")
+    expect anonymous().send(Server.reports.add(id, :hours)) fails e
+      and e.message == "That pantry is no longer in the directory."
+  })
+}
