@@ -2,5 +2,4 @@
 .detail h2, .detail p { margin: 0 }
 .value { max-width: 28rem; font-size: 1.125rem }
 .trust { font-size: 0.85rem }
-.detail form { max-width: none; padding-top: 0.875rem; border-top: 1px solid var(--border) }
 .changed { display: flex; flex-wrap: wrap; align-items: center; justify-content: space-between; gap: 0.5rem }

@@ -3,14 +3,12 @@ import calls { Seen }
 import icons { Icon }
 import widgets/dialog
 import widgets/toasts
-import ../../share/details { Address, Detail, Phone, Value }
-import ../../share/hours { Hours }
-import ../../src/call_sheet { SheetDetail }
+import ../../share/details { Detail, Value }
+import ../../src/call_sheet { SeenDetail, SheetDetail }
 import ./clock
+import ./correction_form { CorrectionForm }
 import ./freshness_badge { FreshnessBadge }
-import ./hours_fields { HoursFields }
 import ./hours_list { HoursList }
-import ./layout { Field }
 import ./wording
 
 pub view DetailCard(shown: SheetDetail, is_locked: Bool) {
@@ -30,8 +28,8 @@ pub view DetailCard(shown: SheetDetail, is_locked: Bool) {
     toasts.show("{@detail.label} confirmed", kind: :success)
   }
 
-  fn correct(value: Value) {
-    @seen = await Server.call_sheet.correct(@decision, value)
+  fn corrected(saved: SeenDetail) {
+    @seen = saved
     @is_correcting = false
     toasts.show("{@detail.label} saved and confirmed", kind: :success)
   }
@@ -70,9 +68,10 @@ pub view DetailCard(shown: SheetDetail, is_locked: Bool) {
       </div>
     }
     if @is_correcting {
-      <Correction
+      <CorrectionForm
+        seen={@decision}
         current={shown.value}
-        on.save={await correct(value)}
+        on.save={corrected(value)}
         on.cancel={@is_correcting = false}
       />
     } else if not is_locked {
@@ -121,43 +120,4 @@ pub view ValueText(value: Value) {
     :address(address) => "{address}"
     :phone(phone) => "{phone}"
   }
-}
-
-view Correction(current: Value, on.save: Value, on.cancel) {
-  fn save_hours(hours: Hours) { await on.save(:hours(hours)) }
-  fn save_address(address: Address) { await on.save(:address(address)) }
-  fn save_phone(phone: Phone) { await on.save(:phone(phone)) }
-
-  <form
-    on.submit={match current {
-      :hours(_) => await save_hours(form)
-      :address(_) => await save_address(form)
-      :phone(_) => await save_phone(form)
-    }}
-  >
-    match current {
-      :hours(hours) => <HoursFields start={hours}/>
-      :address(address) => <Field
-        label="New address"
-        name="address"
-        value={address}
-        required
-        autofocus
-        autocomplete="off"
-      />
-      :phone(phone) => <Field
-        label="New phone number"
-        name="phone"
-        type="tel"
-        value={phone}
-        required
-        autofocus
-        autocomplete="off"
-      />
-    }
-    <div class="row">
-      <button class="primary">"Save and confirm"</button>
-      <button type="button" on.click={on.cancel()}>"Cancel"</button>
-    </div>
-  </form>
 }
