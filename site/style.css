@@ -8,11 +8,14 @@
   --font-heading: "Iowan Old Style", Charter, Georgia, "DejaVu Serif", serif;
 }
 
-.brand { font-family: var(--font-heading); font-size: 1.15rem }
+.brand { font-family: var(--font-heading); font-size: 1.15rem; white-space: nowrap }
 .account-link { margin-inline-start: auto; text-decoration: none }
 main .alert { max-width: none }
 .compact { max-width: 34rem }
 .roomy { max-width: 46rem }
+
+/* A coordinator's six links only fit across a tablet without their icons. */
+@media (48rem <= width < 60rem) { .shell > header nav svg { display: none } }
 
 .sign-in { width: 100%; max-width: 24rem; margin-inline: auto }
 .signed-out { visibility: hidden }

@@ -31,8 +31,11 @@ test "neither a volunteer nor a visitor can add a neighborhood" {
 test "coverage counts only the pantries that visitors can see, day by day" with test_tabs {
   play(() => {
     tab = sample_town().admin.open_tab("/neighborhoods")
-    expect tab.texts(css("tbody td")).chunks(11).map(cells => cells[..10].join(" "))
-      == ["Hilltop 1 0 0 0 1 0 0 1 0", "Old Town 0 1 0 0 0 0 0 0 0", "Riverside 2 1 1 1 0 0 1 0 0"]
+    expect tab.texts(css("tbody td")).chunks(5).map(cells => cells[..4].join(", ")) == [
+      "Hilltop, 1, 0, Mon 0 Tue 0 Wed 1 Thu 0 Fri 0 Sat 1 Sun 0",
+      "Old Town, 0, 1, Mon 0 Tue 0 Wed 0 Thu 0 Fri 0 Sat 0 Sun 0",
+      "Riverside, 2, 1, Mon 1 Tue 1 Wed 0 Thu 0 Fri 1 Sat 0 Sun 0",
+    ]
   })
 }
 

@@ -88,7 +88,7 @@ pub view DetailCard(shown: SheetDetail, is_locked: Bool) {
         </button>
         if shown.trust.freshness is not :doubtful {
           <button
-            class="ghost end"
+            class="ghost small end"
             aria-label="Mark the {@detail.noun} as doubtful"
             on.click={await doubt()}
           >

@@ -51,22 +51,28 @@ view RowFields(row: Row, number: Int, is_only: Bool, on.remove) {
       for day in Weekday.all { <option value={day.name}>{day.label}</option> }
     </select>
     <div>
-      <input
-        type="time"
-        name="hours[{row.id}].opens"
-        aria-label="Opens {number}"
-        value={row.start?.opens}
-        required
-      />
+      <span class="input">
+        <span>"from"</span>
+        <input
+          type="time"
+          name="hours[{row.id}].opens"
+          aria-label="Opens {number}"
+          value={row.start?.opens}
+          required
+        />
+      </span>
     </div>
     <div>
-      <input
-        type="time"
-        name="hours[{row.id}].closes"
-        aria-label="Closes {number}"
-        value={row.start?.closes}
-        required
-      />
+      <span class="input">
+        <span>"to"</span>
+        <input
+          type="time"
+          name="hours[{row.id}].closes"
+          aria-label="Closes {number}"
+          value={row.start?.closes}
+          required
+        />
+      </span>
     </div>
     <button
       type="button"

@@ -18,39 +18,30 @@ fn row_for(coverage: Coverage) -> Row {
   Row { id: neighborhood.id, name: neighborhood.name, shown, hidden, open_on, may_remove }
 }
 
-fn columns() -> List<data_table.Column> {
-  [
+view NeighborhoodsScreen() at "/neighborhoods" in Layout {
+  live all = await Server.neighborhoods.coverage()
+  live columns = [
     column("name", "Neighborhood", cell_class: "wrap"),
     column("shown", "Shown"),
     column("hidden", "Hidden"),
+    column("week", "By weekday", width: 400, has_data: false),
+    data_table.actions_column("Actions", width: 96),
   ]
-    + Weekday.all.map(day => column(day.name, day.short_label, has_data: false))
-    + [data_table.actions_column("Actions", width: 96)]
-}
-
-view NeighborhoodsScreen() at "/neighborhoods" in Layout {
-  live all = await Server.neighborhoods.coverage()
-  live table = data_table.table(@all.map(row_for), row => row.id, columns(), is_paged: false)
+  live table = data_table.table(@all.map(row_for), row => row.id, @columns, is_paged: false)
   var renaming_id: Text? = none
 
   <title>"Coverage"</title>
   <header>
     <hgroup>
-      <h1>"Coverage"</h1>
+      <h1>"Neighborhood coverage"</h1>
       <p>"How many pantries a visitor finds in each neighborhood, on each day of the week"</p>
     </hgroup>
   </header>
   <NewNeighborhoodForm/>
-  <data_table.Table
-    table={@table}
-    label="Coverage"
-    cards={false}
-    empty="Add the first neighborhood above."
-  >
+  <data_table.Table table={@table} label="Coverage" empty="Add the first neighborhood above.">
     view cell(row, field) {
-      if Weekday.from_name(field) is some(day) {
-        count = row.open_on[Int(day)]
-        <span class="count" class.one={count == 1} class.several={count > 1}>"{count}"</span>
+      if field == "week" {
+        <Week counts={row.open_on}/>
       } else if field == "shown" {
         <span class="badge" class.danger={row.shown == 0} class.warning={row.shown == 1}>
           "{row.shown}"
@@ -74,6 +65,17 @@ view NeighborhoodsScreen() at "/neighborhoods" in Layout {
   if @all.first_where(it => @renaming_id == it.neighborhood.id) is some(chosen) {
     <RenameDialog neighborhood={chosen.neighborhood} on.close={@renaming_id = none}/>
   }
+}
+
+view Week(counts: [Int]) {
+  <span class="week">
+    for day in Weekday.all {
+      count = counts[Int(day)]
+      <span class="day" class.one={count == 1} class.several={count > 1}>
+        <small>"{day.short_label} "</small>"{count}"
+      </span>
+    }
+  </span>
 }
 
 view NewNeighborhoodForm() {

@@ -11,7 +11,14 @@ view PeopleScreen() at "/people" in Layout {
   live is_admin = @me?.role == :admin
 
   <title>"People"</title>
-  <h1>"People"</h1>
+  <header>
+    <hgroup>
+      <h1>"People"</h1>
+      <p>
+        "Volunteers make the calls. Coordinators also list pantries, and admins give out roles."
+      </p>
+    </hgroup>
+  </header>
   <ul class="list">
     for person in @everyone { <PersonRow person={person} is_admin={@is_admin}/> }
   </ul>
@@ -47,6 +54,7 @@ view PersonRow(person: Person, is_admin: Bool) {
       <small>
         {person.role.name}
         if person.is_invited { ", invited" }
+        if person.is_disabled { ", disabled" }
       </small>
     </div>
     if person.may_change {
