@@ -1,5 +1,5 @@
 // Joining, signing in, and a user's own account.
-import calls
+import calls { Edit }
 import server/backend { Password, Session, User }
 import ../share/joining { anyone_may_join }
 import ./account_mail
@@ -10,11 +10,15 @@ pub type UserName = state.UserName
 
 pub fn name_of(db: State, user_id: Str) -> Text { db.names.get(user_id) else "" }
 
-pub data Me { name: Text, role: Role, is_coordinator: Bool }
+fn own_name(db: State, user: User) -> UserName {
+  db.names.get(user.id) else panic("every account is given a name")
+}
+
+pub data Me { name: UserName, role: Role, is_coordinator: Bool }
 
 fn Me.new(db: State, user: User) -> Me {
   Me {
-    name: name_of(db, user.id),
+    name: own_name(db, user),
     role: roles.with_rank(user.role),
     is_coordinator: user.role >= Role.coordinator.rank(),
   }
@@ -24,6 +28,13 @@ fn Me.new(db: State, user: User) -> Me {
 export query me(user: User?, db: State) -> Me? by anyone { Me(db, try user) }
 
 export query profile(user: User, db: State) -> Me { Me(db, user) }
+
+// The team sees this name beside each call. The first admin's is "Admin" until they change it.
+export mutation set_name(user: User, edit db: State, change: Edit<UserName>) -> UserName {
+  name = change.over(own_name(db, user))
+  db.names.put(user.id, name)
+  name
+}
 
 // The page calls this twice: the first call mails a code, and the second brings it. Without that, a
 // stranger could take someone's address, and be given their records by staff who go by it. The

@@ -1,5 +1,7 @@
 // A user's own account.
-import ../../src/account
+import editing { Draft }
+import widgets/toasts
+import ../../src/account { UserName }
 import ./layout { Field, Layout }
 
 view AccountScreen() at "/account" in Layout {
@@ -8,9 +10,10 @@ view AccountScreen() at "/account" in Layout {
 
   <title>"Your account"</title>
   <header>
-    <hgroup><h1>"Your account"</h1><p>"{@profile.name}, {@profile.role.name}"</p></hgroup>
+    <hgroup><h1>"Your account"</h1><p>"Your role: {@profile.role.name}"</p></hgroup>
     <button on.click={Server.sign_out("/")}>"Sign out"</button>
   </header>
+  <NameForm name={@profile.name}/>
   <form
     class="card compact"
     on.submit={
@@ -38,5 +41,22 @@ view AccountScreen() at "/account" in Layout {
     <p role="status">
       if @is_changed { "Your password has been changed." }
     </p>
+  </form>
+}
+
+view NameForm(name: UserName) {
+  var draft = Draft.of(name)
+
+  <form
+    class="card compact"
+    edits={edit @draft}
+    key={1}
+    on.submit={
+      await Server.account.set_name(form)
+      toasts.show("Name saved", kind: :success)
+    }
+  >
+    <Field label="Your name, as the team sees it" value={edit @draft} required autocomplete="name"/>
+    <button>"Save name"</button>
   </form>
 }
