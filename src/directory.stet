@@ -5,12 +5,9 @@ import server/backend { Now }
 import ../share/freshness { Days }
 import ../share/hours { Weekday }
 import ./access
-import ./listing { Published, status_of }
+import ./listing { Listing, Published, status_of }
 import ./pantry { Tracked }
 import ./state { State }
-
-pub type Listing = listing.Listing
-pub type Door = listing.Door
 
 // `hidden_count` takes no notice of the weekday, since a hidden pantry's hours may be wrong.
 pub data Found { listings: List<Listing>, hidden_count: Int }
@@ -53,6 +50,7 @@ spec fn is_safe_to_show<T: Equal>(
     and now < at + 24h * days
     and shown.value == saved.value
     and shown.confirmed_at == at
+    and shown.aging_from == at + 16h * days
     and shown.deadline == at + 24h * days
     and shown.is_aging == (now >= at + 16h * days)
 }

@@ -93,6 +93,20 @@ test "a phone that has lost its signal still drops a pantry at its deadline" {
   })
 }
 
+test "a phone that has lost its signal still adds a caution, and drops a lapsed number" {
+  play(() => {
+    set_policy(sample_town().admin, "UTC", TrustPeriods { hours: 3, phone: 2 })
+    wait(48h - 1m)
+    tab = open_tab("/?day=friday")
+    tab.set_network(:offline)
+    expect tab.texts(css(".line-hours p")) == ["Confirmed 2 days ago"]
+    expect tab.is_visible("(312) 555-0110 ext. 4")
+    wait(70s)
+    expect tab.texts(css(".line-hours p")) == ["Last confirmed 2 days ago. This may have changed."]
+    expect not tab.is_visible("(312) 555-0110 ext. 4")
+  })
+}
+
 test "a phone that has lost its signal stops saying that a pantry is open when it closes" {
   play(() => {
     _ = sample_town()

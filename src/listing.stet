@@ -2,12 +2,19 @@
 import time
 import zone { Zone }
 import ../share/details { Address, Phone }
-import ../share/freshness { Days, TrustPeriods }
+import ../share/freshness { Days, TrustPeriods, fresh_for }
 import ../share/hours { Hours, Opening, Session, Weekday }
 import ./pantry { Pantry, Tracked }
 
-// A detail that's fit to show. It has its deadline, for a page that can't reach the server by then.
-pub data Published<T> { value: T, confirmed_at: Moment, deadline: Moment, is_aging: Bool }
+// A detail that's fit to show. It has its later dates too, for a page that can't reach the server
+// by then.
+pub data Published<T> {
+  value: T,
+  is_aging: Bool,
+  confirmed_at: Moment,
+  aging_from: Moment,
+  deadline: Moment,
+}
 
 pub type Door = open(until: time.TimeOfDay) | opens(session: Session, days_ahead: Int)
 
@@ -53,11 +60,13 @@ pub fn listing_for(
 fn published<T: Copy + Owned>(detail: Tracked<T>, days: Days, now: Moment) -> Published<T>? {
   trust = detail.standing.trust(days, now)
   if not trust.freshness.is_trustworthy() { return none }
+  confirmed_at = try trust.confirmed_at
   Published {
     value: detail.value,
-    confirmed_at: try trust.confirmed_at,
-    deadline: try trust.deadline,
     is_aging: trust.freshness is :aging,
+    confirmed_at,
+    aging_from: confirmed_at + fresh_for(days),
+    deadline: try trust.deadline,
   }
 }
 

@@ -3,7 +3,7 @@ import icons { Icon }
 import locale
 import ../../share/details { Detail, dialed }
 import ../../share/hours { Weekday }
-import ../../src/directory { Door, Listing }
+import ../../src/listing { Door, Listing, Published }
 import ./clock
 import ./hours_list { HoursList }
 import ./report_menu { ReportMenu }
@@ -25,7 +25,7 @@ pub view ListingCard(listing: Listing, chosen_day: Weekday?) {
     }
     <Line icon={icons.clock} detail={:hours}>
       <HoursList hours={listing.hours.value} chosen_day={chosen_day}/>
-      <Age at={listing.hours.confirmed_at} is_aging={listing.hours.is_aging} advice={@advice}/>
+      <Age detail={listing.hours} advice={@advice}/>
     </Line>
     <Line icon={icons.map_pin} detail={:address}>
       <a
@@ -35,12 +35,12 @@ pub view ListingCard(listing: Listing, chosen_day: Weekday?) {
       >
         {listing.address.value}
       </a>
-      <Age at={listing.address.confirmed_at} is_aging={listing.address.is_aging} advice={@advice}/>
+      <Age detail={listing.address} advice={@advice}/>
     </Line>
     <Line icon={icons.phone} detail={:phone}>
       if @phone is some(phone) {
         <a href="tel:{dialed(phone.value)}">{phone.value}</a>
-        <Age at={phone.confirmed_at} is_aging={phone.is_aging} advice="This may have changed."/>
+        <Age detail={phone} advice="This may have changed."/>
       } else {
         <span class="muted">"We don't have a confirmed number."</span>
       }
@@ -74,10 +74,10 @@ view Line(icon: icons.Drawing, detail: Detail, children: view()) {
   </div>
 }
 
-view Age(at: Moment, is_aging: Bool, advice: Str) {
-  day = wording.day_from_now(at, clock.now)
+view Age<T: Equal + Owned + Copy>(detail: Published<T>, advice: Str) {
+  day = wording.day_from_now(detail.confirmed_at, clock.now)
 
-  if is_aging {
+  if detail.is_aging or clock.now >= detail.aging_from {
     <p class="caution"><Icon name={icons.triangle_alert}/>"Last confirmed {day}. {advice}"</p>
   } else {
     <p class="confirmed">"Confirmed {day}"</p>
