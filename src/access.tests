@@ -1,10 +1,17 @@
+import calls { Edit }
 import server/access_test { Customer }
-import server/scenarios { anonymous }
+import server/scenarios { TestClient, anonymous }
 import server/two_worlds
+import ../share/details { Value }
+import ../share/hours { opening }
 import ./account { joined, signed_in }
+import ./call_sheet { confirm_details, look }
 import ./main { play }
-import ./pantries { add_pantry }
+import ./pantries { Profile, add_pantry, neighborhood_id }
 import ./people { invited }
+import ./policy { set_policy }
+import ./callers
+import ./reset
 
 // The whole team works on the same pantries, so this is about roles. It finds each export by
 // itself, and fails if one serves somebody whom `set_up_users` says it should refuse.
@@ -23,13 +30,63 @@ test "only a coordinator can tell what a volunteer's email address is" with scen
   set_time_limit(5m)
   two_worlds.run(play, worlds => {
     (admin, (bo, _)) = (signed_in("admin"), invited("bo"))
+    id = add_pantry(admin, "Grace", "Riverside")
     _ = worlds.secretly_either(
       owner: admin,
       outsiders: [bo, anonymous()],
       () => admin.post_call(Server.people.invite("Ann", "ann@example.com", :volunteer)),
       () => admin.post_call(Server.people.invite("Ann", "amy@example.com", :volunteer)),
     )
+    try_hard_writes([bo, anonymous()], admin, id)
   })
+}
+
+test "a visitor can't tell who has called a pantry, or what they noted" with scenarios {
+  set_time_limit(5m)
+  two_worlds.run(play, worlds => {
+    (admin, ann) = (signed_in("admin"), joined("ann"))
+    id = add_pantry(admin, "Grace", "Riverside")
+    confirm_details(ann, id)
+    _ = worlds.secretly(owner: ann, outsiders: [anonymous()], () => {
+      _ = ann.send(Server.account.set_name(Edit.of("ann", "Ann Lee")))
+      ann.send(Server.callers.start(id))
+      ann.post_call(Server.call_sheet.add_note(id, "Rosa's own number is 555-0166."))
+    })
+
+    try_hard_writes([anonymous()], admin, id)
+  })
+}
+
+test "a visitor can't tell what a hidden pantry's details are" with scenarios {
+  set_time_limit(5m)
+  two_worlds.run(play, worlds => {
+    admin = signed_in("admin")
+    id = add_pantry(admin, "Grace", "Riverside")
+    seen = look(admin, id, :hours)
+    _ = worlds.secretly_either(
+      owner: admin,
+      outsiders: [anonymous()],
+      () => admin.post_call(Server.call_sheet.correct(seen, :hours([
+        opening(:monday, "08:00", "12:00"),
+      ]))),
+      () => admin.post_call(Server.call_sheet.correct(seen, :hours([
+        opening(:friday, "13:00", "14:00"),
+      ]))),
+    )
+    try_hard_writes([anonymous()], admin, id)
+  })
+}
+
+// `two_worlds` can't make up the arguments for these by itself.
+fn try_hard_writes(outsiders: [TestClient], admin: TestClient, id: Str) {
+  (seen, riverside) = (look(admin, id, :phone), neighborhood_id(admin, "Riverside"))
+  profile = Profile { name: "Grace", neighborhood_id: riverside, visitor_note: "" }
+  hours = [opening(:monday, "09:00", "12:00")]
+  for outsider in outsiders {
+    _ = outsider.post_call(Server.call_sheet.correct(seen, :phone("555-0177")))
+    _ = outsider.post_call(Server.pantries.add(profile, "1 Oak St", "555-0177", hours))
+    _ = outsider.post_call(Server.reset.set_password("a-guess", "a-password"))
+  }
 }
 
 // Each of these lists what a role may use after `except`, so that a route that's added later is
@@ -59,7 +116,17 @@ fn set_up_users(name: Str) -> Customer {
   ((coordinator, _), (leaver, leaver_id)) =
     (invited("lead-{name}", :coordinator), invited("left-{name}", :coordinator))
   admin.send(Server.people.set_disabled(leaver_id, true))
-  _ = add_pantry(admin, "{name} pantry", "{name} hill")
+  set_policy(admin, "America/Chicago")
+  id = add_pantry(admin, "{name} pantry", "{name} hill")
+  values: List<Value> = [
+    :hours([opening(:friday, "13:00", "14:00")]),
+    :address("1 Oak St"),
+    :phone("555-0177"),
+  ]
+  for value in values {
+    _ = volunteer.send(Server.call_sheet.correct(look(volunteer, id, value.detail()), value))
+  }
+
   Customer {
     people: [copy volunteer],
     staff: [admin, copy coordinator],
