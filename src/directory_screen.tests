@@ -1,8 +1,10 @@
 import test_tabs { css, open_tab }
 import server/scenarios { becomes_true, wait }
 import ../share/freshness { TrustPeriods }
+import ./account { signed_in }
 import ./call_sheet { confirm_details, look }
 import ./main { play }
+import ./pantries { add_pantry }
 import ./policy { set_policy }
 import ./town { sample_town }
 
@@ -116,6 +118,20 @@ test "a phone that has lost its signal stops saying that a pantry is open when i
     expect tab.is_visible("Open now, until 12:00 PM")
     wait(2m + 10s)
     expect tab.is_visible("Canal Street") and not tab.screen().contains("Open now")
+  })
+}
+
+test "a long list is drawn a part at a time, and counted in full" {
+  play(() => {
+    admin = signed_in("admin")
+    for number in 1..=25 {
+      confirm_details(admin, add_pantry(admin, "Pantry {number}", "Riverside"))
+    }
+
+    tab = open_tab("/")
+    expect tab.is_visible("25 pantries") and tab.count(css(".listing")) == 24
+    tab.click("Show more pantries")
+    expect tab.count(css(".listing")) == 25 and not tab.is_visible("Show more pantries")
   })
 }
 

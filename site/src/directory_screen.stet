@@ -2,6 +2,7 @@
 import icons { Icon }
 import ../../share/hours { Weekday }
 import ../../src/directory
+import ../../src/listing { Listing }
 import ../../src/neighborhoods
 import ./clock
 import ./layout { Layout }
@@ -52,15 +53,29 @@ view DirectoryScreen(edit neighborhood: Text = "", edit day: Weekday? = none) at
       </div>
     </div>
   } else {
-    <ul class="listings">
-      for listing in @listings { <ListingCard listing={listing} chosen_day={@day}/> }
-    </ul>
+    <Cards listings={@listings} chosen_day={@day}/>
   }
   if @hidden_count > 0 {
     <p class="hidden-count muted">
       <Icon name={icons.eye_off}/>
       "{@hidden_count.with_noun("pantry is", "pantries are")} hidden until a volunteer can confirm the hours and address."
     </p>
+  }
+}
+
+// A city can have hundreds of pantries, which is more than an old phone draws quickly.
+const cards_at_a_time = 24
+
+view Cards(listings: [Listing], chosen_day: Weekday?) {
+  var limit = cards_at_a_time
+
+  <ul class="listings">
+    for index, listing in listings if index < @limit {
+      <ListingCard listing={listing} chosen_day={chosen_day}/>
+    }
+  </ul>
+  if listings.size > @limit {
+    <div><button on.click={@limit += cards_at_a_time}>"Show more pantries"</button></div>
   }
 }
 
