@@ -1,8 +1,10 @@
 import test_tabs { css, open_tab }
 import server/scenarios { becomes_true }
+import ../share/freshness { TrustPeriods }
 import ./account { joined, sign_in_by_form }
 import ./call_sheet { confirm_details, look }
 import ./main { play }
+import ./policy { set_policy }
 import ./town { sample_town }
 
 with scenarios, test_tabs
@@ -43,6 +45,19 @@ test "a pantry goes to the top of an open list when the other one nearby is hidd
 
     _ = town.ann.send(Server.call_sheet.doubt(look(town.ann, town.canal, :address)))
     expect becomes_true(3s, () => tab.texts(css(".who a"))[0] == "Grace Kitchen")
+  })
+}
+
+test "hours that have expired are said to have, on the list and on the call sheet" {
+  play(() => {
+    town = sample_town()
+    set_policy(town.admin, "UTC", TrustPeriods { hours: 20 })
+    tab = town.ann.open_tab("/calls")
+    expect tab.texts(css(".group-neighborhood_has_none .who a"))
+      == ["Corner Cupboard", "Bethel Church"]
+    expect tab.texts(css(".group-neighborhood_has_none .deadline")) == ["Hidden yesterday"]
+    tab.click("Bethel Church")
+    expect tab.texts(css(".trust"))[0] == "Confirmed 21 days ago by ann. Expired yesterday."
   })
 }
 

@@ -79,6 +79,16 @@ test "whether a pantry is open goes by its own time zone, and isn't guessed" {
   })
 }
 
+test "word that a pantry opens later today is only good until it does" {
+  play(() => {
+    admin = signed_in("admin")
+    confirm_details(admin, add_pantry(admin, "Grace", "Riverside"))
+    set_policy(admin, "America/Chicago")
+    status = everything().listings[0].status else never
+    expect status.door is :opens(_, 0) and "{status.good_until}" == "2027-03-01T15:00:00.000Z"
+  })
+}
+
 fn names_found(neighborhood: Text?, day: Weekday?) -> List<Text> {
   anonymous().send(Server.directory.search(neighborhood, day)).listings.map(it => it.name)
 }

@@ -90,8 +90,10 @@ test "a phone that has lost its signal still drops a pantry at its deadline" {
     tab = open_tab("/?day=friday")
     tab.set_network(:offline)
     expect tab.is_visible("Canal Street")
+    hidden_before = tab.texts(css(".hidden-count"))[0].cut(' ').0.to_int() else never
     wait(70s)
     expect not tab.is_visible("Canal Street")
+    expect tab.has_text(css(".hidden-count"), "{hidden_before + 1} pantries are hidden")
   })
 }
 
