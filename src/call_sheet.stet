@@ -72,6 +72,11 @@ pub fn newest_entries(db: State, user: User, pantry_id: Str, count: Size) -> Lis
 }
 
 export mutation confirm(user: User, edit db: State, edit tx: Tx, seen: Seen<SeenDetail>) {
+  claim if succeeds {
+    (old db).pantries.row(seen.value.pantry_id) is some(was)
+      and was.detail(seen.value.detail).revision == seen.value.revision
+  }
+
   _ = record(edit db, edit tx, user, seen.value, :confirmed(seen.value.detail))
 }
 

@@ -47,6 +47,14 @@ pub fn Pantry.trust(self, detail: Detail, periods: TrustPeriods, now: Moment) ->
 
 // The phone number doesn't count, since a wrong one sends nobody across town.
 pub fn Pantry.is_trustworthy(self, periods: TrustPeriods, now: Moment) -> Bool {
+  // The call list's claims use this too, so only this one would notice a mistake in it.
+  claim result
+    == (not @is_retired
+      and @hours.standing is :confirmed(hours_at)
+      and hours_at - 1h <= now < hours_at + 24h * periods.hours
+      and @address.standing is :confirmed(address_at)
+      and address_at - 1h <= now < address_at + 24h * periods.address)
+
   not @is_retired
     and @trust(:hours, periods, now).freshness.is_trustworthy()
     and @trust(:address, periods, now).freshness.is_trustworthy()
