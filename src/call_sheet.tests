@@ -64,11 +64,10 @@ test "nothing is saved from a screen that's behind, even after a restart" {
 
 test "of four volunteers who correct an address at once, just one succeeds" {
   play(() => {
+    admin = signed_in("admin")
+    id = add_pantry(admin, "Grace", "Riverside")
+    (seen, team) = (look(admin, id, :address), ["ann", "bo", "cy", "di"].map(name => joined(name)))
     simulate(only: [], () => {
-      admin = signed_in("admin")
-      id = add_pantry(admin, "Grace", "Riverside")
-      (seen, team) =
-        (look(admin, id, :address), ["ann", "bo", "cy", "di"].map(name => joined(name)))
       replies = tasks.map_index(team.size, i => {
         team[i].post_call(Server.call_sheet.correct(seen, :address("{i} Elm St")))
       })

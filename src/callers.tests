@@ -26,9 +26,9 @@ test "the team sees who is calling a pantry, until they get no answer" with test
 
 test "of two volunteers who start the same call at once, one is told to try the next" {
   play(() => {
+    town = sample_town()
+    team = [copy town.ann, copy town.admin]
     simulate(only: [], () => {
-      town = sample_town()
-      team = [copy town.ann, copy town.admin]
       replies = tasks.map_index(2, i => team[i].post_call(Server.callers.start(town.bethel)))
       expect replies.count(reply => reply.status() == 200) == 1
       expect replies.count(reply => reply.contains("has just started calling")) == 1
