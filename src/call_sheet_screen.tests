@@ -16,7 +16,7 @@ test "a volunteer confirms a pantry's details one at a time, and it appears" {
     expect tab.texts(css(".value"))
       == ["Thursdays 1:00 PM – 3:00 PM", "7 Market Sq", "(312) 555-0163"]
     tab.click("Confirm the hours")
-    expect badges(tab) == ["fresh", "unconfirmed", "unconfirmed"]
+    expect badges(tab) == ["Fresh", "Unconfirmed", "Unconfirmed"]
     expect tab.screen().contains("Visitors can't see this pantry")
     tab.click("Confirm the address")
     expect tab.is_visible("Visitors can see this pantry.")
@@ -57,7 +57,7 @@ test "a volunteer doubts a number, and later corrects it" {
     tab = town.ann.open_tab("/pantries/{town.bethel}")
     tab.click("Mark the phone number as doubtful")
     tab.click(css("dialog button", text: "Mark as doubtful"))
-    expect badges(tab) == ["aging", "fresh", "doubtful"]
+    expect badges(tab) == ["Aging", "Fresh", "Doubtful"]
 
     tab.click("Change the phone number")
     tab.type("New phone number", "none")
@@ -65,7 +65,7 @@ test "a volunteer doubts a number, and later corrects it" {
     expect tab.is_visible("Enter a phone number, such as 555-0142.")
     tab.type("New phone number", "555-0199")
     tab.click("Save and confirm")
-    expect badges(tab) == ["aging", "fresh", "fresh"] and tab.texts(css(".number")) == ["555-0199"]
+    expect badges(tab) == ["Aging", "Fresh", "Fresh"] and tab.texts(css(".number")) == ["555-0199"]
   })
 }
 

@@ -14,11 +14,11 @@ test "the table has the state of each pantry's details" {
     tab = town.ann.open_tab("/pantries")
     expect tab.is_visible("2 shown to visitors, and 2 hidden")
     expect tab.texts(css("tbody td")).chunks(6).map(cells => cells.join(", ")) == [
-      "Bethel Church, Hilltop, Shown, aging, fresh, fresh",
-      "Canal Street, Riverside, Taken off, fresh, fresh, fresh",
-      "Corner Cupboard, Old Town, Hidden, unconfirmed, unconfirmed, unconfirmed",
-      "Grace Kitchen, Riverside, Shown, aging, fresh, doubtful",
-      "Mill Road, Riverside, Hidden, doubtful, fresh, fresh",
+      "Bethel Church, Hilltop, Shown, Aging, Fresh, Fresh",
+      "Canal Street, Riverside, Taken off, Fresh, Fresh, Fresh",
+      "Corner Cupboard, Old Town, Hidden, Unconfirmed, Unconfirmed, Unconfirmed",
+      "Grace Kitchen, Riverside, Shown, Aging, Fresh, Doubtful",
+      "Mill Road, Riverside, Hidden, Doubtful, Fresh, Fresh",
     ]
   })
 }
@@ -58,7 +58,7 @@ test "a coordinator moves a pantry, which refreshes nothing, and then takes it o
     tab.type("Note for visitors", "Now with fresh fruit.")
     tab.click("Save")
     expect tab.is_visible("Old Town")
-      and tab.texts(css(".freshness")) == ["aging", "fresh", "fresh"]
+      and tab.texts(css(".freshness")) == ["Aging", "Fresh", "Fresh"]
     visitor = open_tab("/", browser: "visitor")
     expect visitor.is_visible("Now with fresh fruit.")
 

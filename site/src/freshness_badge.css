@@ -1,2 +1,0 @@
-.freshness { display: inline-block }
-.freshness::first-letter { text-transform: uppercase }
