@@ -10,6 +10,13 @@ pub fn changed_details(was: Pantry?, now: Pantry?) -> Int {
   )
 }
 
+pub fn starts_unconfirmed(was: Pantry?, now: Pantry?) -> Bool {
+  (none, some(listed)) = (was, now) else return true
+  listed.hours.standing is :unconfirmed
+    and listed.address.standing is :unconfirmed
+    and listed.phone.standing is :unconfirmed
+}
+
 // Whether each confirmation was either made at `time`, or was already there for the same value.
 pub fn is_dated(was: Pantry?, now: Pantry?, time: Moment) -> Bool {
   after = now else return true

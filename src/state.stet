@@ -111,6 +111,12 @@ pub State is saved_state.Stored {
     )
     proved require kept_listings
 
+    kept_pantries = tx.keeps_rule(
+      "a pantry is never deleted",
+      pantries.all_changes(before.pantries, (_, _, now) => now is not none),
+    )
+    proved require kept_pantries
+
     kept_signed_in = tx.keeps_rule(
       "a visitor can't change a pantry",
       pantries.all_changes(before.pantries, (_, _, _) => is_coordinator or tx.user_id != ""),
@@ -134,6 +140,15 @@ pub State is saved_state.Stored {
       ),
     )
     proved require kept_dated
+
+    kept_unconfirmed = tx.keeps_rule(
+      "a new pantry's details are unconfirmed",
+      pantries.all_changes(
+        before.pantries,
+        (_, was, now) => pantry_rules.starts_unconfirmed(was, now),
+      ),
+    )
+    proved require kept_unconfirmed
 
     kept_revised = tx.keeps_rule(
       "a detail that's changed gets a new revision",

@@ -1,6 +1,7 @@
 // These tests break each rule in `State.rules` on purpose. The mutations never do, so nothing else
 // would notice if a rule were weakened or removed.
 import ../share/details { Address }
+import ../share/freshness { Standing }
 import ./pantry { days_ago, noon, sample_pantry }
 
 fn sample_state() -> State {
@@ -56,6 +57,28 @@ test "only a coordinator can list a pantry, describe it or take it off" {
   expect broken_rule(:volunteer, db => edit_grace(edit db, it => { it.is_retired = true })) == rule
   expect broken_rule(:volunteer, db => edit_grace(edit db, it => { it.profile.name = "X" })) == rule
   expect broken_rule(:volunteer, db => db.pantries.put("new", sample_pantry())) == rule
+}
+
+test "not even an admin can delete a pantry" {
+  expect broken_rule(:admin, db => db.pantries.remove("grace")) == "a pantry is never deleted"
+}
+
+test "a new pantry's details are unconfirmed" {
+  var listed = sample_pantry()
+  listed.hours.standing = :unconfirmed
+  listed.address.standing = :unconfirmed
+  listed.phone.standing = :unconfirmed
+  expect broken_rule(:coordinator, db => db.pantries.put("new", listed)) is none
+
+  standing = each(days_ago(0), Standing.doubtful)
+  match each(Detail.all) {
+    :hours => listed.hours.standing = standing
+    :address => listed.address.standing = standing
+    :phone => listed.phone.standing = standing
+  }
+
+  expect broken_rule(:coordinator, db => db.pantries.put("new", listed))
+    == "a new pantry's details are unconfirmed"
 }
 
 test "every pantry is in a neighborhood" {
