@@ -17,8 +17,9 @@ import ./people
 import ./routes
 import ./state { database }
 
-// Only access.history can look inside the history of calls.
-claim never uses private_rows.read_as except [access.history]
+// Only access.history can show what's in the history of calls. The rules look at new entries too,
+// but have no reply to put them in.
+claim never uses private_rows.read_as except [access.history, state.State.rules]
 
 fn main() {
   system.private_file_modes()  // so that this machine's other users can't read what it saves

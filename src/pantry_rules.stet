@@ -1,6 +1,9 @@
 // The tests that `State.rules` makes of each pantry that a change has touched. `was` is none for a
 // new pantry, and `now` for one that's removed. They go by the saved fields alone, so that they
 // share no mistake with the code in pantry.stet that they judge.
+import ../share/details { Detail, Value }
+import ../share/freshness { Standing }
+import ./history { Event }
 import ./pantry { Pantry, Tracked }
 
 pub fn changed_details(was: Pantry?, now: Pantry?) -> Int {
@@ -44,4 +47,38 @@ fn has_own_revision<T: Equal>(was: Tracked<T>, now: Tracked<T>) -> Bool {
   is_changed =
     now.value != was.value or (now.standing is :doubtful and was.standing is not :doubtful)
   if is_changed { now.revision > was.revision } else { now.revision >= was.revision }
+}
+
+// Whether `event` is the whole truth about what a change that's made at `time` does to a pantry's
+// details. So a note can't pass for the entry that a confirmation needs.
+pub fn has_happened(event: Event, was: Pantry?, now: Pantry?, time: Moment) -> Bool {
+  (some(before), some(after)) = (was, now) else return false
+  Detail.all.all(detail => {
+    (old_value, new_value) = (value_of(before, detail), value_of(after, detail))
+    standing = standing_of(after, detail)
+    match event {
+      :confirmed(subject) if subject == detail =>
+        new_value == old_value and standing == :confirmed(time)
+      :doubted(subject) if subject == detail => new_value == old_value and standing is :doubtful
+      :corrected(from, to) if to.detail() == detail =>
+        from == old_value and to == new_value and from != to and standing == :confirmed(time)
+      else => new_value == old_value and standing == standing_of(before, detail)
+    }
+  })
+}
+
+fn value_of(pantry: Pantry, detail: Detail) -> Value {
+  match detail {
+    :hours => :hours(pantry.hours.value)
+    :address => :address(pantry.address.value)
+    :phone => :phone(pantry.phone.value)
+  }
+}
+
+fn standing_of(pantry: Pantry, detail: Detail) -> Standing {
+  match detail {
+    :hours => pantry.hours.standing
+    :address => pantry.address.standing
+    :phone => pantry.phone.standing
+  }
 }

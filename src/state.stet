@@ -171,6 +171,34 @@ pub State is saved_state.Stored {
     )
     proved require kept_history
 
+    reader = private_rows.read_as(team)
+    kept_signed = tx.keeps_rule(
+      "a history entry says who made it, and when",
+      history.all_changes(before.history, (_, _, stored) => {
+        stored is some(row)
+          and row.read(reader) is some(entry)
+          and tx.user_id != ""
+          and entry.user_id == tx.user_id
+          and entry.at == tx.now
+      }),
+    )
+    proved require kept_signed
+
+    kept_truthful = tx.keeps_rule(
+      "a history entry says what happened to its pantry",
+      history.all_changes(before.history, ((id, _), _, stored) => {
+        stored is some(row)
+          and row.read(reader) is some(entry)
+          and pantry_rules.has_happened(
+            entry.event,
+            before.pantries.get(id),
+            pantries.get(id),
+            tx.now,
+          )
+      }),
+    )
+    proved require kept_truthful
+
     kept_callers = tx.keeps_rule(
       "nobody starts a call in someone else's name",
       callers.all_new_values(before.callers, caller => caller.user_id, id => id == tx.user_id),

@@ -90,11 +90,15 @@ test "every pantry is in a neighborhood" {
     == "a neighborhood that has pantries isn't removed"
 }
 
-// Returns the rule that stops a volunteer from making this edit to a pantry and logging it.
-fn broken_by_call(user_id: Str = "ann", make_edit: fn(edit Pantry)) -> Text? {
+// Returns the rule that stops a volunteer from making this edit to a pantry and logging `event`.
+fn broken_by_call(
+  user_id: Str = "ann",
+  event: Event = :confirmed(:hours),
+  make_edit: fn(edit Pantry),
+) -> Text? {
   broken_rule(:volunteer, user_id, db => {
     edit_grace(edit db, make_edit)
-    db.history.insert(("grace", "2"), sample_entry())
+    db.history.insert(("grace", "2"), Private(team, Entry { at: noon, user_id, event }))
   })
 }
 
@@ -145,6 +149,65 @@ test "every change to a detail goes in the history, which is never rewritten" {
     == "every change to a detail goes in the history"
   expect broken_rule(:admin, db => db.history.remove(("grace", "1")))
     == "the history is never rewritten"
+}
+
+// Returns the rule that stops this user from adding an entry, and changing nothing else.
+fn broken_by_entry(user_id: Str, stored: Private<Entry>, pantry_id: Str = "grace") -> Text? {
+  broken_rule(:volunteer, user_id, db => db.history.insert((pantry_id, "2"), stored))
+}
+
+test "a history entry says who made it, and when" {
+  rule = "a history entry says who made it, and when"
+  bos = Entry { at: noon, user_id: "bo", event: :no_answer }
+  expect broken_by_entry("bo", Private(team, bos)) is none
+  expect broken_by_entry("ann", Private(team, bos)) == rule
+  expect broken_by_entry("bo", Private(team, Entry { ..bos, at: noon + each(-1ms, 1ms) })) == rule
+  expect broken_by_entry("", Private(team, Entry { ..bos, user_id: "" })) == rule
+
+  // Nobody could read this one, and its pantry's call sheet wouldn't open.
+  expect broken_by_entry("bo", Private("bo", bos)) == rule
+}
+
+// Each of these is true of one edit in the test below, and of no other.
+const true_events: List<Event> = [
+  :no_answer,
+  :confirmed(:address),
+  :confirmed(:phone),
+  :doubted(:address),
+  :corrected(:address("12 Mill St"), :address("9 Elm St")),
+]
+
+const false_events: List<Event> = [
+  :doubted(:hours),
+  :corrected(:address("1 Oak St"), :address("9 Elm St")),
+  :corrected(:address("12 Mill St"), :address("1 Oak St")),
+  :corrected(:address("12 Mill St"), :address("12 Mill St")),
+  :corrected(:phone("555-0100"), :address("9 Elm St")),
+]
+
+test "a history entry says what happened to its pantry" {
+  (rule, true_event) = ("a history entry says what happened to its pantry", each(true_events))
+  for event in true_events + false_events {
+    broken = broken_by_call(event: event, it => match true_event {
+      :confirmed(:address) => it.address.standing = days_ago(0)
+      :confirmed(:phone) => it.phone.standing = days_ago(0)
+      :doubted(:address) => it.address = pantry.Tracked {
+        value: "12 Mill St",
+        standing: :doubtful,
+        revision: 2,
+      }
+      :corrected(_, _) => it.address = pantry.Tracked {
+        value: "9 Elm St",
+        standing: days_ago(0),
+        revision: 2,
+      }
+      else => {}
+    })
+
+    expect if event == true_event { broken is none } else { broken == rule }
+  }
+
+  expect broken_by_entry("bo", sample_entry(), "nowhere") == rule
 }
 
 test "nobody starts a call in someone else's name" {
