@@ -49,6 +49,16 @@ fn has_own_revision<T: Equal>(was: Tracked<T>, now: Tracked<T>) -> Bool {
   if is_changed { now.revision > was.revision } else { now.revision >= was.revision }
 }
 
+// Whether a change that's made at `time` confirms, corrects or doubts this detail.
+pub fn is_checked(was: Pantry?, now: Pantry?, detail: Detail, time: Moment) -> Bool {
+  (some(before), some(after)) = (was, now) else return false
+  match standing_of(after, detail) {
+    :confirmed(at) => at == time
+    :doubtful => revision_of(after, detail) > revision_of(before, detail)
+    :unconfirmed => false
+  }
+}
+
 // Whether `event` is the whole truth about what a change that's made at `time` does to a pantry's
 // details. So a note can't pass for the entry that a confirmation needs.
 pub fn has_happened(event: Event, was: Pantry?, now: Pantry?, time: Moment) -> Bool {
@@ -80,5 +90,13 @@ fn standing_of(pantry: Pantry, detail: Detail) -> Standing {
     :hours => pantry.hours.standing
     :address => pantry.address.standing
     :phone => pantry.phone.standing
+  }
+}
+
+fn revision_of(pantry: Pantry, detail: Detail) -> Int {
+  match detail {
+    :hours => pantry.hours.revision
+    :address => pantry.address.revision
+    :phone => pantry.phone.revision
   }
 }

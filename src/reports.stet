@@ -8,6 +8,20 @@ import ./state { State }
 
 // Reporting a detail twice is the same as reporting it once, so strangers can't fill the table.
 export mutation add(edit db: State, now: Now, pantry_id: Text, detail: Detail) by anyone {
+  claim succeeds
+    == ((old db).pantries.row(pantry_id) is some(saved)
+      and saved.is_trustworthy((old db).periods, now))
+  claim if succeeds {
+    every id: Text {
+      every other: Detail {
+        is_reported(db, id, other)
+          == (is_reported(old db, id, other) or (id == pantry_id and other == detail))
+      }
+    }
+  }
+
+  claim identical(db, State { ..old db, reports: db.reports })
+
   if not access.is_shown(db, pantry_id, now) {
     fail calls.not_found("That pantry is no longer in the directory.")
   }
@@ -18,6 +32,17 @@ export mutation add(edit db: State, now: Now, pantry_id: Text, detail: Detail) b
 
 // Whatever a volunteer finds out about a detail answers the reports of it.
 pub fn answer(edit db: State, pantry_id: Str, detail: Detail) {
+  claim every id: Text {
+    every other: Detail {
+      is_reported(db, id, other)
+        == (is_reported(old db, id, other) and not (id == pantry_id and other == detail))
+    }
+  }
+
   left = (db.reports.get(pantry_id) else return).filter(it => it != detail)
   if left.is_empty() { db.reports.remove(pantry_id) } else { db.reports.put(pantry_id, left) }
+}
+
+pub spec fn is_reported(db: State, pantry_id: Str, detail: Detail) -> Bool {
+  db.reports.row(pantry_id) is some(reported) and reported.has(detail)
 }

@@ -84,8 +84,7 @@ pub State is saved_state.Stored {
   // This runs after every change, whichever mutation made it. If a rule is broken, nothing is
   // saved. `proved require` has `stet prove` show that no mutation can break one.
   fn rules(before: State, after: State, edit tx: saved_state.Tx) {
-    State { periods, time_zone, names, neighborhoods, pantries, history, callers, reports: _ } =
-      after
+    State { periods, time_zone, names, neighborhoods, pantries, history, callers, reports } = after
     is_coordinator = tx.role >= Role.coordinator.rank()
 
     only_own_name = names.all_changes(before.names, (member_id, _, _) => member_id == tx.user_id)
@@ -204,6 +203,39 @@ pub State is saved_state.Stored {
       callers.all_new_values(before.callers, caller => caller.user_id, id => id == tx.user_id),
     )
     proved require kept_callers
+
+    kept_reports = tx.keeps_rule(
+      "a report lasts until a volunteer checks that detail",
+      reports.all_changes(before.reports, (id, was, now) => {
+        Detail.all.all(detail => {
+          was?.has(detail) != true
+            or now?.has(detail) == true
+            or (tx.user_id != ""
+              and history.count_under(id) > before.history.count_under(id)
+              and pantry_rules.is_checked(
+                before.pantries.get(id),
+                pantries.get(id),
+                detail,
+                tx.now,
+              ))
+        })
+      }),
+    )
+    proved require kept_reports
+
+    // Anyone can send a report, so this is what stops a stranger from filling the table.
+    kept_reported = tx.keeps_rule(
+      "a new report is about a pantry that visitors can see, and isn't a repeat",
+      reports.all_changes(before.reports, (id, was, now) => {
+        Detail.all.all(detail => {
+          report_count(now, detail) <= report_count(was, detail)
+            or (report_count(now, detail) == 1
+              and pantries.get(id) is some(pantry)
+              and pantry.is_trustworthy(periods, tx.now))
+        })
+      }),
+    )
+    proved require kept_reported
   }
 
   // These are true of all the rows, and a new release tests them when it starts.
@@ -228,4 +260,8 @@ pub State is saved_state.Stored {
     )
     proved require kept_occupied
   }
+}
+
+fn report_count(reported: List<Detail>?, detail: Detail) -> Int {
+  (reported else return 0).count(it => it == detail)
 }

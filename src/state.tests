@@ -9,6 +9,7 @@ fn sample_state() -> State {
   sample.neighborhoods.insert("riverside", Neighborhood { name: "Riverside" })
   sample.pantries.insert("grace", sample_pantry())
   sample.history.insert(("grace", "1"), sample_entry())
+  sample.reports.insert("grace", [:hours, :phone])
   sample
 }
 
@@ -215,4 +216,48 @@ test "nobody starts a call in someone else's name" {
   expect broken_rule(:volunteer, "ann", db => db.callers.put("grace", anns)) is none
   expect broken_rule(:admin, "bo", db => db.callers.put("grace", anns))
     == "nobody starts a call in someone else's name"
+}
+
+test "a report lasts until a volunteer checks that detail" {
+  rule = "a report lasts until a volunteer checks that detail"
+  (role, user_id) = each((Role.volunteer, ""), (Role.volunteer, "ann"), (Role.admin, "ann"))
+  expect broken_rule(role, user_id, db => db.reports.remove("grace")) == rule
+  expect broken_rule(role, user_id, db => db.reports.put("grace", [:hours])) == rule
+}
+
+// Returns the rule that stops a volunteer from checking the hours, and leaving just these reports.
+fn broken_by_answer(event: Event, left: List<Detail>) -> Text? {
+  broken_rule(:volunteer, db => {
+    edit_grace(edit db, it => {
+      if event is :confirmed(_) { it.hours.standing = days_ago(0) }
+      if event is :doubted(_) {
+        it.hours.standing = :doubtful
+        it.hours.revision += 1
+      }
+    })
+
+    db.history.insert(("grace", "2"), Private(team, Entry { at: noon, user_id: "ann", event }))
+    db.reports.put("grace", left)
+  })
+}
+
+test "checking one detail answers only that one's report, and an unanswered call answers none" {
+  rule = "a report lasts until a volunteer checks that detail"
+  event = each<Event>(:confirmed(:hours), :doubted(:hours))
+  expect broken_by_answer(event, [:phone]) is none
+  expect broken_by_answer(event, []) == rule
+  expect broken_by_answer(:no_answer, [:phone]) == rule
+}
+
+test "a new report is about a pantry that visitors can see, and isn't a repeat" {
+  rule = "a new report is about a pantry that visitors can see, and isn't a repeat"
+  expect broken_rule(:volunteer, "", db => db.reports.put("grace", [:hours, :phone, :address]))
+    is none
+  expect broken_rule(:volunteer, "", db => db.reports.put("grace", [:hours, :phone, :hours]))
+    == rule
+  expect broken_rule(:volunteer, "", db => db.reports.put("nowhere", [:hours])) == rule
+  expect broken_rule(:coordinator, db => {
+    db.periods.hours = 1
+    db.reports.put("grace", [:hours, :phone, :address])
+  }) == rule
 }
