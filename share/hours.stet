@@ -52,6 +52,8 @@ pub fn Opening.falls_on(self, date: Date) -> Bool {
 }
 
 pub fn in_week_order(hours: Hours) -> Hours {
+  claim is_permutation(result, hours)
+
   Hours.of(hours.sorted_by(it => (Int(it.day), it.opens, it.closes, Int(it.weeks))))
     else panic("sorting keeps the size")
 }

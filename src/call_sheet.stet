@@ -2,15 +2,16 @@
 import calls { Seen }
 import server/backend { Now, Tx, User }
 import ../share/details { Detail, Value }
-import ../share/freshness { Trust }
+import ../share/freshness { Standing, Trust }
 import ../share/hours { in_week_order }
 import ./access
 import ./account
 import ./callers { Line }
-import ./history
-import ./pantry { Finding }
+import ./history { Entry }
+import ./pantry { Finding, Pantry }
+import ./pantry_rules { revision_of, standing_of, value_of }
 import ./reports
-import ./state { State }
+import ./state { State, logs_only }
 
 pub type CallNote = history.CallNote
 pub type Event = history.Event
@@ -42,6 +43,16 @@ pub data Sheet {
 const entries_shown = 100
 
 export query get(user: User, db: State, now: Now, id: Text) -> Sheet {
+  // A revision is sent with the value that it belongs to, so that naming it means having seen that.
+  claim succeeds == (db.pantries.row(id) is not none)
+  claim if succeeds and db.pantries.row(id) is some(saved) {
+    result.details.map(it => it.seen.detail) == Detail.all and every shown in result.details {
+      shown.seen.pantry_id == id
+        and shown.seen.revision == revision_of(saved, shown.seen.detail)
+        and shown.value == value_of(saved, shown.seen.detail)
+    }
+  }
+
   saved = access.pantry(db, user, id)
   entries = newest_entries(db, user, id, entries_shown)
   reported = access.reports(db, user).get(id) else []
@@ -72,10 +83,12 @@ pub fn newest_entries(db: State, user: User, pantry_id: Str, count: Size) -> Lis
 }
 
 export mutation confirm(user: User, edit db: State, edit tx: Tx, seen: Seen<SeenDetail>) {
-  claim if succeeds {
-    (old db).pantries.row(seen.value.pantry_id) is some(was)
-      and was.detail(seen.value.detail).revision == seen.value.revision
-  }
+  claim succeeds == is_current(old db, seen.value)
+  claim if succeeds { checks_only(old db, db, seen.value, :confirmed(tx.now)) }
+  claim if succeeds { value_in(db, seen.value) == value_in(old db, seen.value) }
+
+  // So if two volunteers confirm the same thing, both are accepted.
+  claim if succeeds { is_current(db, seen.value) }
 
   _ = record(edit db, edit tx, user, seen.value, :confirmed(seen.value.detail))
 }
@@ -88,6 +101,16 @@ export mutation correct(
   seen: Seen<SeenDetail>,
   value: Value,
 ) -> SeenDetail {
+  claim succeeds == (is_current(old db, seen.value) and value.detail() == seen.value.detail)
+  claim if succeeds { checks_only(old db, db, seen.value, :confirmed(tx.now)) }
+  claim if succeeds {
+    value_in(db, seen.value) is some(saved) and says_the_same(saved, value)
+  }
+
+  claim if succeeds {
+    is_current(db, result) and result == SeenDetail { ..seen.value, revision: result.revision }
+  }
+
   if value.detail() != seen.value.detail {
     fail calls.invalid("That isn't a correction to the {seen.value.detail.noun}.")
   }
@@ -103,16 +126,33 @@ export mutation doubt(
   edit tx: Tx,
   seen: Seen<SeenDetail>,
 ) -> SeenDetail {
+  claim succeeds == is_current(old db, seen.value)
+  claim if succeeds { checks_only(old db, db, seen.value, :doubtful) }
+  claim if succeeds { value_in(db, seen.value) == value_in(old db, seen.value) }
+  claim if succeeds {
+    is_current(db, result) and result == SeenDetail { ..seen.value, revision: result.revision }
+  }
+
   record(edit db, edit tx, user, seen.value, :doubted(seen.value.detail))
 }
 
 export mutation log_no_answer(user: User, edit db: State, edit tx: Tx, id: Text) {
+  claim succeeds == ((old db).pantries.row(id) is not none)
+  claim if succeeds {
+    logs_only(old db, db, id, Entry { at: tx.now, user_id: tx.user_id, event: :no_answer })
+  }
+
   _ = access.pantry(db, user, id)
   db.log(edit tx, id, :no_answer)
   callers.hang_up(edit db, user, id, tx.now)
 }
 
 export mutation add_note(user: User, edit db: State, edit tx: Tx, id: Text, note: CallNote) {
+  claim succeeds == ((old db).pantries.row(id) is not none)
+  claim if succeeds {
+    logs_only(old db, db, id, Entry { at: tx.now, user_id: tx.user_id, event: :noted(note) })
+  }
+
   _ = access.pantry(db, user, id)
   db.log(edit tx, id, :noted(note))
 }
@@ -126,6 +166,12 @@ fn record(
   seen: SeenDetail,
   finding: Finding,
 ) -> SeenDetail {
+  claim if succeeds and (old db).pantries.row(seen.pantry_id) is some(was) {
+    logged = event_for(finding, value_of(was, finding.detail()))
+    logs_only(old db, db, seen.pantry_id, Entry { at: tx.now, user_id: tx.user_id, event: logged })
+      and pantry_rules.has_happened(logged, was, db.pantries.row(seen.pantry_id), tx.now)
+  }
+
   var saved = access.pantry(db, user, seen.pantry_id)
   event = event_for(finding, saved.detail(finding.detail()).value)
   saved.record(finding, seen.revision, tx.now)
@@ -141,4 +187,46 @@ fn event_for(finding: Finding, was: Value) -> Event {
     :corrected(_) | :confirmed(_) => :confirmed(finding.detail())
     :doubted(detail) => :doubted(detail)
   }
+}
+
+// ## What the claims mean
+
+// Whether the pantry is in the directory, and the detail hasn't changed since it was seen.
+spec fn is_current(db: State, seen: SeenDetail) -> Bool {
+  db.pantries.row(seen.pantry_id) is some(saved)
+    and not saved.is_retired
+    and revision_of(saved, seen.detail) == seen.revision
+}
+
+spec fn value_in(db: State, seen: SeenDetail) -> Value? {
+  value_of(try db.pantries.row(seen.pantry_id), seen.detail)
+}
+
+// Openings may be saved in another order than they were typed in.
+spec fn says_the_same(saved: Value, typed: Value) -> Bool {
+  match (saved, typed) {
+    (:hours(saved_hours), :hours(typed_hours)) => is_permutation(saved_hours, typed_hours)
+    else => saved == typed
+  }
+}
+
+// Whether the detail that was seen now has this standing and no report, while every other detail,
+// pantry and report is as it was.
+spec fn checks_only(before: State, after: State, seen: SeenDetail, standing: Standing) -> Bool {
+  after.pantries.differs_only_at(before.pantries, seen.pantry_id)
+    and before.pantries.row(seen.pantry_id) is some(was)
+    and after.pantries.row(seen.pantry_id) is some(now)
+    and standing_of(now, seen.detail) == standing
+    and now == match seen.detail {
+      :hours => Pantry { ..was, hours: now.hours }
+      :address => Pantry { ..was, address: now.address }
+      :phone => Pantry { ..was, phone: now.phone }
+    }
+    and reports.answers_only(before, after, seen.pantry_id, seen.detail)
+    and identical(after, State {
+      ..before,
+      pantries: after.pantries,
+      history: after.history,
+      reports: after.reports,
+    })
 }

@@ -77,7 +77,7 @@ pub fn has_happened(event: Event, was: Pantry?, now: Pantry?, time: Moment) -> B
   })
 }
 
-fn value_of(pantry: Pantry, detail: Detail) -> Value {
+pub fn value_of(pantry: Pantry, detail: Detail) -> Value {
   match detail {
     :hours => :hours(pantry.hours.value)
     :address => :address(pantry.address.value)
@@ -85,7 +85,7 @@ fn value_of(pantry: Pantry, detail: Detail) -> Value {
   }
 }
 
-fn standing_of(pantry: Pantry, detail: Detail) -> Standing {
+pub fn standing_of(pantry: Pantry, detail: Detail) -> Standing {
   match detail {
     :hours => pantry.hours.standing
     :address => pantry.address.standing
@@ -93,7 +93,7 @@ fn standing_of(pantry: Pantry, detail: Detail) -> Standing {
   }
 }
 
-fn revision_of(pantry: Pantry, detail: Detail) -> Int {
+pub fn revision_of(pantry: Pantry, detail: Detail) -> Int {
   match detail {
     :hours => pantry.hours.revision
     :address => pantry.address.revision

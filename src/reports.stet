@@ -4,7 +4,7 @@ import calls
 import server/backend { Now }
 import ../share/details { Detail }
 import ./access
-import ./state { State }
+import ./state { State, report_count }
 
 // Reporting a detail twice is the same as reporting it once, so strangers can't fill the table.
 export mutation add(edit db: State, now: Now, pantry_id: Text, detail: Detail) by anyone {
@@ -32,10 +32,10 @@ export mutation add(edit db: State, now: Now, pantry_id: Text, detail: Detail) b
 
 // Whatever a volunteer finds out about a detail answers the reports of it.
 pub fn answer(edit db: State, pantry_id: Str, detail: Detail) {
+  claim answers_only(old db, db, pantry_id, detail)
   claim every id: Text {
     every other: Detail {
-      is_reported(db, id, other)
-        == (is_reported(old db, id, other) and not (id == pantry_id and other == detail))
+      report_count(db.reports.row(id), other) <= report_count((old db).reports.row(id), other)
     }
   }
 
@@ -45,4 +45,14 @@ pub fn answer(edit db: State, pantry_id: Str, detail: Detail) {
 
 pub spec fn is_reported(db: State, pantry_id: Str, detail: Detail) -> Bool {
   db.reports.row(pantry_id) is some(reported) and reported.has(detail)
+}
+
+// Whether that detail has no report afterward, and all the other reports are as they were.
+pub spec fn answers_only(before: State, after: State, pantry_id: Str, detail: Detail) -> Bool {
+  every id: Text {
+    every other: Detail {
+      is_reported(after, id, other)
+        == (is_reported(before, id, other) and not (id == pantry_id and other == detail))
+    }
+  }
 }

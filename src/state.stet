@@ -60,9 +60,24 @@ pub type State {
 pub State is store.Tables
 
 pub fn State.log(edit self, edit tx: saved_state.Tx, pantry_id: Str, take event: Event) {
+  claim logs_only(old self, self, pantry_id, Entry {
+    at: tx.now,
+    user_id: tx.user_id,
+    event: old event,
+  })
+
   if tx.user_id == "" { panic("only a volunteer's call is logged") }
   entry = Entry { at: tx.now, user_id: tx.user_id, event }
   @history.insert((pantry_id, tx.new_id()), Private(team, entry))
+}
+
+// Whether the history has gained this entry, under that pantry, and is otherwise as it was.
+pub spec fn logs_only(before: State, after: State, pantry_id: Text, entry: Entry) -> Bool {
+  any entry_id: Text {
+    before.history.row((pantry_id, entry_id)) is none
+      and after.history.row((pantry_id, entry_id)) == Private(team, entry)
+      and after.history.differs_only_at(before.history, (pantry_id, entry_id))
+  }
 }
 
 pub const database = saved_state.Database<State>.new()
@@ -262,6 +277,6 @@ pub State is saved_state.Stored {
   }
 }
 
-fn report_count(reported: List<Detail>?, detail: Detail) -> Int {
+pub fn report_count(reported: List<Detail>?, detail: Detail) -> Int {
   (reported else return 0).count(it => it == detail)
 }
