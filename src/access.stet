@@ -8,6 +8,7 @@ import ../share/details { Detail }
 import ./history { Entry, team }
 import ./listing { Listing, listing_for }
 import ./pantry { Pantry }
+import ./search_rules { fits, is_showable, is_true_listing }
 import ./state { Caller, Neighborhood, State }
 
 // ## For anyone
@@ -20,12 +21,26 @@ pub fn neighborhood_name(db: State, id: Str) -> Text {
 
 // Returns the pantries that visitors may see, in one neighborhood or else in all of them.
 pub fn listings(db: State, neighborhood_id: Text?, now: Moment) -> List<Listing> {
-  db.pantries.all()
-    .to_list()
-    .filter(((_, saved)) => is_in(saved, neighborhood_id))
-    .filter_map(((id, saved)) => {
-      listing_for(id, saved, neighborhood_name(db, saved.profile.neighborhood_id), db.periods, now)
-    })
+  claim every shown in result {
+    db.pantries.row(shown.id) is some(saved)
+      and fits(saved, neighborhood_id, none)
+      and is_true_listing(shown, saved, db, now)
+  }
+
+  claim every (id, saved) in db.pantries.entries() {
+    if is_showable(saved, db.periods, now) and fits(saved, neighborhood_id, none) {
+      any shown in result { shown.id == id }
+    }
+  }
+
+  claim result.all_distinct(shown => shown.id)
+
+  nearby = db.pantries.all().to_list().filter(((_, saved)) => is_in(saved, neighborhood_id))
+  prove db.pantries.entries().all_distinct(row => row.0)
+  prove nearby.all_distinct(row => row.0)
+  nearby.filter_map(((id, saved)) => {
+    listing_for(id, saved, neighborhood_name(db, saved.profile.neighborhood_id), db.periods, now)
+  })
 }
 
 pub fn is_shown(db: State, id: Str, now: Moment) -> Bool {

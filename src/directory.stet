@@ -2,27 +2,36 @@
 import tzdata
 import unicode
 import server/backend { Now }
-import ../share/freshness { Days }
 import ../share/hours { Weekday }
 import ./access
-import ./listing { Listing, Published, status_of }
-import ./pantry { Tracked }
+import ./listing { Listing, status_of }
+import ./search_rules { fits, is_showable, is_true_listing }
 import ./state { State }
 
 // `hidden_count` takes no notice of the weekday, since a hidden pantry's hours may be wrong.
 pub data Found { listings: List<Listing>, hidden_count: Int }
 
 export query search(db: State, now: Now, neighborhood_id: Text?, day: Weekday?) -> Found by anyone {
-  // This says the rule afresh from the saved dates, with none of the functions that apply it.
-  claim fails or every shown in result.listings {
+  // It returns every pantry that fits the search and may be shown, just once, and no other.
+  claim succeeds and every shown in result.listings {
     db.pantries.row(shown.id) is some(saved)
-      and not saved.is_retired
-      and is_safe_to_show(shown.hours, saved.hours, db.periods.hours, now)
-      and is_safe_to_show(shown.address, saved.address, db.periods.address, now)
-      and (if shown.phone is some(phone) {
-        is_safe_to_show(phone, saved.phone, db.periods.phone, now)
-      })
+      and fits(saved, neighborhood_id, day)
+      and is_true_listing(shown, saved, db, now)
   }
+
+  claim succeeds and every (id, saved) in db.pantries.entries() {
+    if is_showable(saved, db.periods, now) and fits(saved, neighborhood_id, day) {
+      any shown in result.listings { shown.id == id }
+    }
+  }
+
+  claim succeeds and result.listings.all_distinct(shown => shown.id)
+  claim succeeds
+    and result.hidden_count == db.pantries.entries().count(((_, saved)) => {
+      not saved.is_retired
+        and not is_showable(saved, db.periods, now)
+        and fits(saved, neighborhood_id, none)
+    })
 
   local_zone = if db.time_zone is some(name) { tzdata.load(name) } else { none }
   var listings = access.listings(db, neighborhood_id, now)
@@ -38,21 +47,6 @@ export query search(db: State, now: Now, neighborhood_id: Text?, day: Weekday?) 
 
   listings.sort_by(it => (wait_for(it), unicode.name_key(it.name)))
   Found { listings, hidden_count: access.hidden_count(db, neighborhood_id, now) }
-}
-
-spec fn is_safe_to_show<T: Equal>(
-  shown: Published<T>,
-  saved: Tracked<T>,
-  days: Days,
-  now: Moment,
-) -> Bool {
-  saved.standing is :confirmed(at)
-    and now < at + 24h * days
-    and shown.value == saved.value
-    and shown.confirmed_at == at
-    and shown.aging_from == at + 16h * days
-    and shown.deadline == at + 24h * days
-    and shown.is_aging == (now >= at + 16h * days)
 }
 
 // This puts the pantries that are open first, and then those that open soonest.
