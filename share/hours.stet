@@ -48,6 +48,18 @@ pub type Hours = List<Opening>
   where 1 <= it.size <= max_openings, "Give from 1 to 21 opening times."
 
 pub fn Opening.falls_on(self, date: Date) -> Bool {
+  // Every claim about being open rests on this, so it's said again in days of the month.
+  claim result == (Int(@day) + 1 == date.weekday() and match @weeks {
+    :weekly => true
+    :first => date.day <= 7
+    :second => 8 <= date.day <= 14
+    :third => 15 <= date.day <= 21
+    :fourth => 22 <= date.day <= 28
+    :last => time.days_in_month(date.year, date.month) - date.day < 7
+    :first_and_third => date.day <= 7 or 15 <= date.day <= 21
+    :second_and_fourth => 8 <= date.day <= 14 or 22 <= date.day <= 28
+  })
+
   @day == weekday_of(date) and @weeks.includes(date)
 }
 
@@ -64,6 +76,12 @@ pub fn open_until(hours: [Opening], date: Date, now: TimeOfDay) -> TimeOfDay? {
     opening.falls_on(date) and opening.opens <= now < opening.closes
   })
 
+  claim if result is some(closes) {
+    any opening in hours {
+      opening.falls_on(date) and opening.opens <= now < closes and closes == opening.closes
+    }
+  }
+
   hours.first_where(it => it.falls_on(date) and it.opens <= now and now < it.closes)?.closes
 }
 
@@ -75,6 +93,13 @@ const longest_gap_days = 35
 
 // Returns the first session that starts after `now`.
 pub fn next_session(hours: [Opening], today: Date, now: TimeOfDay) -> Session? {
+  claim if result is some(session) {
+    (today < session.date or (today == session.date and now < session.opens))
+      and any opening in hours {
+        opening.falls_on(session.date) and opening.opens == session.opens and opening.closes == session.closes
+      }
+  }
+
   for days_ahead in 0..=longest_gap_days {
     date = try today.plus_days(days_ahead)
     to_come = hours.filter(it => it.falls_on(date) and (days_ahead > 0 or now < it.opens))

@@ -1,6 +1,6 @@
 // What a visitor is told about one pantry.
 import time
-import zone { Zone }
+import zone { LocalTime, Zone }
 import ../share/details { Address, Phone }
 import ../share/freshness { Days, TrustPeriods, fresh_for }
 import ../share/hours { Hours, Opening, Session, Weekday }
@@ -72,16 +72,44 @@ fn published<T: Copy + Owned>(detail: Tracked<T>, days: Days, now: Moment) -> Pu
 
 // If a visitor has asked about one weekday, only that day's openings count.
 pub fn status_of(all_hours: [Opening], day: Weekday?, local_zone: Zone, now: Moment) -> Status? {
+  // A pantry that's said to be open stays open for as long as a page may go on saying so.
+  claim if result is some(status) and status.door is :open(_) and is_on_calendar(now) {
+    every later: Moment {
+      if now <= later < status.good_until { is_open_at(all_hours, day, local_zone.to_local(later)) }
+    }
+  }
+
+  claim (result?.door is some(:open(_))) == is_open_at(all_hours, day, local_zone.to_local(now))
+
   openings = all_hours.filter(opening => day is none or day == opening.day)
-  second = now.round_down(1s)
-  local = local_zone.to_local(second)
-  midnight = second - 1ms * local.time.ms_since_midnight()
+  local = local_zone.to_local(now)
   if hours.open_until(openings, local.date, local.time) is some(closes) {
-    return Status { door: :open(closes), good_until: midnight + 1ms * closes.ms_since_midnight() }
+    good_until = no_later_than(local_zone, now, 1ms * closes.ms_since_midnight())
+    return Status { door: :open(closes), good_until }
   }
 
   session = try hours.next_session(openings, local.date, local.time)
   days_ahead = time.days_between(local.date, session.date)
   lasts = if days_ahead == 0 { 1ms * session.opens.ms_since_midnight() } else { 24h }
-  Status { door: :opens(session, days_ahead), good_until: midnight + lasts }
+  Status { door: :opens(session, days_ahead), good_until: no_later_than(local_zone, now, lasts) }
 }
+
+// Returns when today's clocks will show `time_of_day`. If they go forward or back before that, it
+// returns the moment when they do, since counting the hours would then be an hour out.
+fn no_later_than(local_zone: Zone, now: Moment, time_of_day: Duration) -> Moment {
+  midnight = now.round_down(1ms) - 1ms * local_zone.to_local(now).time.ms_since_midnight()
+  counted = midnight + time_of_day
+  min(counted, local_zone.next_change(now) else counted)
+}
+
+// If a visitor has asked about one weekday, only that day's openings count.
+pub spec fn is_open_at(all_hours: [Opening], day: Weekday?, local: LocalTime) -> Bool {
+  any opening in all_hours {
+    (day is none or day == opening.day)
+      and opening.falls_on(local.date)
+      and opening.opens <= local.time < opening.closes
+  }
+}
+
+// Dates only go up to the year 9999.
+pub spec fn is_on_calendar(now: Moment) -> Bool { 0 <= now.ms() < 250_000_000_000_000 }
