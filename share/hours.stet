@@ -49,16 +49,17 @@ pub type Hours = List<Opening>
 
 pub fn Opening.falls_on(self, date: Date) -> Bool {
   // Every claim about being open rests on this, so it's said again in days of the month.
-  claim result == (Int(@day) + 1 == date.weekday() and match @weeks {
-    :weekly => true
-    :first => date.day <= 7
-    :second => 8 <= date.day <= 14
-    :third => 15 <= date.day <= 21
-    :fourth => 22 <= date.day <= 28
-    :last => time.days_in_month(date.year, date.month) - date.day < 7
-    :first_and_third => date.day <= 7 or 15 <= date.day <= 21
-    :second_and_fourth => 8 <= date.day <= 14 or 22 <= date.day <= 28
-  })
+  claim result
+    == (Int(@day) + 1 == date.weekday() and match @weeks {
+      :weekly => true
+      :first => date.day <= 7
+      :second => 8 <= date.day <= 14
+      :third => 15 <= date.day <= 21
+      :fourth => 22 <= date.day <= 28
+      :last => time.days_in_month(date.year, date.month) - date.day < 7
+      :first_and_third => date.day <= 7 or 15 <= date.day <= 21
+      :second_and_fourth => 8 <= date.day <= 14 or 22 <= date.day <= 28
+    })
 
   @day == weekday_of(date) and @weeks.includes(date)
 }
@@ -96,8 +97,23 @@ pub fn next_session(hours: [Opening], today: Date, now: TimeOfDay) -> Session? {
   claim if result is some(session) {
     (today < session.date or (today == session.date and now < session.opens))
       and any opening in hours {
-        opening.falls_on(session.date) and opening.opens == session.opens and opening.closes == session.closes
+        opening.falls_on(session.date)
+          and opening.opens == session.opens
+          and opening.closes == session.closes
       }
+  }
+
+  // No opening starts sooner.
+  claim if result is some(session) {
+    every opening in hours {
+      every ahead in 0..=longest_gap_days {
+        if today.plus_days(ahead) is some(date)
+            and opening.falls_on(date)
+            and (ahead > 0 or now < opening.opens) {
+          session.date < date or (session.date == date and session.opens <= opening.opens)
+        }
+      }
+    }
   }
 
   for days_ahead in 0..=longest_gap_days {

@@ -5,7 +5,7 @@ import server/backend { Now }
 import ../share/hours { Weekday }
 import ./access
 import ./listing { Listing, status_of }
-import ./search_rules { fits, is_showable, is_true_listing }
+import ./search_rules { fits, is_showable, is_true_listing, is_true_status }
 import ./state { State }
 
 // `hidden_count` takes no notice of the weekday, since a hidden pantry's hours may be wrong.
@@ -32,6 +32,24 @@ export query search(db: State, now: Now, neighborhood_id: Text?, day: Weekday?) 
         and not is_showable(saved, db.periods, now)
         and fits(saved, neighborhood_id, none)
     })
+
+  // Each status goes by the pantries' own clocks, and isn't guessed if their time zone isn't known.
+  claim succeeds and every shown in result.listings {
+    if db.time_zone is some(name) and tzdata.load(name) is some(local) {
+      is_true_status(shown.status, shown.hours.value, day, local, now)
+    } else {
+      shown.status is none
+    }
+  }
+
+  // Those that are open come before all that open later.
+  claim succeeds and every later, shown in result.listings {
+    every earlier in 0..later {
+      if shown.status?.door is some(:open(_)) {
+        result.listings[earlier].status?.door is not some(:opens(_, _))
+      }
+    }
+  }
 
   local_zone = if db.time_zone is some(name) { tzdata.load(name) } else { none }
   var listings = access.listings(db, neighborhood_id, now)

@@ -1,10 +1,11 @@
 // What a visitor is told about one pantry.
 import time
-import zone { LocalTime, Zone }
+import zone { Zone }
 import ../share/details { Address, Phone }
 import ../share/freshness { Days, TrustPeriods, fresh_for }
 import ../share/hours { Hours, Opening, Session, Weekday }
 import ./pantry { Pantry, Tracked }
+import ./search_rules { is_true_status }
 
 // A detail that's fit to show. It has its later dates too, for a page that can't reach the server
 // by then.
@@ -72,14 +73,7 @@ fn published<T: Copy + Owned>(detail: Tracked<T>, days: Days, now: Moment) -> Pu
 
 // If a visitor has asked about one weekday, only that day's openings count.
 pub fn status_of(all_hours: [Opening], day: Weekday?, local_zone: Zone, now: Moment) -> Status? {
-  // A pantry that's said to be open stays open for as long as a page may go on saying so.
-  claim if result is some(status) and status.door is :open(_) and is_on_calendar(now) {
-    every later: Moment {
-      if now <= later < status.good_until { is_open_at(all_hours, day, local_zone.to_local(later)) }
-    }
-  }
-
-  claim (result?.door is some(:open(_))) == is_open_at(all_hours, day, local_zone.to_local(now))
+  claim is_true_status(result, all_hours, day, local_zone, now)
 
   openings = all_hours.filter(opening => day is none or day == opening.day)
   local = local_zone.to_local(now)
@@ -101,15 +95,3 @@ fn no_later_than(local_zone: Zone, now: Moment, time_of_day: Duration) -> Moment
   counted = midnight + time_of_day
   min(counted, local_zone.next_change(now) else counted)
 }
-
-// If a visitor has asked about one weekday, only that day's openings count.
-pub spec fn is_open_at(all_hours: [Opening], day: Weekday?, local: LocalTime) -> Bool {
-  any opening in all_hours {
-    (day is none or day == opening.day)
-      and opening.falls_on(local.date)
-      and opening.opens <= local.time < opening.closes
-  }
-}
-
-// Dates only go up to the year 9999.
-pub spec fn is_on_calendar(now: Moment) -> Bool { 0 <= now.ms() < 250_000_000_000_000 }

@@ -21,3 +21,11 @@ test "on the day that the clocks go forward, 'Opens tomorrow' doesn't outlast mi
   expect status.door is :opens(_, 1)
   expect status.good_until <= moment("2027-03-15T00:00:00-05:00")
 }
+
+// On Sunday 2027-11-07, they go from 02:00 back to 01:00, and so show 01:30 twice.
+test "on the day that the clocks go back, a pantry is open until its own clock says so" {
+  hours = [opening(:sunday, "00:00", "12:00")]
+  status = status_of(hours, none, chicago(), moment("2027-11-07T01:30:00-06:00")) else never
+  expect status
+    == Status { door: :open(at("12:00")), good_until: moment("2027-11-07T12:00:00-06:00") }
+}

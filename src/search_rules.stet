@@ -1,8 +1,10 @@
 // What the claims about the visitors' search mean. These say each rule afresh from the saved
 // fields, with none of the functions that apply it.
+import time
+import zone { LocalTime, Zone }
 import ../share/freshness { Days, Standing, TrustPeriods }
-import ../share/hours { Weekday }
-import ./listing { Listing, Published }
+import ../share/hours { Opening, Weekday }
+import ./listing { Listing, Published, Status }
 import ./pantry { Pantry, Tracked }
 import ./state { State }
 
@@ -50,4 +52,62 @@ spec fn is_safe_to_show<T: Equal>(
     and shown.aging_from == at + 16h * days
     and shown.deadline == at + 24h * days
     and shown.is_aging == (now >= at + 16h * days)
+}
+
+// ## Open now
+
+// Whether it says "Open now" just when the pantry is, and names a real closing or opening time.
+pub spec fn is_true_status(
+  status: Status?,
+  hours: [Opening],
+  day: Weekday?,
+  local_zone: Zone,
+  now: Moment,
+) -> Bool {
+  local = local_zone.to_local(now)
+  shown = status else return not is_open_at(hours, day, local)
+  match shown.door {
+    :open(until) => stays_open(hours, day, local_zone, now, shown.good_until)
+      and any opening in hours {
+        is_on(opening, day, local.date)
+          and opening.opens <= local.time < until
+          and until == opening.closes
+      }
+    :opens(session, days_ahead) => not is_open_at(hours, day, local)
+      and days_ahead == time.days_between(local.date, session.date)
+      and (local.date < session.date or (local.date == session.date and local.time < session.opens))
+      and any opening in hours {
+        is_on(opening, day, session.date)
+          and opening.opens == session.opens
+          and opening.closes == session.closes
+      }
+  }
+}
+
+// This is the harm: a page goes on saying "Open now" until `end`, and the door mustn't be locked by
+// then. The calendar ends in the year 9999, so this says nothing of a clock that's outside 1970 to
+// 9892.
+spec fn stays_open(
+  hours: [Opening],
+  day: Weekday?,
+  local_zone: Zone,
+  now: Moment,
+  end: Moment,
+) -> Bool {
+  if 0 <= now.ms() < 250_000_000_000_000 {
+    now < end and every later: Moment {
+      if now <= later < end { is_open_at(hours, day, local_zone.to_local(later)) }
+    }
+  }
+}
+
+spec fn is_open_at(hours: [Opening], day: Weekday?, local: LocalTime) -> Bool {
+  any opening in hours {
+    is_on(opening, day, local.date) and opening.opens <= local.time < opening.closes
+  }
+}
+
+// If a visitor has asked about one weekday, only that day's openings count.
+spec fn is_on(opening: Opening, day: Weekday?, date: time.Date) -> Bool {
+  (day is none or day == opening.day) and opening.falls_on(date)
 }
