@@ -6,6 +6,7 @@ import ./access
 import ./call_order
 import ./call_sheet { SheetEntry }
 import ./callers { Line }
+import ./pantry { Pantry }
 import ./state { State }
 
 pub type Reason = call_order.Reason
@@ -27,9 +28,49 @@ pub data ListedCall {
 }
 
 export query get(user: User, db: State, now: Now) -> List<ListedCall> {
+  // It has every pantry that hasn't been taken off, just once, and no other.
+  claim succeeds and every (id, saved) in db.pantries.entries() {
+    saved.is_retired or any call in result { call.id == id }
+  }
+
+  claim succeeds and result.all_distinct(call => call.id)
+  claim succeeds and every call in result {
+    db.pantries.row(call.id) is some(saved)
+      and not saved.is_retired
+      and is_true_call(call, saved, db, now)
+  }
+
+  claim succeeds and every later in 0..result.size {
+    every earlier in 0..later { urgency(result[earlier]) <= urgency(result[later]) }
+  }
+
+  // The harm is that a neighborhood loses its last pantry while the volunteers are phoning others.
+  claim succeeds and every later in 0..result.size {
+    every earlier in 0..later {
+      if result[later].is_last and result[later].reason is not :up_to_date {
+        result[earlier].is_last and result[earlier].reason is not :up_to_date
+      }
+    }
+  }
+
   reports = access.reports(db, user)
-  call_order.in_order(access.all_pantries(db, user), reports.keys(), db.periods, now)
-    .map(call => ListedCall {
+  ordered = call_order.in_order(access.all_pantries(db, user), reports.keys(), db.periods, now)
+  prove db.pantries.entries().all_distinct(row => row.0)
+  prove every call in ordered { db.pantries.row(call.id) == call.pantry }
+  prove every id: Text { reports.keys().has(id) == (db.reports.row(id) is not none) }
+
+  // This is a loop since the prover can't follow a `map` that reads the history.
+  var listed = List<ListedCall>()
+  for done, call in ordered {
+    invariant listed.size == done and every i in 0..done {
+      listed[i].id == ordered[i].id
+        and listed[i].reason == ordered[i].reason
+        and listed[i].is_last == ordered[i].is_last
+        and listed[i].shown_until == ordered[i].pantry.shown_until(db.periods, now)
+        and is_true_call(listed[i], ordered[i].pantry, db, now)
+    }
+
+    listed.push(ListedCall {
       id: call.id,
       name: call.pantry.profile.name,
       neighborhood: access.neighborhood_name(db, call.pantry.profile.neighborhood_id),
@@ -47,4 +88,24 @@ export query get(user: User, db: State, now: Now) -> List<ListedCall> {
       reported: reports.get(call.id) else [],
       latest: call_sheet.newest_entries(db, user, call.id, 1).first(),
     })
+  }
+
+  listed
+}
+
+// ## What the claims mean
+
+spec fn is_true_call(call: ListedCall, saved: Pantry, db: State, now: Moment) -> Bool {
+  (all, reported) = (db.pantries.entries(), db.reports.row(call.id))
+  call.name == saved.profile.name
+    and call.phone == saved.phone.value
+    and call.reported == (reported else [])
+    and call.is_last == call_order.is_last_trustworthy(saved, all, db.periods, now)
+    and call.reason == call_order.reason_by_rules(saved, all, reported is not none, db.periods, now)
+    and call.shown_until == saved.shown_until(db.periods, now)
+}
+
+// A pantry whose hours or address has no deadline counts as the most overdue.
+spec fn urgency(call: ListedCall) -> (Int, Bool, Moment) {
+  (Int(call.reason), not call.is_last, call.shown_until else Moment.epoch())
 }

@@ -22,6 +22,21 @@ pub fn in_order(
   }
 
   claim every call in result {
+    not call.pantry.is_retired and pantries.has((call.id, call.pantry))
+  }
+
+  claim if pantries.all_distinct(row => row.0) { result.all_distinct(call => call.id) }
+  claim every call in result {
+    call.reason == reason_by_rules(call.pantry, pantries, reported_ids.has(call.id), periods, now)
+  }
+
+  claim every later in 0..result.size {
+    every earlier in 0..later {
+      urgency(result[earlier], periods, now) <= urgency(result[later], periods, now)
+    }
+  }
+
+  claim every call in result {
     (call.reason is :up_to_date)
       == (is_all_fresh(call.pantry, periods, now) and not reported_ids.has(call.id))
   }
@@ -41,6 +56,15 @@ pub fn in_order(
   served = pantries
     .filter(((_, pantry)) => pantry.is_trustworthy(periods, now))
     .map(((_, pantry)) => pantry.profile.neighborhood_id)
+
+  prove every (_, pantry) in pantries {
+    served.count(it => it == pantry.profile.neighborhood_id)
+      == trustworthy_near(pantry, pantries, periods, now)
+  }
+
+  prove every (_, pantry) in pantries {
+    if pantry.is_trustworthy(periods, now) { trustworthy_near(pantry, pantries, periods, now) > 0 }
+  }
 
   pantries
     .filter(((_, pantry)) => not pantry.is_retired)
@@ -82,21 +106,48 @@ table reason_for(is_fresh: Bool, is_reported: Bool, is_trustworthy: Bool, nearby
   _    | _     | true  | _ => :aging
 }
 
+spec fn urgency(call: Call, periods: TrustPeriods, now: Moment) -> (Int, Bool, Moment) {
+  (Int(call.reason), not call.is_last, call.pantry.shown_until(periods, now) else Moment.epoch())
+}
+
+// This is the first of the groups in NOTES.md that the pantry belongs to.
+pub spec fn reason_by_rules(
+  pantry: Pantry,
+  all: [(Text, Pantry)],
+  is_reported: Bool,
+  periods: TrustPeriods,
+  now: Moment,
+) -> Reason {
+  if is_all_fresh(pantry, periods, now) and not is_reported { return :up_to_date }
+  if is_last_trustworthy(pantry, all, periods, now) { return :last_trustworthy }
+  if trustworthy_near(pantry, all, periods, now) == 0 { return :neighborhood_has_none }
+  if not pantry.is_trustworthy(periods, now) { return :hidden }
+  if is_reported { :reported } else { :aging }
+}
+
 spec fn is_all_fresh(pantry: Pantry, periods: TrustPeriods, now: Moment) -> Bool {
   pantry.hours.standing.trust(periods.hours, now).freshness is :fresh
     and pantry.address.standing.trust(periods.address, now).freshness is :fresh
     and pantry.phone.standing.trust(periods.phone, now).freshness is :fresh
 }
 
-spec fn is_last_trustworthy(
+pub spec fn is_last_trustworthy(
   pantry: Pantry,
   all: [(Text, Pantry)],
   periods: TrustPeriods,
   now: Moment,
 ) -> Bool {
-  pantry.is_trustworthy(periods, now)
-    and all.count(((_, other)) => {
-      other.is_trustworthy(periods, now)
-        and other.profile.neighborhood_id == pantry.profile.neighborhood_id
-    }) == 1
+  pantry.is_trustworthy(periods, now) and trustworthy_near(pantry, all, periods, now) == 1
+}
+
+spec fn trustworthy_near(
+  pantry: Pantry,
+  all: [(Text, Pantry)],
+  periods: TrustPeriods,
+  now: Moment,
+) -> Int {
+  all.count(((_, other)) => {
+    other.is_trustworthy(periods, now)
+      and other.profile.neighborhood_id == pantry.profile.neighborhood_id
+  })
 }

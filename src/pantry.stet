@@ -62,6 +62,12 @@ pub fn Pantry.is_trustworthy(self, periods: TrustPeriods, now: Moment) -> Bool {
 
 // Returns the first of the deadlines that hide it, or none if one of those details has no deadline.
 pub fn Pantry.shown_until(self, periods: TrustPeriods, now: Moment) -> Moment? {
+  claim result == match (@hours.standing, @address.standing) {
+    (:confirmed(hours_at), :confirmed(address_at)) if max(hours_at, address_at) <= now + 1h =>
+      some(min(hours_at + 24h * periods.hours, address_at + 24h * periods.address))
+    else => none
+  }
+
   min(try @trust(:hours, periods, now).deadline, try @trust(:address, periods, now).deadline)
 }
 

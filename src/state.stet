@@ -255,7 +255,7 @@ pub State is saved_state.Stored {
 
   // These are true of all the rows, and a new release tests them when it starts.
   fn invariants(before: State, after: State, edit checks: saved_state.Checks) {
-    State { neighborhoods, pantries, .. } = after
+    State { neighborhoods, pantries, reports, .. } = after
 
     kept_placed = checks.keeps_rule(
       "a pantry's neighborhood exists",
@@ -274,6 +274,13 @@ pub State is saved_state.Stored {
       }),
     )
     proved require kept_occupied
+
+    // An empty row would keep its pantry on the call list with nothing to ask about.
+    kept_specific = checks.keeps_rule(
+      "a report names a detail",
+      reports.all_changes(before.reports, (_, _, now) => now?.is_empty() != true),
+    )
+    proved require kept_specific
   }
 }
 

@@ -261,3 +261,7 @@ test "a new report is about a pantry that visitors can see, and isn't a repeat" 
     db.reports.put("grace", [:hours, :phone, :address])
   }) == rule
 }
+
+test "a report names a detail" {
+  expect broken_rule(:volunteer, "", db => db.reports.put("other", [])) == "a report names a detail"
+}
