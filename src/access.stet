@@ -8,7 +8,7 @@ import ../share/details { Detail }
 import ./history { Entry, team }
 import ./listing { Listing, listing_for }
 import ./pantry { Pantry }
-import ./search_rules { fits, is_showable, is_true_listing }
+import ./search_rules { fits, is_showable, is_true_listing, shown_rows }
 import ./state { Caller, Neighborhood, State }
 
 // ## For anyone
@@ -35,7 +35,7 @@ pub fn listings(db: State, neighborhood_id: Text?, now: Moment) -> List<Listing>
 
   claim result.all_distinct(shown => shown.id)
 
-  nearby = db.pantries.all().to_list().filter(((_, saved)) => is_in(saved, neighborhood_id))
+  nearby = shown_pantries(db, now).filter(((_, saved)) => is_in(saved, neighborhood_id))
   prove db.pantries.entries().all_distinct(row => row.0)
   prove nearby.all_distinct(row => row.0)
   nearby.filter_map(((id, saved)) => {
@@ -43,7 +43,15 @@ pub fn listings(db: State, neighborhood_id: Text?, now: Moment) -> List<Listing>
   })
 }
 
+fn shown_pantries(db: State, now: Moment) -> List<(Text, Pantry)> {
+  claim identical(result, shown_rows(db, now))
+
+  db.pantries.all().to_list().into_filtered(((_, saved)) => saved.is_trustworthy(db.periods, now))
+}
+
 pub fn is_shown(db: State, id: Str, now: Moment) -> Bool {
+  claim result == shown_rows(db, now).any(row => row.0 == id)
+
   db.pantries.get(id) is some(saved) and saved.is_trustworthy(db.periods, now)
 }
 

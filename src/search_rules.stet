@@ -14,6 +14,10 @@ pub spec fn is_showable(saved: Pantry, periods: TrustPeriods, now: Moment) -> Bo
     and is_in_date(saved.address.standing, periods.address, now)
 }
 
+pub spec fn shown_rows(db: State, now: Moment) -> [(Text, Pantry)] {
+  db.pantries.entries().filter(((_, saved)) => is_showable(saved, db.periods, now))
+}
+
 spec fn is_in_date(standing: Standing, days: Days, now: Moment) -> Bool {
   standing is :confirmed(at) and at - 1h <= now < at + 24h * days
 }
