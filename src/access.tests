@@ -24,7 +24,40 @@ test "each route refuses those who may not use it" with scenarios {
   ])
 }
 
-// The test above lets a `:shared` route send anything. This one plays a scene twice, changing only
+// One for each detail.
+fn corrections() -> List<Value> {
+  [:hours([opening(:friday, "13:00", "14:00")]), :address("1 Oak St"), :phone("555-0177")]
+}
+
+// The test above changes one input at a time, and a correction's `seen` and `value` have to be
+// about the same detail. So it notes that it can't try each case, and this one does.
+test "each kind of correction is refused to outsiders, and accepted from every role"
+    with scenarios {
+  value = each(corrections())
+  play(() => {
+    users = set_up_users("ann")
+    admin = users.staff[0]
+    id = add_pantry(admin, "Grace", "Riverside")
+    correcting = Server.call_sheet.correct(look(admin, id, value.detail()), value)
+    sheet = admin.send(Server.call_sheet.get(id))
+    outsiders =
+      users.refused.filter(((_, routes)) => routes == refused_to_visitors).map(it => copy it.0)
+    expect outsiders.size == 2
+    for outsider in outsiders + [anonymous()] {
+      expect outsider.send(correcting) fails e and e.kind is :signed_out
+    }
+
+    expect admin.send(Server.call_sheet.get(id)) == sheet
+
+    for number, member in users.people + users.staff {
+      own = add_pantry(admin, "Pantry {number}", "Riverside")
+      _ = member.send(Server.call_sheet.correct(look(member, own, value.detail()), value))
+      expect admin.send(Server.call_sheet.get(own)).details[Int(value.detail())].value == value
+    }
+  })
+}
+
+// The first test lets a `:shared` route send anything. This one plays a scene twice, changing only
 // a secret, and fails if any route then sends an outsider something different.
 test "only a coordinator can tell what a volunteer's email address is" with scenarios {
   set_time_limit(5m)
@@ -60,7 +93,8 @@ test "a visitor can't tell who has called a pantry, or what they noted" with sce
 test "a visitor can't tell what a hidden pantry's details are" with scenarios {
   set_time_limit(5m)
   two_worlds.run(play, worlds => {
-    admin = signed_in("admin")
+    // Ann's invitation gives the test a code to try on `reset/set_password`.
+    (admin, _) = (signed_in("admin"), joined("ann"))
     id = add_pantry(admin, "Grace", "Riverside")
     seen = look(admin, id, :hours)
     _ = worlds.secretly_either(
@@ -90,11 +124,11 @@ fn try_hard_writes(outsiders: [TestClient], admin: TestClient, id: Str) {
 }
 
 // Each of these lists what a role may use after `except`, so that a route that's added later is
-// refused too.
+// refused too. A route that visitors may use also needs a case in privacy.stet.
 const refused_to_visitors = """
   /_calls/* except /_calls/session /_calls/sign_out /_calls/reset/* /_calls/account/me
-  /_calls/account/join /_calls/account/sign_in /_calls/neighborhoods/list /_calls/directory/*
-  /_calls/reports/add
+  /_calls/account/join /_calls/account/sign_in /_calls/neighborhoods/list
+  /_calls/directory/search /_calls/reports/add
   """
 
 const refused_to_volunteers = """
@@ -118,12 +152,7 @@ fn set_up_users(name: Str) -> Customer {
   admin.send(Server.people.set_disabled(leaver_id, true))
   set_policy(admin, "America/Chicago")
   id = add_pantry(admin, "{name} pantry", "{name} hill")
-  values: List<Value> = [
-    :hours([opening(:friday, "13:00", "14:00")]),
-    :address("1 Oak St"),
-    :phone("555-0177"),
-  ]
-  for value in values {
+  for value in corrections() {
     _ = volunteer.send(Server.call_sheet.correct(look(volunteer, id, value.detail()), value))
   }
 
