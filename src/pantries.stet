@@ -45,6 +45,17 @@ export mutation add(
   phone: Phone,
   hours: Hours,
 ) -> Text {
+  claim if succeeds {
+    (old db).pantries.row(result) is none
+      and db.pantries.differs_only_at((old db).pantries, result)
+      and db.pantries.row(result) is some(saved)
+      and saved.profile == profile
+      and saved.address.value == address
+      and saved.phone.value == phone
+      and is_permutation(saved.hours.value, hours)
+      and not saved.is_retired
+  }
+
   id = tx.new_id()
   check_profile(db, id, profile)
   db.pantries.insert(id, Pantry {
@@ -75,6 +86,11 @@ export mutation set_profile(
   id: Text,
   change: Edit<Profile>,
 ) -> Profile {
+  claim if succeeds and (old db).pantries.row(id) is some(was) {
+    db.pantries.row(id) == Pantry { ..was, profile: result }
+      and db.pantries.differs_only_at((old db).pantries, id)
+  }
+
   saved = access.pantry_to_manage(db, staff, id)
   changed = change.over(saved.profile)
   check_profile(db, id, changed)
@@ -84,6 +100,12 @@ export mutation set_profile(
 
 // A pantry that has closed is taken off and not deleted, so that it keeps its history.
 export mutation set_retired(staff: Staff, edit db: State, id: Text, is_retired: Bool) {
+  claim succeeds == ((old db).pantries.row(id) is not none)
+  claim if succeeds and (old db).pantries.row(id) is some(was) {
+    db.pantries.row(id) == Pantry { ..was, is_retired }
+      and db.pantries.differs_only_at((old db).pantries, id)
+  }
+
   db.pantries.put(id, Pantry { ..access.pantry_to_manage(db, staff, id), is_retired })
 }
 

@@ -28,6 +28,15 @@ export query effect_of(staff: Staff, db: State, now: Now, hours: Days, address: 
 }
 
 export mutation set(_: Staff, edit db: State, change: Edit<Policy>) -> Policy {
+  // Each period is saved for its own detail, and no confirmation is touched.
+  claim if succeeds {
+    identical(db, State {
+      ..old db,
+      periods: TrustPeriods { hours: result.hours, address: result.address, phone: result.phone },
+      time_zone: result.time_zone,
+    })
+  }
+
   policy = change.over(Policy(db))
   if policy.time_zone is some(name) and tzdata.load(name) is none {
     fail calls.invalid("Choose a time zone from the list.", field: "time_zone")
