@@ -79,6 +79,36 @@ test "of four volunteers who correct an address at once, just one succeeds" {
   })
 }
 
+test "a confirmation that races a change is either refused, or saved before it" {
+  is_doubt = each(false, true)
+  play(() => {
+    (admin, ann) = (signed_in("admin"), joined("ann"))
+    id = add_pantry(admin, "Grace", "Riverside")
+    seen = look(ann, id, :address)
+    changing = if is_doubt {
+      Server.call_sheet.doubt(seen)
+    } else {
+      Server.call_sheet.correct(seen, :address("9 Elm St"))
+    }
+
+    replies = simulate(only: [], () => tasks.map_index(2, i => {
+      if i == 0 {
+        ann.post_call(Server.call_sheet.confirm(seen))
+      } else {
+        admin.post_call(changing)
+      }
+    }))
+
+    sheet = admin.send(Server.call_sheet.get(id))
+    is_refused = replies[0].contains("Someone else has changed the address")
+    expect replies[1].status() == 200 and (is_refused or replies[0].status() == 200)
+    expect sheet.history.map(it => it.name).join(", ")
+      == if is_refused { "Admin" } else { "Admin, ann" }
+    expect sheet.details[1].trust.freshness == if is_doubt { :doubtful } else { :fresh }
+    expect sheet.details[1].value == :address(if is_doubt { "12 Mill St" } else { "9 Elm St" })
+  })
+}
+
 test "a correction is saved once, even if the server crashes or its disk fails" {
   play(() => {
     admin = signed_in("admin")

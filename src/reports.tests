@@ -1,9 +1,12 @@
+import tasks
 import test_tabs { css, open_tab }
 import server/scenarios { anonymous }
+import ./account { signed_in }
 import ./call_list
-import ./call_sheet { confirm_details }
+import ./call_sheet { confirm_details, look }
 import ./directory
 import ./main { play }
+import ./pantries { add_pantry }
 import ./town { sample_town }
 
 with scenarios
@@ -51,5 +54,25 @@ test "a report of a hidden pantry is answered as if there were no such pantry" {
     id = each(sample_town().mill, "nothing")
     expect anonymous().send(Server.reports.add(id, :hours)) fails e
       and e.message == "That pantry is no longer in the directory."
+  })
+}
+
+test "no report is lost when two arrive while a volunteer is answering a third" {
+  play(() => {
+    admin = signed_in("admin")
+    id = add_pantry(admin, "Grace", "Riverside")
+    confirm_details(admin, id)
+    anonymous().send(Server.reports.add(id, :hours))
+    confirming = Server.call_sheet.confirm(look(admin, id, :hours))
+    _ = simulate(only: [], () => tasks.map_index(3, i => {
+      if i == 0 {
+        admin.send(confirming)
+      } else {
+        anonymous().send(Server.reports.add(id, Detail.all[i]))
+      }
+    }))
+
+    sheet = admin.send(Server.call_sheet.get(id))
+    expect sheet.details.map(it => it.is_reported) == [false, true, true]
   })
 }
