@@ -107,5 +107,15 @@ spec fn is_true_call(call: ListedCall, saved: Pantry, db: State, now: Moment) ->
 
 // A pantry whose hours or address has no deadline counts as the most overdue.
 spec fn urgency(call: ListedCall) -> (Int, Bool, Moment) {
-  (Int(call.reason), not call.is_last, call.shown_until else Moment.epoch())
+  // The code goes by the order of Reason's cases. This notices if they're moved.
+  group = match call.reason {
+    :last_trustworthy => 1
+    :neighborhood_has_none => 2
+    :reported => 3
+    :hidden => 4
+    :aging => 5
+    :up_to_date => 6
+  }
+
+  (group, not call.is_last, call.shown_until else Moment.epoch())
 }

@@ -57,6 +57,7 @@ pub fn in_order(
     .filter(((_, pantry)) => pantry.is_trustworthy(periods, now))
     .map(((_, pantry)) => pantry.profile.neighborhood_id)
 
+  // The code counts a pantry's neighbors in `served`, and the claims count them in `pantries`.
   prove every (_, pantry) in pantries {
     served.count(it => it == pantry.profile.neighborhood_id)
       == trustworthy_near(pantry, pantries, periods, now)
@@ -110,7 +111,7 @@ spec fn urgency(call: Call, periods: TrustPeriods, now: Moment) -> (Int, Bool, M
   (Int(call.reason), not call.is_last, call.pantry.shown_until(periods, now) else Moment.epoch())
 }
 
-// This is the first of the groups in NOTES.md that the pantry belongs to.
+// The group that NOTES.md puts a pantry in.
 pub spec fn reason_by_rules(
   pantry: Pantry,
   all: [(Text, Pantry)],

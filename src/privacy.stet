@@ -1,5 +1,5 @@
-// Proves that what a visitor is sent doesn't depend on anything that they may not know. Each
-// function makes a call twice, on data that differs only in a secret. Nothing runs this code.
+// Proves that what a visitor is sent doesn't depend on anything that they may not know. It makes
+// each call twice, on data that differs only in its secrets. Nothing runs this code.
 import server/backend { Now }
 import ../share/details { Detail }
 import ../share/hours { Weekday }
