@@ -21,31 +21,36 @@ The brief leaves these open. Each has the answer that the app gives today.
 ### Freshness
 - Confirming one detail never refreshes another.
 - A detail is dated by when it was confirmed. Nobody can choose that date.
+- A new pantry's details are unconfirmed, so it's hidden until someone has checked them.
 - A pantry whose hours are past their deadline is never shown as open.
 - Visitors never see a pantry whose hours or address are past their deadline, doubtful or not yet confirmed.
 - An aging detail always comes with a caution.
+- A search finds every trustworthy pantry in its neighborhood that has hours on its weekday, and no other.
+- "Open now" is only shown while the pantry's hours say so.
 
 ### Calls
 - A confirmation is refused if someone else has changed that detail since it appeared on the volunteer's screen, even if they've changed it back. So is a correction.
 - On the call list, a neighborhood's last trustworthy pantry that needs a call comes before every pantry that isn't one.
-- Every pantry that needs a call is on the call list.
-- Every change to a detail goes in the pantry's history, which is never rewritten.
+- Every pantry that needs a call is on the call list, just once. One that's been taken off isn't.
+- Every change to a detail goes in the pantry's history, which says who did what and when, and is never rewritten.
+- A visitor's report hides nothing. It lasts until a volunteer confirms, corrects or doubts that detail.
+- A pantry is never deleted.
 
 ## Other rules that a user would notice
 - Hours last 30 days, addresses 180 and phone numbers 90, until a coordinator chooses from 1 to 730. A day is 24 hours from the confirmation.
 - A detail is *aging* for the last third of its period, and has expired from the moment of its deadline.
-- A new pantry's details are unconfirmed, so it's hidden until someone has checked them.
 - A correction also confirms the new value. Marking a detail as doubtful ends its trust at once.
 - When someone else changes a detail on an open call sheet, the volunteer has to press "I've seen the change", or open the sheet again, before they can act on it.
 - A pantry *needs a call* if any of its details isn't fresh, or a visitor has reported one.
-- After the last trustworthy pantries, the call list has those in a neighborhood with nothing to show, those that visitors have reported, those that are hidden, and then the rest that need a call. Within each group, the earliest deadline for hours or an address is first, and an unconfirmed or doubtful one counts as earliest.
-- A visitor's report hides nothing. It lasts until a volunteer confirms, corrects or doubts that detail.
+- After the last trustworthy pantries, the call list has those in a neighborhood with nothing to show, those that are shown and that visitors have reported, those that are hidden, and then the rest that need a call. Within each group, the earliest deadline for hours or an address is first, and an unconfirmed or doubtful one counts as earliest.
 - "I'm calling now" shows the team who is on the line for up to 15 minutes, and locks nothing. "No answer" doesn't move a pantry down the list.
 - A call sheet shows the newest 100 entries of a pantry's history.
 - Hours are weekly, or in certain weeks of the month, and can't run past midnight. A search by weekday includes both kinds. There's no way to list a holiday closing, except by marking the hours as doubtful.
 - All the pantries are in one time zone. Visitors aren't told what's open now until a coordinator has chosen it.
+- When the clocks go forward or back, a page that can't reach the server stops saying what's open, and when the rest will be.
+- A search in one neighborhood counts only that neighborhood's hidden pantries.
 - Visitors see the pantries that are open first, and then those that open soonest.
 - The note for visitors has no deadline.
-- A pantry is never deleted. One that's taken off keeps its history, and its dates go on aging.
+- A pantry that's taken off keeps its history, and its dates go on aging.
 - Two neighborhoods can't share a name, and nor can two pantries in one neighborhood. A neighborhood can only be removed if it has no pantries, counting those that were taken off.
 - A confirmation that's dated over an hour ahead of the server's clock counts as unconfirmed.

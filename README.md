@@ -16,25 +16,53 @@ Open http://127.0.0.1:8081 and sign in. Choose a time zone under Settings, add a
 Start reading at src/pantry.stet, which is a pantry and what a call can do to it. src/state.stet has the rules for every change, src/access.stet says who may see what, and src/call_order.stet orders the calls. The page is in site/src/, and share/ has what both sides use.
 
 ## What's proved
-For every change that the server can make:
-- It changes at most one of a pantry's three details, so confirming one never refreshes another.
+The proofs are about the server, and about calls that return and don't panic. They take the store's word for what its tables do, sign-in's for who is calling, and the time zone library's for the local time.
+
+### Every change that the server can make
+These are in src/state.stet, and cover mutations that are added later. They say nothing of rows that another release saved.
+- A change touches at most one of a pantry's three details, so confirming one never refreshes another.
 - A new confirmation is dated by the server's clock, and a new value can't keep the old one's date.
 - A detail that's corrected or becomes doubtful gets a higher revision.
-- A change to a detail adds to that pantry's history, and no entry is ever altered or removed. What the entry says is only tested.
-- Only a coordinator or an admin can change the settings or the neighborhoods, or list, describe or take off a pantry. A visitor can't change a pantry at all.
-- Every pantry is in a neighborhood that exists.
+- A pantry is never deleted, starts with all three details unconfirmed, and is in a neighborhood that exists.
+- A change to a detail adds to that pantry's history, and no entry is ever altered or removed. A new entry has the caller's id and the server's time, and says just what happened to the details, including a correction's old and new values.
+- A report only goes when someone who's signed in confirms, corrects or doubts that detail. A new one is about a pantry that visitors can see, and isn't a repeat.
+- Only a coordinator or an admin can change the settings or the neighborhoods, or list, describe or take off a pantry. A visitor can't change a pantry at all. Nobody starts a call in someone else's name.
 
-For the functions that decide:
-- The visitors' search never returns a pantry that's been taken off, or whose hours or address are past their deadline, doubtful or unconfirmed. It never returns such a phone number. Each detail that it returns is the saved one, and is marked as aging just when it's in the last third of its period. That it finds every pantry that it should, and that its "Open now" is right, are only tested.
-- A confirmation never succeeds unless it names the detail's current revision. `Pantry.record`, which also makes corrections and marks details as doubtful, accepts a finding exactly when the revision is current and the pantry hasn't been taken off. That the page sends the revision that first appeared on the screen is only tested.
-- The order of calls has every pantry that hasn't been taken off, and counts one as up to date only if all three details are fresh and no visitor has reported it. A neighborhood's last trustworthy pantry, if it needs a call, comes before all that aren't one. The rest of the order, and that the screen keeps to it, are only tested.
+### The visitors' search
+- It returns every trustworthy pantry that's in the chosen neighborhood and has hours on the chosen weekday, each once. It returns no other, so never one that's been taken off, or whose hours or address are past their deadline, doubtful or unconfirmed. Its count of hidden pantries is exact.
+- Each listing has the saved name, neighborhood, note and details. A detail is marked as aging just when it's in the last third of its period, and the phone number is left off just when it can't be trusted.
+- Once there's a time zone, it says "Open now" just when the saved hours say so, counting only the chosen weekday's. The pantry then stays open for as long as the page is allowed to go on saying it, even if the clocks change. That last part is proved for the years 1970 to 9891.
+- An opening that it announces is a real one that's still to come, and open pantries come before those. That a closed pantry always announces its soonest opening, how long that's good for, and the rest of the order are only tested.
 
-The proofs take the store's word for what its tables do.
+### The call list
+- It has every pantry that hasn't been taken off, each once, and no other, with its saved name, number and reports.
+- Each is in the group that NOTES.md gives it. The groups are in order, and the earliest deadline is first in each, except that neighborhoods' last pantries head the up-to-date group. So a last trustworthy pantry that needs a call comes before all that aren't one.
+- Ties, the details that it says to ask about, who is on the line and the latest entry are only tested.
+
+### A volunteer's call
+- The call sheet sends each detail's saved value with that value's revision.
+- Confirming, correcting or doubting a detail is accepted exactly when the revision is current and the pantry hasn't been taken off. A correction also has to be for the detail that was seen.
+- It changes the detail that was named, in that pantry alone, answers that detail's report, and adds one entry to the history. Nothing else changes. A correction saves what was sent, though openings may be reordered. A confirmation leaves the revision alone, so a second one is accepted too.
+- A note or "No answer" is saved as it was sent.
+- That the page sends the revision that first appeared on the screen, and that the history is read back as it was saved, are only tested.
+
+### Visitors and coordinators
+- The replies to a visitor's search, list of neighborhoods, report and `account.me` depend only on the time, the settings, the neighborhoods and the pantries that are shown, apart from the count of hidden ones. So they give away nothing else about a hidden pantry, or about volunteers, their notes, their calls or other people's reports. That includes refusals. src/privacy.stet lists those four by hand. It doesn't cover signing in, resetting a password, how long a reply takes, or when an open page is told to refresh.
+- A report is accepted exactly when its pantry is shown, and changes nothing but that report.
+- If listing a pantry, describing it or taking it off succeeds, it changes no other pantry, and the last two leave its details alone. A new pantry has the details that were sent. Saving the settings changes nothing else. That valid forms are accepted is only tested.
+- Joining without an invitation always fails. Invitations themselves are only tested.
+
+## What's checked on every call
+- Only a coordinator can set someone else's name, and two neighborhoods can't share a name.
+- Nothing is added to the history unless someone is signed in. The proofs that a visitor can't change a pantry or clear a report rest on that check.
 
 ## What's only tested
 - Everything on the page. The tests read back its lists, counts, dates and cautions, and check that a phone with no signal still drops a pantry at its deadline. That goes by the phone's own clock, within five seconds.
-- Which roles may call each query and mutation, and that a visitor learns nothing of volunteers, their notes or a hidden pantry's details. The compiler also checks that only one function can read the history, and that function needs someone who's signed in.
-- Volunteers acting at once, screens that are out of date, lost replies, crashes and restarts.
+- Which roles may call each query and mutation. The access test notes that it can't try each case of `call_sheet/correct`, since two of its inputs have to agree, so the test below it does.
+- That no route at all tells a visitor about a volunteer or a hidden pantry. The compiler also checks that only `State.rules` and one function can read the history, and that function needs someone who's signed in.
+- That the calls fit together. src/model.tests plays generated steps on the server and on a plain model, and compares their searches, call lists, refusals and histories.
+- The coverage table, the table of pantries, and that two pantries in a neighborhood can't share a name.
+- Volunteers and visitors acting at once, screens that are out of date, lost replies, crashes and restarts.
 
 ## Stet's parts
 The tables are extra/data_table, and the page uses the dialogs, toasts, menus, combobox and relative times. It leaves these:
