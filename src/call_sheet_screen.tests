@@ -104,6 +104,26 @@ test "a confirmation is refused until the volunteer has seen a change, however l
   })
 }
 
+test "a confirmation is refused if the sheet that Back brought up was out of date" {
+  play(() => {
+    town = sample_town()
+    tab = town.ann.open_tab("/pantries/{town.corner}")
+    tab.click("Back to the call list")
+    _ = town.admin.send(
+      Server.call_sheet.correct(look(town.admin, town.corner, :address), :address("9 Elm St"))
+    )
+    tab.set_network(:offline)
+    tab.back()
+    expect becomes_true(5s, () => tab.texts(css(".detail-address .value")) == ["7 Market Sq"])
+
+    tab.set_network(:ok)
+    wait(20s)
+    tab.click("Confirm the address")
+    expect tab.screen().contains("Someone else has changed the address")
+    expect town.ann.send(Server.call_sheet.get(town.corner)).details[1].checked_by == "Admin"
+  })
+}
+
 test "a correction that's half typed doesn't overwrite someone else's unasked" {
   play(() => {
     town = sample_town()
