@@ -40,7 +40,7 @@ The brief leaves these open. Each has the answer that the app gives today.
 - Hours last 30 days, addresses 180 and phone numbers 90, until a coordinator chooses from 1 to 730. A day is 24 hours from the confirmation.
 - A detail is *aging* for the last third of its period, and has expired from the moment of its deadline.
 - A correction also confirms the new value. Marking a detail as doubtful ends its trust at once.
-- When someone else changes a detail on an open call sheet, the volunteer has to press "I've seen the change", or open the sheet again, before they can act on it.
+- When someone else changes a detail on an open call sheet, the volunteer has to press "I've seen the change", or open the sheet again by a link or a reload, before they can act on it. Going Back or Forward to it doesn't count as opening it again.
 - A pantry *needs a call* if any of its details isn't fresh, or a visitor has reported one.
 - After the last trustworthy pantries, the call list has those in a neighborhood with nothing to show, those that are shown and that visitors have reported, those that are hidden, and then the rest that need a call. Within each group, the earliest deadline for hours or an address is first, and an unconfirmed or doubtful one counts as earliest.
 - "I'm calling now" shows the team who is on the line for up to 15 minutes, and locks nothing. "No answer" doesn't move a pantry down the list.

@@ -1,6 +1,7 @@
 // One detail on the call sheet, with the buttons that say what the volunteer heard.
 import calls { Seen }
 import icons { Icon }
+import router
 import widgets/dialog
 import widgets/toasts
 import ../../share/details { Detail, Value }
@@ -11,13 +12,33 @@ import ./freshness_badge { FreshnessBadge }
 import ./hours_list { HoursList }
 import ./wording
 
+// Back and Forward can draw a sheet as it was left, and then start it over when newer details come.
+// A card's own vars don't outlast that, so this has each card's `seen` too, by pantry and detail.
+var last_seen = Map<(Text, Detail), SeenDetail>()
+
+fn first_seen(drawn: SeenDetail) -> SeenDetail {
+  if router.arrival is :back_forward
+      and @last_seen.get((drawn.pantry_id, drawn.detail)) is some(earlier)
+      and earlier.revision < drawn.revision {
+    copy earlier
+  } else {
+    copy drawn
+  }
+}
+
 pub view DetailCard(shown: SheetDetail, is_locked: Bool) {
   live detail = shown.seen.detail
 
   // This is the detail as it first appeared, and the server refuses a press that's based on it once
   // someone else has changed it. `calls.deciding_on` wouldn't do, since that forgets a change after
   // ten minutes, and a volunteer can be on hold for longer.
-  var seen = shown.seen
+  var seen = first_seen(shown.seen)
+
+  task remember {
+    restart on @seen
+
+    @last_seen[(@seen.pantry_id, @seen.detail)] = @seen
+  }
 
   // allow(unchecked-edit): a refresh doesn't change `seen`, and only the volunteer's own press does.
   live decision = Seen.of(@seen)
