@@ -123,6 +123,17 @@ test "a phone that has lost its signal stops saying that a pantry is open when i
   })
 }
 
+test "a phone that has lost its signal doesn't pass its last results off as Saturday's" {
+  play(() => {
+    (_, tab) = (sample_town(), open_tab("/"))
+    tab.set_network(:offline)
+    tab.click("Saturday")
+    wait(45s)
+    expect not tab.is_visible("3 pantries with Saturday hours")
+    expect not tab.is_visible("Canal Street")
+  })
+}
+
 test "a long list is drawn a part at a time, and counted in full" {
   play(() => {
     admin = signed_in("admin")
