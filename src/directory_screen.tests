@@ -1,6 +1,7 @@
 import test_tabs { css, open_tab }
 import server/scenarios { becomes_true, wait }
 import ../share/freshness { TrustPeriods }
+import ../share/hours { Weekday }
 import ./account { signed_in }
 import ./call_sheet { confirm_details, look }
 import ./main { play }
@@ -131,6 +132,70 @@ test "a phone that has lost its signal doesn't pass its last results off as Satu
     wait(45s)
     expect not tab.is_visible("3 pantries with Saturday hours")
     expect not tab.is_visible("Canal Street")
+  })
+}
+
+type Place = anywhere | hilltop | old_town | riverside
+type Press = choose_place(Place) | choose_day(Weekday?) | lose_the_signal | regain_the_signal
+type Presses = List<Press> where it.size <= 6
+
+table option_for(place: Place) -> Str {
+  :anywhere  => "All neighborhoods"
+  :hilltop   => "Hilltop"
+  :old_town  => "Old Town"
+  :riverside => "Riverside"
+}
+
+// The sample town's pantries that are shown, in order of name.
+fn right_answer(place: Place, day: Weekday?) -> List<Text> {
+  shown: List<(Text, Place, List<Weekday>)> = [
+    ("Bethel Church", :hilltop, [:wednesday, :saturday]),
+    ("Canal Street", :riverside, [:monday, :friday]),
+    ("Grace Kitchen", :riverside, [:tuesday]),
+  ]
+
+  shown
+    .filter(it => place is :anywhere or place == it.1)
+    .filter(it => if day is some(chosen) { it.2.has(chosen) } else { true })
+    .map(it => copy it.0)
+}
+
+test "the page has the answer to the search that's chosen, or says that it's waiting for that" (
+  before: Presses,
+  after: Presses,
+) {
+  set_time_limit(5m)
+  play(() => {
+    (_, tab) = (sample_town(), open_tab("/"))
+    var place = Place.anywhere, day: Weekday? = none, has_signal = true
+    var answered = (place, day)
+    for press in before + [:lose_the_signal] + after + [:regain_the_signal] {
+      match press {
+        :choose_place(chosen) => {
+          place = chosen
+          tab.type("Neighborhood", option_for(chosen))
+        }
+        :choose_day(chosen) => {
+          day = chosen
+          tab.click(chosen?.label else "Any day")
+        }
+        :lose_the_signal | :regain_the_signal => {
+          has_signal = press is :regain_the_signal
+          tab.set_network(if has_signal { :ok } else { :offline })
+        }
+      }
+
+      wait(10s)
+      if has_signal { answered = (place, day) }
+      names = tab.texts(css(".listing h3")).sorted()
+      if answered == (place, day) {
+        expect names == right_answer(place, day)
+        expect tab.is_visible(css(".empty")) == names.is_empty()
+      } else {
+        expect names.is_empty() and tab.count(css(".empty, .hidden-count")) == 0
+        expect tab.has_text(css("h2"), "Searching")
+      }
+    }
   })
 }
 
