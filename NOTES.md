@@ -48,6 +48,7 @@ The brief leaves these open. Each has the answer that the app gives today.
 - Hours are weekly, or in certain weeks of the month, and can't run past midnight. A search by weekday includes both kinds. There's no way to list a holiday closing, except by marking the hours as doubtful.
 - All the pantries are in one time zone. Visitors aren't told what's open now until a coordinator has chosen it.
 - When the clocks go forward or back, a page that can't reach the server stops saying what's open, and when the rest will be.
+- Until the answer to a new search has come, the page says "Searching…" and lists nothing. With no signal, choosing the last search again brings its results back.
 - A search in one neighborhood counts only that neighborhood's hidden pantries.
 - Visitors see the pantries that are open first, and then those that open soonest.
 - The note for visitors has no deadline.

@@ -8,10 +8,18 @@ import ./listing { Listing, status_of }
 import ./search_rules { fits, is_showable, is_true_listing, is_true_status }
 import ./state { State }
 
-// `hidden_count` takes no notice of the weekday, since a hidden pantry's hours may be wrong.
-pub data Found { listings: List<Listing>, hidden_count: Int }
+pub data Found {
+  // The search that this answers. A page still has the last answer while it waits for the next.
+  neighborhood_id: Text? = none,
+  day: Weekday? = none,
+
+  listings: List<Listing>,
+  hidden_count: Int,  // on any weekday, since a hidden pantry's hours may be wrong
+}
 
 export query search(db: State, now: Now, neighborhood_id: Text?, day: Weekday?) -> Found by anyone {
+  claim succeeds and result.neighborhood_id == neighborhood_id and result.day == day
+
   // It returns every pantry that fits the search and may be shown, just once, and no other.
   claim succeeds and every shown in result.listings {
     db.pantries.row(shown.id) is some(saved)
@@ -64,7 +72,12 @@ export query search(db: State, now: Now, neighborhood_id: Text?, day: Weekday?) 
     })
 
   listings.sort_by(it => (wait_for(it), unicode.name_key(it.name)))
-  Found { listings, hidden_count: access.hidden_count(db, neighborhood_id, now) }
+  Found {
+    neighborhood_id,
+    day,
+    listings,
+    hidden_count: access.hidden_count(db, neighborhood_id, now),
+  }
 }
 
 // This puts the pantries that are open first, and then those that open soonest.

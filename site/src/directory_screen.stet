@@ -19,6 +19,9 @@ view DirectoryScreen(edit neighborhood: Text = "", edit day: Weekday? = none) at
     @found.listings.filter(it => clock.now < it.hours.deadline and clock.now < it.address.deadline)
   live hidden_count = @found.hidden_count + @found.listings.size - @listings.size
 
+  // With a weak signal, the last answer can be for an earlier search for a long time.
+  live is_answered = (@found.neighborhood_id else "") == @neighborhood and @found.day == @day
+
   live place = @choices.first_where(it => it.id == @neighborhood)?.name
 
   <title>"Find a food pantry"</title>
@@ -41,7 +44,10 @@ view DirectoryScreen(edit neighborhood: Text = "", edit day: Weekday? = none) at
     </div>
   </div>
 
-  <h2 aria-live="polite">{summary(@listings.size, @place, @day)}</h2>
+  <h2 aria-live="polite">
+    if @is_answered { "{summary(@listings.size, @place, @day)}" } else { "Searching…" }
+  </h2>
+  if not @is_answered { return }
   if @listings.is_empty() {
     <div class="empty">
       <p>"We have no confirmed pantry to send you to for this search."</p>
