@@ -1,5 +1,5 @@
-import test_tabs { css, open_tab }
-import server/scenarios { becomes_true, wait }
+import test_tabs { BrowserTab, css, open_tab }
+import server/scenarios { becomes_true, move_clock, wait }
 import ../share/freshness { TrustPeriods }
 import ../share/hours { Weekday }
 import ./account { signed_in }
@@ -121,6 +121,22 @@ test "a phone that has lost its signal stops saying that a pantry is open when i
     expect tab.is_visible("Open now, until 12:00 PM")
     wait(2m + 10s)
     expect tab.is_visible("Canal Street") and not tab.screen().contains("Open now")
+  })
+}
+
+// A locked phone stops a page's timers, and its clock goes on.
+fn put_away(tab: BrowserTab, length: Duration) {
+  tab.set_network(:offline)
+  tab.hide()
+  move_clock(length)
+  tab.show()
+}
+
+test "a phone that's unlocked with no signal doesn't say that a pantry with expired hours is open" {
+  play(() => {
+    (_, tab) = (sample_town(), open_tab("/"))
+    put_away(tab, 24h * 31)
+    expect not tab.screen().contains("Open now")
   })
 }
 
