@@ -1,9 +1,10 @@
 import test_tabs { BrowserTab, css, open_tab }
-import server/scenarios { becomes_true, move_clock, wait }
+import server/scenarios { anonymous, becomes_true, move_clock, wait }
 import ../share/freshness { TrustPeriods }
 import ../share/hours { Weekday }
 import ./account { signed_in }
 import ./call_sheet { confirm_details, look }
+import ./directory
 import ./main { play }
 import ./pantries { add_pantry }
 import ./policy { set_policy }
@@ -137,6 +138,26 @@ test "a phone that's unlocked with no signal doesn't say that a pantry with expi
     (_, tab) = (sample_town(), open_tab("/"))
     put_away(tab, 24h * 31)
     expect not tab.screen().contains("Open now")
+  })
+}
+
+type HoursAway = Int where 0 <= it <= 24 * 100
+
+test "however long a phone was locked, it at once agrees with the server" (hours: HoursAway) {
+  set_time_limit(5m)
+  play(() => {
+    (_, tab) = (sample_town(), open_tab("/"))
+    put_away(tab, 1h * hours)
+    (names, cautions) = (tab.texts(css(".listing h3")), tab.count(css(".caution")))
+    says_open = tab.screen().contains("Open now")
+
+    listings = anonymous().send(Server.directory.search(none, none)).listings
+    expect names.sorted() == listings.map(it => it.name).sorted()
+    expect cautions == listings.sum(it => {
+      [it.hours.is_aging, it.address.is_aging, it.phone?.is_aging == true].count(aging => aging)
+    })
+
+    if says_open { expect listings.any(it => it.status?.door is some(:open(_))) }
   })
 }
 
