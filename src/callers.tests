@@ -24,6 +24,17 @@ test "the team sees who is calling a pantry, until they get no answer" with test
   })
 }
 
+test "'No answer' doesn't throw away a note that hasn't been added" with test_tabs {
+  play(() => {
+    town = sample_town()
+    tab = town.ann.open_tab("/pantries/{town.bethel}")
+    tab.type("Note for the team", "Their voicemail says that they've moved.")
+    tab.click("No answer")
+    expect tab.address() == "/pantries/{town.bethel}"
+    expect tab.value("Note for the team") == "Their voicemail says that they've moved."
+  })
+}
+
 test "of two volunteers who start the same call at once, one is told to try the next" {
   play(() => {
     town = sample_town()
