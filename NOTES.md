@@ -44,6 +44,7 @@ The brief leaves these open. Each has the answer that the app gives today.
 - A pantry *needs a call* if any of its details isn't fresh, or a visitor has reported one.
 - After the last trustworthy pantries, the call list has those in a neighborhood with nothing to show, those that are shown and that visitors have reported, those that are hidden, and then the rest that need a call. Within each group, the earliest deadline for hours or an address is first, and an unconfirmed or doubtful one counts as earliest.
 - "I'm calling now" shows the team who is on the line for up to 15 minutes, and locks nothing. "No answer" doesn't move a pantry down the list.
+- "No answer" and "Finish the call" ask first if a note or a correction hasn't been saved.
 - A call sheet shows the newest 100 entries of a pantry's history.
 - Hours are weekly, or in certain weeks of the month, and can't run past midnight. A search by weekday includes both kinds. There's no way to list a holiday closing, except by marking the hours as doubtful.
 - All the pantries are in one time zone. Visitors aren't told what's open now until a coordinator has chosen it.

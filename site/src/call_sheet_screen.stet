@@ -1,5 +1,7 @@
 // The screen that a volunteer has open while they phone a pantry.
+import form_state
 import icons { Icon }
+import ../../share/details { Detail }
 import ../../src/account
 import ../../src/call_sheet
 import ../../src/pantries { Visibility }
@@ -11,6 +13,8 @@ import ./layout { Layout }
 view CallSheetScreen(id: Text) at "/pantries/{id}" in Layout {
   live me = await Server.account.profile()
   live sheet = await Server.call_sheet.get(id)
+  live has_unsaved_work = form_state.is_dirty("note-form")
+    or Detail.all.any(detail => form_state.is_dirty("correction-{detail.name}"))
 
   <title>{@sheet.name}</title>
   <header>
@@ -22,7 +26,7 @@ view CallSheetScreen(id: Text) at "/pantries/{id}" in Layout {
   </header>
   <VisibilityNotice visibility={@sheet.visibility}/>
   <div class="sheet">
-    <Dialer pantry_id={id} phone={@sheet.phone} line={@sheet.line}/>
+    <Dialer pantry_id={id} phone={@sheet.phone} line={@sheet.line} has_unsaved_work={@has_unsaved_work}/>
     <ul class="details">
       for shown in @sheet.details key shown.seen.detail {
         <DetailCard shown={shown} is_locked={@sheet.visibility is :retired}/>

@@ -20,6 +20,7 @@ pub view CorrectionForm(seen: Seen<SeenDetail>, current: Value, on.save: SeenDet
   fn save_phone(basis: Seen<SeenDetail>, phone: Phone) { await save(basis, :phone(phone)) }
 
   <form
+    id="correction-{current.detail().name}"
     autocomplete="off"
     on.submit={match current {
       :hours(_) => await save_hours(seen, form)

@@ -1,17 +1,31 @@
 // The number to ring, and the buttons that tell the rest of the team how the call is going.
 import icons { Icon }
 import router
+import widgets/dialog
 import ../../share/details { dialed }
 import ../../src/callers { Line }
 import ../../src/call_sheet
 
-pub view Dialer(pantry_id: Str, phone: Str, line: Line) {
+pub view Dialer(pantry_id: Str, phone: Str, line: Line, has_unsaved_work: Bool) {
+  // Stet keeps what's typed when a link is followed, but takes `router.push` for a Cancel.
+  fn may_leave() -> Bool {
+    not has_unsaved_work or await dialog.confirm(
+      "Leave without saving?",
+      "You've begun a note or a correction that hasn't been saved.",
+      accept: "Leave without saving",
+      decline: "Stay here",
+      is_destructive: true,
+    )
+  }
+
   fn finish() {
+    if not await may_leave() { return }
     await Server.callers.finish(pantry_id)
     router.push("/calls")
   }
 
   fn give_up() {
+    if not await may_leave() { return }
     await Server.call_sheet.log_no_answer(pantry_id)
     router.push("/calls")
   }

@@ -8,6 +8,7 @@ pub view HistoryPanel(pantry_id: Str, entries: [SheetEntry]) {
   <div class="card history">
     <h2>"History"</h2>
     <form
+      id="note-form"
       on.submit={
         await Server.call_sheet.add_note(pantry_id, form)
         form.reset()
