@@ -29,3 +29,11 @@ test "on the day that the clocks go back, a pantry is open until its own clock s
   expect status
     == Status { door: :open(at("12:00")), good_until: moment("2027-11-07T12:00:00-06:00") }
 }
+
+test "a pantry that stays open late on first Mondays isn't said to close at its usual time" {
+  later = opening(:monday, each("09:00", "12:00"), "17:00", :first)
+  hours = [opening(:monday, "09:00", "12:00"), later]
+  status = status_of(hours, none, chicago(), moment("2027-03-01T11:50:00-06:00")) else never
+  expect status
+    == Status { door: :open(at("17:00")), good_until: moment("2027-03-01T17:00:00-06:00") }
+}
