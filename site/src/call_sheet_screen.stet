@@ -26,7 +26,12 @@ view CallSheetScreen(id: Text) at "/pantries/{id}" in Layout {
   </header>
   <VisibilityNotice visibility={@sheet.visibility}/>
   <div class="sheet">
-    <Dialer pantry_id={id} phone={@sheet.phone} line={@sheet.line} has_unsaved_work={@has_unsaved_work}/>
+    <Dialer
+      pantry_id={id}
+      phone={@sheet.phone}
+      line={@sheet.line}
+      has_unsaved_work={@has_unsaved_work}
+    />
     <ul class="details">
       for shown in @sheet.details key shown.seen.detail {
         <DetailCard shown={shown} is_locked={@sheet.visibility is :retired}/>

@@ -9,13 +9,14 @@ import ../../src/call_sheet
 pub view Dialer(pantry_id: Str, phone: Str, line: Line, has_unsaved_work: Bool) {
   // Stet keeps what's typed when a link is followed, but takes `router.push` for a Cancel.
   fn may_leave() -> Bool {
-    not has_unsaved_work or await dialog.confirm(
-      "Leave without saving?",
-      "You've begun a note or a correction that hasn't been saved.",
-      accept: "Leave without saving",
-      decline: "Stay here",
-      is_destructive: true,
-    )
+    not has_unsaved_work
+      or await dialog.confirm(
+        "Leave without saving?",
+        "You've begun a note or a correction that hasn't been saved.",
+        accept: "Leave without saving",
+        decline: "Stay here",
+        is_destructive: true,
+      )
   }
 
   fn finish() {
