@@ -72,11 +72,7 @@ pub spec fn is_true_status(
   shown = status else return not is_open_at(hours, day, local)
   match shown.door {
     :open(until) => stays_open(hours, day, local_zone, now, shown.good_until)
-      and any opening in hours {
-        is_on(opening, day, local.date)
-          and opening.opens <= local.time < until
-          and until == opening.closes
-      }
+      and closes_at(hours, day, local, until)
     :opens(session, days_ahead) => not is_open_at(hours, day, local)
       and days_ahead == time.days_between(local.date, session.date)
       and (local.date < session.date or (local.date == session.date and local.time < session.opens))
@@ -86,6 +82,21 @@ pub spec fn is_true_status(
           and opening.closes == session.closes
       }
   }
+}
+
+// Whether it's open from now until that time, and is shut then. Openings may touch or overlap, and
+// a closing time that's too early would keep people at home.
+spec fn closes_at(
+  hours: [Opening],
+  day: Weekday?,
+  local: LocalTime,
+  until: time.TimeOfDay,
+) -> Bool {
+  local.time < until
+    and not is_open_on(hours, day, local.date, until)
+    and every later: time.TimeOfDay {
+      if local.time <= later < until { is_open_on(hours, day, local.date, later) }
+    }
 }
 
 // This is the harm: a page goes on saying "Open now" until `end`, and the door mustn't be locked by
@@ -106,8 +117,12 @@ spec fn stays_open(
 }
 
 spec fn is_open_at(hours: [Opening], day: Weekday?, local: LocalTime) -> Bool {
+  is_open_on(hours, day, local.date, local.time)
+}
+
+spec fn is_open_on(hours: [Opening], day: Weekday?, date: time.Date, at: time.TimeOfDay) -> Bool {
   any opening in hours {
-    is_on(opening, day, local.date) and opening.opens <= local.time < opening.closes
+    is_on(opening, day, date) and opening.opens <= at < opening.closes
   }
 }
 
