@@ -47,6 +47,7 @@ The brief leaves these open. Each has the answer that the app gives today.
 - "No answer" and "Finish the call" ask first if a note or a correction hasn't been saved.
 - A call sheet shows the newest 100 entries of a pantry's history.
 - Hours are weekly, or in certain weeks of the month, and can't run past midnight. A search by weekday includes both kinds. There's no way to list a holiday closing, except by marking the hours as doubtful.
+- If openings touch or overlap, "Open now" names the end of the last one.
 - All the pantries are in one time zone. Visitors aren't told what's open now until a coordinator has chosen it.
 - When the clocks go forward or back, a page that can't reach the server stops saying what's open, and when the rest will be.
 - Until the answer to a new search has come, the page says "Searching…" and lists nothing. With no signal, choosing the last search again brings its results back.

@@ -71,19 +71,33 @@ pub fn in_week_order(hours: Hours) -> Hours {
     else panic("sorting keeps the size")
 }
 
-// Returns when the pantry closes, or none if it isn't open at that time.
+// Returns when the pantry closes, or none if it isn't open at that time. If one opening runs into
+// another, it closes at the end of the last.
 pub fn open_until(hours: [Opening], date: Date, now: TimeOfDay) -> TimeOfDay? {
-  claim (result is not none) == (any opening in hours {
-    opening.falls_on(date) and opening.opens <= now < opening.closes
-  })
-
+  claim (result is not none) == is_open(hours, date, now)
   claim if result is some(closes) {
-    any opening in hours {
-      opening.falls_on(date) and opening.opens <= now < closes and closes == opening.closes
+    now < closes and not is_open(hours, date, closes) and every at: TimeOfDay {
+      if now <= at < closes { is_open(hours, date, at) }
     }
   }
 
-  hours.first_where(it => it.falls_on(date) and it.opens <= now and now < it.closes)?.closes
+  var until = now
+  while hours.first_where(it => it.falls_on(date) and it.opens <= until < it.closes)
+      is some(found) {
+    invariant now <= until and every at: TimeOfDay {
+      if now <= at < until { is_open(hours, date, at) }
+    }
+
+    until = found.closes
+  }
+
+  if now < until { until } else { none }
+}
+
+spec fn is_open(hours: [Opening], date: Date, at: TimeOfDay) -> Bool {
+  any opening in hours {
+    opening.falls_on(date) and opening.opens <= at < opening.closes
+  }
 }
 
 // An opening on one particular date.
