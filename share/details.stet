@@ -25,7 +25,8 @@ pub fn Value.detail(self) -> Detail {
   }
 }
 
-// Returns the keys to press. It stops at a word, so that an extension isn't run into the number.
+// Returns the keys to press. It stops at a word, and once there are enough for a whole number, at
+// any sign that doesn't join digits. So an extension or a second number isn't run into the first.
 pub fn dialed(phone: Str) -> Text {
   var keys = ""
   for character in phone.chars {
@@ -33,10 +34,21 @@ pub fn dialed(phone: Str) -> Text {
       keys.push_char(character)
     } else if character is 'a'..='z' | 'A'..='Z' | ',' | ';' | '#' {
       break
+    } else if is_long_enough(keys) and not joins_digits(character) {
+      break
     }
   }
 
   keys
+}
+
+// A slash or a bracket before this may only be setting off the area code.
+fn is_long_enough(keys: Str) -> Bool {
+  keys.size >= if keys.starts_with("+") { 11 } else { 7 }
+}
+
+fn joins_digits(character: Char) -> Bool {
+  character.is_space() or character is '-' | '.' | ')' | '\u{2010}'..='\u{2015}' | '\u{2212}'
 }
 
 expect dialed("+1 (312) 555-0142") == "+13125550142"

@@ -16,7 +16,7 @@ const layouts = [
 ]
 
 fn goes_between_digits(character: Char) -> Bool {
-  character.is_space() or character is '-' | '.' | ')' | '\u{2010}'..='\u{2015}'
+  character.is_space() or character is '-' | '.' | ')' | '\u{2010}'..='\u{2015}' | '\u{2212}'
 }
 
 test "a link rings just the number, whatever follows it" (
