@@ -60,6 +60,16 @@ test "two pantries can only share a name if they're in different neighborhoods" 
   })
 }
 
+test "a pantry can't be listed twice by typing a space twice, or a phone's curly apostrophe" {
+  again = each<PantryName>("St.  Mary's", "St. Mary’s")
+  play(() => {
+    admin = signed_in("admin")
+    _ = add_pantry(admin, "St. Mary's", "Riverside")
+    expect add_pantry(admin, again, "Riverside") fails e
+      and e.message == "That neighborhood already has a pantry called St. Mary's."
+  })
+}
+
 test "a profile isn't saved over a newer one, or in a neighborhood that doesn't exist" {
   play(() => {
     admin = signed_in("admin")
