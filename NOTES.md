@@ -55,5 +55,5 @@ The brief leaves these open. Each has the answer that the app gives today.
 - Visitors see the pantries that are open first, and then those that open soonest.
 - The note for visitors has no deadline.
 - A pantry that's taken off keeps its history, and its dates go on aging.
-- Two neighborhoods can't share a name, and nor can two pantries in one neighborhood. A neighborhood can only be removed if it has no pantries, counting those that were taken off.
+- Two neighborhoods can't share a name, and nor can two pantries in one neighborhood. Case, extra spaces, invisible characters and curly apostrophes don't make a name different. A neighborhood can only be removed if it has no pantries, counting those that were taken off.
 - A confirmation that's dated over an hour ahead of the server's clock counts as unconfirmed.

@@ -4,6 +4,7 @@ import unicode
 import server/backend { Now, Staff, Tx }
 import ../share/hours { Weekday }
 import ./access
+import ./names { reading_key }
 import ./state { Neighborhood, State }
 
 pub type NeighborhoodName = state.NeighborhoodName
@@ -71,9 +72,13 @@ export mutation remove(_: Staff, edit db: State, seen: Seen<NamedNeighborhood>) 
 
 fn is_empty(db: State, id: Str) -> Bool { db.pantries.count_by(it => it.neighborhood, id) == 0 }
 
+// The table's unique index tells more names apart than this does. If it didn't, the server wouldn't
+// start on older data that has two which read the same.
 fn check_name_is_free(db: State, id: Str, name: Str) {
-  (holder_id, holder) = db.neighborhoods.find(it => it.name, unicode.name_key(name)) else return
-  if holder_id != id {
-    fail calls.invalid("There's already a neighborhood called {holder.name}.", field: "name")
+  name_key = reading_key(name)
+  for (holder_id, holder) in access.neighborhoods(db) {
+    if holder_id != id and reading_key(holder.name) == name_key {
+      fail calls.invalid("There's already a neighborhood called {holder.name}.", field: "name")
+    }
   }
 }

@@ -1,11 +1,11 @@
 // The team's list of every pantry, and what a coordinator does to it.
 import calls { Edit, Seen }
-import unicode
 import server/backend { Now, Staff, Tx, User }
 import ../share/details { Address, Phone }
 import ../share/freshness { Freshness }
 import ../share/hours { Hours, in_week_order }
 import ./access
+import ./names { reading_key }
 import ./neighborhoods { NamedNeighborhood }
 import ./pantry { Pantry, Tracked }
 import ./state { State }
@@ -115,10 +115,10 @@ fn check_profile(db: State, id: Str, profile: Profile) {
     fail calls.invalid("Choose a neighborhood from the list.", field: "neighborhood_id")
   }
 
-  name_key = unicode.name_key(profile.name)
+  name_key = reading_key(profile.name)
   for row in db.pantries.all_with_key(it => it.neighborhood, profile.neighborhood_id) {
     name = row.value().profile.name
-    if row.key() != id and unicode.name_key(name) == name_key {
+    if row.key() != id and reading_key(name) == name_key {
       fail calls.invalid("That neighborhood already has a pantry called {name}.", field: "name")
     }
   }
