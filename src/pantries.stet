@@ -91,6 +91,11 @@ export mutation set_profile(
       and db.pantries.differs_only_at((old db).pantries, id)
   }
 
+  // What's saved is what was typed.
+  claim if succeeds and (old db).pantries.row(id) is some(was) {
+    result == (change.over(was.profile) catch _ { was.profile })
+  }
+
   saved = access.pantry_to_manage(db, staff, id)
   changed = change.over(saved.profile)
   check_profile(db, id, changed)

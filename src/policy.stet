@@ -37,6 +37,10 @@ export mutation set(_: Staff, edit db: State, change: Edit<Policy>) -> Policy {
     })
   }
 
+  claim if succeeds {
+    result == (change.over(Policy(old db)) catch _ { Policy(old db) })
+  }
+
   policy = change.over(Policy(db))
   if policy.time_zone is some(name) and tzdata.load(name) is none {
     fail calls.invalid("Choose a time zone from the list.", field: "time_zone")
