@@ -29,9 +29,10 @@ These are in src/state.stet, and cover mutations that are added later. They say 
 - Only a coordinator or an admin can change the settings or the neighborhoods, or list, describe or take off a pantry. A visitor can't change a pantry at all. Nobody starts a call in someone else's name.
 
 ### The visitors' search
-- It returns every trustworthy pantry that's in the chosen neighborhood and has hours on the chosen weekday, each once. It returns no other, so never one that's been taken off, or whose hours or address are past their deadline, doubtful or unconfirmed. Its count of hidden pantries is exact.
+- It returns every trustworthy pantry that's in the chosen neighborhood and has hours on the chosen weekday, each once. It returns no other, so never one that's been taken off, or whose hours or address are past their deadline, doubtful or unconfirmed. Its count of hidden pantries is exact, and it names the search that it answers.
 - Each listing has the saved name, neighborhood, note and details. A detail is marked as aging just when it's in the last third of its period, and the phone number is left off just when it can't be trusted.
-- Once there's a time zone, it says "Open now" just when the saved hours say so, counting only the chosen weekday's. The pantry then stays open for as long as the page is allowed to go on saying it, even if the clocks change. That last part is proved for the years 1970 to 9891.
+- Once there's a time zone, it says "Open now" just when the saved hours say so, counting only the chosen weekday's. The pantry is open until the closing time that it names, and shut at that time. It also stays open for as long as the page is allowed to go on saying it, even if the clocks change. That last part is proved for the years 1970 to 9891.
+- The time for which a page may go on saying "Open now" can run past the hours' deadline. The page drops the whole listing then, and that's only tested.
 - An opening that it announces is a real one that's still to come, and open pantries come before those. That a closed pantry always announces its soonest opening, how long that's good for, and the rest of the order are only tested.
 
 ### The call list
@@ -44,24 +45,24 @@ These are in src/state.stet, and cover mutations that are added later. They say 
 - Confirming, correcting or doubting a detail is accepted exactly when the revision is current and the pantry hasn't been taken off. A correction also has to be for the detail that was seen.
 - It changes the detail that was named, in that pantry alone, answers that detail's report, and adds one entry to the history. Nothing else changes. A correction saves what was sent, though openings may be reordered. A confirmation leaves the revision alone, so a second one is accepted too.
 - A note or "No answer" is saved as it was sent.
-- That the page sends the revision that first appeared on the screen, and that the history is read back as it was saved, are only tested.
+- That the page sends the revision that first appeared on the screen is only tested, in src/stale_sheet.tests, as is that the history is read back as it was saved.
 
 ### Visitors and coordinators
 - The replies to a visitor's search, list of neighborhoods, report and `account.me` depend only on the time, the settings, the neighborhoods and the pantries that are shown, apart from the count of hidden ones. So they give away nothing else about a hidden pantry, or about volunteers, their notes, their calls or other people's reports. That includes refusals. src/privacy.stet lists those four by hand. It doesn't cover signing in, resetting a password, how long a reply takes, or when an open page is told to refresh.
 - A report is accepted exactly when its pantry is shown, and changes nothing but that report.
-- If listing a pantry, describing it or taking it off succeeds, it changes no other pantry, and the last two leave its details alone. A new pantry has the details that were sent. Saving the settings changes nothing else. That valid forms are accepted is only tested.
+- If listing a pantry, describing it or taking it off succeeds, it changes no other pantry, and the last two leave its details alone. A new pantry's details, a description and the settings are saved as they were sent. Saving the settings changes nothing else. That valid forms are accepted is only tested.
 - Joining without an invitation always fails. Invitations themselves are only tested.
 
 ## What's checked on every call
-- Only a coordinator can set someone else's name, and two neighborhoods can't share a name.
+- Only a coordinator can set someone else's name, and two neighborhoods' names can't differ only in case.
 - Nothing is added to the history unless someone is signed in. The proofs that a visitor can't change a pantry or clear a report rest on that check.
 
 ## What's only tested
-- Everything on the page. The tests read back its lists, counts, dates and cautions, and check that a phone with no signal still drops a pantry at its deadline. That goes by the phone's own clock, within five seconds.
+- Everything on the page. The tests read back its lists, counts, dates and cautions, and check that a phone with no signal still drops a pantry at its deadline. That goes by the phone's own clock, within five seconds, or at once when it's unlocked. They also check that old results aren't shown for a new search, and that ending a call loses no typing.
 - Which roles may call each query and mutation. The access test notes that it can't try each case of `call_sheet/correct`, since two of its inputs have to agree, so the test below it does.
 - That no route at all tells a visitor about a volunteer or a hidden pantry. The compiler also checks that only `State.rules` and one function can read the history, and that function needs someone who's signed in.
 - That the calls fit together. src/model.tests plays generated steps on the server and on a plain model, and compares their searches, call lists, refusals and histories.
-- The coverage table, the table of pantries, and that two pantries in a neighborhood can't share a name.
+- The coverage table, the table of pantries, the number that a phone link rings, and that two neighborhoods, or two pantries in one, can't have names that read the same.
 - Volunteers and visitors acting at once, screens that are out of date, lost replies, crashes and restarts.
 
 ## Stet's parts
