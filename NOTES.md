@@ -14,7 +14,7 @@ The brief leaves these open. Each has the answer that the app gives today.
 - **What becomes of a confirmation made while the server's clock was ahead?** It counts as unconfirmed until the clock catches up, and then as new, unless someone has checked that detail meanwhile. It could be canceled for good when it's first noticed.
 - **Is there a limit on visitors' reports?** Only Stet's, of 100,000 a day from one address. A stranger can report every pantry that's shown, which puts them all ahead of the hidden ones. A repeat adds no report, but the server remembers each request for a day, which is about 50 MB at that limit. A lower limit could also refuse visitors who share an address.
 - **May two volunteers have the same name?** Yes, and the history shows each one's name as it is now. So a volunteer can make their past entries read as someone else's, though their id stays saved. Names could be unique, or only a coordinator's to change.
-- **Does disabling a coordinator cancel their invitations?** No. Those still work until someone deletes them under People.
+- **Does disabling a coordinator cancel their invitations?** No. Those work for their week, unless someone deletes them under People.
 
 ## Rules that must always hold
 

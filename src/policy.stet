@@ -37,6 +37,7 @@ export mutation set(_: Staff, edit db: State, change: Edit<Policy>) -> Policy {
     })
   }
 
+  // What's saved is what was typed.
   claim if succeeds {
     result == (change.over(Policy(old db)) catch _ { Policy(old db) })
   }
