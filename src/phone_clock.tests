@@ -1,9 +1,10 @@
 // The page goes by the server's time, whatever the phone's clock says.
 import test_tabs { BrowserTab, css, open_tab }
-import server/scenarios { TestClient, main_host, wait }
+import server/scenarios { TestClient, anonymous, main_host, wait }
 import ../share/hours { opening }
 import ./account { signed_in }
 import ./call_sheet { confirm_details }
+import ./directory
 import ./main { play_with_phone_clocks }
 import ./pantries { add_pantry }
 import ./policy { set_policy }
@@ -39,5 +40,55 @@ test "a phone that's five hours slow or fast drops a pantry at its deadline, wit
     tab.set_network(:offline)
     wait(20m)
     expect counts_as_hidden(tab)
+  })
+}
+
+type MinutesWrong = Int where -60 * 24 * 400 <= it <= 60 * 24 * 400
+type MinutesOld = Int where 0 <= it <= 60 * 24 * 40
+
+test "every screen reads the same on a phone whose clock is wrong" (
+  error: MinutesWrong,
+  age: MinutesOld,
+) {
+  set_time_limit(5m)
+  play_with_phone_clocks(() => {
+    admin = confirm_grace()
+    addresses: List<Text> = ["/", "/calls", "/pantries/{admin.send(Server.pantries.list())[0].id}"]
+    wait(1m * age + 30s)
+    right = addresses.map(address => admin.open_tab(address, browser: "right").screen())
+    move_phone_clock(1m * error)
+    expect addresses.map(address => admin.open_tab(address, browser: "wrong").screen()) == right
+  })
+}
+
+type Minutes = Int where 0 <= it <= 30
+
+// When the listing changes by itself, in hours from its confirmation.
+table Turn | hours: Int {
+  ages     | 480
+  closes   | 560
+  lapses   | 720
+}
+
+test "a phone whose clock is wrong still agrees with the server after it loses its signal" (
+  error: MinutesWrong,
+  turn: Turn,
+  before: Minutes,
+  after: Minutes,
+) {
+  set_time_limit(5m)
+  play_with_phone_clocks(() => {
+    _ = confirm_grace()
+    wait(1h * turn.hours - 1m * before - 30s)
+    move_phone_clock(1m * error)
+    tab = open_tab("/")
+    tab.set_network(:offline)
+    wait(1m * after)
+
+    found = anonymous().send(Server.directory.search(none, none))
+    expect tab.texts(css(".listing h3")) == found.listings.map(it => it.name)
+    expect tab.count(css(".line .caution")) == found.listings.count(it => it.hours.is_aging)
+    expect counts_as_hidden(tab) == (found.hidden_count == 1)
+    expect says_open(tab) == found.listings.any(it => it.status?.door is some(:open(_)))
   })
 }
