@@ -17,7 +17,7 @@ None.
 - Confirming one detail never refreshes another.
 - A detail is dated by when it was confirmed. Nobody can choose that date.
 - A new pantry's details are unconfirmed, so it's hidden until someone has checked them.
-- A pantry whose hours are past their deadline is never shown as open.
+- A pantry whose hours are past their deadline is never shown as open, even on a phone whose clock is steadily wrong.
 - Visitors never see a pantry whose hours or address are past their deadline, doubtful or not yet confirmed.
 - A pantry that's put back stays hidden until someone confirms or corrects its hours.
 - An aging detail always comes with a caution.
@@ -52,6 +52,7 @@ None.
 - If openings touch or overlap, "Open now" names the end of the last one.
 - An opening that starts at or after the hours' deadline reads as a caution, as in "May open Monday, Apr 5 at 9:00 AM. Not confirmed that far ahead." The listing keeps its place.
 - All the pantries are in one time zone. Visitors aren't told what's open now until a coordinator has chosen it.
+- A page goes by the server's time, counted on from its last answer. README.md has the rule for a phone's clock that's reset.
 - When the clocks go forward or back, a page that can't reach the server stops saying what's open, and when the rest will be.
 - Until the answer to a new search has come, the page says "Searching…" and lists nothing. With no signal, choosing the last search again brings its results back.
 - A search in one neighborhood counts only that neighborhood's hidden pantries.

@@ -48,7 +48,7 @@ These are in src/state.stet, and cover mutations that are added later. They say 
 - That the page sends the revision that first appeared on the screen is only tested, in src/stale_sheet.tests, as is that the history is read back as it was saved.
 
 ### Visitors and coordinators
-- The replies to a visitor's search, list of neighborhoods, report and `account.me` depend only on the time, the settings, the neighborhoods and the pantries that are shown, apart from the count of hidden ones. So they give away nothing else about a hidden pantry, or about volunteers, their notes, their calls or other people's reports. That includes refusals. src/privacy.stet lists those four by hand. It doesn't cover signing in, resetting a password, how long a reply takes, or when an open page is told to refresh.
+- The replies to a visitor's search, list of neighborhoods, report and `account.me` depend only on the time, the settings, the neighborhoods and the pantries that are shown, apart from the count of hidden ones. So they give away nothing else about a hidden pantry, or about volunteers, their notes, their calls or other people's reports. That includes refusals. src/privacy.stet lists those four by hand. It doesn't cover signing in, resetting a password, how long a reply takes, or when an open page is told to refresh or told the time, which can show that someone has just saved something.
 - A report is accepted exactly when its pantry is shown, and changes nothing but that report.
 - If listing a pantry, describing it or taking it off succeeds, it changes no other pantry, and the last two leave its details alone. A new pantry's details, a description and the settings are saved as they were sent. Saving the settings changes nothing else. That valid forms are accepted is only tested.
 - Joining without an invitation always fails. Invitations themselves are only tested.
@@ -58,18 +58,25 @@ These are in src/state.stet, and cover mutations that are added later. They say 
 - Nothing is added to the history unless someone is signed in. The proofs that a visitor can't change a pantry or clear a report rest on that check.
 
 ## What's only tested
-- Everything on the page. The tests read back its lists, counts, dates and cautions, and check that a phone with no signal still drops a pantry at its deadline. That goes by the phone's own clock, within five seconds, or at once when it's unlocked. They also check that old results aren't shown for a new search, and that ending a call loses no typing.
+- Everything on the page. The tests read back its lists, counts, dates and cautions, and check that a phone with no signal still drops a pantry at its deadline. It does that within about five seconds, or at once when it's unlocked, however slow or fast its clock is. They also check that old results aren't shown for a new search, and that ending a call loses no typing.
 - Which roles may call each query and mutation. The access test notes that it can't try each case of `call_sheet/correct`, since two of its inputs have to agree, so the test below it does.
 - That no route at all tells a visitor about a volunteer or a hidden pantry. The compiler also checks that only `State.rules` and one function can read the history, and that function needs someone who's signed in.
 - That the calls fit together. src/model.tests plays generated steps on the server and on a plain model, and compares their searches, call lists, refusals and histories.
 - The coverage table, the table of pantries, the number that a phone link rings, and that two neighborhoods, or two pantries in one, can't have names that read the same.
 - Volunteers and visitors acting at once, screens that are out of date, lost replies, crashes and restarts.
 
+## A phone's clock
+The page goes by the server's time, which it hears every two seconds while it's showing and has a signal. It counts on from there by whichever has moved further, the phone's clock or its timer that can't be reset. So a steadily slow or fast clock changes nothing. These are the limits, and each ends within seconds of the signal's return:
+- A clock that's set forward looks like time passing, so listings are dropped early by that much.
+- A clock that's set back changes nothing while the page is running. But a phone's timer may stop while it sleeps, so if the clock is set back before the page next runs, up to that much of the sleep isn't counted. "Open now" can then outlast a deadline by as much.
+- The page is behind by as long as the answer took to reach it. For the first answer, that includes the time that the page took to load.
+
 ## Stet's parts
-The tables are extra/data_table, and the page uses the dialogs, toasts, menus, combobox and relative times. It leaves these:
+The tables are extra/data_table, and the page uses the dialogs, toasts, menus and combobox. It leaves these:
 - data_table for the call list, since nobody should re-sort it, and for People, which is the starter's short list.
 - The combobox for choosing a neighborhood, since a phone's own picker is easier for a visitor.
 - Tabs for the weekdays, which filter one list and have no panels.
+- The relative time widget, since it goes by the device's clock.
 - `calls.deciding_on` on the call sheet, since it forgets someone else's change after ten minutes.
 
 ## Putting it online

@@ -128,7 +128,7 @@ fn try_hard_writes(outsiders: [TestClient], admin: TestClient, id: Str) {
 const refused_to_visitors = """
   /_calls/* except /_calls/session /_calls/sign_out /_calls/reset/* /_calls/account/me
   /_calls/account/join /_calls/account/sign_in /_calls/neighborhoods/list
-  /_calls/directory/search /_calls/reports/add
+  /_calls/directory/search /_calls/directory/server_time /_calls/reports/add
   """
 
 const refused_to_volunteers = """

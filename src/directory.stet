@@ -80,6 +80,10 @@ export query search(db: State, now: Now, neighborhood_id: Text?, day: Weekday?) 
   }
 }
 
+// The page judges deadlines by this. It's apart from the search, which would otherwise have a new
+// answer to send every time that it was run.
+export query server_time(now: Now) -> Moment by anyone { now }
+
 // This puts the pantries that are open first, and then those that open soonest.
 fn wait_for(shown: Listing) -> (Int, Int) {
   match shown.status?.door {

@@ -1,6 +1,6 @@
 // The calls to make, in the server's order, under a heading for each reason.
 import icons { Icon }
-import widgets/relative_time { RelativeTime }
+import locale
 import ../../src/account
 import ../../src/call_list { ListedCall, Reason }
 import ./clock
@@ -96,7 +96,9 @@ view CallRow(call: ListedCall, place: Int) {
       } else if call.latest is some(entry) {
         <small>
           "{entry.name} {wording.event_text(entry.event)}, "
-          <RelativeTime at={entry.at} is_past={true}/>
+          <time datetime="{entry.at}" title={locale.date_time(entry.at)}>
+            {locale.relative_time(min(entry.at, clock.now), clock.now)}
+          </time>
         </small>
       } else {
         <small>"Never called"</small>

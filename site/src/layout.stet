@@ -5,10 +5,21 @@ import router
 import widgets/dialog
 import widgets/toasts
 import ../../src/account { Me }
+import ../../src/directory
+import ./clock
 import ./sign_in { SignInAgain }
 
 pub view Layout(children: view()) {
   live me = await Server.account.me()
+
+  // This is awaited, so that no screen has dates to judge before the time has come.
+  live server_time = await Server.directory.server_time()
+
+  task set_clock {
+    restart on @server_time
+
+    clock.hear(@server_time)
+  }
 
   // This brings in other people's changes, and the deadlines that pass while a screen is open.
   task live { await Server.follow_changes() }
