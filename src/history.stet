@@ -11,7 +11,8 @@ pub type Event =
   | no_answer
   | noted(CallNote)
 
-pub data Entry { at: Moment, user_id: Text, event: Event }
+// `name` is the one that its author had then. It's none if it was saved before names were kept.
+pub data Entry { at: Moment, user_id: Text, name: Text? = none, event: Event }
 
 // Entries are private rows, and all of them have this owner.
 pub const team = "team"

@@ -3,10 +3,11 @@ import calls { Edit }
 import test_tabs { css }
 import server/scenarios { TestClient }
 import ./account { UserName, joined, signed_in }
+import ./call_list
 import ./call_sheet { confirm_details }
 import ./main { play }
 import ./pantries { add_pantry }
-import ./people
+import ./people { invited }
 
 with scenarios, test_tabs
 
@@ -47,5 +48,68 @@ test "a volunteer can't take another's name, and a coordinator can't invite a se
     office.click("Invite")
     expect office.is_visible("Someone on the team is already called Ann.")
     expect office.count(css(".list li")) == 3
+  })
+}
+
+type Name = ann | bo | cy | di | robert
+type Spelling = plain | shouted | padded | with_unseen_mark
+type Volunteer = first | second
+
+// The third member has only been invited, so they're renamed by inviting them again.
+type Step = rename(Volunteer, Name, Spelling) | invite(Name, Spelling) | call(Volunteer)
+type Steps = List<Step> where it.size <= 10
+
+fn spelled(name: Name, spelling: Spelling) -> UserName {
+  typed: Text = match spelling {
+    :plain => name.name
+    :shouted => name.name.upper_ascii()
+    :padded => " {name.name}\u{a0} "
+    :with_unseen_mark => "{name.name}\u{200b}"
+  }
+
+  UserName.of(typed) else never
+}
+
+test "a name is refused just when it's another member's, and no entry's name ever changes" (
+  steps: Steps,
+) {
+  set_time_limit(5m)
+  play(() => {
+    (admin, volunteers) = (signed_in("admin"), [joined("ann"), joined("bo")])
+    id = add_pantry(admin, "Grace", "Riverside")
+    admin.send(Server.people.invite("cy", "cy@example.com", :volunteer))
+    admin.send(Server.people.set_disabled(invited("di").1, true))
+    var held = [Name.ann, :bo, :cy, :di].map(name => (name, Spelling.plain))
+    var signed = List<Text>()
+    for step in [Step.call(:first)] + steps {
+      match step {
+        :rename(_, name, spelling) | :invite(name, spelling) => {
+          (member, typed) = (if step is :rename(who, _, _) { Int(who) } else { 2 }, spelled(name, spelling))
+          is_accepted = {
+            if step is :invite(_, _) {
+              admin.send(Server.people.invite(typed, "cy@example.com", :volunteer))
+            } else {
+              rename(volunteers[member], typed)
+            }
+
+            true
+          } catch _ {
+            false
+          }
+
+          expect is_accepted == (held[member].0 == name or held.all(it => it.0 != name))
+          if is_accepted { held[member] = (name, spelling) }
+        }
+        :call(who) => {
+          confirm_details(volunteers[Int(who)], id, [:hours])
+          signed.insert(0, spelled(held[Int(who)].0, held[Int(who)].1))
+        }
+      }
+
+      sheet = admin.send(Server.call_sheet.get(id))
+      expect sheet.history.map(it => it.name) == signed
+      expect sheet.details[0].checked_by == signed[0]
+      expect admin.send(Server.call_list.get())[0].latest?.name == signed[0]
+    }
   })
 }

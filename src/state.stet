@@ -198,6 +198,17 @@ pub State is saved_state.Stored {
     )
     proved require kept_signed
 
+    kept_named = tx.keeps_rule(
+      "a history entry has the name that its author had when they made it",
+      history.all_changes(before.history, (_, _, stored) => {
+        stored is some(row)
+          and row.read(reader) is some(entry)
+          and entry.name is some(name)
+          and before.names.get(tx.user_id) == name
+      }),
+    )
+    proved require kept_named
+
     kept_truthful = tx.keeps_rule(
       "a history entry says what happened to its pantry",
       history.all_changes(before.history, ((id, _), _, stored) => {

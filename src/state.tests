@@ -6,6 +6,8 @@ import ./pantry { days_ago, noon, sample_pantry }
 
 fn sample_state() -> State {
   var sample = State {}
+  sample.names.insert("ann", "Ann")
+  sample.names.insert("bo", "Bo")
   sample.neighborhoods.insert("riverside", Neighborhood { name: "Riverside" })
   sample.pantries.insert("grace", sample_pantry())
   sample.history.insert(("grace", "1"), sample_entry())
@@ -14,7 +16,7 @@ fn sample_state() -> State {
 }
 
 fn sample_entry() -> Private<Entry> {
-  Private(team, Entry { at: noon, user_id: "bo", event: :no_answer })
+  Private(team, Entry { at: noon, user_id: "bo", name: "Bo", event: :no_answer })
 }
 
 // Returns the rule that stops this edit from being made at noon, if any does.
@@ -27,9 +29,9 @@ fn broken_rule(role: Role, user_id: Str = "ann", make_edit: fn(edit State)) -> T
 }
 
 test "only a coordinator can set someone else's name" {
-  expect broken_rule(:volunteer, db => db.names.put("ann", "Ann")) is none
-  expect broken_rule(:coordinator, db => db.names.put("bo", "Bo")) is none
-  expect broken_rule(:volunteer, db => db.names.put("bo", "Bo"))
+  expect broken_rule(:volunteer, db => db.names.put("ann", "Annie")) is none
+  expect broken_rule(:coordinator, db => db.names.put("bo", "Rob")) is none
+  expect broken_rule(:volunteer, db => db.names.put("bo", "Rob"))
     == "only a coordinator can set someone else's name"
 }
 
@@ -99,7 +101,12 @@ fn broken_by_call(
 ) -> Text? {
   broken_rule(:volunteer, user_id, db => {
     edit_grace(edit db, make_edit)
-    db.history.insert(("grace", "2"), Private(team, Entry { at: noon, user_id, event }))
+    db.history.insert(("grace", "2"), Private(team, Entry {
+      at: noon,
+      user_id,
+      name: "Ann",
+      event,
+    }))
   })
 }
 
@@ -159,7 +166,7 @@ fn broken_by_entry(user_id: Str, stored: Private<Entry>, pantry_id: Str = "grace
 
 test "a history entry says who made it, and when" {
   rule = "a history entry says who made it, and when"
-  bos = Entry { at: noon, user_id: "bo", event: :no_answer }
+  bos = Entry { at: noon, user_id: "bo", name: "Bo", event: :no_answer }
   expect broken_by_entry("bo", Private(team, bos)) is none
   expect broken_by_entry("ann", Private(team, bos)) == rule
   expect broken_by_entry("bo", Private(team, Entry { ..bos, at: noon + each(-1ms, 1ms) })) == rule
@@ -167,6 +174,19 @@ test "a history entry says who made it, and when" {
 
   // Nobody could read this one, and its pantry's call sheet wouldn't open.
   expect broken_by_entry("bo", Private("bo", bos)) == rule
+}
+
+test "a history entry has the name that its author had when they made it" {
+  rule = "a history entry has the name that its author had when they made it"
+  name = each<Text?>(none, "Ann", "Robert")
+  stored = Private(team, Entry { at: noon, user_id: "bo", name, event: :no_answer })
+  expect broken_by_entry("bo", stored) == rule
+
+  // Nor can one change both take a name and sign with it.
+  expect broken_rule(:volunteer, "bo", db => {
+    db.names.put("bo", "Robert")
+    db.history.insert(("grace", "2"), stored)
+  }) == rule
 }
 
 // Each of these is true of one edit in the test below, and of no other.
@@ -236,7 +256,8 @@ fn broken_by_answer(event: Event, left: List<Detail>) -> Text? {
       }
     })
 
-    db.history.insert(("grace", "2"), Private(team, Entry { at: noon, user_id: "ann", event }))
+    entry = Entry { at: noon, user_id: "ann", name: "Ann", event }
+    db.history.insert(("grace", "2"), Private(team, entry))
     db.reports.put("grace", left)
   })
 }
