@@ -29,6 +29,7 @@ None.
 - On the call list, a neighborhood's last trustworthy pantry that needs a call comes before every pantry that isn't one.
 - Every pantry that needs a call is on the call list, just once. One that's been taken off isn't.
 - Every change to a detail goes in the pantry's history, which says who did what and when, and is never rewritten.
+- No change of name alters whom a new entry in the history names. Wherever it's shown, it has the name that its author had then.
 - A visitor's report hides nothing. It lasts until a volunteer confirms, corrects or doubts that detail.
 - A pantry is never deleted.
 
@@ -61,8 +62,12 @@ None.
 - A pantry that's taken off keeps its history, and its dates go on aging.
 - Putting a pantry back marks its hours as doubtful if they have a confirmation, even an expired one. That's just as on the call sheet, so it goes in the history under the coordinator's name, and answers a report of the hours. The address and phone number keep their dates. Putting back a pantry that isn't off changes nothing.
 - Two neighborhoods can't share a name, and nor can two pantries in one neighborhood. Case, extra spaces, invisible characters and curly apostrophes don't make a name different. A neighborhood can only be removed if it has no pantries, counting those that were taken off.
+- A member can't be renamed or invited under a name that reads the same as another's, in that same sense, counting invited and disabled members. Two who already share a name can keep it exactly as it is, or have their invitations sent again.
 
 ### Known limits
+- An entry that was saved before entries kept names shows its author's current name.
+- An admin who's added by ADMIN_EMAIL starts as "Admin" even if that's taken, so that nothing can block that way back in.
+- A name that someone has given up is free for another member, so their entries can then read alike. Each still has its author's id.
 - While a confirmation is dated over an hour ahead of the server's clock, it counts as unconfirmed. It counts as new once the clock catches up, unless someone has checked that detail meanwhile.
 - The only limit on visitors' reports is Stet's, of 100,000 a day from one address. A stranger can report every pantry that's shown, which puts them all ahead of the hidden ones. A repeat adds no report, but the server remembers each request for a day, which is about 50 MB at that limit.
 - Disabling a coordinator doesn't cancel their invitations. Those work for their week, unless someone deletes them under People.

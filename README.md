@@ -24,7 +24,7 @@ These are in src/state.stet, and cover mutations that are added later. They say 
 - A new confirmation is dated by the server's clock, and a new value can't keep the old one's date.
 - A detail that's corrected or becomes doubtful gets a higher revision.
 - A pantry is never deleted, starts with all three details unconfirmed, and is in a neighborhood that exists.
-- A change to a detail adds to that pantry's history, and no entry is ever altered or removed. A new entry has the caller's id and the server's time, and says just what happened to the details, including a correction's old and new values.
+- A change to a detail adds to that pantry's history, and no entry is ever altered or removed. A new entry has the caller's id, the name that they had then and the server's time, and says just what happened to the details, including a correction's old and new values.
 - A report only goes when someone who's signed in confirms, corrects or doubts that detail. A new one is about a pantry that visitors can see, and isn't a repeat.
 - Only a coordinator or an admin can change the settings or the neighborhoods, or list, describe or take off a pantry. A visitor can't change a pantry at all. Nobody starts a call in someone else's name.
 
@@ -45,7 +45,7 @@ These are in src/state.stet, and cover mutations that are added later. They say 
 - Confirming, correcting or doubting a detail is accepted exactly when the revision is current and the pantry hasn't been taken off. A correction also has to be for the detail that was seen.
 - It changes the detail that was named, in that pantry alone, answers that detail's report, and adds one entry to the history. Nothing else changes. A correction saves what was sent, though openings may be reordered. A confirmation leaves the revision alone, so a second one is accepted too.
 - A note or "No answer" is saved as it was sent.
-- That the page sends the revision that first appeared on the screen is only tested, in src/stale_sheet.tests, as is that the history is read back as it was saved.
+- That the page sends the revision that first appeared on the screen is only tested, in src/stale_sheet.tests, as is that the history is read back as it was saved, with the saved names.
 
 ### Visitors and coordinators
 - The replies to a visitor's search, list of neighborhoods, report and `account.me` depend only on the time, the settings, the neighborhoods and the pantries that are shown, apart from the count of hidden ones. So they give away nothing else about a hidden pantry, or about volunteers, their notes, their calls or other people's reports. That includes refusals. src/privacy.stet lists those four by hand. It doesn't cover signing in, resetting a password, how long a reply takes, or when an open page is told to refresh or told the time, which can show that someone has just saved something.
@@ -62,7 +62,7 @@ These are in src/state.stet, and cover mutations that are added later. They say 
 - Which roles may call each query and mutation. The access test notes that it can't try each case of `call_sheet/correct`, since two of its inputs have to agree, so the test below it does.
 - That no route at all tells a visitor about a volunteer or a hidden pantry. The compiler also checks that only `State.rules` and one function can read the history, and that function needs someone who's signed in.
 - That the calls fit together. src/model.tests plays generated steps on the server and on a plain model, and compares their searches, call lists, refusals and histories.
-- The coverage table, the table of pantries, the number that a phone link rings, and that two neighborhoods, or two pantries in one, can't have names that read the same.
+- The coverage table, the table of pantries, the number that a phone link rings, and that two neighborhoods, or two pantries in one, can't have names that read the same. Nor can a member be renamed or invited under another's.
 - Volunteers and visitors acting at once, screens that are out of date, lost replies, crashes and restarts.
 
 ## A phone's clock

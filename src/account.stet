@@ -3,6 +3,7 @@ import calls { Edit }
 import server/backend { Password, Session, User }
 import ../share/joining { anyone_may_join }
 import ./account_mail
+import ./names { reading_key }
 import ./roles { Role }
 import ./state { database, State }
 
@@ -12,6 +13,20 @@ pub fn name_of(db: State, user_id: Str) -> Text { db.names.get(user_id) else "" 
 
 fn own_name(db: State, user: User) -> UserName {
   db.names.get(user.id) else panic("every account is given a name")
+}
+
+// Invited and disabled members hold their names too. Two may already share one, from older data or
+// as first admins, so anyone may keep the very name that they have.
+pub fn give_name(edit db: State, user_id: Str, name: UserName) {
+  if db.names.get(user_id) == name { return }
+  name_key = reading_key(name)
+  for (holder_id, held) in db.names.all().to_list() {
+    if holder_id != user_id and reading_key(held) == name_key {
+      fail calls.invalid("Someone on the team is already called {held}.", field: "name")
+    }
+  }
+
+  db.names.put(user_id, name)
 }
 
 pub data Me { name: UserName, role: Role, is_coordinator: Bool }
@@ -32,7 +47,7 @@ export query profile(user: User, db: State) -> Me { Me(db, user) }
 // The team sees this name beside each call. The first admin's is "Admin" until they change it.
 export mutation set_name(user: User, edit db: State, change: Edit<UserName>) -> UserName {
   name = change.over(own_name(db, user))
-  db.names.put(user.id, name)
+  give_name(edit db, user.id, name)
   name
 }
 

@@ -74,3 +74,12 @@ test "the first admin gives themselves a name" with scenarios, test_tabs {
     expect admin.send(Server.account.profile()).name == "Rosa Díaz"
   })
 }
+
+test "two who already share a name can each keep it or leave it, but can't respell it" {
+  var db = State {}
+  for id in ["first", "second"] { db.names.put(id, "Ann") }
+  give_name(edit db, "second", "Ann")
+  expect give_name(edit db, "second", "ANN") fails e and e.field == "name"
+  give_name(edit db, "second", "Ann Lee")
+  expect db.names.all().values() == ["Ann", "Ann Lee"]
+}

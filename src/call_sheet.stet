@@ -7,7 +7,7 @@ import ../share/hours { in_week_order }
 import ./access
 import ./account
 import ./callers { Line }
-import ./history { Entry }
+import ./history
 import ./pantry { Finding, Pantry }
 import ./pantry_rules { revision_of, standing_of, value_of }
 import ./reports
@@ -77,7 +77,7 @@ pub fn newest_entries(db: State, user: User, pantry_id: Str, count: Size) -> Lis
   access.history(db, user, pantry_id, count).map(((id, entry)) => SheetEntry {
     id,
     at: entry.at,
-    name: account.name_of(db, entry.user_id),
+    name: entry.name else account.name_of(db, entry.user_id),
     event: entry.event,
   })
 }
@@ -138,9 +138,7 @@ export mutation doubt(
 
 export mutation log_no_answer(user: User, edit db: State, edit tx: Tx, id: Text) {
   claim succeeds == ((old db).pantries.row(id) is not none)
-  claim if succeeds {
-    logs_only(old db, db, id, Entry { at: tx.now, user_id: tx.user_id, event: :no_answer })
-  }
+  claim if succeeds { logs_only(old db, db, id, tx.user_id, tx.now, :no_answer) }
 
   _ = access.pantry(db, user, id)
   db.log(edit tx, id, :no_answer)
@@ -149,9 +147,7 @@ export mutation log_no_answer(user: User, edit db: State, edit tx: Tx, id: Text)
 
 export mutation add_note(user: User, edit db: State, edit tx: Tx, id: Text, note: CallNote) {
   claim succeeds == ((old db).pantries.row(id) is not none)
-  claim if succeeds {
-    logs_only(old db, db, id, Entry { at: tx.now, user_id: tx.user_id, event: :noted(note) })
-  }
+  claim if succeeds { logs_only(old db, db, id, tx.user_id, tx.now, :noted(note)) }
 
   _ = access.pantry(db, user, id)
   db.log(edit tx, id, :noted(note))
@@ -168,7 +164,7 @@ fn record(
 ) -> SeenDetail {
   claim if succeeds and (old db).pantries.row(seen.pantry_id) is some(was) {
     logged = event_for(finding, value_of(was, finding.detail()))
-    logs_only(old db, db, seen.pantry_id, Entry { at: tx.now, user_id: tx.user_id, event: logged })
+    logs_only(old db, db, seen.pantry_id, tx.user_id, tx.now, logged)
       and pantry_rules.has_happened(logged, was, db.pantries.row(seen.pantry_id), tx.now)
   }
 

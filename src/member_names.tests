@@ -1,8 +1,9 @@
 // Nobody can pass their calls off as someone else's.
 import calls { Edit }
+import tasks
 import test_tabs { css }
-import server/scenarios { TestClient }
-import ./account { UserName, joined, signed_in }
+import server/scenarios { TestClient, checkpoint }
+import ./account { UserName, joined, mailed_code, signed_in }
 import ./call_list
 import ./call_sheet { confirm_details }
 import ./main { play }
@@ -40,7 +41,7 @@ test "a volunteer can't take another's name, and a coordinator can't invite a se
     (_, tab) = (joined("Ann"), joined("Bo").open_tab("/account"))
     tab.type("Your name, as the team sees it", each("ann", " ANN "))
     tab.click("Save name")
-    expect tab.is_visible("Someone on the team is already called Ann.")
+    expect tab.is_visible("Name: Someone on the team is already called Ann.")
 
     office = signed_in("admin").open_tab("/people")
     office.type("Their name", "Ann")
@@ -48,6 +49,38 @@ test "a volunteer can't take another's name, and a coordinator can't invite a se
     office.click("Invite")
     expect office.is_visible("Someone on the team is already called Ann.")
     expect office.count(css(".list li")) == 3
+  })
+}
+
+test "an invitation can be sent again, and holds its name until it's deleted" {
+  play(() => {
+    (admin, bo) = (signed_in("admin"), joined("Bo"))
+    for _ in 0..2 {
+      since = checkpoint()
+      admin.send(Server.people.invite("Cy", "cy@example.com", :volunteer))
+      _ = mailed_code("Cy", since)
+    }
+
+    expect rename(bo, "Cy") fails e and e.field == "name"
+    cy = admin.send(Server.people.list()).first_where(it => it.is_invited) else never
+    admin.send(Server.people.withdraw(cy.id))
+    rename(bo, "Cy")
+  })
+}
+
+test "of two volunteers and an invitation that ask for one name at once, just one gets it" {
+  play(() => {
+    (admin, ann, bo) = (signed_in("admin"), joined("Ann"), joined("Bo"))
+    simulate(only: [], () => {
+      replies = tasks.map_index(3, i => match i {
+        0 => ann.post_call(Server.account.set_name(Edit.of("Ann", "Sam")))
+        1 => bo.post_call(Server.account.set_name(Edit.of("Bo", "sam")))
+        else => admin.post_call(Server.people.invite("SAM", "sam@example.com", :volunteer))
+      })
+
+      expect replies.count(reply => reply.status() == 200) == 1
+      expect replies.count(reply => reply.contains("is already called")) == 2
+    })
   })
 }
 
@@ -84,7 +117,8 @@ test "a name is refused just when it's another member's, and no entry's name eve
     for step in [Step.call(:first)] + steps {
       match step {
         :rename(_, name, spelling) | :invite(name, spelling) => {
-          (member, typed) = (if step is :rename(who, _, _) { Int(who) } else { 2 }, spelled(name, spelling))
+          (member, typed) =
+            (if step is :rename(who, _, _) { Int(who) } else { 2 }, spelled(name, spelling))
           is_accepted = {
             if step is :invite(_, _) {
               admin.send(Server.people.invite(typed, "cy@example.com", :volunteer))

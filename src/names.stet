@@ -1,4 +1,4 @@
-// How the names of pantries and neighborhoods are told apart.
+// How the names of pantries, neighborhoods and members are told apart.
 import unicode
 
 // Names that read the same on a page have the same key. A page draws a run of spaces as one, and a

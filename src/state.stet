@@ -60,19 +60,24 @@ pub type State {
 pub State is store.Tables
 
 pub fn State.log(edit self, edit tx: saved_state.Tx, pantry_id: Str, take event: Event) {
-  claim logs_only(old self, self, pantry_id, Entry {
-    at: tx.now,
-    user_id: tx.user_id,
-    event: old event,
-  })
+  claim logs_only(old self, self, pantry_id, tx.user_id, tx.now, old event)
 
   if tx.user_id == "" { panic("only a volunteer's call is logged") }
-  entry = Entry { at: tx.now, user_id: tx.user_id, event }
+  name = @names.get(tx.user_id) else panic("every account is given a name")
+  entry = Entry { at: tx.now, user_id: tx.user_id, name, event }
   @history.insert((pantry_id, tx.new_id()), Private(team, entry))
 }
 
-// Whether the history has gained this entry, under that pantry, and is otherwise as it was.
-pub spec fn logs_only(before: State, after: State, pantry_id: Text, entry: Entry) -> Bool {
+// Whether the history has gained that user's entry, under that pantry, and is otherwise as it was.
+pub spec fn logs_only(
+  before: State,
+  after: State,
+  pantry_id: Text,
+  user_id: Text,
+  at: Moment,
+  event: Event,
+) -> Bool {
+  entry = Entry { at, user_id, name: before.names.row(user_id), event }
   any entry_id: Text {
     before.history.row((pantry_id, entry_id)) is none
       and after.history.row((pantry_id, entry_id)) == Private(team, entry)
