@@ -112,9 +112,10 @@ spec fn urgency(call: ListedCall) -> (Int, Bool, Moment) {
     :last_trustworthy => 1
     :neighborhood_has_none => 2
     :reported => 3
-    :hidden => 4
-    :aging => 5
-    :up_to_date => 6
+    :neighborhood_at_risk => 4
+    :hidden => 5
+    :aging => 6
+    :up_to_date => 7
   }
 
   (group, not call.is_last, call.shown_until else Moment.epoch())

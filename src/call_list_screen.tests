@@ -1,10 +1,12 @@
-import test_tabs { css, open_tab }
-import server/scenarios { becomes_true }
+import test_tabs { BrowserTab, css, open_tab }
+import server/scenarios { anonymous, becomes_true, wait }
 import ../share/freshness { TrustPeriods }
-import ./account { joined, sign_in_by_form }
+import ./account { joined, sign_in_by_form, signed_in }
 import ./call_sheet { confirm_details, look }
 import ./main { play }
+import ./pantries { add_pantry }
 import ./policy { set_policy }
+import ./reports
 import ./town { sample_town }
 
 with scenarios, test_tabs
@@ -45,6 +47,36 @@ test "a pantry goes to the top of an open list when the other one nearby is hidd
 
     _ = town.ann.send(Server.call_sheet.doubt(look(town.ann, town.canal, :address)))
     expect becomes_true(3s, () => tab.texts(css(".who a"))[0] == "Grace Kitchen")
+  })
+}
+
+// The headings, each followed by its pantries.
+fn outline(tab: BrowserTab) -> Text { tab.texts(css("h2, .who a")).join(", ") }
+
+test "a neighborhood that could lose every pantry comes before the hidden ones, until one is safe" {
+  play(() => {
+    (admin, ann) = (signed_in("admin"), joined("ann"))
+    (b, a) = (add_pantry(admin, "B", "Hilltop"), add_pantry(admin, "A", "Hilltop"))
+    confirm_details(ann, a)
+    wait(10m)
+    confirm_details(ann, b)
+    wait(24h * 29)
+    for id in [add_pantry(admin, "C", "Riverside"), add_pantry(admin, "D", "Riverside")] {
+      confirm_details(ann, id)
+    }
+
+    _ = add_pantry(admin, "E", "Riverside")
+    tab = ann.open_tab("/calls")
+    (at_risk, hidden) = ("Neighborhood could lose every pantry", "Hidden from visitors")
+    expect outline(tab) == "{at_risk}, A, B, {hidden}, E, Up to date, C, D"
+
+    anonymous().send(Server.reports.add(b, :phone))
+    tab.reload()
+    expect outline(tab) == "Reported by a visitor, B, {at_risk}, A, {hidden}, E, Up to date, C, D"
+
+    confirm_details(ann, b, [:phone, :hours])
+    tab.reload()
+    expect outline(tab) == "{hidden}, E, Due for a check, A, Up to date, C, D, B"
   })
 }
 

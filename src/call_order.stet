@@ -5,7 +5,14 @@ import ../share/freshness { TrustPeriods }
 import ./pantry { Pantry }
 
 // Why a pantry needs a call, with the most pressing reason first.
-pub type Reason = last_trustworthy | neighborhood_has_none | reported | hidden | aging | up_to_date
+pub type Reason =
+  | last_trustworthy
+  | neighborhood_has_none
+  | reported
+  | neighborhood_at_risk
+  | hidden
+  | aging
+  | up_to_date
 
 // `is_last` says that it's its neighborhood's only trustworthy pantry, whether or not it's due.
 pub data Call { id: Text, pantry: Pantry, reason: Reason, is_last: Bool }
@@ -57,6 +64,11 @@ pub fn in_order(
     .filter(((_, pantry)) => pantry.is_trustworthy(periods, now))
     .map(((_, pantry)) => pantry.profile.neighborhood_id)
 
+  // The neighborhoods that aren't about to lose every pantry.
+  secure = pantries
+    .filter(((_, pantry)) => is_lasting(pantry, periods, now))
+    .map(((_, pantry)) => pantry.profile.neighborhood_id)
+
   // The code counts a pantry's neighbors in `served`, and the claims count them in `pantries`.
   prove every (_, pantry) in pantries {
     served.count(it => it == pantry.profile.neighborhood_id)
@@ -71,7 +83,8 @@ pub fn in_order(
     .filter(((_, pantry)) => not pantry.is_retired)
     .map(((id, pantry)) => {
       nearby = served.count(it => it == pantry.profile.neighborhood_id)
-      call_to(id, pantry, nearby, reported_ids.has(id), periods, now)
+      is_secure = secure.has(pantry.profile.neighborhood_id)
+      call_to(id, pantry, nearby, is_secure, reported_ids.has(id), periods, now)
     })
     .sorted_by(call => {
       deadline = call.pantry.shown_until(periods, now) else Moment.epoch()
@@ -79,11 +92,18 @@ pub fn in_order(
     })
 }
 
+fn is_lasting(pantry: Pantry, periods: TrustPeriods, now: Moment) -> Bool {
+  not pantry.is_retired
+    and pantry.trust(:hours, periods, now).freshness is :fresh
+    and pantry.trust(:address, periods, now).freshness is :fresh
+}
+
 // `nearby` is how many trustworthy pantries its neighborhood has, counting itself.
 fn call_to(
   id: Str,
   pantry: Pantry,
   nearby: Int,
+  is_secure: Bool,
   is_reported: Bool,
   periods: TrustPeriods,
   now: Moment,
@@ -93,18 +113,25 @@ fn call_to(
   Call {
     id,
     pantry,
-    reason: reason_for(is_fresh, is_reported, is_trustworthy, nearby),
+    reason: reason_for(is_fresh, is_reported, is_trustworthy, nearby, is_secure),
     is_last: is_trustworthy and nearby == 1,
   }
 }
 
-table reason_for(is_fresh: Bool, is_reported: Bool, is_trustworthy: Bool, nearby: Int) -> Reason {
-  true | false | _     | _ => :up_to_date
-  _    | _     | true  | 1 => :last_trustworthy
-  _    | _     | false | 0 => :neighborhood_has_none
-  _    | true  | true  | _ => :reported
-  _    | _     | false | _ => :hidden
-  _    | _     | true  | _ => :aging
+table reason_for(
+  is_fresh: Bool,
+  is_reported: Bool,
+  is_trustworthy: Bool,
+  nearby: Int,
+  is_secure: Bool,
+) -> Reason {
+  true | false | _     | _ | _     => :up_to_date
+  _    | _     | true  | 1 | _     => :last_trustworthy
+  _    | _     | false | 0 | _     => :neighborhood_has_none
+  _    | true  | true  | _ | _     => :reported
+  _    | _     | true  | _ | false => :neighborhood_at_risk
+  _    | _     | false | _ | _     => :hidden
+  _    | _     | true  | _ | true  => :aging
 }
 
 spec fn urgency(call: Call, periods: TrustPeriods, now: Moment) -> (Int, Bool, Moment) {
@@ -119,11 +146,32 @@ pub spec fn reason_by_rules(
   periods: TrustPeriods,
   now: Moment,
 ) -> Reason {
+  if pantry.is_trustworthy(periods, now) and could_lose_all(pantry, all, periods, now) {
+    return if is_reported { :reported } else { :neighborhood_at_risk }
+  }
+
   if is_all_fresh(pantry, periods, now) and not is_reported { return :up_to_date }
   if is_last_trustworthy(pantry, all, periods, now) { return :last_trustworthy }
   if trustworthy_near(pantry, all, periods, now) == 0 { return :neighborhood_has_none }
   if not pantry.is_trustworthy(periods, now) { return :hidden }
   if is_reported { :reported } else { :aging }
+}
+
+// Whether its neighborhood has two or more trustworthy pantries, and each has aging hours or an
+// aging address.
+spec fn could_lose_all(
+  pantry: Pantry,
+  all: [(Text, Pantry)],
+  periods: TrustPeriods,
+  now: Moment,
+) -> Bool {
+  trustworthy_near(pantry, all, periods, now) >= 2 and every (_, other) in all {
+    if other.is_trustworthy(periods, now)
+        and other.profile.neighborhood_id == pantry.profile.neighborhood_id {
+      other.hours.standing.trust(periods.hours, now).freshness is :aging
+        or other.address.standing.trust(periods.address, now).freshness is :aging
+    }
+  }
 }
 
 spec fn is_all_fresh(pantry: Pantry, periods: TrustPeriods, now: Moment) -> Bool {

@@ -52,9 +52,26 @@ test "a report doesn't put a pantry ahead of a neighborhood's last" {
   expect order_of(pantries, ["A", "C"]) == ["C: last_trustworthy", "A: reported", "B: aging"]
 }
 
+test "a neighborhood is at risk if all that it shows has aging hours or an aging address" {
+  var moving = aged("Moving", "east", 1), quiet = aged("Quiet", "west", 1)
+  moving.1.address.standing = days_ago(179)
+  quiet.1.phone.standing = days_ago(89)
+  var closed = aged("Closed", "east", 1), unplaced = aged("Unplaced", "east", 1)
+  closed.1.is_retired = true
+  unplaced.1.address.standing = :doubtful
+  pantries = [aged("Old", "east", 20), closed, unplaced, moving, aged("Older", "west", 25), quiet]
+  expect order_of(each(pantries[..], pantries.reversed()[..])) == [
+    "Moving: neighborhood_at_risk",
+    "Old: neighborhood_at_risk",
+    "Unplaced: hidden",
+    "Older: aging",
+    "Quiet: aging",
+  ]
+}
+
 test "ties go by name" {
   expect order_of([aged("b", "x", 22), aged("C", "x", 22), aged("A", "x", 22)])
-    == ["A: aging", "b: aging", "C: aging"]
+    == ["A", "b", "C"].map(name => "{name}: neighborhood_at_risk")
 }
 
 expect order_of([]).is_empty()

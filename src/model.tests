@@ -113,10 +113,14 @@ fn Model.urgency(self, pantry: ModelPantry) -> (Int, Bool, Time) {
     @pantries.count(it => it.name != pantry.name and it.place == pantry.place and @is_shown(it))
   (is_shown, is_reported) = (@is_shown(pantry), pantry.details.any(it => it.is_reported))
   needs_call = is_reported or Detail.all.any(detail => not @is_within(2, pantry, detail))
+  shown_here = @pantries.filter(it => it.place == pantry.place and @is_shown(it))
+  are_all_aging =
+    shown_here.all(it => not @is_within(2, it, :hours) or not @is_within(2, it, :address))
   groups = [
     needs_call and is_shown and neighbors == 0,
     not is_shown and neighbors == 0,
     is_shown and is_reported,
+    is_shown and shown_here.size >= 2 and are_all_aging,
     not is_shown,
     needs_call,
     true,

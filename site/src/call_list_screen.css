@@ -1,7 +1,7 @@
 .group { --tone: var(--muted-foreground); --tone-soft: var(--secondary); display: grid; gap: 0.625rem }
 .group + .group { margin-top: 1rem }
 .group-last_trustworthy { --tone: var(--destructive); --tone-soft: var(--destructive-soft) }
-.group-neighborhood_has_none, .group-reported { --tone: var(--warning); --tone-soft: var(--warning-soft) }
+.group-neighborhood_has_none, .group-reported, .group-neighborhood_at_risk { --tone: var(--warning); --tone-soft: var(--warning-soft) }
 .group-up_to_date { --tone: var(--success); --tone-soft: var(--success-soft) }
 
 .group ol {

@@ -13,6 +13,7 @@ table heading_for(reason: Reason) -> Str {
   :last_trustworthy      => "Last trustworthy pantry in its neighborhood"
   :neighborhood_has_none => "Neighborhood has nothing to show"
   :reported              => "Reported by a visitor"
+  :neighborhood_at_risk  => "Neighborhood could lose every pantry"
   :hidden                => "Hidden from visitors"
   :aging                 => "Due for a check"
   :up_to_date            => "Up to date"
@@ -22,6 +23,7 @@ table explanation_for(reason: Reason) -> Str {
   :last_trustworthy      => "If one of these lapses, we have nowhere nearby to send people."
   :neighborhood_has_none => "One call could put the neighborhood back in the directory."
   :reported              => "We may be sending people to these for nothing."
+  :neighborhood_at_risk  => "Every pantry that's shown there has aging hours or an aging address."
   :hidden                => "Each comes back once its hours and address are confirmed."
   :aging                 => "Visitors still see these, with a caution or no phone number."
   :up_to_date            => "These need no call yet."
