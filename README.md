@@ -24,6 +24,7 @@ These are in src/state.stet, and cover mutations that are added later. They say 
 - A new confirmation is dated by the server's clock, and a new value can't keep the old one's date.
 - A detail that's corrected or becomes doubtful gets a higher revision.
 - A pantry is never deleted, starts with all three details unconfirmed, and is in a neighborhood that exists.
+- A pantry that's put back has no confirmed hours, so it's hidden until someone confirms or corrects them.
 - A change to a detail adds to that pantry's history, and no entry is ever altered or removed. A new entry has the caller's id, the name that they had then and the server's time, and says just what happened to the details, including a correction's old and new values.
 - A report only goes when someone who's signed in confirms, corrects or doubts that detail. A new one is about a pantry that visitors can see, and isn't a repeat.
 - Only a coordinator or an admin can change the settings or the neighborhoods, or list, describe or take off a pantry. A visitor can't change a pantry at all. Nobody starts a call in someone else's name.
@@ -50,7 +51,7 @@ These are in src/state.stet, and cover mutations that are added later. They say 
 ### Visitors and coordinators
 - The replies to a visitor's search, list of neighborhoods, report and `account.me` depend only on the time, the settings, the neighborhoods and the pantries that are shown, apart from the count of hidden ones. So they give away nothing else about a hidden pantry, or about volunteers, their notes, their calls or other people's reports. That includes refusals. src/privacy.stet lists those four by hand. It doesn't cover signing in, resetting a password, how long a reply takes, or when an open page is told to refresh or told the time, which can show that someone has just saved something.
 - A report is accepted exactly when its pantry is shown, and changes nothing but that report.
-- If listing a pantry, describing it or taking it off succeeds, it changes no other pantry, and the last two leave its details alone. A new pantry's details, a description and the settings are saved as they were sent. Saving the settings changes nothing else. That valid forms are accepted is only tested.
+- If listing a pantry, describing it, taking it off or putting it back succeeds, it changes no other pantry. Describing it and taking it off leave its details alone. Putting it back marks confirmed hours as doubtful, with an entry in the caller's name, and leaves its address and phone number alone. It changes nothing if the pantry wasn't off. A new pantry's details, a description and the settings are saved as they were sent. Saving the settings changes nothing else. That valid forms are accepted is only tested.
 - Joining without an invitation always fails. Invitations themselves are only tested.
 
 ## What's checked on every call

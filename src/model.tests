@@ -165,8 +165,13 @@ fn Model.apply(edit self, step: Step, number: Int) -> Bool {
       if not @is_shown(@pantries[Int(name)]) { return false }
       @pantries[Int(name)].details[Int(detail)].is_reported = true
     }
-    :take_off_or_put_back(name) =>
-      @pantries[Int(name)].is_retired = not @pantries[Int(name)].is_retired
+    :take_off_or_put_back(name) => {
+      was = copy @pantries[Int(name)]
+      @pantries[Int(name)].is_retired = not was.is_retired
+      if was.is_retired and was.details[Int(Detail.hours)].confirmed is not none {
+        return @apply(:doubt(name, :hours, false), number)
+      }
+    }
     :move(name) => @pantries[Int(name)].place = if @pantries[Int(name)].place is :east {
       :west
     } else {

@@ -5,10 +5,12 @@ import ../share/details { Address, Phone }
 import ../share/freshness { Freshness }
 import ../share/hours { Hours, in_week_order }
 import ./access
+import ./call_sheet { SeenDetail }
 import ./names { reading_key }
 import ./neighborhoods { NamedNeighborhood }
 import ./pantry { Pantry, Tracked }
-import ./state { State }
+import ./reports
+import ./state { State, logs_only }
 
 pub type Profile = pantry.Profile
 pub type Visibility = pantry.Visibility
@@ -68,11 +70,11 @@ export mutation add(
   id
 }
 
-pub data ListedPantry { profile: Profile, is_retired: Bool }
+pub data ListedPantry { profile: Profile, is_retired: Bool, are_hours_doubtful: Bool }
 
 export query get(staff: Staff, db: State, id: Text) -> ListedPantry {
-  Pantry { profile, is_retired, .. } = access.pantry_to_manage(db, staff, id)
-  ListedPantry { profile, is_retired }
+  Pantry { profile, hours, is_retired, .. } = access.pantry_to_manage(db, staff, id)
+  ListedPantry { profile, is_retired, are_hours_doubtful: hours.standing is :doubtful }
 }
 
 // Anyone may see these, but asking as a coordinator keeps others off a form that they can't send.
@@ -103,15 +105,31 @@ export mutation set_profile(
   changed
 }
 
-// A pantry that has closed is taken off and not deleted, so that it keeps its history.
-export mutation set_retired(staff: Staff, edit db: State, id: Text, is_retired: Bool) {
+// A pantry that has closed is taken off and not deleted, so that it keeps its history. It may come
+// back with other hours, so putting it back marks those as doubtful.
+export mutation set_retired(staff: Staff, edit db: State, edit tx: Tx, id: Text, is_retired: Bool) {
   claim succeeds == ((old db).pantries.row(id) is not none)
+  claim if succeeds { db.pantries.differs_only_at((old db).pantries, id) }
   claim if succeeds and (old db).pantries.row(id) is some(was) {
-    db.pantries.row(id) == Pantry { ..was, is_retired }
-      and db.pantries.differs_only_at((old db).pantries, id)
+    if was.is_retired and not is_retired and was.hours.standing is :confirmed(_) {
+      db.pantries.row(id) is some(back)
+        and back == Pantry { ..was, is_retired, hours: back.hours }
+        and back.hours.value == was.hours.value
+        and back.hours.standing is :doubtful
+        and logs_only(old db, db, id, tx.user_id, tx.now, :doubted(:hours))
+        and reports.answers_only(old db, db, id, :hours)
+    } else {
+      db.pantries.row(id) == Pantry { ..was, is_retired }
+        and identical(db, State { ..old db, pantries: db.pantries })
+    }
   }
 
-  db.pantries.put(id, Pantry { ..access.pantry_to_manage(db, staff, id), is_retired })
+  saved = access.pantry_to_manage(db, staff, id)
+  db.pantries.put(id, Pantry { ..saved, is_retired })
+  if saved.is_retired and not is_retired and saved.hours.standing is :confirmed(_) {
+    old_hours = SeenDetail { pantry_id: id, detail: :hours, revision: saved.hours.revision }
+    _ = call_sheet.doubt(User.of_staff(staff), edit db, edit tx, Seen.of(old_hours))
+  }
 }
 
 // A pantry that was listed twice would make its neighborhood look better served than it is.

@@ -1,9 +1,13 @@
-import server/scenarios { TestClient }
+import test_tabs { css, open_tab }
+import server/scenarios { TestClient, wait }
+import ../share/freshness { TrustPeriods }
 import ../share/hours { opening }
 import ./account { joined, signed_in }
+import ./call_sheet { confirm_details, look }
 import ./main { play }
 import ./neighborhoods
 import ./pantry { PantryName }
+import ./policy { set_policy }
 
 with scenarios
 
@@ -81,5 +85,46 @@ test "a profile isn't saved over a newer one, or in a neighborhood that doesn't 
     renaming = Server.pantries.set_profile(id, Edit.of(was, Profile { ..was, name: "Hope" }))
     _ = admin.send(renaming)
     expect admin.send(renaming) fails e and e.code == "changed_elsewhere"
+  })
+}
+
+test "a pantry that's put back is hidden until its hours are confirmed afresh" with test_tabs {
+  play(() => {
+    (admin, ann) = (signed_in("admin"), joined("ann"))
+    set_policy(admin, "UTC")
+    id = add_pantry(admin, "Grace", "Riverside")
+    confirm_details(ann, id)
+    (seen, before) = (look(ann, id, :hours), ann.send(Server.call_sheet.get(id)))
+    admin.send(Server.pantries.set_retired(id, true))
+    wait(24h * 14 + 30m)
+    admin.send(Server.pantries.set_retired(id, false))
+
+    visitor = open_tab("/")
+    expect visitor.is_visible("No pantries")
+    after = ann.send(Server.call_sheet.get(id))
+    expect after.history[0].name == "Admin" and after.history[0].event == :doubted(:hours)
+    expect after.history[1..] == before.history and after.details[1..] == before.details[1..]
+    expect ann.send(Server.call_sheet.confirm(seen)) fails e and e.code == "changed_elsewhere"
+
+    confirm_details(ann, id, [:hours])
+    confirmed = ann.send(Server.call_sheet.get(id))
+    admin.send(Server.pantries.set_retired(id, false))
+    expect ann.send(Server.call_sheet.get(id)) == confirmed
+    visitor.reload()
+    expect visitor.texts(css(".door")) == ["Open now, until 12:00 PM"]
+  })
+}
+
+test "a longer trust period doesn't revive hours that had expired when their pantry was put back" {
+  play(() => {
+    admin = signed_in("admin")
+    id = add_pantry(admin, "Grace", "Riverside")
+    confirm_details(admin, id)
+    admin.send(Server.pantries.set_retired(id, true))
+    set_policy(admin, "UTC", TrustPeriods { hours: 1 })
+    wait(48h)
+    admin.send(Server.pantries.set_retired(id, false))
+    set_policy(admin, "UTC")
+    expect admin.send(Server.pantries.list())[0].visibility is :hidden
   })
 }

@@ -1,6 +1,7 @@
 import test_tabs { css, open_tab }
 import server/scenarios
 import ./account { signed_in }
+import ./call_sheet { confirm_details }
 import ./main { play }
 import ./pantries { add_pantry }
 import ./town { sample_town }
@@ -68,8 +69,25 @@ test "a coordinator moves a pantry, which refreshes nothing, and then takes it o
     visitor.reload()
     expect not visitor.is_visible("Bethel Church")
     tab.click("Put it back")
+    expect tab.is_visible(
+      "Bethel Church is back. Its hours are marked as doubtful, so visitors won't see it until someone confirms or corrects them."
+    )
+    visitor.reload()
+    expect not visitor.is_visible("Bethel Church")
+    confirm_details(town.ann, town.bethel, [:hours])
     visitor.reload()
     expect visitor.is_visible("Bethel Church")
+  })
+}
+
+test "hours that nobody had confirmed aren't said to be doubtful when their pantry is put back" {
+  play(() => {
+    town = sample_town()
+    town.admin.send(Server.pantries.set_retired(town.corner, true))
+    tab = town.admin.open_tab("/pantries/{town.corner}/edit")
+    tab.click("Put it back")
+    expect tab.is_visible("Corner Cupboard is back.")
+    expect town.ann.send(Server.call_sheet.get(town.corner)).history.is_empty()
   })
 }
 

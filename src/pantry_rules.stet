@@ -20,6 +20,11 @@ pub fn starts_unconfirmed(was: Pantry?, now: Pantry?) -> Bool {
     and listed.phone.standing is :unconfirmed
 }
 
+pub fn comes_back_unconfirmed(was: Pantry?, now: Pantry?) -> Bool {
+  (some(before), some(after)) = (was, now) else return true
+  not before.is_retired or after.is_retired or after.hours.standing is not :confirmed(_)
+}
+
 // Whether each confirmation was either made at `time`, or was already there for the same value.
 pub fn is_dated(was: Pantry?, now: Pantry?, time: Moment) -> Bool {
   after = now else return true

@@ -169,6 +169,16 @@ pub State is saved_state.Stored {
     )
     proved require kept_unconfirmed
 
+    // With the rule on dates, this keeps it hidden until someone confirms or corrects its hours.
+    kept_hidden = tx.keeps_rule(
+      "a pantry that's put back has no confirmed hours",
+      pantries.all_changes(
+        before.pantries,
+        (_, was, now) => pantry_rules.comes_back_unconfirmed(was, now),
+      ),
+    )
+    proved require kept_hidden
+
     kept_revised = tx.keeps_rule(
       "a detail that's changed gets a new revision",
       pantries.all_changes(before.pantries, (_, was, now) => pantry_rules.is_revised(was, now)),

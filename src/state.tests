@@ -10,6 +10,7 @@ fn sample_state() -> State {
   sample.names.insert("bo", "Bo")
   sample.neighborhoods.insert("riverside", Neighborhood { name: "Riverside" })
   sample.pantries.insert("grace", sample_pantry())
+  sample.pantries.insert("closed", Pantry { ..sample_pantry("Closed"), is_retired: true })
   sample.history.insert(("grace", "1"), sample_entry())
   sample.reports.insert("grace", [:hours, :phone])
   sample
@@ -82,6 +83,18 @@ test "a new pantry's details are unconfirmed" {
 
   expect broken_rule(:coordinator, db => db.pantries.put("new", listed))
     == "a new pantry's details are unconfirmed"
+}
+
+test "a pantry that's put back has no confirmed hours" {
+  standing = days_ago(each(1, 0))
+  broken = broken_rule(:coordinator, db => {
+    expect db.pantries.update("closed", it => {
+      it.is_retired = false
+      it.hours.standing = standing
+    })
+  })
+
+  expect broken == "a pantry that's put back has no confirmed hours"
 }
 
 test "every pantry is in a neighborhood" {

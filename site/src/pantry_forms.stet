@@ -68,6 +68,18 @@ view EditPantryScreen(id: Text) at "/pantries/{id}/edit" in Layout {
   live choices = await Server.pantries.neighborhood_choices()
   var draft = Draft.of(@listed.profile)
 
+  // Someone else may have put it back already, so this goes by how it stands afterward.
+  fn restore() {
+    await Server.pantries.set_retired(id, false)
+    toasts.show(
+      if @listed.are_hours_doubtful {
+        "{@listed.profile.name} is back. Its hours are marked as doubtful, so visitors won't see it until someone confirms or corrects them."
+      } else {
+        "{@listed.profile.name} is back."
+      }
+    )
+  }
+
   <title>"Edit {@listed.profile.name}"</title>
   <header>
     <hgroup>
@@ -99,10 +111,15 @@ view EditPantryScreen(id: Text) at "/pantries/{id}/edit" in Layout {
       <button type="button" on.click={router.push("/pantries/{id}")}>"Cancel"</button>
     </footer>
   </form>
-  <Retirement id={id} name={@listed.profile.name} is_retired={@listed.is_retired}/>
+  <Retirement
+    id={id}
+    name={@listed.profile.name}
+    is_retired={@listed.is_retired}
+    on.restore={await restore()}
+  />
 }
 
-view Retirement(id: Str, name: Str, is_retired: Bool) {
+view Retirement(id: Str, name: Str, is_retired: Bool, on.restore) {
   fn retire() {
     detail = "It leaves the directory and the call list, and keeps its history."
     if await dialog.confirm(
@@ -115,15 +132,12 @@ view Retirement(id: Str, name: Str, is_retired: Bool) {
     }
   }
 
-  fn restore() {
-    await Server.pantries.set_retired(id, false)
-    toasts.show("{name} is back. Its details have kept their old dates.")
-  }
-
   <div class="card roomy row">
     if is_retired {
-      <span>"This pantry has been taken off the directory."</span>
-      <button class="end" on.click={await restore()}>"Put it back"</button>
+      <span>
+        "This pantry has been taken off. Putting it back marks any confirmed hours as doubtful."
+      </span>
+      <button class="end" on.click={await on.restore()}>"Put it back"</button>
     } else {
       <span>"Has this pantry closed?"</span>
       <button class="end" on.click={await retire()}>"Take it off the directory"</button>
