@@ -34,6 +34,7 @@ These are in src/state.stet, and cover mutations that are added later. They say 
 - Each listing has the saved name, neighborhood, note and details. A detail is marked as aging just when it's in the last third of its period, and the phone number is left off just when it can't be trusted.
 - Once there's a time zone, it says "Open now" just when the saved hours say so, counting only the chosen weekday's. The pantry is open until the closing time that it names, and shut at that time. It also stays open for as long as the page is allowed to go on saying it, even if the clocks change. That last part is proved for the years 1970 to 9891.
 - The time for which a page may go on saying "Open now" can run past the hours' deadline. The page drops the whole listing then, and that's only tested.
+- An opening only goes without a caution if the pantry's clocks reach it before the hours' deadline, and only has one if it's still to come just before that deadline. Only tests say that there's no needless caution in the hour that's repeated when the clocks go back.
 - An opening that it announces is a real one that's still to come, and open pantries come before those. That a closed pantry always announces its soonest opening, how long that's good for, and the rest of the order are only tested.
 
 ### The call list

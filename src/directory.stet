@@ -5,7 +5,7 @@ import server/backend { Now }
 import ../share/hours { Weekday }
 import ./access
 import ./listing { Listing, status_of }
-import ./search_rules { fits, is_showable, is_true_listing, is_true_status }
+import ./search_rules { fits, is_showable, is_true_caution, is_true_listing, is_true_status }
 import ./state { State }
 
 pub data Found {
@@ -45,6 +45,7 @@ export query search(db: State, now: Now, neighborhood_id: Text?, day: Weekday?) 
   claim succeeds and every shown in result.listings {
     if db.time_zone is some(name) and tzdata.load(name) is some(local) {
       is_true_status(shown.status, shown.hours.value, day, local, now)
+        and is_true_caution(shown.status, shown.hours.deadline, local, now)
     } else {
       shown.status is none
     }
@@ -65,7 +66,7 @@ export query search(db: State, now: Now, neighborhood_id: Text?, day: Weekday?) 
     .map(it => Listing {
       ..it,
       status: if local_zone is some(local) {
-        status_of(it.hours.value, day, local, now)
+        status_of(it.hours.value, it.hours.deadline, day, local, now)
       } else {
         none
       },

@@ -1,7 +1,7 @@
 import test_tabs { BrowserTab, css, open_tab }
 import server/scenarios { anonymous, becomes_true, move_clock, wait }
 import ../share/freshness { TrustPeriods }
-import ../share/hours { Weekday }
+import ../share/hours { Weekday, opening }
 import ./account { signed_in }
 import ./call_sheet { confirm_details, look }
 import ./directory
@@ -55,6 +55,45 @@ test "an aging address or phone number has its own caution" {
       "Last confirmed 21 days ago. This may have changed.",
     ]
     expect tab.texts(css(".door")) == ["Opens Saturday, Mar 27 at 9:00 AM"]
+  })
+}
+
+test "an opening after the hours' deadline is a caution, until they're confirmed again" {
+  play(() => {
+    admin = signed_in("admin")
+    set_policy(admin, "UTC")
+    id = add_pantry(admin, "Grace", "Riverside", [opening(:monday, "09:00", "12:00", :first)])
+    confirm_details(admin, id)
+    wait(24h * 7)
+    tab = open_tab("/")
+    expect tab.texts(css(".door.caution"))
+      == ["May open Monday, Apr 5 at 9:00 AM. Not confirmed that far ahead."]
+    confirm_details(admin, id, [:hours])
+    tab.reload()
+    expect tab.texts(css(".door")) == ["Opens Monday, Apr 5 at 9:00 AM"]
+    expect tab.count(css(".caution")) == 0
+  })
+}
+
+test "so is one today or tomorrow, and each listing keeps its place" {
+  play(() => {
+    admin = signed_in("admin")
+    set_policy(admin, "UTC", TrustPeriods { hours: 2 })
+    for id in [
+      add_pantry(admin, "Abbey", "Riverside", [opening(:thursday, "10:00", "12:00")]),
+      add_pantry(admin, "Bethel", "Riverside", [opening(:wednesday, "10:00", "12:00")]),
+    ] {
+      confirm_details(admin, id)
+    }
+
+    wait(47h)
+    later = add_pantry(admin, "Later", "Riverside", [opening(:wednesday, "15:00", "17:00")])
+    confirm_details(admin, later)
+    expect open_tab("/").texts(css(".door")) == [
+      "May open today at 10:00 AM. Not confirmed that far ahead.",
+      "Opens today at 3:00 PM",
+      "May open tomorrow at 10:00 AM. Not confirmed that far ahead.",
+    ]
   })
 }
 

@@ -5,7 +5,7 @@ import ../share/details { Address, Phone }
 import ../share/freshness { Days, TrustPeriods, fresh_for }
 import ../share/hours { Hours, Opening, Session, Weekday }
 import ./pantry { Pantry, Tracked }
-import ./search_rules { is_true_status }
+import ./search_rules { is_true_caution, is_true_status }
 
 // A detail that's fit to show. It has its later dates too, for a page that can't reach the server
 // by then.
@@ -20,7 +20,8 @@ pub data Published<T> {
 pub type Door = open(until: time.TimeOfDay) | opens(session: Session, days_ahead: Int)
 
 // Whether the pantry is open, or when it next will be. That's out of date from `good_until` on.
-pub data Status { door: Door, good_until: Moment }
+// `is_too_far_ahead` says that its next opening starts at or after the hours' deadline.
+pub data Status { door: Door, good_until: Moment, is_too_far_ahead: Bool = false }
 
 // `status` is none until a coordinator has said which time zone the pantries are in.
 pub data Listing {
@@ -72,8 +73,15 @@ fn published<T: Copy + Owned>(detail: Tracked<T>, days: Days, now: Moment) -> Pu
 }
 
 // If a visitor has asked about one weekday, only that day's openings count.
-pub fn status_of(all_hours: [Opening], day: Weekday?, local_zone: Zone, now: Moment) -> Status? {
+pub fn status_of(
+  all_hours: [Opening],
+  deadline: Moment,
+  day: Weekday?,
+  local_zone: Zone,
+  now: Moment,
+) -> Status? {
   claim is_true_status(result, all_hours, day, local_zone, now)
+  claim is_true_caution(result, deadline, local_zone, now)
 
   openings = all_hours.filter(opening => day is none or day == opening.day)
   local = local_zone.to_local(now)
@@ -85,7 +93,21 @@ pub fn status_of(all_hours: [Opening], day: Weekday?, local_zone: Zone, now: Mom
   session = try hours.next_session(openings, local.date, local.time)
   days_ahead = time.days_between(local.date, session.date)
   lasts = if days_ahead == 0 { 1ms * session.opens.ms_since_midnight() } else { 24h }
-  Status { door: :opens(session, days_ahead), good_until: no_later_than(local_zone, now, lasts) }
+  Status {
+    door: :opens(session, days_ahead),
+    good_until: no_later_than(local_zone, now, lasts),
+    is_too_far_ahead: not starts_before(session, deadline, local_zone, now),
+  }
+}
+
+// Whether the pantry's clocks will reach the session's start before `deadline`. If they go back
+// first, the latest time that they show may be just before they do.
+fn starts_before(session: Session, deadline: Moment, local_zone: Zone, now: Moment) -> Bool {
+  change = min(deadline, local_zone.next_change(now) else deadline)
+  [deadline, change].any(end => {
+    latest = local_zone.to_local(end - 1us)
+    (session.date, session.opens) <= (latest.date, latest.time)
+  })
 }
 
 // Returns when today's clocks will show `time_of_day`. If they go forward or back before that, it

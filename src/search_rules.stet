@@ -3,7 +3,7 @@
 import time
 import zone { LocalTime, Zone }
 import ../share/freshness { Days, Standing, TrustPeriods }
-import ../share/hours { Opening, Weekday }
+import ../share/hours { Opening, Session, Weekday }
 import ./listing { Listing, Published, Status }
 import ./pantry { Pantry, Tracked }
 import ./state { State }
@@ -75,13 +75,38 @@ pub spec fn is_true_status(
       and closes_at(hours, day, local, until)
     :opens(session, days_ahead) => not is_open_at(hours, day, local)
       and days_ahead == time.days_between(local.date, session.date)
-      and (local.date < session.date or (local.date == session.date and local.time < session.opens))
+      and is_to_come(session, local)
       and any opening in hours {
         is_on(opening, day, session.date)
           and opening.opens == session.opens
           and opening.closes == session.closes
       }
   }
+}
+
+// Whether an opening only goes without a caution if it starts before the hours' deadline, and only
+// has one if it's still to come at the last moment before that.
+pub spec fn is_true_caution(
+  status: Status?,
+  deadline: Moment,
+  local_zone: Zone,
+  now: Moment,
+) -> Bool {
+  shown = status else return true
+  :opens(session, _) = shown.door else return not shown.is_too_far_ahead
+  if shown.is_too_far_ahead {
+    is_to_come(session, local_zone.to_local(deadline - 1us))
+  } else {
+    if now < deadline {
+      any at: Moment {
+        now <= at < deadline and not is_to_come(session, local_zone.to_local(at))
+      }
+    }
+  }
+}
+
+spec fn is_to_come(session: Session, local: LocalTime) -> Bool {
+  local.date < session.date or (local.date == session.date and local.time < session.opens)
 }
 
 // Whether it's open from now until that time, and is shut then. Openings may touch or overlap, and

@@ -3,7 +3,7 @@ import icons { Icon }
 import locale
 import ../../share/details { Detail, dialed }
 import ../../share/hours { Weekday }
-import ../../src/listing { Door, Listing, Published }
+import ../../src/listing { Listing, Published, Status }
 import ./clock
 import ./hours_list { HoursList }
 import ./report_menu { ReportMenu }
@@ -21,7 +21,11 @@ pub view ListingCard(listing: Listing, chosen_day: Weekday?) {
   <li class="card listing">
     <hgroup><h3>{listing.name}</h3><p>{listing.neighborhood}</p></hgroup>
     if listing.status is some(status) and clock.now < status.good_until {
-      <p class="door badge" class.success={status.door is :open(_)}>{door_text(status.door)}</p>
+      if status.is_too_far_ahead {
+        <p class="door caution"><Icon name={icons.triangle_alert}/>{door_text(status)}</p>
+      } else {
+        <p class="door badge" class.success={status.door is :open(_)}>{door_text(status)}</p>
+      }
     }
     <Line icon={icons.clock} detail={:hours}>
       <HoursList hours={listing.hours.value} chosen_day={chosen_day}/>
@@ -52,8 +56,8 @@ pub view ListingCard(listing: Listing, chosen_day: Weekday?) {
   </li>
 }
 
-fn door_text(door: Door) -> Text {
-  match door {
+fn door_text(status: Status) -> Text {
+  match status.door {
     :open(until) => "Open now, until {locale.time(until)}"
     :opens(session, days_ahead) => {
       day: Text = match days_ahead {
@@ -62,7 +66,12 @@ fn door_text(door: Door) -> Text {
         else => "{locale.date(session.date, :weekday)}, {locale.date(session.date, :month_and_day)}"
       }
 
-      "Opens {day} at {locale.time(session.opens)}"
+      start = "{day} at {locale.time(session.opens)}"
+      if status.is_too_far_ahead {
+        "May open {start}. Not confirmed that far ahead."
+      } else {
+        "Opens {start}"
+      }
     }
   }
 }
