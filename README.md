@@ -61,6 +61,7 @@ These are in src/state.stet, and cover mutations that are added later. They say 
 
 ## What's only tested
 - Everything on the page. The tests read back its lists, counts, dates and cautions, and check that a phone with no signal still drops a pantry at its deadline. It does that within about five seconds, or at once when it's unlocked, however slow or fast its clock is. They also check that old results aren't shown for a new search, and that ending a call loses no typing.
+- That no other route confirms a detail which has changed since it was seen. src/confirming_routes.tests finds the server's routes by itself, and fails for a new one that does, or that it can't call. It leaves out a list of existing ones that confirm nothing, such as those for accounts and settings.
 - Which roles may call each query and mutation. The access test notes that it can't try each case of `call_sheet/correct`, since two of its inputs have to agree, so the test below it does.
 - That no route at all tells a visitor about a volunteer or a hidden pantry. The compiler also checks that only `State.rules` and one function can read the history, and that function needs someone who's signed in.
 - That the calls fit together. src/model.tests plays generated steps on the server and on a plain model, and compares their searches, call lists, refusals and histories.
