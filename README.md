@@ -1,6 +1,6 @@
 # Open Pantry
 
-A directory of food pantries that knows when each pantry's hours, address and phone number were last confirmed. Visitors search it by neighborhood and weekday, with no account. They see a caution on any detail that's aging, and don't see a pantry whose hours or address can't be trusted. Volunteers keep it fresh from a call list, and coordinators list the pantries and say how long a confirmation lasts. NOTES.md has the rules, and the questions that the brief left open.
+A directory of food pantries that knows when each pantry's hours, address and phone number were last confirmed. Visitors search it by neighborhood and weekday, with no account. They see a caution on any detail that's aging, and don't see a pantry whose hours or address can't be trusted. Volunteers keep it fresh from a call list, and coordinators list the pantries and say how long a confirmation lasts. NOTES.md has the rules and the known limits.
 
 ## Starting it
 It's written in Stet. Its tests and `stet run --watch` need Node 22.15 or later.
@@ -52,12 +52,12 @@ These are in src/state.stet, and cover mutations that are added later. They say 
 ### Visitors and coordinators
 - The replies to a visitor's search, list of neighborhoods, report and `account.me` depend only on the time, the settings, the neighborhoods and the pantries that are shown, apart from the count of hidden ones. So they give away nothing else about a hidden pantry, or about volunteers, their notes, their calls or other people's reports. That includes refusals. src/privacy.stet lists those four by hand. It doesn't cover signing in, resetting a password, how long a reply takes, or when an open page is told to refresh or told the time, which can show that someone has just saved something.
 - A report is accepted exactly when its pantry is shown, and changes nothing but that report.
-- If listing a pantry, describing it, taking it off or putting it back succeeds, it changes no other pantry. Describing it and taking it off leave its details alone. Putting it back marks confirmed hours as doubtful, with an entry in the caller's name, and leaves its address and phone number alone. It changes nothing if the pantry wasn't off. A new pantry's details, a description and the settings are saved as they were sent. Saving the settings changes nothing else. That valid forms are accepted is only tested.
+- If listing a pantry, describing it, taking it off or putting it back succeeds, it changes no other pantry. Describing it and taking it off leave its details alone. Putting it back marks confirmed hours as doubtful, with an entry in the caller's name, and leaves its address and phone number alone. Putting back one that wasn't off changes nothing. A new pantry's details, a description and the settings are saved as they were sent. Saving the settings changes nothing else. That valid forms are accepted is only tested.
 - Joining without an invitation always fails. Invitations themselves are only tested.
 
 ## What's checked on every call
 - Only a coordinator can set someone else's name, and two neighborhoods' names can't differ only in case.
-- Nothing is added to the history unless someone is signed in. The proofs that a visitor can't change a pantry or clear a report rest on that check.
+- Nothing is added to the history unless someone is signed in, and has a name. The proofs that a visitor can't change a pantry or clear a report, and that each entry has a name, rest on that check.
 
 ## What's only tested
 - Everything on the page. The tests read back its lists, counts, dates and cautions, and check that a phone with no signal still drops a pantry at its deadline. It does that within about five seconds, or at once when it's unlocked, however slow or fast its clock is. They also check that old results aren't shown for a new search, and that ending a call loses no typing.

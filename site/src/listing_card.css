@@ -17,6 +17,7 @@
   color: var(--warning);
   background: var(--warning-soft);
 }
+.door.caution { margin-top: 0 }
 .caution :global(svg) { flex: none; margin-top: 0.15rem }
 
 .visitor-note {
