@@ -7,7 +7,7 @@ None.
 
 ### Who may do what
 - A **visitor** needs no account. They can search the directory and report that a detail is wrong, but can't change a listing.
-- A **volunteer** can also see every pantry, the call list and the history of calls. They can confirm a detail, correct it or mark it as doubtful.
+- A **volunteer** can also see every pantry, the call list and the history of calls. They can confirm a detail, correct it or mark it as doubtful, and add or remove special dates.
 - A **coordinator** can also list pantries and take them off, manage neighborhoods, set the trust periods, and invite or disable volunteers.
 - An **admin** is a coordinator who also gives out roles.
 - Nobody becomes a volunteer without an invitation.
@@ -21,12 +21,14 @@ None.
 - Visitors never see a pantry whose hours or address are past their deadline, doubtful or not yet confirmed.
 - A pantry that's put back stays hidden until someone confirms or corrects its hours.
 - An aging detail always comes with a caution.
-- A search finds every trustworthy pantry in its neighborhood that has hours on its weekday, and no other.
-- "Open now" is only shown while the pantry's hours say so.
+- A search finds every trustworthy pantry in its neighborhood that has hours on its weekday, or an opening on its date that hasn't ended, and no other.
+- "Open now" is only shown while the pantry's hours and special dates say so.
+- A pantry is never shown as open, or as opening, on a date that one of its closings covers.
+- No special date makes a detail fresher, or shows visitors anything about a hidden pantry.
 
 ### Calls
-- A confirmation is refused if someone else has changed that detail since it appeared on the volunteer's screen, even if they've changed it back. So is a correction.
-- On the call list, a neighborhood's last trustworthy pantry that needs a call comes before every pantry that isn't one.
+- A confirmation is refused if someone else has changed that detail since it appeared on the volunteer's screen, even if they've changed it back. So is a correction, and so is adding or removing a special date, which is a change to the hours.
+- On the call list, a neighborhood's last trustworthy pantry that needs a call comes before every pantry that isn't one. Its neighbors that are on a break don't count.
 - Every pantry that needs a call is on the call list, just once. One that's been taken off isn't.
 - Every change to a detail goes in the pantry's history, which says who did what and when, and is never rewritten.
 - No change of name alters whom a new entry in the history names. Wherever it's shown, it has the name that its author had then.
@@ -46,10 +48,10 @@ None.
 - After the last trustworthy pantries, the call list has those in a neighborhood with nothing to show, those that are shown and that visitors have reported, those in a neighborhood that could lose every pantry, those that are hidden, and then the rest that need a call. Within each group, the earliest deadline for hours or an address is first, and an unconfirmed or doubtful one counts as earliest.
 - A neighborhood *could lose every pantry* if it has two or more trustworthy ones, and each of them has aging hours or an aging address. They all go in that group, except that a reported one stays among the reported.
 - "I'm calling now" shows the team who is on the line for up to 15 minutes, and locks nothing. "No answer" doesn't move a pantry down the list.
-- "No answer" and "Finish the call" ask first if a note or a correction hasn't been saved.
+- "No answer" and "Finish the call" ask first if a note, a correction or a special date hasn't been saved.
 - A call sheet shows the newest 100 entries of a pantry's history.
 - A phone link rings only the first number, with no extension, and letters aren't turned into digits. Two numbers with only a space or a dash between them are taken for one.
-- Hours are weekly, or in certain weeks of the month, and can't run past midnight. A search by weekday includes both kinds. There's no way to list a holiday closing, except by marking the hours as doubtful.
+- Hours are weekly, or in certain weeks of the month, and can't run past midnight. A search by weekday includes both kinds.
 - If openings touch or overlap, "Open now" names the end of the last one.
 - An opening that starts at or after the hours' deadline reads as a caution, as in "May open Monday, Apr 5 at 9:00 AM. Not confirmed that far ahead." The listing keeps its place.
 - All the pantries are in one time zone. Visitors aren't told what's open now until a coordinator has chosen it.
@@ -63,6 +65,21 @@ None.
 - Putting a pantry back marks its hours as doubtful if they have a confirmation, even an expired one. That's just as on the call sheet, so it goes in the history under the coordinator's name, and answers a report of the hours. The address and phone number keep their dates. Putting back a pantry that isn't off changes nothing.
 - Two neighborhoods can't share a name, and nor can two pantries in one neighborhood. Case, extra spaces, invisible characters and curly apostrophes don't make a name different. A neighborhood can only be removed if it has no pantries, counting those that were taken off.
 - A member can't be renamed or invited under a name that reads the same as another's, in that same sense, counting invited and disabled members. Two who already share a name can keep it exactly as it is, or have their invitations sent again.
+
+### Special dates
+- A *closing* has a first and a last date, both included, and may have a reason of up to 80 characters, which visitors see. Closings may overlap.
+- *One-off hours* have a date, an opening time and a later closing time. Together, a date's one-off hours replace its usual ones. They're *cancelled* for as long as a closing covers that date.
+- Dates go by the pantries' time zone. Without one, there are no special dates and no search by date. If the zone is cleared, those that were saved come back when one is chosen.
+- A special date is *over* after its last day, so today's one-off hours can be added, and are listed, after they've ended. One that's over leaves the listing and the call sheet's list, which isn't a change, and it can't be removed.
+- One is refused if it ends before it starts, is over, ends more than 180 days after today, or repeats another's dates and times. A pantry can have 20 that aren't over, counting cancelled hours. One that's taken off can't have any added or removed.
+- Adding or removing one goes in the history, with its dates. It confirms nothing and answers no report.
+- Special dates stay when the hours are confirmed, corrected or doubted, and when the pantry is taken off or put back.
+- "Open now", "Opens", "May open" and the order of the results follow them, however far off the next opening is.
+- A listing shows them earliest first, apart from cancelled hours, which only the call sheet has. After three, the rest are a tap away. A closing that covers today stands out.
+- A search by weekday finds a pantry by its usual hours, even during a closing, or by one-off hours on that weekday which haven't ended and aren't cancelled. The coverage table only counts usual hours.
+- In place of a weekday, a visitor can choose a date from today to 180 days ahead. Only that date's openings count for the wording and the order. For any other date, the page says so, lists nothing and offers today. If an address has both a weekday and a date, the date counts.
+- A pantry is *on a break* while closings cover today and all of the next six days. It's shown, ages and needs calls as before. When a pantry is given its group and its place on the call list, its neighbors that are on a break don't count as trustworthy. Its own break doesn't move it.
+- On the call list, a pantry that's closed today says "Closed through Mar 28", with the last day of that unbroken run of closings.
 
 ### Known limits
 - An entry that was saved before entries kept names shows its author's current name.
