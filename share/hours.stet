@@ -102,6 +102,7 @@ spec fn is_open(hours: [Opening], date: Date, at: TimeOfDay) -> Bool {
 
 // An opening on one particular date.
 pub data Session { date: Date, opens: TimeOfDay, closes: TimeOfDay }
+  where opens < closes, "The closing time has to be after the opening time."
 
 // A monthly opening comes round again within five weeks.
 const longest_gap_days = 35

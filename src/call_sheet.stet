@@ -66,7 +66,7 @@ export query get(user: User, db: State, now: Now, id: Text) -> Sheet {
       seen: SeenDetail { pantry_id: id, detail, revision: saved.detail(detail).revision },
       value: saved.detail(detail).value,
       trust: saved.trust(detail, db.periods, now),
-      checked_by: entries.first_where(it => it.event.is_about(detail))?.name,
+      checked_by: entries.first_where(it => it.event.is_check_of(detail))?.name,
       is_reported: reported.has(detail),
     }),
     history: entries,

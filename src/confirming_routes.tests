@@ -4,7 +4,6 @@
 import server/scenarios { Reply, TestClient, served_routes, wait }
 import ../share/details { Detail, Value }
 import ../share/hours { opening }
-import ./account { signed_in }
 import ./call_sheet { confirm_details, look }
 import ./callers
 import ./main { play }

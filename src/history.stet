@@ -1,5 +1,6 @@
 // What has happened on the calls to a pantry.
 import ../share/details { Detail, Value }
+import ../share/special_dates { SpecialDate }
 
 pub type CallNote = Text
   where not it.is_blank() and it.char_count() <= 500, "Write a note of up to 500 characters."
@@ -10,6 +11,8 @@ pub type Event =
   | doubted(Detail)
   | no_answer
   | noted(CallNote)
+  | added(SpecialDate)
+  | removed(SpecialDate)
 
 // `name` is the one that its author had then. It's none if it was saved before names were kept.
 pub data Entry { at: Moment, user_id: Text, name: Text? = none, event: Event }
@@ -17,10 +20,11 @@ pub data Entry { at: Moment, user_id: Text, name: Text? = none, event: Event }
 // Entries are private rows, and all of them have this owner.
 pub const team = "team"
 
-pub fn Event.is_about(self, detail: Detail) -> Bool {
+// Whether it confirmed, corrected or doubted that detail.
+pub fn Event.is_check_of(self, detail: Detail) -> Bool {
   match self {
     :confirmed(subject) | :doubted(subject) => subject == detail
     :corrected(_, now) => now.detail() == detail
-    :no_answer | :noted(_) => false
+    :no_answer | :noted(_) | :added(_) | :removed(_) => false
   }
 }

@@ -1,8 +1,10 @@
 // A pantry as it's saved, and what a volunteer's call can do to it.
 import calls
+import time { Date }
 import ../share/details { Address, Detail, Phone, Value }
 import ../share/freshness { Standing, Trust, TrustPeriods }
 import ../share/hours { Hours }
+import ../share/special_dates { SpecialDate, max_days_ahead, max_special_dates }
 
 pub type PantryName = Text
   where not it.is_blank() and it.char_count() <= 100, "Enter a name of up to 100 characters."
@@ -12,8 +14,9 @@ pub type VisitorNote = Text where it.char_count() <= 300, "Keep this to 300 char
 // The part of a listing that a coordinator writes, and that has no deadline.
 pub data Profile { name: PantryName, neighborhood_id: Text, visitor_note: VisitorNote }
 
-// `revision` goes up whenever the detail is corrected or marked as doubtful. Comparing values
-// wouldn't do, since that misses one that has been changed and then changed back.
+// `revision` goes up whenever the detail is corrected or marked as doubtful, and the hours' also
+// when a special date is added or removed. Comparing values wouldn't do, since that misses one that
+// has been changed and then changed back.
 pub data Tracked<T> { value: T, standing: Standing = :unconfirmed, revision: Int = 1 }
 
 pub data Pantry {
@@ -22,6 +25,7 @@ pub data Pantry {
   address: Tracked<Address>,
   phone: Tracked<Phone>,
   is_retired: Bool = false,
+  special_dates: List<SpecialDate> = [],  // in the order that they were added. Some may be over.
 }
 
 // Returns any of the three details in the same form.
@@ -106,12 +110,7 @@ pub fn Pantry.record(edit self, finding: Finding, seen_revision: Int, now: Momen
     }
   }
 
-  if @is_retired {
-    fail calls.invalid("{@profile.name} has been taken off the directory.")
-  }
-
-  if seen_revision != @detail(finding.detail()).revision { fail changed_since(finding.detail()) }
-
+  @check_may_change(finding.detail(), seen_revision)
   match finding {
     :confirmed(:hours) => @hours.confirm(now)
     :confirmed(:address) => @address.confirm(now)
@@ -123,6 +122,14 @@ pub fn Pantry.record(edit self, finding: Finding, seen_revision: Int, now: Momen
     :doubted(:address) => @address.doubt()
     :doubted(:phone) => @phone.doubt()
   }
+}
+
+fn Pantry.check_may_change(self, detail: Detail, seen_revision: Int) {
+  if @is_retired {
+    fail calls.invalid("{@profile.name} has been taken off the directory.")
+  }
+
+  if seen_revision != @detail(detail).revision { fail changed_since(detail) }
 }
 
 fn changed_since(detail: Detail) -> calls.CallError {
@@ -142,4 +149,51 @@ fn Tracked.correct<T: Equal + Copy>(edit self, take value: T, now: Moment) {
 fn Tracked.doubt<T>(edit self) {
   @standing = :doubtful
   @revision += 1
+}
+
+// ## Special dates
+// `seen_revision` is the one that the hours had on the volunteer's screen.
+
+pub fn Pantry.add_special_date(
+  edit self,
+  special: SpecialDate,
+  seen_revision: Int,
+  today: Date,
+  now: Moment,
+) {
+  @check_may_change(:hours, seen_revision)
+  check_is_not_over(special, today)
+  if time.days_between(today, special.last_day()) > max_days_ahead {
+    fail calls.invalid("A special date has to end within {max_days_ahead} days of today.")
+  }
+
+  if @special_dates.any(it => it.repeats(special)) {
+    fail calls.invalid("That special date is already on the list.")
+  }
+
+  if @special_dates.count(it => not it.is_over(today)) >= max_special_dates {
+    fail calls.invalid("A pantry can have {max_special_dates} special dates. Remove one first.")
+  }
+
+  // This keeps the list short. The pantries' time zone can be changed, so it only drops those that
+  // are over in every zone.
+  @special_dates = @special_dates.filter(it => not it.is_over(time.date(now - 24h))) + [special]
+  @hours.revision += 1
+}
+
+pub fn Pantry.remove_special_date(
+  edit self,
+  special: SpecialDate,
+  seen_revision: Int,
+  today: Date,
+) {
+  @check_may_change(:hours, seen_revision)
+  check_is_not_over(special, today)
+  if not @special_dates.has(special) { fail calls.invalid("That special date isn't on the list.") }
+  @special_dates.retain(it => it != special)
+  @hours.revision += 1
+}
+
+fn check_is_not_over(special: SpecialDate, today: Date) {
+  if special.is_over(today) { fail calls.invalid("That special date is already over.") }
 }

@@ -1,4 +1,5 @@
 import ../share/hours { opening }
+import ../share/special_dates { closing, on, one_off }
 
 pub const noon = Moment.from_seconds(1_800_014_400)
 
@@ -48,4 +49,39 @@ test "a pantry is trustworthy while its hours and its address are" {
   doubted = each(Detail.all)
   pantry.record(:doubted(doubted), 1, noon)
   expect pantry.is_trustworthy(TrustPeriods {}, noon) == (doubted is :phone)
+}
+
+fn add_on(edit pantry: Pantry, today: Str, special: SpecialDate) {
+  pantry.add_special_date(special, pantry.hours.revision, on(today), on(today).start_of_day())
+}
+
+test "adding or removing a special date changes the hours, and confirms nothing" {
+  var pantry = sample_pantry()
+  special = each(closing("03-08", "03-18"), one_off("03-06", "10:00", "11:00"))
+  add_on(edit pantry, "03-01", special)
+  expect pantry.special_dates == [special]
+  expect pantry.remove_special_date(special, 1, on("03-01")) fails e
+    and e.code == "changed_elsewhere"
+
+  pantry.remove_special_date(special, 2, on("03-01"))
+  expect pantry
+    == Pantry { ..sample_pantry(), hours: Tracked { ..sample_pantry().hours, revision: 3 } }
+}
+
+test "only a special date that's on the list can be removed" {
+  var pantry = sample_pantry()
+  add_on(edit pantry, "03-01", closing("03-08", "03-09"))
+  expect pantry.remove_special_date(closing("03-08", "03-08"), 2, on("03-01")) fails e
+    and e.message == "That special date isn't on the list."
+  expect pantry.remove_special_date(closing("03-08", "03-09"), 2, on("03-10")) fails e
+    and e.message == "That special date is already over."
+}
+
+test "a special date is only forgotten once it's over in every time zone" {
+  var pantry = sample_pantry()
+  added = [closing("03-01", "03-01"), closing("03-02", "03-02"), closing("03-09", "03-09")]
+  add_on(edit pantry, "03-01", added[0])
+  add_on(edit pantry, "03-01", added[1])
+  add_on(edit pantry, "03-03", added[2])
+  expect pantry.special_dates == added[1..]
 }

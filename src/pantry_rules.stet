@@ -1,16 +1,20 @@
 // The tests that `State.rules` makes of each pantry that a change has touched. `was` is none for a
 // new pantry, and `now` for one that's removed. They go by the saved fields alone, so that they
 // share no mistake with the code in pantry.stet that they judge.
+import time as calendar
 import ../share/details { Detail, Value }
 import ../share/freshness { Standing }
+import ../share/special_dates { SpecialDate }
 import ./history { Event }
 import ./pantry { Pantry, Tracked }
 
 pub fn changed_details(was: Pantry?, now: Pantry?) -> Int {
   (some(before), some(after)) = (was, now) else return 0
-  [before.hours != after.hours, before.address != after.address, before.phone != after.phone].count(
-    is_changed => is_changed
-  )
+  [
+    before.hours != after.hours or before.special_dates != after.special_dates,
+    before.address != after.address,
+    before.phone != after.phone,
+  ].count(is_changed => is_changed)
 }
 
 pub fn starts_unconfirmed(was: Pantry?, now: Pantry?) -> Bool {
@@ -18,6 +22,7 @@ pub fn starts_unconfirmed(was: Pantry?, now: Pantry?) -> Bool {
   listed.hours.standing is :unconfirmed
     and listed.address.standing is :unconfirmed
     and listed.phone.standing is :unconfirmed
+    and listed.special_dates.is_empty()
 }
 
 pub fn comes_back_unconfirmed(was: Pantry?, now: Pantry?) -> Bool {
@@ -40,10 +45,12 @@ fn has_own_date<T: Equal>(was: Tracked<T>?, now: Tracked<T>, time: Moment) -> Bo
 }
 
 // Whether each detail that has a new value, or has become doubtful, has a revision that no screen
-// has shown yet.
+// has shown yet. Special dates count as part of the hours.
 pub fn is_revised(was: Pantry?, now: Pantry?) -> Bool {
   (some(before), some(after)) = (was, now) else return true
   has_own_revision(before.hours, after.hours)
+    and (before.special_dates == after.special_dates
+      or after.hours.revision > before.hours.revision)
     and has_own_revision(before.address, after.address)
     and has_own_revision(before.phone, after.phone)
 }
@@ -54,10 +61,22 @@ fn has_own_revision<T: Equal>(was: Tracked<T>, now: Tracked<T>) -> Bool {
   if is_changed { now.revision > was.revision } else { now.revision >= was.revision }
 }
 
+// Whether a change to the special dates, if there is one, leaves every detail as fresh as it was.
+pub fn special_dates_confirm_nothing(was: Pantry?, now: Pantry?) -> Bool {
+  (some(before), some(after)) = (was, now) else return true
+  before.special_dates == after.special_dates
+    or Detail.all.all(detail => standing_of(after, detail) == standing_of(before, detail))
+}
+
+pub fn keeps_special_dates_while_off(was: Pantry?, now: Pantry?) -> Bool {
+  (some(before), some(after)) = (was, now) else return true
+  before.special_dates == after.special_dates or not (before.is_retired or after.is_retired)
+}
+
 // Whether a change that's made at `time` confirms, corrects or doubts this detail.
 pub fn is_checked(was: Pantry?, now: Pantry?, detail: Detail, time: Moment) -> Bool {
   (some(before), some(after)) = (was, now) else return false
-  match standing_of(after, detail) {
+  before.special_dates == after.special_dates and match standing_of(after, detail) {
     :confirmed(at) => at == time
     :doubtful => revision_of(after, detail) > revision_of(before, detail)
     :unconfirmed => false
@@ -65,21 +84,41 @@ pub fn is_checked(was: Pantry?, now: Pantry?, detail: Detail, time: Moment) -> B
 }
 
 // Whether `event` is the whole truth about what a change that's made at `time` does to a pantry's
-// details. So a note can't pass for the entry that a confirmation needs.
+// details and special dates. So a note can't pass for the entry that a confirmation needs.
 pub fn has_happened(event: Event, was: Pantry?, now: Pantry?, time: Moment) -> Bool {
   (some(before), some(after)) = (was, now) else return false
-  Detail.all.all(detail => {
-    (old_value, new_value) = (value_of(before, detail), value_of(after, detail))
-    standing = standing_of(after, detail)
-    match event {
-      :confirmed(subject) if subject == detail =>
-        new_value == old_value and standing == :confirmed(time)
-      :doubted(subject) if subject == detail => new_value == old_value and standing is :doubtful
-      :corrected(from, to) if to.detail() == detail =>
-        from == old_value and to == new_value and from != to and standing == :confirmed(time)
-      else => new_value == old_value and standing == standing_of(before, detail)
-    }
-  })
+  tells_special_dates(event, before.special_dates, after.special_dates, time)
+    and Detail.all.all(detail => {
+      (old_value, new_value) = (value_of(before, detail), value_of(after, detail))
+      standing = standing_of(after, detail)
+      match event {
+        :confirmed(subject) if subject == detail =>
+          new_value == old_value and standing == :confirmed(time)
+        :doubted(subject) if subject == detail => new_value == old_value and standing is :doubtful
+        :corrected(from, to) if to.detail() == detail =>
+          from == old_value and to == new_value and from != to and standing == :confirmed(time)
+        else => new_value == old_value and standing == standing_of(before, detail)
+      }
+    })
+}
+
+// Adding one may also drop those that are over in every time zone, which isn't a change.
+fn tells_special_dates(event: Event, was: [SpecialDate], now: [SpecialDate], at: Moment) -> Bool {
+  match event {
+    :added(special) => not was.has(special)
+      and now.has(special)
+      and now.all(it => it == special or was.has(it))
+      and was.all(it => now.has(it) or last_day_of(it) < calendar.date(at - 24h))
+    :removed(special) => was.has(special) and now == was.filter(it => it != special)
+    else => now == was
+  }
+}
+
+pub fn last_day_of(special: SpecialDate) -> calendar.Date {
+  match special {
+    :closing(closing) => closing.last
+    :one_off(session) => session.date
+  }
 }
 
 pub fn value_of(pantry: Pantry, detail: Detail) -> Value {

@@ -179,6 +179,24 @@ pub State is saved_state.Stored {
     )
     proved require kept_hidden
 
+    kept_aging = tx.keeps_rule(
+      "no special date makes a detail fresher",
+      pantries.all_changes(
+        before.pantries,
+        (_, was, now) => pantry_rules.special_dates_confirm_nothing(was, now),
+      ),
+    )
+    proved require kept_aging
+
+    kept_special_dates = tx.keeps_rule(
+      "a pantry that's taken off keeps its special dates as they are",
+      pantries.all_changes(
+        before.pantries,
+        (_, was, now) => pantry_rules.keeps_special_dates_while_off(was, now),
+      ),
+    )
+    proved require kept_special_dates
+
     kept_revised = tx.keeps_rule(
       "a detail that's changed gets a new revision",
       pantries.all_changes(before.pantries, (_, was, now) => pantry_rules.is_revised(was, now)),

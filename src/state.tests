@@ -2,14 +2,18 @@
 // would notice if a rule were weakened or removed.
 import ../share/details { Address }
 import ../share/freshness { Standing }
+import ../share/special_dates { SpecialDate, closing }
 import ./pantry { days_ago, noon, sample_pantry }
+
+fn holiday() -> SpecialDate { closing("03-08", "03-08") }
+fn repairs() -> SpecialDate { closing("04-01", "04-09") }
 
 fn sample_state() -> State {
   var sample = State {}
   sample.names.insert("ann", "Ann")
   sample.names.insert("bo", "Bo")
   sample.neighborhoods.insert("riverside", Neighborhood { name: "Riverside" })
-  sample.pantries.insert("grace", sample_pantry())
+  sample.pantries.insert("grace", Pantry { ..sample_pantry(), special_dates: [holiday()] })
   sample.pantries.insert("closed", Pantry { ..sample_pantry("Closed"), is_retired: true })
   sample.history.insert(("grace", "1"), sample_entry())
   sample.reports.insert("grace", [:hours, :phone])
@@ -73,6 +77,10 @@ test "a new pantry's details are unconfirmed" {
   listed.address.standing = :unconfirmed
   listed.phone.standing = :unconfirmed
   expect broken_rule(:coordinator, db => db.pantries.put("new", listed)) is none
+  expect broken_rule(:coordinator, db => db.pantries.put("new", Pantry {
+    ..listed,
+    special_dates: [holiday()],
+  })) == "a new pantry's details are unconfirmed"
 
   standing = each(days_ago(0), Standing.doubtful)
   match each(Detail.all) {
@@ -244,6 +252,60 @@ test "a history entry says what happened to its pantry" {
   expect broken_by_entry("bo", sample_entry(), "nowhere") == rule
 }
 
+fn set_special_dates(edit pantry: Pantry, special_dates: List<SpecialDate>) {
+  pantry.special_dates = special_dates
+  pantry.hours.revision += 1
+}
+
+test "no special date makes a detail fresher" {
+  expect broken_by_call(it => {
+    set_special_dates(edit it, [])
+    it.hours.standing = days_ago(0)
+  }) == "no special date makes a detail fresher"
+}
+
+test "a pantry that's taken off keeps its special dates as they are" {
+  rule = "a pantry that's taken off keeps its special dates as they are"
+  expect broken_rule(:coordinator, db => {
+    expect db.pantries.update("closed", it => set_special_dates(edit it, [repairs()]))
+  }) == rule
+
+  expect broken_rule(:coordinator, db => edit_grace(edit db, it => {
+    set_special_dates(edit it, [])
+    it.is_retired = true
+  })) == rule
+}
+
+test "a change to the special dates is a change to the hours" {
+  expect broken_by_call(event: :removed(holiday()), it => { it.special_dates = [] })
+    == "a detail that's changed gets a new revision"
+  expect broken_rule(:admin, db => edit_grace(edit db, it => set_special_dates(edit it, [])))
+    == "every change to a detail goes in the history"
+}
+
+test "a history entry says which special date was added or removed, and no other was" {
+  left = each<List<SpecialDate>>([], [holiday()], [repairs()], [holiday(), repairs()])
+  event = each<Event>(
+    :no_answer,
+    :added(holiday()),
+    :added(repairs()),
+    :removed(holiday()),
+    :removed(repairs()),
+  )
+  true_stories: List<(Event, List<SpecialDate>)> = [
+    (:no_answer, [holiday()]),
+    (:added(repairs()), [holiday(), repairs()]),
+    (:removed(holiday()), []),
+  ]
+
+  broken = broken_by_call(event: event, it => set_special_dates(edit it, left))
+  expect if true_stories.has((event, left)) {
+    broken is none
+  } else {
+    broken == "a history entry says what happened to its pantry"
+  }
+}
+
 test "nobody starts a call in someone else's name" {
   anns = Caller { user_id: "ann", since: noon }
   expect broken_rule(:volunteer, "ann", db => db.callers.put("grace", anns)) is none
@@ -267,6 +329,8 @@ fn broken_by_answer(event: Event, left: List<Detail>) -> Text? {
         it.hours.standing = :doubtful
         it.hours.revision += 1
       }
+
+      if event is :removed(_) { set_special_dates(edit it, []) }
     })
 
     entry = Entry { at: noon, user_id: "ann", name: "Ann", event }
@@ -281,6 +345,7 @@ test "checking one detail answers only that one's report, and an unanswered call
   expect broken_by_answer(event, [:phone]) is none
   expect broken_by_answer(event, []) == rule
   expect broken_by_answer(:no_answer, [:phone]) == rule
+  expect broken_by_answer(:removed(holiday()), [:phone]) == rule
 }
 
 test "a new report is about a pantry that visitors can see, and isn't a repeat" {

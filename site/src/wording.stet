@@ -37,5 +37,9 @@ pub fn event_text(event: Event) -> Text {
     :doubted(detail) => "marked the {detail.noun} as doubtful"
     :no_answer => "got no answer"
     :noted(_) => "left a note"
+    :added(:closing(_)) => "added a closing"
+    :added(:one_off(_)) => "added one-off hours"
+    :removed(:closing(_)) => "removed a closing"
+    :removed(:one_off(_)) => "removed one-off hours"
   }
 }

@@ -1,0 +1,34 @@
+// The dates on which a pantry doesn't keep its usual hours, by the calendar on its own wall.
+import time { Date }
+import ./hours { Session }
+
+pub type ClosingReason = Text where it.char_count() <= 80, "Keep this to 80 characters."
+
+// Both dates are included. Visitors see the reason, which may be blank.
+pub data Closing { first: Date, last: Date, reason: ClosingReason = "" }
+  where first <= last, "The last date can't be before the first."
+
+pub type SpecialDate = closing(Closing) | one_off(Session)
+
+// Those that are over don't count.
+pub const max_special_dates = 20
+
+// How long after today a special date can end.
+pub const max_days_ahead = 180
+
+pub fn SpecialDate.last_day(self) -> Date {
+  match self {
+    :closing(closing) => closing.last
+    :one_off(session) => session.date
+  }
+}
+
+pub fn SpecialDate.is_over(self, today: Date) -> Bool { @last_day() < today }
+
+// Whether they have the same dates and times, whatever their reasons are.
+pub fn SpecialDate.repeats(self, other: SpecialDate) -> Bool {
+  match (self, other) {
+    (:closing(a), :closing(b)) => a.first == b.first and a.last == b.last
+    else => self == other
+  }
+}

@@ -1,0 +1,26 @@
+import ./hours { at }
+
+// The tests' dates are in 2027, and are written as "03-08".
+pub fn on(month_and_day: Str) -> Date {
+  Date.parse("2027-{month_and_day}") else panic("not a date")
+}
+
+pub fn closing(first: Str, last: Str, reason: ClosingReason = "") -> SpecialDate {
+  :closing(Closing { first: on(first), last: on(last), reason })
+}
+
+pub fn one_off(date: Str, opens: Str, closes: Str) -> SpecialDate {
+  :one_off(Session { date: on(date), opens: at(opens), closes: at(closes) })
+}
+
+test "a special date is over after its last day" {
+  special = each(closing("03-01", "03-08"), one_off("03-08", "09:00", "10:00"))
+  expect not special.is_over(on("03-08")) and special.is_over(on("03-09"))
+}
+
+test "a repeat has the same dates and times, and not just some of them" {
+  (week, morning) = (closing("03-01", "03-08", "Repairs"), one_off("03-08", "09:00", "10:00"))
+  expect week.repeats(closing("03-01", "03-08", "Holiday")) and morning.repeats(morning)
+  expect not week.repeats(each(closing("03-02", "03-08"), closing("03-01", "03-07"), morning))
+  expect not morning.repeats(one_off("03-08", "09:00", "11:00"))
+}
