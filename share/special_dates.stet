@@ -16,6 +16,13 @@ pub const max_special_dates = 20
 // How long after today a special date can end.
 pub const max_days_ahead = 180
 
+pub fn SpecialDate.first_day(self) -> Date {
+  match self {
+    :closing(closing) => closing.first
+    :one_off(session) => session.date
+  }
+}
+
 pub fn SpecialDate.last_day(self) -> Date {
   match self {
     :closing(closing) => closing.last
@@ -31,4 +38,12 @@ pub fn SpecialDate.repeats(self, other: SpecialDate) -> Bool {
     (:closing(a), :closing(b)) => a.first == b.first and a.last == b.last
     else => self == other
   }
+}
+
+// Returns those that aren't over, earliest first.
+pub fn upcoming(special_dates: [SpecialDate], today: Date) -> List<SpecialDate> {
+  special_dates.filter(it => not it.is_over(today)).sorted_by(it => {
+    opens = if it is :one_off(session) { session.opens.ms_since_midnight() } else { 0 }
+    (it.first_day(), opens, it.last_day())
+  })
 }

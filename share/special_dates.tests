@@ -24,3 +24,15 @@ test "a repeat has the same dates and times, and not just some of them" {
   expect not week.repeats(each(closing("03-02", "03-08"), closing("03-01", "03-07"), morning))
   expect not morning.repeats(one_off("03-08", "09:00", "11:00"))
 }
+
+test "those that aren't over are put in order of when they start" {
+  ordered = [
+    closing("02-20", "04-30"),
+    one_off("03-08", "08:00", "16:00"),
+    one_off("03-08", "09:00", "10:00"),
+    closing("03-09", "03-09"),
+    closing("03-09", "03-12"),
+  ]
+
+  expect upcoming(ordered.reversed() + [closing("03-01", "03-07")], on("03-08")) == ordered
+}

@@ -4,8 +4,9 @@ import server/scenarios { TestClient, anonymous }
 import server/two_worlds
 import ../share/details { Value }
 import ../share/hours { opening }
+import ../share/special_dates { closing, one_off }
 import ./account { joined, signed_in }
-import ./call_sheet { confirm_details, look }
+import ./call_sheet { add_special, confirm_details, look, remove_special }
 import ./main { play }
 import ./pantries { Profile, add_pantry, neighborhood_id }
 import ./people { invited }
@@ -111,12 +112,34 @@ test "a visitor can't tell what a hidden pantry's details are" with scenarios {
   })
 }
 
+test "a visitor can't tell what a hidden pantry's special dates are" with scenarios {
+  set_time_limit(5m)
+  two_worlds.run(play, worlds => {
+    (admin, _) = (signed_in("admin"), joined("ann"))
+    set_policy(admin, "UTC")
+    id = add_pantry(admin, "Grace", "Riverside")
+    seen = look(admin, id, :hours)
+    _ = worlds.secretly_either(
+      owner: admin,
+      outsiders: [anonymous()],
+      () => admin.post_call(Server.call_sheet.add_special_date(seen, closing("03-01", "03-31"))),
+      () => admin.post_call(
+        Server.call_sheet.add_special_date(seen, one_off("03-02", "10:00", "11:00"))
+      ),
+    )
+    try_hard_writes([anonymous()], admin, id)
+  })
+}
+
 // `two_worlds` can't make up the arguments for these by itself.
 fn try_hard_writes(outsiders: [TestClient], admin: TestClient, id: Str) {
   (seen, riverside) = (look(admin, id, :phone), neighborhood_id(admin, "Riverside"))
   profile = Profile { name: "Grace", neighborhood_id: riverside, visitor_note: "" }
   hours = [opening(:monday, "09:00", "12:00")]
+  (seen_hours, shut) = (look(admin, id, :hours), closing("03-01", "03-31"))
   for outsider in outsiders {
+    _ = outsider.post_call(Server.call_sheet.add_special_date(seen_hours, shut))
+    _ = outsider.post_call(Server.call_sheet.remove_special_date(seen_hours, shut))
     _ = outsider.post_call(Server.call_sheet.correct(seen, :phone("555-0177")))
     _ = outsider.post_call(Server.pantries.add(profile, "1 Oak St", "555-0177", hours))
     _ = outsider.post_call(Server.reset.set_password("a-guess", "a-password"))
@@ -154,6 +177,11 @@ fn set_up_users(name: Str) -> Customer {
   id = add_pantry(admin, "{name} pantry", "{name} hill")
   for value in corrections() {
     _ = volunteer.send(Server.call_sheet.correct(look(volunteer, id, value.detail()), value))
+  }
+
+  for special in [closing("03-08", "03-09"), one_off("03-06", "10:00", "11:00")] {
+    add_special(volunteer, id, special)
+    remove_special(volunteer, id, special)
   }
 
   Customer {

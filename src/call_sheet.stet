@@ -1,15 +1,17 @@
 // What a volunteer sees while phoning a pantry, and how they record what they hear.
 import calls { Seen }
+import time { Date }
 import server/backend { Now, Tx, User }
 import ../share/details { Detail, Value }
 import ../share/freshness { Standing, Trust }
 import ../share/hours { in_week_order }
+import ../share/special_dates { SpecialDate, upcoming }
 import ./access
 import ./account
 import ./callers { Line }
 import ./history
 import ./pantry { Finding, Pantry }
-import ./pantry_rules { revision_of, standing_of, value_of }
+import ./pantry_rules { last_day_of, revision_of, standing_of, value_of }
 import ./reports
 import ./state { State, logs_only }
 
@@ -37,6 +39,8 @@ pub data Sheet {
   line: Line,
   visibility: pantry.Visibility,
   details: List<SheetDetail>,
+  today: Date?,  // none until there's a time zone, which special dates need
+  special_dates: List<SpecialDate>,
   history: List<SheetEntry>,  // newest first
 }
 
@@ -53,9 +57,20 @@ export query get(user: User, db: State, now: Now, id: Text) -> Sheet {
     }
   }
 
+  // The hours' revision stands for the special dates too.
+  claim if succeeds and db.pantries.row(id) is some(saved) {
+    every special: SpecialDate {
+      result.special_dates.has(special)
+        == (db.today(now) is some(today)
+          and saved.special_dates.has(special)
+          and today <= last_day_of(special))
+    }
+  }
+
   saved = access.pantry(db, user, id)
   entries = newest_entries(db, user, id, entries_shown)
   reported = access.reports(db, user).get(id) else []
+  today = db.today(now)
   Sheet {
     name: saved.profile.name,
     neighborhood: access.neighborhood_name(db, saved.profile.neighborhood_id),
@@ -69,6 +84,8 @@ export query get(user: User, db: State, now: Now, id: Text) -> Sheet {
       checked_by: entries.first_where(it => it.event.is_check_of(detail))?.name,
       is_reported: reported.has(detail),
     }),
+    today,
+    special_dates: if today is some(date) { upcoming(saved.special_dates, date) } else { [] },
     history: entries,
   }
 }
@@ -136,6 +153,54 @@ export mutation doubt(
   record(edit db, edit tx, user, seen.value, :doubted(seen.value.detail))
 }
 
+// This and the next take the hours as they were seen, and return them as they've been left.
+export mutation add_special_date(
+  user: User,
+  edit db: State,
+  edit tx: Tx,
+  seen: Seen<SeenDetail>,
+  special: SpecialDate,
+) -> SeenDetail {
+  claim succeeds
+    == (seen.value.detail is :hours
+      and is_current(old db, seen.value)
+      and (old db).pantries.row(seen.value.pantry_id) is some(was)
+      and (old db).today(tx.now) is some(today)
+      and may_add(special, was.special_dates, today))
+  claim if succeeds { changes_special_dates_only(old db, db, seen.value, result) }
+  claim if succeeds {
+    logs_only(old db, db, result.pantry_id, tx.user_id, tx.now, :added(special))
+  }
+
+  var saved = access.pantry(db, user, seen.value.pantry_id)
+  saved.add_special_date(special, hours_revision(seen.value), pantries_today(db, tx.now), tx.now)
+  save_special_dates(edit db, edit tx, seen.value, saved, :added(special))
+}
+
+export mutation remove_special_date(
+  user: User,
+  edit db: State,
+  edit tx: Tx,
+  seen: Seen<SeenDetail>,
+  special: SpecialDate,
+) -> SeenDetail {
+  claim succeeds
+    == (seen.value.detail is :hours
+      and is_current(old db, seen.value)
+      and (old db).pantries.row(seen.value.pantry_id) is some(was)
+      and was.special_dates.has(special)
+      and (old db).today(tx.now) is some(today)
+      and today <= last_day_of(special))
+  claim if succeeds { changes_special_dates_only(old db, db, seen.value, result) }
+  claim if succeeds {
+    logs_only(old db, db, result.pantry_id, tx.user_id, tx.now, :removed(special))
+  }
+
+  var saved = access.pantry(db, user, seen.value.pantry_id)
+  saved.remove_special_date(special, hours_revision(seen.value), pantries_today(db, tx.now))
+  save_special_dates(edit db, edit tx, seen.value, saved, :removed(special))
+}
+
 export mutation log_no_answer(user: User, edit db: State, edit tx: Tx, id: Text) {
   claim succeeds == ((old db).pantries.row(id) is not none)
   claim if succeeds { logs_only(old db, db, id, tx.user_id, tx.now, :no_answer) }
@@ -185,6 +250,27 @@ fn event_for(finding: Finding, was: Value) -> Event {
   }
 }
 
+fn hours_revision(seen: SeenDetail) -> Int {
+  if seen.detail is not :hours { fail calls.invalid("Special dates are part of the hours.") }
+  seen.revision
+}
+
+fn pantries_today(db: State, now: Moment) -> Date {
+  db.today(now) else fail calls.invalid("A coordinator has to choose a time zone first.")
+}
+
+fn save_special_dates(
+  edit db: State,
+  edit tx: Tx,
+  seen: SeenDetail,
+  changed: Pantry,
+  event: Event,
+) -> SeenDetail {
+  db.pantries.put(seen.pantry_id, changed)
+  db.log(edit tx, seen.pantry_id, event)
+  SeenDetail { ..seen, revision: changed.hours.revision }
+}
+
 // ## What the claims mean
 
 // Whether the pantry is in the directory, and the detail hasn't changed since it was seen.
@@ -225,4 +311,37 @@ spec fn checks_only(before: State, after: State, seen: SeenDetail, standing: Sta
       history: after.history,
       reports: after.reports,
     })
+}
+
+// One that ends before it starts can't be built, or read from a request.
+spec fn may_add(special: SpecialDate, saved: [SpecialDate], today: Date) -> Bool {
+  today <= last_day_of(special)
+    and time.days_between(today, last_day_of(special)) <= 180
+    and saved.count(it => today <= last_day_of(it)) < 20
+    and every other in saved {
+      match (other, special) {
+        (:closing(a), :closing(b)) => (a.first, a.last) != (b.first, b.last)
+        (:one_off(a), :one_off(b)) => (a.date, a.opens, a.closes) != (b.date, b.opens, b.closes)
+        else => true
+      }
+    }
+}
+
+// Whether the hours that were seen are now out of date and `left` is current, while every standing,
+// report and other pantry is as it was. `State.rules` holds the special dates to the new entry.
+spec fn changes_special_dates_only(
+  before: State,
+  after: State,
+  seen: SeenDetail,
+  left: SeenDetail,
+) -> Bool {
+  after.pantries.differs_only_at(before.pantries, seen.pantry_id)
+    and before.pantries.row(seen.pantry_id) is some(was)
+    and after.pantries.row(seen.pantry_id) is some(now)
+    and now == Pantry { ..was, hours: now.hours, special_dates: now.special_dates }
+    and now.hours.value == was.hours.value
+    and now.hours.standing == was.hours.standing
+    and now.hours.revision > seen.revision
+    and left == SeenDetail { ..seen, revision: now.hours.revision }
+    and identical(after, State { ..before, pantries: after.pantries, history: after.history })
 }

@@ -18,6 +18,14 @@ pub fn confirm_details(volunteer: TestClient, id: Str, details: [Detail] = Detai
   }
 }
 
+pub fn add_special(volunteer: TestClient, id: Str, special: SpecialDate) {
+  _ = volunteer.send(Server.call_sheet.add_special_date(look(volunteer, id, :hours), special))
+}
+
+pub fn remove_special(volunteer: TestClient, id: Str, special: SpecialDate) {
+  _ = volunteer.send(Server.call_sheet.remove_special_date(look(volunteer, id, :hours), special))
+}
+
 fn freshness_of(volunteer: TestClient, id: Str) -> List<Freshness> {
   volunteer.send(Server.call_sheet.get(id)).details.map(it => it.trust.freshness)
 }

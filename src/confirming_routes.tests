@@ -4,11 +4,13 @@
 import server/scenarios { Reply, TestClient, served_routes, wait }
 import ../share/details { Detail, Value }
 import ../share/hours { opening }
-import ./call_sheet { confirm_details, look }
+import ../share/special_dates { closing }
+import ./call_sheet { add_special, confirm_details, look }
 import ./callers
 import ./main { play }
 import ./pantries { add_pantry }
 import ./people { invited }
+import ./policy { set_policy }
 
 with scenarios
 
@@ -46,6 +48,7 @@ fn arguments_from(sheet: Reply, detail: Detail) -> Map<Text, Text> {
     ("value", sheet.json_at("{shown}.value")),
     ("note", `"They say that nothing has changed."`),
     ("is_retired", "false"),
+    ("special", sheet.json_at("special_dates.0")),
   ]
 
   Map.of(arguments, it => it)
@@ -75,12 +78,14 @@ table corrected(detail: Detail) -> Value {
 // has seen it. She's an admin, so that no route refuses her for her role.
 fn routes_that_confirm(detail: Detail, is_corrected: Bool) -> List<Text> {
   (ann, bo) = (invited("ann", :admin).0, invited("bo").0)
+  set_policy(ann, "UTC")
   var confirming = List<Text>(), untried = List<Text>()
   for number, (method, path) in served_routes() {
     route = path.strip_prefix("/_calls/") else path
     if method == "GET" or about_other_things.has(route) { continue }
     id = add_pantry(ann, "Pantry {number}", "Riverside")
     confirm_details(bo, id)
+    add_special(bo, id, closing("03-08", "03-08"))
     ann.send(Server.callers.start(id))
     arguments = arguments_from(ann.post_call(Server.call_sheet.get(id)), detail)
     if is_corrected {

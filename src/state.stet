@@ -1,6 +1,9 @@
 // What the server saves, and the rules that every change has to follow. Rows are held in memory,
 // and each change is synced to a log on disk before the reply is sent.
+import time { Date }
+import tzdata
 import unicode
+import zone { Zone }
 import server/members
 import server/private_rows { Private }
 import server/saved_state
@@ -58,6 +61,10 @@ pub type State {
 }
 
 pub State is store.Tables
+
+// These are none until a coordinator has chosen the pantries' time zone.
+pub fn State.local_zone(self) -> Zone? { tzdata.load(try @time_zone) }
+pub fn State.today(self, now: Moment) -> Date? { (try @local_zone()).to_local(now).date }
 
 pub fn State.log(edit self, edit tx: saved_state.Tx, pantry_id: Str, take event: Event) {
   claim logs_only(old self, self, pantry_id, tx.user_id, tx.now, old event)

@@ -9,10 +9,11 @@
 // Riverside     Mill Road         doubtful     21 days old  21 days old
 import server/scenarios { TestClient, wait }
 import ../share/details { Address, Phone }
-import ../share/hours { Hours, opening }
+import ../share/hours { Hours, at, opening }
+import ../share/special_dates { on }
 import ./account { signed_in }
 import ./call_sheet { confirm_details, look }
-import ./pantries { Profile, neighborhood_id }
+import ./pantries { Profile, add_pantry, neighborhood_id }
 import ./pantry { PantryName, VisitorNote }
 import ./people { invited }
 import ./policy { set_policy }
@@ -75,6 +76,24 @@ pub fn sample_town() -> Town {
   _ = town.ann.send(Server.call_sheet.doubt(look(town.ann, town.grace, :phone)))
   _ = town.ann.send(Server.call_sheet.doubt(look(town.ann, town.mill, :hours)))
   town
+}
+
+// Grace opens on Mondays and Thursdays from 9:00 to 12:00. It's in Riverside, and has just been
+// confirmed in full. It's Monday, March 1, just after 09:00, and the zone is UTC.
+pub data OnePantry { admin: TestClient, ann: TestClient, grace: Text }
+
+pub fn only_grace() -> OnePantry {
+  (admin, ann) = (signed_in("admin"), invited("ann").0)
+  set_policy(admin, "UTC")
+  hours = [opening(:monday, "09:00", "12:00"), opening(:thursday, "09:00", "12:00")]
+  grace = add_pantry(admin, "Grace", "Riverside", hours)
+  confirm_details(ann, grace)
+  OnePantry { admin, ann, grace }
+}
+
+// Waits until that time in UTC.
+pub fn wait_until(month_and_day: Str, clock: Str) {
+  wait(on(month_and_day).at(at(clock)) - Clock.now())
 }
 
 fn list(
