@@ -8,6 +8,8 @@ pub type ClosingReason = Text where it.char_count() <= 80, "Keep this to 80 char
 pub data Closing { first: Date, last: Date, reason: ClosingReason = "" }
   where first <= last, "The last date can't be before the first."
 
+pub fn Closing.covers(self, date: Date) -> Bool { @first <= date <= @last }
+
 pub type SpecialDate = closing(Closing) | one_off(Session)
 
 // Those that are over don't count.
@@ -38,6 +40,14 @@ pub fn SpecialDate.repeats(self, other: SpecialDate) -> Bool {
     (:closing(a), :closing(b)) => a.first == b.first and a.last == b.last
     else => self == other
   }
+}
+
+pub fn is_closed(special_dates: [SpecialDate], date: Date) -> Bool {
+  special_dates.any(it => it is :closing(closing) and closing.covers(date))
+}
+
+pub fn SpecialDate.is_cancelled_by(self, special_dates: [SpecialDate]) -> Bool {
+  self is :one_off(session) and is_closed(special_dates, session.date)
 }
 
 // Returns those that aren't over, earliest first.

@@ -64,6 +64,7 @@ test "only a coordinator can tell what a volunteer's email address is" with scen
   set_time_limit(5m)
   two_worlds.run(play, worlds => {
     (admin, (bo, _)) = (signed_in("admin"), invited("bo"))
+    set_policy(admin, "UTC")
     id = add_pantry(admin, "Grace", "Riverside")
     _ = worlds.secretly_either(
       owner: admin,
@@ -136,10 +137,10 @@ fn try_hard_writes(outsiders: [TestClient], admin: TestClient, id: Str) {
   (seen, riverside) = (look(admin, id, :phone), neighborhood_id(admin, "Riverside"))
   profile = Profile { name: "Grace", neighborhood_id: riverside, visitor_note: "" }
   hours = [opening(:monday, "09:00", "12:00")]
-  (seen_hours, shut) = (look(admin, id, :hours), closing("03-01", "03-31"))
+  shut = closing("03-01", "03-31")
   for outsider in outsiders {
-    _ = outsider.post_call(Server.call_sheet.add_special_date(seen_hours, shut))
-    _ = outsider.post_call(Server.call_sheet.remove_special_date(seen_hours, shut))
+    _ = outsider.post_call(Server.call_sheet.add_special_date(look(admin, id, :hours), shut))
+    _ = outsider.post_call(Server.call_sheet.remove_special_date(look(admin, id, :hours), shut))
     _ = outsider.post_call(Server.call_sheet.correct(seen, :phone("555-0177")))
     _ = outsider.post_call(Server.pantries.add(profile, "1 Oak St", "555-0177", hours))
     _ = outsider.post_call(Server.reset.set_password("a-guess", "a-password"))

@@ -7,7 +7,7 @@ import ./town { sample_town }
 
 with scenarios, test_tabs
 
-type Work = note | address | phone | closing_time | weekday | removed_opening
+type Work = note | address | phone | closing_time | weekday | removed_opening | special_date
 
 fn enter(tab: BrowserTab, work: Work) {
   match work {
@@ -32,12 +32,22 @@ fn enter(tab: BrowserTab, work: Work) {
       tab.click("Change the hours")
       tab.click("Remove opening 2")
     }
+    :special_date => {
+      tab.click("Add a closing")
+      tab.type("First date closed", "2027-04-01")
+      tab.type("Last date closed", "2027-04-02")
+    }
   }
 }
 
 fn save(tab: BrowserTab, work: Work) {
   wait(1s)
-  tab.click(if work is :note { "Add note" } else { "Save and confirm" })
+  tab.click(match work {
+    :note => "Add note"
+    :special_date => "Add the special date"
+    else => "Save and confirm"
+  })
+
   wait(1s)
 }
 
@@ -61,7 +71,12 @@ test "no button on the dialer loses what's been entered, unless the volunteer ag
 
     save(tab, work)
     saved = town.ann.send(Server.call_sheet.get(town.bethel)).history[0].event
-    expect if work is :note { saved is :noted(_) } else { saved is :corrected(_, _) }
+    expect match work {
+      :note => saved is :noted(_)
+      :special_date => saved is :added(_)
+      else => saved is :corrected(_, _)
+    }
+
     tab.click(buttons[button])
     expect tab.address() == "/calls"
   })

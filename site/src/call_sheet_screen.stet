@@ -14,6 +14,7 @@ view CallSheetScreen(id: Text) at "/pantries/{id}" in Layout {
   live me = await Server.account.profile()
   live sheet = await Server.call_sheet.get(id)
   live has_unsaved_work = form_state.is_dirty("note-form")
+    or form_state.is_dirty("special-date-form")
     or Detail.all.any(detail => form_state.is_dirty("correction-{detail.name}"))
 
   <title>{@sheet.name}</title>
@@ -34,7 +35,12 @@ view CallSheetScreen(id: Text) at "/pantries/{id}" in Layout {
     />
     <ul class="details">
       for shown in @sheet.details key shown.seen.detail {
-        <DetailCard shown={shown} is_locked={@sheet.visibility is :retired}/>
+        <DetailCard
+          shown={shown}
+          special_dates={@sheet.special_dates}
+          today={@sheet.today}
+          is_locked={@sheet.visibility is :retired}
+        />
       }
     </ul>
     <HistoryPanel pantry_id={id} entries={@sheet.history}/>

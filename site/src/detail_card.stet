@@ -2,14 +2,17 @@
 import calls { Seen }
 import icons { Icon }
 import router
+import time { Date }
 import widgets/dialog
 import widgets/toasts
 import ../../share/details { Detail, Value }
+import ../../share/special_dates { SpecialDate }
 import ../../src/call_sheet { SeenDetail, SheetDetail }
 import ./clock
 import ./correction_form { CorrectionForm }
 import ./freshness_badge { FreshnessBadge }
 import ./hours_list { HoursList }
+import ./special_dates_panel { SpecialDatesPanel }
 import ./wording
 
 // Back and Forward can draw a sheet as it was left, and then start it over when newer details come.
@@ -26,7 +29,13 @@ fn first_seen(drawn: SeenDetail) -> SeenDetail {
   }
 }
 
-pub view DetailCard(shown: SheetDetail, is_locked: Bool) {
+// The special dates are on the hours' card, since a change to either is a change to both.
+pub view DetailCard(
+  shown: SheetDetail,
+  special_dates: [SpecialDate],
+  today: Date?,
+  is_locked: Bool,
+) {
   live detail = shown.seen.detail
 
   // This is the detail as it first appeared, and the server refuses a press that's based on it once
@@ -117,6 +126,15 @@ pub view DetailCard(shown: SheetDetail, is_locked: Bool) {
           </button>
         }
       </div>
+    }
+    if @detail is :hours {
+      <SpecialDatesPanel
+        seen={@decision}
+        listed={special_dates}
+        today={today}
+        is_locked={is_locked}
+        on.save={@seen = value}
+      />
     }
   </li>
 }

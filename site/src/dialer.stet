@@ -12,7 +12,7 @@ pub view Dialer(pantry_id: Str, phone: Str, line: Line, has_unsaved_work: Bool) 
     not has_unsaved_work
       or await dialog.confirm(
         "Leave without saving?",
-        "You've begun a note or a correction that hasn't been saved.",
+        "You've begun a note, a correction or a special date that hasn't been saved.",
         accept: "Leave without saving",
         decline: "Stay here",
         is_destructive: true,

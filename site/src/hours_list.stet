@@ -7,7 +7,7 @@ pub view HoursList(hours: [Opening], chosen_day: Weekday? = none) {
     for i, opening in hours key i {
       <li class.chosen={chosen_day == opening.day}>
         <span>"{wording.days_of(opening)} "</span>
-        <span>{wording.times_of(opening)}</span>
+        <span>{wording.times_of(opening.opens, opening.closes)}</span>
       </li>
     }
   </ul>

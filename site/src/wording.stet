@@ -1,7 +1,9 @@
 // How hours, dates and calls are put into words.
 import locale
+import messages { DateStyle }
 import time
 import ../../share/hours { Opening }
+import ../../share/special_dates { SpecialDate }
 import ../../src/call_sheet { Event }
 
 pub fn days_of(opening: Opening) -> Text {
@@ -12,8 +14,21 @@ pub fn days_of(opening: Opening) -> Text {
   }
 }
 
-pub fn times_of(opening: Opening) -> Text {
-  "{locale.time(opening.opens)} – {locale.time(opening.closes)}"
+pub fn times_of(opens: time.TimeOfDay, closes: time.TimeOfDay) -> Text {
+  "{locale.time(opens)} – {locale.time(closes)}"
+}
+
+pub fn special_date_text(special: SpecialDate, style: DateStyle = :month_and_day) -> Text {
+  match special {
+    :closing(closing) => {
+      var text: Text = "Closed {locale.date(closing.first, style)}"
+      if closing.last != closing.first { text.add(" to {locale.date(closing.last, style)}") }
+      if not closing.reason.is_blank() { text.add(": {closing.reason}") }
+      text
+    }
+    :one_off(session) =>
+      "{locale.date(session.date, style)} only: {times_of(session.opens, session.closes)}"
+  }
 }
 
 // Trust periods are set in days, so this counts in those, and never rounds to weeks or months.
