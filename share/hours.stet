@@ -71,73 +71,10 @@ pub fn in_week_order(hours: Hours) -> Hours {
     else panic("sorting keeps the size")
 }
 
-// Returns when the pantry closes, or none if it isn't open at that time. If one opening runs into
-// another, it closes at the end of the last.
-pub fn open_until(hours: [Opening], date: Date, now: TimeOfDay) -> TimeOfDay? {
-  claim (result is not none) == is_open(hours, date, now)
-  claim if result is some(closes) {
-    now < closes and not is_open(hours, date, closes) and every at: TimeOfDay {
-      if now <= at < closes { is_open(hours, date, at) }
-    }
-  }
-
-  var until = now
-  while hours.first_where(it => it.falls_on(date) and it.opens <= until < it.closes)
-      is some(found) {
-    invariant now <= until and every at: TimeOfDay {
-      if now <= at < until { is_open(hours, date, at) }
-    }
-
-    until = found.closes
-  }
-
-  if now < until { until } else { none }
-}
-
-spec fn is_open(hours: [Opening], date: Date, at: TimeOfDay) -> Bool {
-  any opening in hours {
-    opening.falls_on(date) and opening.opens <= at < opening.closes
-  }
-}
-
 // An opening on one particular date.
 pub data Session { date: Date, opens: TimeOfDay, closes: TimeOfDay }
   where opens < closes, "The closing time has to be after the opening time."
 
-// A monthly opening comes round again within five weeks.
-const longest_gap_days = 35
-
-// Returns the first session that starts after `now`.
-pub fn next_session(hours: [Opening], today: Date, now: TimeOfDay) -> Session? {
-  claim if result is some(session) {
-    (today < session.date or (today == session.date and now < session.opens))
-      and any opening in hours {
-        opening.falls_on(session.date)
-          and opening.opens == session.opens
-          and opening.closes == session.closes
-      }
-  }
-
-  // No opening starts sooner.
-  claim if result is some(session) {
-    every opening in hours {
-      every ahead in 0..=longest_gap_days {
-        if today.plus_days(ahead) is some(date)
-            and opening.falls_on(date)
-            and (ahead > 0 or now < opening.opens) {
-          session.date < date or (session.date == date and session.opens <= opening.opens)
-        }
-      }
-    }
-  }
-
-  for days_ahead in 0..=longest_gap_days {
-    date = try today.plus_days(days_ahead)
-    to_come = hours.filter(it => it.falls_on(date) and (days_ahead > 0 or now < it.opens))
-    if to_come.min_by(it => it.opens) is some(first) {
-      return Session { date, opens: first.opens, closes: first.closes }
-    }
-  }
-
-  none
+pub fn Session.has_ended(self, today: Date, now: TimeOfDay) -> Bool {
+  @date < today or (@date == today and @closes <= now)
 }

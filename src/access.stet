@@ -8,7 +8,7 @@ import ../share/details { Detail }
 import ./history { Entry, team }
 import ./listing { Listing, listing_for }
 import ./pantry { Pantry }
-import ./search_rules { fits, is_showable, is_true_listing, shown_rows }
+import ./search_rules { is_near, is_showable, is_true_listing, shown_rows }
 import ./state { Caller, Neighborhood, State }
 
 // ## For anyone
@@ -23,12 +23,13 @@ pub fn neighborhood_name(db: State, id: Str) -> Text {
 pub fn listings(db: State, neighborhood_id: Text?, now: Moment) -> List<Listing> {
   claim every shown in result {
     db.pantries.row(shown.id) is some(saved)
-      and fits(saved, neighborhood_id, none)
+      and is_near(saved, neighborhood_id)
       and is_true_listing(shown, saved, db, now)
+      and shown.special_dates == saved.special_dates
   }
 
   claim every (id, saved) in db.pantries.entries() {
-    if is_showable(saved, db.periods, now) and fits(saved, neighborhood_id, none) {
+    if is_showable(saved, db.periods, now) and is_near(saved, neighborhood_id) {
       any shown in result { shown.id == id }
     }
   }

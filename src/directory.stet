@@ -3,9 +3,13 @@ import tzdata
 import unicode
 import server/backend { Now }
 import ../share/hours { Weekday }
+import ../share/schedule { Schedule, When }
 import ./access
-import ./listing { Listing, status_of }
-import ./search_rules { fits, is_showable, is_true_caution, is_true_listing, is_true_status }
+import ./listing { Listing }
+import ./search_rules {
+  asked_about, fits, has_true_special_dates, is_near, is_never_open_when_closed, is_showable,
+  is_true_caution, is_true_listing, is_true_status,
+}
 import ./state { State }
 
 pub data Found {
@@ -23,12 +27,15 @@ export query search(db: State, now: Now, neighborhood_id: Text?, day: Weekday?) 
   // It returns every pantry that fits the search and may be shown, just once, and no other.
   claim succeeds and every shown in result.listings {
     db.pantries.row(shown.id) is some(saved)
-      and fits(saved, neighborhood_id, day)
+      and is_near(saved, neighborhood_id)
+      and fits(saved, asked_about(day), db, now)
       and is_true_listing(shown, saved, db, now)
   }
 
   claim succeeds and every (id, saved) in db.pantries.entries() {
-    if is_showable(saved, db.periods, now) and fits(saved, neighborhood_id, day) {
+    if is_showable(saved, db.periods, now)
+        and is_near(saved, neighborhood_id)
+        and fits(saved, asked_about(day), db, now) {
       any shown in result.listings { shown.id == id }
     }
   }
@@ -38,16 +45,34 @@ export query search(db: State, now: Now, neighborhood_id: Text?, day: Weekday?) 
     and result.hidden_count == db.pantries.entries().count(((_, saved)) => {
       not saved.is_retired
         and not is_showable(saved, db.periods, now)
-        and fits(saved, neighborhood_id, none)
+        and is_near(saved, neighborhood_id)
     })
 
   // Each status goes by the pantries' own clocks, and isn't guessed if their time zone isn't known.
   claim succeeds and every shown in result.listings {
     if db.time_zone is some(name) and tzdata.load(name) is some(local) {
-      is_true_status(shown.status, shown.hours.value, day, local, now)
+      db.pantries.row(shown.id) is some(saved)
+        and is_true_status(
+          shown.status,
+          Schedule {
+            hours: saved.hours.value,
+            special_dates: saved.special_dates,
+            when: asked_about(day),
+          },
+          local,
+          now,
+        )
         and is_true_caution(shown.status, shown.hours.deadline, local, now)
+        and has_true_special_dates(shown, saved, local.to_local(now).date)
     } else {
-      shown.status is none
+      shown.status is none and shown.special_dates.is_empty()
+    }
+  }
+
+  // The harm is that a family is sent to a pantry on a day that it has said it's shut.
+  claim succeeds and every shown in result.listings {
+    if db.pantries.row(shown.id) is some(saved) and db.local_zone() is some(local) {
+      is_never_open_when_closed(shown.status, saved.special_dates, local, now)
     }
   }
 
@@ -60,18 +85,9 @@ export query search(db: State, now: Now, neighborhood_id: Text?, day: Weekday?) 
     }
   }
 
-  local_zone = if db.time_zone is some(name) { tzdata.load(name) } else { none }
-  var listings = access.listings(db, neighborhood_id, now)
-    .filter(it => if day is some(chosen) { it.has_hours_on(chosen) } else { true })
-    .map(it => Listing {
-      ..it,
-      status: if local_zone is some(local) {
-        status_of(it.hours.value, it.hours.deadline, day, local, now)
-      } else {
-        none
-      },
-    })
-
+  (when, local_zone) = (When(day), db.local_zone())
+  var listings =
+    access.listings(db, neighborhood_id, now).filter_map(it => it.as_found(when, local_zone, now))
   listings.sort_by(it => (wait_for(it), unicode.name_key(it.name)))
   Found {
     neighborhood_id,

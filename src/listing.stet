@@ -1,9 +1,11 @@
 // What a visitor is told about one pantry.
 import time
-import zone { Zone }
+import zone { LocalTime, Zone }
 import ../share/details { Address, Phone }
 import ../share/freshness { Days, TrustPeriods, fresh_for }
-import ../share/hours { Hours, Opening, Session, Weekday }
+import ../share/hours { Hours, Session, Weekday }
+import ../share/schedule { Schedule, When }
+import ../share/special_dates { SpecialDate, upcoming }
 import ./pantry { Pantry, Tracked }
 import ./search_rules { is_true_caution, is_true_status }
 
@@ -23,19 +25,39 @@ pub type Door = open(until: time.TimeOfDay) | opens(session: Session, days_ahead
 // `is_too_far_ahead` says that its next opening starts at or after the hours' deadline.
 pub data Status { door: Door, good_until: Moment, is_too_far_ahead: Bool = false }
 
-// `status` is none until a coordinator has said which time zone the pantries are in.
+// This starts with all of the pantry's special dates and no status, and `as_found` works out both.
+// It has neither until a coordinator has said which time zone the pantries are in.
 pub data Listing {
   key id: Text,
   name: Text,
   neighborhood: Text,
   visitor_note: Text,
   hours: Published<Hours>,
+  special_dates: List<SpecialDate>,
   address: Published<Address>,
   phone: Published<Phone>?,
   status: Status? = none,
 }
 
 pub fn Listing.has_hours_on(self, day: Weekday) -> Bool { @hours.value.any(it => it.day == day) }
+
+// Returns the listing as a search shows it, or none if that doesn't find it.
+pub fn Listing.as_found(self, when: When, local_zone: Zone?, now: Moment) -> Listing? {
+  local = local_zone else {
+    is_found = if when is :weekday(day) { @has_hours_on(day) } else { true }
+    return if is_found { Listing { ..self, special_dates: [], status: none } } else { none }
+  }
+
+  LocalTime { date: today, time: time_of_day } = local.to_local(now)
+  schedule = Schedule { hours: @hours.value, special_dates: @special_dates, when }
+  if not schedule.is_found(today, time_of_day) { return none }
+  Listing {
+    ..self,
+    special_dates: upcoming(@special_dates, today)
+      .filter(it => not it.is_cancelled_by(@special_dates)),
+    status: status_of(schedule, @hours.deadline, local, now),
+  }
+}
 
 // Returns none for a pantry that visitors mustn't see.
 pub fn listing_for(
@@ -54,6 +76,7 @@ pub fn listing_for(
     neighborhood,
     visitor_note: pantry.profile.visitor_note,
     hours: try published(pantry.hours, periods.hours, now),
+    special_dates: pantry.special_dates,
     address: try published(pantry.address, periods.address, now),
     phone: published(pantry.phone, periods.phone, now),
   }
@@ -72,25 +95,17 @@ fn published<T: Copy + Owned>(detail: Tracked<T>, days: Days, now: Moment) -> Pu
   }
 }
 
-// If a visitor has asked about one weekday, only that day's openings count.
-pub fn status_of(
-  all_hours: [Opening],
-  deadline: Moment,
-  day: Weekday?,
-  local_zone: Zone,
-  now: Moment,
-) -> Status? {
-  claim is_true_status(result, all_hours, day, local_zone, now)
+pub fn status_of(schedule: Schedule, deadline: Moment, local_zone: Zone, now: Moment) -> Status? {
+  claim is_true_status(result, schedule, local_zone, now)
   claim is_true_caution(result, deadline, local_zone, now)
 
-  openings = all_hours.filter(opening => day is none or day == opening.day)
   local = local_zone.to_local(now)
-  if hours.open_until(openings, local.date, local.time) is some(closes) {
+  if schedule.open_until(local.date, local.time) is some(closes) {
     good_until = no_later_than(local_zone, now, 1ms * closes.ms_since_midnight())
     return Status { door: :open(closes), good_until }
   }
 
-  session = try hours.next_session(openings, local.date, local.time)
+  session = try schedule.next_session(local.date, local.time)
   days_ahead = time.days_between(local.date, session.date)
   lasts = if days_ahead == 0 { 1ms * session.opens.ms_since_midnight() } else { 24h }
   Status {

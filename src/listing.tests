@@ -12,16 +12,16 @@ const next_year = moment("2028-01-01T00:00:00Z")
 // On Sunday 2027-03-14, Chicago's clocks go from 02:00 to 03:00.
 test "on the day that the clocks go forward, 'Open now' doesn't outlast the closing time" {
   hours = [opening(:sunday, "00:00", "12:00")]
-  status =
-    status_of(hours, next_year, none, chicago(), moment("2027-03-14T01:30:00-06:00")) else never
+  status = status_of(Schedule { hours }, next_year, chicago(), moment("2027-03-14T01:30:00-06:00"))
+    else never
   expect status.door == :open(at("12:00"))
   expect status.good_until <= moment("2027-03-14T12:00:00-05:00")
 }
 
 test "on the day that the clocks go forward, 'Opens tomorrow' doesn't outlast midnight" {
   hours = [opening(:monday, "09:00", "12:00")]
-  status =
-    status_of(hours, next_year, none, chicago(), moment("2027-03-14T01:30:00-06:00")) else never
+  status = status_of(Schedule { hours }, next_year, chicago(), moment("2027-03-14T01:30:00-06:00"))
+    else never
   expect status.door is :opens(_, 1)
   expect status.good_until <= moment("2027-03-15T00:00:00-05:00")
 }
@@ -29,8 +29,8 @@ test "on the day that the clocks go forward, 'Opens tomorrow' doesn't outlast mi
 // On Sunday 2027-11-07, they go from 02:00 back to 01:00, and so show 01:30 twice.
 test "on the day that the clocks go back, a pantry is open until its own clock says so" {
   hours = [opening(:sunday, "00:00", "12:00")]
-  status =
-    status_of(hours, next_year, none, chicago(), moment("2027-11-07T01:30:00-06:00")) else never
+  status = status_of(Schedule { hours }, next_year, chicago(), moment("2027-11-07T01:30:00-06:00"))
+    else never
   expect status
     == Status { door: :open(at("12:00")), good_until: moment("2027-11-07T12:00:00-06:00") }
 }
@@ -38,15 +38,16 @@ test "on the day that the clocks go back, a pantry is open until its own clock s
 test "a pantry that stays open late on first Mondays isn't said to close at its usual time" {
   later = opening(:monday, each("09:00", "12:00"), "17:00", :first)
   hours = [opening(:monday, "09:00", "12:00"), later]
-  status =
-    status_of(hours, next_year, none, chicago(), moment("2027-03-01T11:50:00-06:00")) else never
+  status = status_of(Schedule { hours }, next_year, chicago(), moment("2027-03-01T11:50:00-06:00"))
+    else never
   expect status
     == Status { door: :open(at("17:00")), good_until: moment("2027-03-01T17:00:00-06:00") }
 }
 
 // Whether a pantry that opens on Sundays at that time has a caution, when asked at `now`.
 fn has_caution(opens: Str, now: Str, deadline: Moment) -> Bool {
-  status = status_of([opening(:sunday, opens, "12:00")], deadline, none, chicago(), moment(now))
+  hours = [opening(:sunday, opens, "12:00")]
+  status = status_of(Schedule { hours }, deadline, chicago(), moment(now))
   (status else never).is_too_far_ahead
 }
 

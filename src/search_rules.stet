@@ -1,9 +1,12 @@
 // What the claims about the visitors' search mean. These say each rule afresh from the saved
 // fields, with none of the functions that apply it.
 import time
+import tzdata
 import zone { LocalTime, Zone }
 import ../share/freshness { Days, Standing, TrustPeriods }
-import ../share/hours { Opening, Session, Weekday }
+import ../share/hours { Session, Weekday }
+import ../share/schedule { Schedule, When, has_closing_on }
+import ../share/special_dates { SpecialDate }
 import ./listing { Listing, Published, Status }
 import ./pantry { Pantry, Tracked }
 import ./state { State }
@@ -22,14 +25,38 @@ spec fn is_in_date(standing: Standing, days: Days, now: Moment) -> Bool {
   standing is :confirmed(at) and at - 1h <= now < at + 24h * days
 }
 
-pub spec fn fits(saved: Pantry, neighborhood_id: Text?, day: Weekday?) -> Bool {
-  (if neighborhood_id is some(chosen) { saved.profile.neighborhood_id == chosen })
-    and (if day is some(chosen) {
-      any opening in saved.hours.value { opening.day == chosen }
-    })
+pub spec fn is_near(saved: Pantry, neighborhood_id: Text?) -> Bool {
+  if neighborhood_id is some(chosen) { saved.profile.neighborhood_id == chosen }
 }
 
-// Whether visitors may see that pantry, and this listing is a true one. It leaves out the status.
+pub spec fn asked_about(day: Weekday?) -> When {
+  match day {
+    some(chosen) => :weekday(chosen)
+    none => :any_day
+  }
+}
+
+pub spec fn fits(saved: Pantry, when: When, db: State, now: Moment) -> Bool {
+  match when {
+    :any_day => true
+    :weekday(day) => (any opening in saved.hours.value { opening.day == day })
+      or (db.time_zone is some(name)
+        and tzdata.load(name) is some(local_zone)
+        and any special in saved.special_dates {
+          special is :one_off(session)
+            and session.date.weekday() == Int(day) + 1
+            and is_still_on(session, local_zone.to_local(now))
+            and not has_closing_on(saved.special_dates, session.date)
+        })
+  }
+}
+
+spec fn is_still_on(session: Session, local: LocalTime) -> Bool {
+  local.date < session.date or (local.date == session.date and local.time < session.closes)
+}
+
+// Whether visitors may see that pantry, and this listing is a true one. It leaves out the status
+// and the special dates.
 pub spec fn is_true_listing(shown: Listing, saved: Pantry, db: State, now: Moment) -> Bool {
   is_showable(saved, db.periods, now)
     and shown.name == saved.profile.name
@@ -63,24 +90,19 @@ spec fn is_safe_to_show<T: Equal>(
 // Whether it says "Open now" just when the pantry is, and names a real closing or opening time.
 pub spec fn is_true_status(
   status: Status?,
-  hours: [Opening],
-  day: Weekday?,
+  schedule: Schedule,
   local_zone: Zone,
   now: Moment,
 ) -> Bool {
   local = local_zone.to_local(now)
-  shown = status else return not is_open_at(hours, day, local)
+  shown = status else return not is_open_at(schedule, local)
   match shown.door {
-    :open(until) => stays_open(hours, day, local_zone, now, shown.good_until)
-      and closes_at(hours, day, local, until)
-    :opens(session, days_ahead) => not is_open_at(hours, day, local)
+    :open(until) =>
+      stays_open(schedule, local_zone, now, shown.good_until) and closes_at(schedule, local, until)
+    :opens(session, days_ahead) => not is_open_at(schedule, local)
       and days_ahead == time.days_between(local.date, session.date)
       and is_to_come(session, local)
-      and any opening in hours {
-        is_on(opening, day, session.date)
-          and opening.opens == session.opens
-          and opening.closes == session.closes
-      }
+      and schedule.has_session(session)
   }
 }
 
@@ -111,47 +133,68 @@ spec fn is_to_come(session: Session, local: LocalTime) -> Bool {
 
 // Whether it's open from now until that time, and is shut then. Openings may touch or overlap, and
 // a closing time that's too early would keep people at home.
-spec fn closes_at(
-  hours: [Opening],
-  day: Weekday?,
-  local: LocalTime,
-  until: time.TimeOfDay,
-) -> Bool {
-  local.time < until
-    and not is_open_on(hours, day, local.date, until)
-    and every later: time.TimeOfDay {
-      if local.time <= later < until { is_open_on(hours, day, local.date, later) }
-    }
+spec fn closes_at(schedule: Schedule, local: LocalTime, until: time.TimeOfDay) -> Bool {
+  local.time < until and not schedule.is_open(local.date, until) and every later: time.TimeOfDay {
+    if local.time <= later < until { schedule.is_open(local.date, later) }
+  }
 }
 
 // This is the harm: a page goes on saying "Open now" until `end`, and the door mustn't be locked by
 // then. The calendar ends in the year 9999, so this says nothing of a clock that's outside 1970 to
 // 9892.
-spec fn stays_open(
-  hours: [Opening],
-  day: Weekday?,
-  local_zone: Zone,
-  now: Moment,
-  end: Moment,
-) -> Bool {
+spec fn stays_open(schedule: Schedule, local_zone: Zone, now: Moment, end: Moment) -> Bool {
   if 0 <= now.ms() < 250_000_000_000_000 {
     now < end and every later: Moment {
-      if now <= later < end { is_open_at(hours, day, local_zone.to_local(later)) }
+      if now <= later < end { is_open_at(schedule, local_zone.to_local(later)) }
     }
   }
 }
 
-spec fn is_open_at(hours: [Opening], day: Weekday?, local: LocalTime) -> Bool {
-  is_open_on(hours, day, local.date, local.time)
+spec fn is_open_at(schedule: Schedule, local: LocalTime) -> Bool {
+  schedule.is_open(local.date, local.time)
 }
 
-spec fn is_open_on(hours: [Opening], day: Weekday?, date: time.Date, at: time.TimeOfDay) -> Bool {
-  any opening in hours {
-    is_on(opening, day, date) and opening.opens <= at < opening.closes
+// ## Special dates
+
+// Whether it has just the saved ones that aren't over or cancelled, earliest first.
+pub spec fn has_true_special_dates(shown: Listing, saved: Pantry, today: time.Date) -> Bool {
+  listed = shown.special_dates
+  (every special: SpecialDate {
+    listed.has(special)
+      == (saved.special_dates.has(special) and match special {
+        :closing(closing) => today <= closing.last
+        :one_off(session) =>
+          today <= session.date and not has_closing_on(saved.special_dates, session.date)
+      })
+  })
+    and every later in 0..listed.size {
+      every earlier in 0..later { starts_on(listed[earlier]) <= starts_on(listed[later]) }
+    }
+}
+
+spec fn starts_on(special: SpecialDate) -> time.Date {
+  match special {
+    :closing(closing) => closing.first
+    :one_off(session) => session.date
   }
 }
 
-// If a visitor has asked about one weekday, only that day's openings count.
-spec fn is_on(opening: Opening, day: Weekday?, date: time.Date) -> Bool {
-  (day is none or day == opening.day) and opening.falls_on(date)
+// "Open now" is held to this for as long as a page may go on saying it, in the same years as above.
+pub spec fn is_never_open_when_closed(
+  status: Status?,
+  special_dates: [SpecialDate],
+  local_zone: Zone,
+  now: Moment,
+) -> Bool {
+  shown = status else return true
+  match shown.door {
+    :opens(session, _) => not has_closing_on(special_dates, session.date)
+    :open(_) => if 0 <= now.ms() < 250_000_000_000_000 {
+      every later: Moment {
+        if now <= later < shown.good_until {
+          not has_closing_on(special_dates, local_zone.to_local(later).date)
+        }
+      }
+    }
+  }
 }
