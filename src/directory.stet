@@ -1,4 +1,5 @@
 // The visitors' search.
+import time { Date }
 import tzdata
 import unicode
 import server/backend { Now }
@@ -12,11 +13,14 @@ import ./search_rules {
 }
 import ./state { State }
 
+pub data Calendar { time_zone: Text, today: Date }
+
 pub data Found {
   // The search that this answers. A page still has the last answer while it waits for the next.
   neighborhood_id: Text? = none,
   day: Weekday? = none,
 
+  calendar: Calendar? = none,  // none until there's a time zone
   listings: List<Listing>,
   hidden_count: Int,  // on any weekday, since a hidden pantry's hours may be wrong
 }
@@ -92,6 +96,7 @@ export query search(db: State, now: Now, neighborhood_id: Text?, day: Weekday?) 
   Found {
     neighborhood_id,
     day,
+    calendar: calendar_of(db, now),
     listings,
     hidden_count: access.hidden_count(db, neighborhood_id, now),
   }
@@ -100,6 +105,10 @@ export query search(db: State, now: Now, neighborhood_id: Text?, day: Weekday?) 
 // The page judges deadlines by this. It's apart from the search, which would otherwise have a new
 // answer to send every time that it was run.
 export query server_time(now: Now) -> Moment by anyone { now }
+
+fn calendar_of(db: State, now: Moment) -> Calendar? {
+  Calendar { time_zone: try db.time_zone, today: try db.today(now) }
+}
 
 // This puts the pantries that are open first, and then those that open soonest.
 fn wait_for(shown: Listing) -> (Int, Int) {

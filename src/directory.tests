@@ -2,6 +2,7 @@ import server/scenarios { anonymous, wait }
 import ../share/details { Detail }
 import ../share/freshness { TrustPeriods }
 import ../share/hours { at, opening }
+import ../share/special_dates { on }
 import ./account { signed_in }
 import ./call_sheet { confirm_details, look }
 import ./main { play }
@@ -36,7 +37,8 @@ test "a pantry that's open disappears at its hours' deadline, though the rest is
     confirm_details(admin, id, [:address, :phone])
     expect everything().listings[0].status?.door == :open(at("12:00"))
     wait(1m)
-    expect everything() == Found { listings: [], hidden_count: 1 }
+    calendar = Calendar { time_zone: "UTC", today: on("03-08") }
+    expect everything() == Found { calendar, listings: [], hidden_count: 1 }
   })
 }
 

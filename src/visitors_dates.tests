@@ -1,6 +1,6 @@
 // What visitors are told about a pantry that has special dates.
 import test_tabs { BrowserTab, css, open_tab }
-import server/scenarios
+import server/scenarios { wait }
 import ../share/hours { opening }
 import ../share/special_dates { closing, one_off }
 import ./account { signed_in }
@@ -12,13 +12,19 @@ import ./town { OnePantry, only_grace, wait_until }
 
 with scenarios, test_tabs
 
-// Each line is a listing's name and what it says about its door.
-fn doors_at(address: Str) -> List<Text> {
+fn texts_at(address: Str, selector: Str) -> List<Text> {
   tab = open_tab(address, browser: "visitor")
-  lines = tab.texts(css(".listing h3, .door")).chunks(2).map(it => it.join(": "))
+  texts = tab.texts(css(selector))
   tab.close()
-  lines
+  texts
 }
+
+// Each line is a listing's name and what it says about its door.
+pub fn doors_at(address: Str) -> List<Text> {
+  texts_at(address, ".listing h3, .door").chunks(2).map(it => it.join(": "))
+}
+
+fn special_dates_shown() -> List<Text> { texts_at("/", ".special-dates li") }
 
 test "a closed pantry opens after its closing, and is still found by its usual weekday" {
   (last, door) = each(
@@ -35,6 +41,67 @@ test "a closed pantry opens after its closing, and is still found by its usual w
   })
 }
 
+test "a closing stands out while it covers today, and is only in the history once it's over" {
+  play(() => {
+    OnePantry { ann, grace, .. } = only_grace()
+    add_special(ann, grace, closing("03-08", "03-18", "Repairs"))
+    wait_until("03-07", "23:59")
+    expect special_dates_shown() == ["Closed Mar 8 to Mar 18: Repairs"]
+    expect texts_at("/", ".closed-today").is_empty()
+    for (day, clock) in [("03-08", "09:30"), ("03-18", "23:59")] {
+      wait_until(day, clock)
+      expect texts_at("/", ".closed-today") == ["Closed Mar 8 to Mar 18: Repairs"]
+    }
+
+    wait_until("03-19", "00:00")
+    expect special_dates_shown().is_empty()
+    sheet = ann.open_tab("/pantries/{grace}")
+    expect sheet.count(css(".special-dates li")) == 0
+    expect sheet.texts(css(".history ins")) == ["Closed Mar 8, 2027 to Mar 18, 2027: Repairs"]
+  })
+}
+
+test "a listing has its first three special dates, and the rest are a tap away" {
+  play(() => {
+    OnePantry { ann, grace, .. } = only_grace()
+    add_special(ann, grace, closing("04-01", "04-02", " "))
+    add_special(ann, grace, closing("03-08", "03-08"))
+    add_special(ann, grace, one_off("03-08", "10:00", "11:00"))
+    add_special(ann, grace, one_off("03-06", "10:00", "11:00"))
+    expect texts_at("/", ".special-dates button").is_empty()
+
+    add_special(ann, grace, closing("03-20", "03-20"))
+    tab = open_tab("/", browser: "visitor")
+    first: List<Text> = ["Mar 6 only: 10:00 AM – 11:00 AM", "Closed Mar 8", "Closed Mar 20"]
+    expect tab.texts(css(".special-dates li")) == first
+    tab.click("Show 1 more date")
+    expect tab.texts(css(".special-dates li")) == first + ["Closed Apr 1 to Apr 2"]
+  })
+}
+
+test "a phone that has lost its signal still goes by the pantries' own date and time" {
+  play(() => {
+    OnePantry { admin, ann, grace } = only_grace()
+    set_policy(admin, "America/Chicago")
+    add_special(ann, grace, one_off("03-06", "10:00", "11:00"))
+    add_special(ann, grace, closing("03-07", "03-07"))
+    wait_until("03-06", "16:59")
+    (any_day, saturday) = (open_tab("/"), open_tab("/?day=saturday"))
+    for tab in [copy any_day, copy saturday] { tab.set_network(:offline) }
+    expect saturday.is_visible("1 pantry with Saturday hours")
+    wait(70s)
+    expect saturday.is_visible("No pantries with Saturday hours")
+    expect saturday.count(css(".hidden-count")) == 0
+    saturday.close()
+
+    wait_until("03-07", "05:59")
+    expect any_day.count(css(".special-dates li")) == 2 and any_day.count(css(".closed-today")) == 0
+    wait(70s)
+    expect any_day.texts(css(".special-dates li, .closed-today")) == ["Closed Mar 7"]
+    expect any_day.count(css(".closed-today")) == 1
+  })
+}
+
 test "one-off hours replace the usual ones, and are found by their weekday until they end" {
   play(() => {
     OnePantry { ann, grace, .. } = only_grace()
@@ -46,7 +113,10 @@ test "one-off hours replace the usual ones, and are found by their weekday until
 
     add_special(ann, grace, closing("03-05", "03-07"))
     expect doors_at("/?day=saturday").is_empty()
+    expect special_dates_shown() == ["Mar 4 only: 2:00 PM – 4:00 PM", "Closed Mar 5 to Mar 7"]
     remove_special(ann, grace, closing("03-05", "03-07"))
+    expect special_dates_shown()
+      == ["Mar 4 only: 2:00 PM – 4:00 PM", "Mar 6 only: 10:00 AM – 11:00 AM"]
 
     wait_until("03-06", "10:30")
     expect doors_at(each("/", "/?day=saturday")) == ["Grace: Open now, until 11:00 AM"]
@@ -91,22 +161,24 @@ test "a closing goes by the pantries' time zone" {
     expect doors_at("/") == ["Lake: Open now, until 9:00 PM"]
     wait_until("03-09", "01:00")
     expect doors_at("/") == ["Lake: Opens Sunday, Mar 14 at 6:00 PM"]
+    expect texts_at("/", ".closed-today") == ["Closed Mar 8"]
   })
 }
 
 test "a closing is hidden with its pantry, and applies to the hours that it comes back with" {
   play(() => {
     OnePantry { admin, ann, grace } = only_grace()
-    add_special(ann, grace, closing("03-09", "03-09", "Repairs"))
+    add_special(ann, grace, closing("03-09", "03-09"))
     wait_until("03-02", "09:00")
     for is_retired in [true, false] { admin.send(Server.pantries.set_retired(grace, is_retired)) }
     tab = open_tab("/", browser: "visitor")
-    expect ["Grace", "Repairs", "03-09"].all(secret => not tab.received_text().contains(secret))
+    expect ["Grace", "Closed Mar", "03-09"].all(secret => not tab.received_text().contains(secret))
     tab.close()
 
     tuesdays = [opening(:tuesday, "09:00", "12:00")]
     _ = ann.send(Server.call_sheet.correct(look(ann, grace, :hours), :hours(tuesdays)))
     wait_until("03-09", "09:30")
     expect doors_at("/") == ["Grace: Opens Tuesday, Mar 16 at 9:00 AM"]
+    expect special_dates_shown() == ["Closed Mar 9"]
   })
 }

@@ -1,7 +1,10 @@
 // The visitors' search. What they choose is kept in the address, so that it can be passed on.
 import icons { Icon }
+import locale
+import time { Date, TimeOfDay }
 import ../../share/hours { Weekday }
-import ../../src/directory
+import ../../share/schedule { Schedule, When }
+import ../../src/directory { Calendar }
 import ../../src/listing { Listing }
 import ../../src/neighborhoods
 import ./clock
@@ -14,10 +17,19 @@ view DirectoryScreen(edit neighborhood: Text = "", edit day: Weekday? = none) at
     await Server.directory.search(if @neighborhood != "" { @neighborhood } else { none }, @day)
 
   // The server only sends what's trustworthy, but a phone that has lost its signal goes on showing
-  // the last answer. So the deadlines are tested here too.
-  live listings =
+  // the last answer. So the deadlines are tested here too, and so is whether an opening has ended.
+  live in_date =
     @found.listings.filter(it => clock.now < it.hours.deadline and clock.now < it.address.deadline)
-  live hidden_count = @found.hidden_count + @found.listings.size - @listings.size
+  live hidden_count = @found.hidden_count + @found.listings.size - @in_date.size
+  live local = @found.calendar.map(calendar => pantries_time(calendar, clock.now))
+  live listings = @in_date.filter(it => {
+    (today, time_of_day) = @local else return true
+    Schedule {
+      hours: it.hours.value,
+      special_dates: it.special_dates,
+      when: When(@found.day),
+    }.is_found(today, time_of_day)
+  })
 
   // With a weak signal, the last answer can be for an earlier search for a long time.
   live is_answered = (@found.neighborhood_id else "") == @neighborhood and @found.day == @day
@@ -59,7 +71,7 @@ view DirectoryScreen(edit neighborhood: Text = "", edit day: Weekday? = none) at
       </div>
     </div>
   } else {
-    <Cards listings={@listings} chosen_day={@day}/>
+    <Cards listings={@listings} chosen_day={@day} today={@local?.0}/>
   }
   if @hidden_count > 0 {
     <p class="hidden-count muted">
@@ -69,15 +81,24 @@ view DirectoryScreen(edit neighborhood: Text = "", edit day: Weekday? = none) at
   }
 }
 
+// Returns what the pantries' calendar and clocks show, which may not be what this phone's do.
+// That's never before the day that the server named, which stands in if the browser doesn't know
+// the zone.
+fn pantries_time(calendar: Calendar, now: Moment) -> (Date, TimeOfDay) {
+  day_began = (calendar.today, TimeOfDay.from_ms_since_midnight(0))
+  offset = locale.utc_offset(now, zone: calendar.time_zone) else return day_began
+  max(day_began, (time.date(now + offset), time.time_of_day(now + offset)))
+}
+
 // A city can have hundreds of pantries, which is more than an old phone draws quickly.
 const cards_at_a_time = 24
 
-view Cards(listings: [Listing], chosen_day: Weekday?) {
+view Cards(listings: [Listing], chosen_day: Weekday?, today: Date?) {
   var limit = cards_at_a_time
 
   <ul class="listings">
     for index, listing in listings if index < @limit {
-      <ListingCard listing={listing} chosen_day={chosen_day}/>
+      <ListingCard listing={listing} chosen_day={chosen_day} today={today}/>
     }
   </ul>
   if listings.size > @limit {

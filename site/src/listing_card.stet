@@ -1,15 +1,17 @@
 // One pantry, as a visitor sees it.
 import icons { Icon }
 import locale
+import time { Date }
 import ../../share/details { Detail, dialed }
 import ../../share/hours { Weekday }
 import ../../src/listing { Listing, Published, Status }
 import ./clock
 import ./hours_list { HoursList }
 import ./report_menu { ReportMenu }
+import ./special_dates_list { SpecialDatesList }
 import ./wording
 
-pub view ListingCard(listing: Listing, chosen_day: Weekday?) {
+pub view ListingCard(listing: Listing, chosen_day: Weekday?, today: Date?) {
   live phone = if listing.phone is some(phone) and clock.now < phone.deadline {
     phone
   } else {
@@ -29,6 +31,9 @@ pub view ListingCard(listing: Listing, chosen_day: Weekday?) {
     }
     <Line icon={icons.clock} detail={:hours}>
       <HoursList hours={listing.hours.value} chosen_day={chosen_day}/>
+      if today is some(date) {
+        <SpecialDatesList special_dates={listing.special_dates} today={date}/>
+      }
       <Age detail={listing.hours} advice={@advice}/>
     </Line>
     <Line icon={icons.map_pin} detail={:address}>
