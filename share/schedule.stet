@@ -1,19 +1,25 @@
 // When a pantry is really open, once its special dates are laid over its usual hours.
 import time { Date, TimeOfDay }
 import ./hours { Opening, Session, Weekday, weekday_of }
-import ./special_dates { SpecialDate, is_closed }
+import ./special_dates { SpecialDate, is_closed, is_too_far_off }
 
 // The dates that a visitor has asked about.
-pub type When = any_day | weekday(Weekday)
+pub type When = any_day | weekday(Weekday) | date(Date)
 
-pub fn When.new(day: Weekday?) -> When {
-  if day is some(chosen) { :weekday(chosen) } else { :any_day }
+// A date takes the place of a weekday.
+pub fn When.new(day: Weekday?, date: Date? = none) -> When {
+  match (day, date) {
+    (_, some(chosen)) => :date(chosen)
+    (some(chosen), none) => :weekday(chosen)
+    (none, none) => :any_day
+  }
 }
 
 fn When.includes(self, date: Date) -> Bool {
   match self {
     :any_day => true
     :weekday(day) => day == weekday_of(date)
+    :date(chosen) => chosen == date
   }
 }
 
@@ -48,6 +54,8 @@ pub fn Schedule.is_found(self, today: Date, now: TimeOfDay) -> Bool {
         and not session.has_ended(today, now)
         and not it.is_cancelled_by(@special_dates)
     })
+    :date(date) =>
+      not is_too_far_off(date, today) and @sessions_on(date).any(it => not it.has_ended(today, now))
   }
 }
 
@@ -90,14 +98,25 @@ pub fn Schedule.next_session(self, today: Date, now: TimeOfDay) -> Session? {
     }
   }
 
-  last_special = max(today, @special_dates.map(it => it.last_day()).max() else today)
-  for days_ahead in 0..=time.days_between(today, last_special) + longest_gap_days {
+  (nearest, furthest) = @days_to_try(today)
+  for days_ahead in nearest..=furthest {
     date = try today.plus_days(days_ahead)
     to_come = @sessions_on(date).filter(it => days_ahead > 0 or now < it.opens)
     if to_come.min_by(it => it.opens) is some(first) { return first }
   }
 
   none
+}
+
+// Returns how soon and how late the next session can be, in days from today.
+fn Schedule.days_to_try(self, today: Date) -> (Int, Int) {
+  if @when is :date(date) {
+    days_ahead = time.days_between(today, date)
+    return (max(days_ahead, 0), days_ahead)
+  }
+
+  last_special = max(today, @special_dates.map(it => it.last_day()).max() else today)
+  (0, time.days_between(today, last_special) + longest_gap_days)
 }
 
 // ## What the claims mean
@@ -118,6 +137,7 @@ pub spec fn Schedule.has_session(self, session: Session) -> Bool {
   is_asked_about = match @when {
     :any_day => true
     :weekday(day) => Int(day) + 1 == session.date.weekday()
+    :date(date) => date == session.date
   }
 
   is_replaced = any special in @special_dates {

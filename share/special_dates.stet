@@ -15,8 +15,12 @@ pub type SpecialDate = closing(Closing) | one_off(Session)
 // Those that are over don't count.
 pub const max_special_dates = 20
 
-// How long after today a special date can end.
+// How long after today a special date can end, or a visitor can search.
 pub const max_days_ahead = 180
+
+pub fn is_too_far_off(date: Date, today: Date) -> Bool {
+  time.days_between(today, date) > max_days_ahead
+}
 
 pub fn SpecialDate.first_day(self) -> Date {
   match self {

@@ -4,12 +4,12 @@ import tzdata
 import unicode
 import server/backend { Now }
 import ../share/hours { Weekday }
-import ../share/schedule { Schedule, When }
+import ../share/schedule { When }
 import ./access
 import ./listing { Listing }
 import ./search_rules {
   asked_about, fits, has_true_special_dates, is_near, is_never_open_when_closed, is_showable,
-  is_true_caution, is_true_listing, is_true_status,
+  is_true_caution, is_true_listing, is_true_status, schedule_of,
 }
 import ./state { State }
 
@@ -19,27 +19,37 @@ pub data Found {
   // The search that this answers. A page still has the last answer while it waits for the next.
   neighborhood_id: Text? = none,
   day: Weekday? = none,
+  date: Date? = none,
 
   calendar: Calendar? = none,  // none until there's a time zone
   listings: List<Listing>,
-  hidden_count: Int,  // on any weekday, since a hidden pantry's hours may be wrong
+  hidden_count: Int,  // on any day, since a hidden pantry's hours may be wrong
 }
 
-export query search(db: State, now: Now, neighborhood_id: Text?, day: Weekday?) -> Found by anyone {
-  claim succeeds and result.neighborhood_id == neighborhood_id and result.day == day
+export query search(
+  db: State,
+  now: Now,
+  neighborhood_id: Text?,
+  day: Weekday?,
+  date: Date? = none,
+) -> Found by anyone {
+  claim succeeds
+    and result.neighborhood_id == neighborhood_id
+    and result.day == day
+    and result.date == date
 
   // It returns every pantry that fits the search and may be shown, just once, and no other.
   claim succeeds and every shown in result.listings {
     db.pantries.row(shown.id) is some(saved)
       and is_near(saved, neighborhood_id)
-      and fits(saved, asked_about(day), db, now)
+      and fits(saved, asked_about(day, date), db, now)
       and is_true_listing(shown, saved, db, now)
   }
 
   claim succeeds and every (id, saved) in db.pantries.entries() {
     if is_showable(saved, db.periods, now)
         and is_near(saved, neighborhood_id)
-        and fits(saved, asked_about(day), db, now) {
+        and fits(saved, asked_about(day, date), db, now) {
       any shown in result.listings { shown.id == id }
     }
   }
@@ -56,16 +66,7 @@ export query search(db: State, now: Now, neighborhood_id: Text?, day: Weekday?) 
   claim succeeds and every shown in result.listings {
     if db.time_zone is some(name) and tzdata.load(name) is some(local) {
       db.pantries.row(shown.id) is some(saved)
-        and is_true_status(
-          shown.status,
-          Schedule {
-            hours: saved.hours.value,
-            special_dates: saved.special_dates,
-            when: asked_about(day),
-          },
-          local,
-          now,
-        )
+        and is_true_status(shown.status, schedule_of(saved, asked_about(day, date)), local, now)
         and is_true_caution(shown.status, shown.hours.deadline, local, now)
         and has_true_special_dates(shown, saved, local.to_local(now).date)
     } else {
@@ -89,13 +90,14 @@ export query search(db: State, now: Now, neighborhood_id: Text?, day: Weekday?) 
     }
   }
 
-  (when, local_zone) = (When(day), db.local_zone())
+  (when, local_zone) = (When(day, date: date), db.local_zone())
   var listings =
     access.listings(db, neighborhood_id, now).filter_map(it => it.as_found(when, local_zone, now))
   listings.sort_by(it => (wait_for(it), unicode.name_key(it.name)))
   Found {
     neighborhood_id,
     day,
+    date,
     calendar: calendar_of(db, now),
     listings,
     hidden_count: access.hidden_count(db, neighborhood_id, now),

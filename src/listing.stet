@@ -44,7 +44,12 @@ pub fn Listing.has_hours_on(self, day: Weekday) -> Bool { @hours.value.any(it =>
 // Returns the listing as a search shows it, or none if that doesn't find it.
 pub fn Listing.as_found(self, when: When, local_zone: Zone?, now: Moment) -> Listing? {
   local = local_zone else {
-    is_found = if when is :weekday(day) { @has_hours_on(day) } else { true }
+    is_found = match when {
+      :any_day => true
+      :weekday(day) => @has_hours_on(day)
+      :date(_) => false
+    }
+
     return if is_found { Listing { ..self, special_dates: [], status: none } } else { none }
   }
 

@@ -4,7 +4,7 @@ import time { Date }
 import ../share/details { Address, Detail, Phone, Value }
 import ../share/freshness { Standing, Trust, TrustPeriods }
 import ../share/hours { Hours }
-import ../share/special_dates { SpecialDate, max_days_ahead, max_special_dates }
+import ../share/special_dates { SpecialDate, is_too_far_off, max_days_ahead, max_special_dates }
 
 pub type PantryName = Text
   where not it.is_blank() and it.char_count() <= 100, "Enter a name of up to 100 characters."
@@ -163,7 +163,7 @@ pub fn Pantry.add_special_date(
 ) {
   @check_may_change(:hours, seen_revision)
   check_is_not_over(special, today)
-  if time.days_between(today, special.last_day()) > max_days_ahead {
+  if is_too_far_off(special.last_day(), today) {
     fail calls.invalid("A special date has to end within {max_days_ahead} days of today.")
   }
 

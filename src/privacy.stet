@@ -1,5 +1,6 @@
 // Proves that what a visitor is sent doesn't depend on anything that they may not know. It makes
 // each call twice, on data that differs only in its secrets. Nothing runs this code.
+import time { Date }
 import server/backend { Now }
 import ../share/details { Detail }
 import ../share/hours { Weekday }
@@ -12,7 +13,7 @@ import ./state { State }
 
 // Every export that says `by anyone` and takes the State. Add a case for each new one.
 pub type Request =
-  | search(neighborhood_id: Text?, day: Weekday?)
+  | search(neighborhood_id: Text?, day: Weekday?, date: Date?)
   | neighborhoods
   | me
   | report(pantry_id: Text, detail: Detail)
@@ -23,8 +24,10 @@ type Outcome<E> = replied(Reply) | refused(E)
 fn reply_to(db: State, now: Now, request: Request) -> Reply {
   match request {
     // Visitors may know how many are hidden, and the search claims that this is just that number.
-    :search(neighborhood_id, day) =>
-      :found(Found { ..directory.search(db, now, neighborhood_id, day), hidden_count: 0 })
+    :search(neighborhood_id, day, date) => :found(Found {
+      ..directory.search(db, now, neighborhood_id, day, date: date),
+      hidden_count: 0,
+    })
     :neighborhoods => :neighborhoods(neighborhoods.list(db))
     :me => :me(account.me(none, db))
     :report(pantry_id, detail) => {

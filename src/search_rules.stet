@@ -29,7 +29,8 @@ pub spec fn is_near(saved: Pantry, neighborhood_id: Text?) -> Bool {
   if neighborhood_id is some(chosen) { saved.profile.neighborhood_id == chosen }
 }
 
-pub spec fn asked_about(day: Weekday?) -> When {
+pub spec fn asked_about(day: Weekday?, date: time.Date?) -> When {
+  if date is some(chosen) { return :date(chosen) }
   match day {
     some(chosen) => :weekday(chosen)
     none => :any_day
@@ -48,7 +49,18 @@ pub spec fn fits(saved: Pantry, when: When, db: State, now: Moment) -> Bool {
             and is_still_on(session, local_zone.to_local(now))
             and not has_closing_on(saved.special_dates, session.date)
         })
+    :date(date) => db.time_zone is some(name)
+      and tzdata.load(name) is some(local_zone)
+      and 0 <= time.days_between(local_zone.to_local(now).date, date) <= 180
+      and any session: Session {
+        schedule_of(saved, when).has_session(session)
+          and is_still_on(session, local_zone.to_local(now))
+      }
   }
+}
+
+pub spec fn schedule_of(saved: Pantry, when: When) -> Schedule {
+  Schedule { hours: saved.hours.value, special_dates: saved.special_dates, when }
 }
 
 spec fn is_still_on(session: Session, local: LocalTime) -> Bool {

@@ -12,7 +12,7 @@ import ./town { OnePantry, only_grace, wait_until }
 
 with scenarios, test_tabs
 
-fn texts_at(address: Str, selector: Str) -> List<Text> {
+pub fn texts_at(address: Str, selector: Str) -> List<Text> {
   tab = open_tab(address, browser: "visitor")
   texts = tab.texts(css(selector))
   tab.close()
@@ -145,7 +145,9 @@ test "one-off hours don't keep a pantry shown past its hours' deadline" {
     wait_until("03-31", "08:30")
     expect doors_at("/") == ["Grace: Open now, until 5:00 PM"]
     wait_until("03-31", "09:30")
-    expect doors_at("/").is_empty()
+    expect doors_at(each("/", "/?date=2027-03-31")).is_empty()
+    expect texts_at("/?date=2027-03-31", ".hidden-count")
+      == ["1 pantry is hidden until a volunteer can confirm the hours and address."]
   })
 }
 

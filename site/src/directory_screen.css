@@ -10,7 +10,8 @@
 
 .filters { display: flex; flex-wrap: wrap; align-items: end; gap: 1rem }
 .filters label { flex: 1 1 14rem }
-.filters select, .days button { min-height: 2.75rem; background-color: var(--card) }
+.filters .date { flex-basis: 10rem }
+.filters select, .filters input, .days button { min-height: 2.75rem; background-color: var(--card) }
 
 .days { flex: 3 1 36rem; display: grid; grid-template-columns: repeat(8, 1fr); gap: 0.375rem }
 .days button { padding-inline: 0.5rem; white-space: nowrap }

@@ -68,7 +68,7 @@ fn door_text(status: Status) -> Text {
       day: Text = match days_ahead {
         0 => "today"
         1 => "tomorrow"
-        else => "{locale.date(session.date, :weekday)}, {locale.date(session.date, :month_and_day)}"
+        else => wording.day_and_date(session.date)
       }
 
       start = "{day} at {locale.time(session.opens)}"

@@ -18,6 +18,10 @@ pub fn times_of(opens: time.TimeOfDay, closes: time.TimeOfDay) -> Text {
   "{locale.time(opens)} – {locale.time(closes)}"
 }
 
+pub fn day_and_date(date: time.Date) -> Text {
+  "{locale.date(date, :weekday)}, {locale.date(date, :month_and_day)}"
+}
+
 pub fn special_date_text(special: SpecialDate, style: DateStyle = :month_and_day) -> Text {
   match special {
     :closing(closing) => {
