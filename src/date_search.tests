@@ -83,6 +83,11 @@ test "a date that's out of range lists nothing, and today is offered" {
     expect tab.texts(css("h2, .listing")) == [heading]
     tab.click("Search today")
     expect tab.address() == "/?date=2027-03-15" and tab.texts(css(".listing h3")) == ["Canal"]
+
+    tab.type("Or a date", "2027-{date}")
+    expect tab.texts(css("h2, .listing")) == [heading]
+    tab.type("Or a date", "")
+    expect tab.address() == "/" and tab.is_visible("3 pantries")
   })
 }
 

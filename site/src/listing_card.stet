@@ -31,10 +31,10 @@ pub view ListingCard(listing: Listing, chosen_day: Weekday?, today: Date?) {
     }
     <Line icon={icons.clock} detail={:hours}>
       <HoursList hours={listing.hours.value} chosen_day={chosen_day}/>
+      <Age detail={listing.hours} advice={@advice}/>
       if today is some(date) {
         <SpecialDatesList special_dates={listing.special_dates} today={date}/>
       }
-      <Age detail={listing.hours} advice={@advice}/>
     </Line>
     <Line icon={icons.map_pin} detail={:address}>
       <a
