@@ -1,7 +1,7 @@
 // When a pantry is really open, once its special dates are laid over its usual hours.
 import time { Date, TimeOfDay }
 import ./hours { Opening, Session, Weekday, weekday_of }
-import ./special_dates { SpecialDate, is_closed, is_too_far_off }
+import ./special_dates { SpecialDate, has_closing_on, is_closed, is_too_far_off }
 
 // The dates that a visitor has asked about.
 pub type When = any_day | weekday(Weekday) | date(Date)
@@ -153,10 +153,4 @@ pub spec fn Schedule.has_session(self, session: Session) -> Bool {
   is_asked_about
     and not has_closing_on(@special_dates, session.date)
     and if is_replaced { @special_dates.has(:one_off(session)) } else { is_usual }
-}
-
-pub spec fn has_closing_on(special_dates: [SpecialDate], date: Date) -> Bool {
-  any special in special_dates {
-    special is :closing(closing) and closing.first <= date <= closing.last
-  }
 }

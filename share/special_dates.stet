@@ -46,8 +46,48 @@ pub fn SpecialDate.repeats(self, other: SpecialDate) -> Bool {
   }
 }
 
+fn closing_on(special_dates: [SpecialDate], date: Date) -> Closing? {
+  for special in special_dates {
+    if special is :closing(closing) and closing.covers(date) { return closing }
+  }
+
+  none
+}
+
 pub fn is_closed(special_dates: [SpecialDate], date: Date) -> Bool {
+  claim result == has_closing_on(special_dates, date)
+
   special_dates.any(it => it is :closing(closing) and closing.covers(date))
+}
+
+// Returns the last day of the unbroken run of closings that covers today, if one does.
+pub fn closed_through(special_dates: [SpecialDate], today: Date) -> Date? {
+  claim is_closed_through(result, special_dates, today)
+
+  var through = try closing_on(special_dates, today)?.last
+  while through.plus_days(1) is some(next) and closing_on(special_dates, next) is some(closing) {
+    invariant today <= through and every date: Date {
+      if today <= date <= through { has_closing_on(special_dates, date) }
+    }
+
+    through = closing.last
+  }
+
+  through
+}
+
+// Whether closings cover today and all of the next six days.
+pub fn is_on_break(special_dates: [SpecialDate], today: Date) -> Bool {
+  claim result == every ahead in 0..=6 {
+    today.plus_days(ahead) is some(date) and has_closing_on(special_dates, date)
+  }
+
+  for ahead in 0..=6 {
+    date = today.plus_days(ahead) else return false
+    if not is_closed(special_dates, date) { return false }
+  }
+
+  true
 }
 
 pub fn SpecialDate.is_cancelled_by(self, special_dates: [SpecialDate]) -> Bool {
@@ -60,4 +100,21 @@ pub fn upcoming(special_dates: [SpecialDate], today: Date) -> List<SpecialDate> 
     opens = if it is :one_off(session) { session.opens.ms_since_midnight() } else { 0 }
     (it.first_day(), opens, it.last_day())
   })
+}
+
+// ## What the claims mean
+
+pub spec fn has_closing_on(special_dates: [SpecialDate], date: Date) -> Bool {
+  any special in special_dates {
+    special is :closing(closing) and closing.first <= date <= closing.last
+  }
+}
+
+pub spec fn is_closed_through(last: Date?, special_dates: [SpecialDate], today: Date) -> Bool {
+  through = last else return not has_closing_on(special_dates, today)
+  today <= through
+    and (if through.plus_days(1) is some(next) { not has_closing_on(special_dates, next) })
+    and every date: Date {
+      if today <= date <= through { has_closing_on(special_dates, date) }
+    }
 }

@@ -36,3 +36,20 @@ test "those that aren't over are put in order of when they start" {
 
   expect upcoming(ordered.reversed() + [closing("03-01", "03-07")], on("03-08")) == ordered
 }
+
+test "a run of closings goes on through those that touch or overlap, and stops at a gap" {
+  run = [
+    closing("03-01", "03-10"),
+    closing("03-03", "03-04"),
+    closing("03-09", "03-12"),
+    closing("03-13", "03-13"),
+    one_off("03-14", "09:00", "10:00"),
+    closing("03-15", "03-31"),
+  ]
+
+  special_dates = each(run[..], run.reversed()[..])
+  expect closed_through(special_dates, on(each("03-01", "03-04", "03-13"))) == on("03-13")
+  expect closed_through(special_dates, on(each("02-28", "03-14"))) is none
+  expect is_on_break(special_dates, on("03-07")) and is_on_break(special_dates, on("03-25"))
+  expect not is_on_break(special_dates, on(each("02-28", "03-08", "03-14", "03-26")))
+}

@@ -1,7 +1,9 @@
 // The list that volunteers work from.
+import time { Date }
 import server/backend { Now, User }
 import ../share/details { Detail }
 import ../share/freshness { Freshness }
+import ../share/special_dates { closed_through, is_closed_through }
 import ./access
 import ./call_order
 import ./call_sheet { SheetEntry }
@@ -22,6 +24,7 @@ pub data ListedCall {
   reason: Reason,
   is_last: Bool,
   shown_until: Moment?,
+  closed_through: Date?,
   questions: List<Question>,  // the details that aren't fresh
   reported: List<Detail>,
   latest: SheetEntry?,
@@ -53,8 +56,20 @@ export query get(user: User, db: State, now: Now) -> List<ListedCall> {
     }
   }
 
-  reports = access.reports(db, user)
-  ordered = call_order.in_order(access.all_pantries(db, user), reports.keys(), db.periods, now)
+  // Nor may a neighbor that's shut all week make a pantry look less urgent than it is.
+  claim succeeds and every call in result {
+    if db.pantries.row(call.id) is some(saved)
+        and saved.is_trustworthy(db.periods, now)
+        and every (id, other) in db.pantries.entries() {
+          id == call.id or not call_order.feeds_near(other, saved, db.periods, now, db.today(now))
+        } {
+      call.is_last
+    }
+  }
+
+  (reports, today) = (access.reports(db, user), db.today(now))
+  ordered =
+    call_order.in_order(access.all_pantries(db, user), reports.keys(), db.periods, now, today)
   prove db.pantries.entries().all_distinct(row => row.0)
   prove every call in ordered { db.pantries.row(call.id) == call.pantry }
   prove every id: Text { reports.keys().has(id) == (db.reports.row(id) is not none) }
@@ -79,6 +94,11 @@ export query get(user: User, db: State, now: Now) -> List<ListedCall> {
       reason: call.reason,
       is_last: call.is_last,
       shown_until: call.pantry.shown_until(db.periods, now),
+      closed_through: if today is some(date) {
+        closed_through(call.pantry.special_dates, date)
+      } else {
+        none
+      },
       questions: Detail.all
         .map(detail => Question {
           detail,
@@ -96,13 +116,18 @@ export query get(user: User, db: State, now: Now) -> List<ListedCall> {
 // ## What the claims mean
 
 spec fn is_true_call(call: ListedCall, saved: Pantry, db: State, now: Moment) -> Bool {
-  (all, reported) = (db.pantries.entries(), db.reports.row(call.id))
+  (all, reported, today) = (db.pantries.entries(), db.reports.row(call.id), db.today(now))
   call.name == saved.profile.name
     and call.phone == saved.phone.value
     and call.reported == (reported else [])
-    and call.is_last == call_order.is_last_trustworthy(saved, all, db.periods, now)
-    and call.reason == call_order.reason_by_rules(saved, all, reported is not none, db.periods, now)
+    and call.is_last == call_order.is_last_trustworthy(saved, all, db.periods, now, today)
+    and call.reason
+      == call_order.reason_by_rules(saved, all, reported is not none, db.periods, now, today)
     and call.shown_until == saved.shown_until(db.periods, now)
+    and match today {
+      some(date) => is_closed_through(call.closed_through, saved.special_dates, date)
+      none => call.closed_through is none
+    }
 }
 
 // A pantry whose hours or address has no deadline counts as the most overdue.

@@ -1,13 +1,14 @@
 import test_tabs { BrowserTab, css, open_tab }
 import server/scenarios { anonymous, becomes_true, wait }
 import ../share/freshness { TrustPeriods }
+import ../share/special_dates { closing }
 import ./account { joined, sign_in_by_form, signed_in }
-import ./call_sheet { confirm_details, look }
+import ./call_sheet { add_special, confirm_details, look }
 import ./main { play }
 import ./pantries { add_pantry }
 import ./policy { set_policy }
 import ./reports
-import ./town { sample_town }
+import ./town { OnePantry, only_grace, sample_town, wait_until }
 
 with scenarios, test_tabs
 
@@ -77,6 +78,40 @@ test "a neighborhood that could lose every pantry comes before the hidden ones, 
     confirm_details(ann, b, [:phone, :hours])
     tab.reload()
     expect outline(tab) == "{hidden}, E, Due for a check, A, Up to date, C, D, B"
+  })
+}
+
+test "a pantry's neighbors can't count on it while it's closed for all of the coming week" {
+  is_doubted = each(false, true)
+  play(() => {
+    OnePantry { admin, ann, grace } = only_grace()
+    wait_until("03-22", "10:00")
+    _ = add_pantry(admin, "Bethel", "Hilltop")
+    (canal, mill) = (add_pantry(admin, "Canal", "Riverside"), add_pantry(admin, "Mill", "Hilltop"))
+    for id in [canal[..], mill] { confirm_details(ann, id) }
+    tab = ann.open_tab("/calls")
+    usual = "Hidden from visitors, Bethel, Due for a check, Grace, Up to date, Mill, Canal"
+    expect outline(tab) == usual and tab.count(css(".closed")) == 0
+
+    add_special(ann, canal, closing("03-22", "03-27"))
+    tab.reload()
+    expect outline(tab) == usual and tab.texts(css(".closed")) == ["Closed through Mar 27"]
+
+    add_special(ann, canal, closing("03-28", "03-28"))
+    tab.reload()
+    rest = "Hidden from visitors, Bethel, Up to date, Mill, Canal"
+    expect outline(tab) == "Last trustworthy pantry in its neighborhood, Grace, {rest}"
+    expect tab.texts(css(".who a, .closed"))[3..] == ["Canal", "Closed through Mar 28"]
+
+    if is_doubted {
+      _ = ann.send(Server.call_sheet.doubt(look(ann, grace, :hours)))
+      tab.reload()
+      expect tab.texts(css(".group-neighborhood_has_none .who a")) == ["Grace"]
+    } else {
+      tab.close()
+      wait_until("03-23", "00:00")
+      expect outline(ann.open_tab("/calls")) == usual
+    }
   })
 }
 

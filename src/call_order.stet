@@ -1,4 +1,5 @@
 // Which calls to make first.
+import time { Date }
 import unicode
 import ../share/details { Detail }
 import ../share/freshness { TrustPeriods }
@@ -14,15 +15,18 @@ pub type Reason =
   | aging
   | up_to_date
 
-// `is_last` says that it's its neighborhood's only trustworthy pantry, whether or not it's due.
+// `is_last` says that it's its neighborhood's only trustworthy pantry, apart from any others that
+// are on a break, whether or not it's due.
 pub data Call { id: Text, pantry: Pantry, reason: Reason, is_last: Bool }
 
-// Orders every pantry that hasn't been taken off the directory.
+// Orders every pantry that hasn't been taken off the directory. `today` is none until there's a
+// time zone.
 pub fn in_order(
   pantries: [(Text, Pantry)],
   reported_ids: [Text],
   periods: TrustPeriods,
   now: Moment,
+  today: Date?,
 ) -> List<Call> {
   claim every (id, pantry) in pantries {
     pantry.is_retired or any call in result { call.id == id and call.pantry == pantry }
@@ -34,7 +38,8 @@ pub fn in_order(
 
   claim if pantries.all_distinct(row => row.0) { result.all_distinct(call => call.id) }
   claim every call in result {
-    call.reason == reason_by_rules(call.pantry, pantries, reported_ids.has(call.id), periods, now)
+    call.reason
+      == reason_by_rules(call.pantry, pantries, reported_ids.has(call.id), periods, now, today)
   }
 
   claim every later in 0..result.size {
@@ -49,7 +54,7 @@ pub fn in_order(
   }
 
   claim every call in result {
-    call.is_last == is_last_trustworthy(call.pantry, pantries, periods, now)
+    call.is_last == is_last_trustworthy(call.pantry, pantries, periods, now, today)
   }
 
   claim every later in 0..result.size {
@@ -60,30 +65,36 @@ pub fn in_order(
     }
   }
 
+  // A pantry that's on a break feeds nobody, so its neighbors can't count on it.
   served = pantries
-    .filter(((_, pantry)) => pantry.is_trustworthy(periods, now))
+    .filter(((_, pantry)) => pantry.is_trustworthy(periods, now) and not pantry.is_on_break(today))
     .map(((_, pantry)) => pantry.profile.neighborhood_id)
 
   // The neighborhoods that aren't about to lose every pantry.
   secure = pantries
-    .filter(((_, pantry)) => is_lasting(pantry, periods, now))
+    .filter(((_, pantry)) => is_lasting(pantry, periods, now) and not pantry.is_on_break(today))
     .map(((_, pantry)) => pantry.profile.neighborhood_id)
 
   // The code counts a pantry's neighbors in `served`, and the claims count them in `pantries`.
   prove every (_, pantry) in pantries {
     served.count(it => it == pantry.profile.neighborhood_id)
-      == trustworthy_near(pantry, pantries, periods, now)
+      == feeding_near(pantry, pantries, periods, now, today)
   }
 
   prove every (_, pantry) in pantries {
-    if pantry.is_trustworthy(periods, now) { trustworthy_near(pantry, pantries, periods, now) > 0 }
+    if pantry.is_trustworthy(periods, now) {
+      trustworthy_near(pantry, pantries, periods, now, today) > 0
+    }
   }
 
   pantries
     .filter(((_, pantry)) => not pantry.is_retired)
     .map(((id, pantry)) => {
+      // Its own break doesn't move it, so it's counted even if those lists have left it out.
+      is_left_out = pantry.is_trustworthy(periods, now) and pantry.is_on_break(today)
       nearby = served.count(it => it == pantry.profile.neighborhood_id)
-      is_secure = secure.has(pantry.profile.neighborhood_id)
+        + if is_left_out { 1 } else { 0 }
+      is_secure = secure.has(pantry.profile.neighborhood_id) or is_lasting(pantry, periods, now)
       call_to(id, pantry, nearby, is_secure, reported_ids.has(id), periods, now)
     })
     .sorted_by(call => {
@@ -98,7 +109,8 @@ fn is_lasting(pantry: Pantry, periods: TrustPeriods, now: Moment) -> Bool {
     and pantry.trust(:address, periods, now).freshness is :fresh
 }
 
-// `nearby` is how many trustworthy pantries its neighborhood has, counting itself.
+// `nearby` is how many trustworthy pantries its neighborhood has, counting itself but no other
+// that's on a break.
 fn call_to(
   id: Str,
   pantry: Pantry,
@@ -145,14 +157,15 @@ pub spec fn reason_by_rules(
   is_reported: Bool,
   periods: TrustPeriods,
   now: Moment,
+  today: Date?,
 ) -> Reason {
-  if pantry.is_trustworthy(periods, now) and could_lose_all(pantry, all, periods, now) {
+  if pantry.is_trustworthy(periods, now) and could_lose_all(pantry, all, periods, now, today) {
     return if is_reported { :reported } else { :neighborhood_at_risk }
   }
 
   if is_all_fresh(pantry, periods, now) and not is_reported { return :up_to_date }
-  if is_last_trustworthy(pantry, all, periods, now) { return :last_trustworthy }
-  if trustworthy_near(pantry, all, periods, now) == 0 { return :neighborhood_has_none }
+  if is_last_trustworthy(pantry, all, periods, now, today) { return :last_trustworthy }
+  if trustworthy_near(pantry, all, periods, now, today) == 0 { return :neighborhood_has_none }
   if not pantry.is_trustworthy(periods, now) { return :hidden }
   if is_reported { :reported } else { :aging }
 }
@@ -164,14 +177,18 @@ spec fn could_lose_all(
   all: [(Text, Pantry)],
   periods: TrustPeriods,
   now: Moment,
+  today: Date?,
 ) -> Bool {
-  trustworthy_near(pantry, all, periods, now) >= 2 and every (_, other) in all {
-    if other.is_trustworthy(periods, now)
-        and other.profile.neighborhood_id == pantry.profile.neighborhood_id {
-      other.hours.standing.trust(periods.hours, now).freshness is :aging
-        or other.address.standing.trust(periods.address, now).freshness is :aging
+  trustworthy_near(pantry, all, periods, now, today) >= 2
+    and is_aging(pantry, periods, now)
+    and every (_, other) in all {
+      if feeds_near(other, pantry, periods, now, today) { is_aging(other, periods, now) }
     }
-  }
+}
+
+spec fn is_aging(pantry: Pantry, periods: TrustPeriods, now: Moment) -> Bool {
+  pantry.hours.standing.trust(periods.hours, now).freshness is :aging
+    or pantry.address.standing.trust(periods.address, now).freshness is :aging
 }
 
 spec fn is_all_fresh(pantry: Pantry, periods: TrustPeriods, now: Moment) -> Bool {
@@ -185,18 +202,42 @@ pub spec fn is_last_trustworthy(
   all: [(Text, Pantry)],
   periods: TrustPeriods,
   now: Moment,
+  today: Date?,
 ) -> Bool {
-  pantry.is_trustworthy(periods, now) and trustworthy_near(pantry, all, periods, now) == 1
+  pantry.is_trustworthy(periods, now) and trustworthy_near(pantry, all, periods, now, today) == 1
 }
 
+// This counts the pantry itself if it's trustworthy, even on a break, and no neighbor that's on
+// one.
 spec fn trustworthy_near(
   pantry: Pantry,
   all: [(Text, Pantry)],
   periods: TrustPeriods,
   now: Moment,
+  today: Date?,
 ) -> Int {
-  all.count(((_, other)) => {
-    other.is_trustworthy(periods, now)
-      and other.profile.neighborhood_id == pantry.profile.neighborhood_id
-  })
+  is_resting = pantry.is_trustworthy(periods, now) and pantry.is_on_break(today)
+  feeding_near(pantry, all, periods, now, today) + if is_resting { 1 } else { 0 }
+}
+
+spec fn feeding_near(
+  pantry: Pantry,
+  all: [(Text, Pantry)],
+  periods: TrustPeriods,
+  now: Moment,
+  today: Date?,
+) -> Int {
+  all.count(((_, other)) => feeds_near(other, pantry, periods, now, today))
+}
+
+pub spec fn feeds_near(
+  other: Pantry,
+  pantry: Pantry,
+  periods: TrustPeriods,
+  now: Moment,
+  today: Date?,
+) -> Bool {
+  other.is_trustworthy(periods, now)
+    and not other.is_on_break(today)
+    and other.profile.neighborhood_id == pantry.profile.neighborhood_id
 }

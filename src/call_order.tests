@@ -1,3 +1,4 @@
+import ../share/special_dates { Closing }
 import ./pantry { PantryName, days_ago, noon, sample_pantry }
 
 // With the usual periods, hours are aging after 20 days and expire after 30.
@@ -8,7 +9,8 @@ fn aged(name: PantryName, neighborhood: Str, hours_age: Int) -> (Text, Pantry) {
 }
 
 fn order_of(pantries: [(Text, Pantry)], reported: [Text] = []) -> List<Text> {
-  in_order(pantries, reported, TrustPeriods {}, noon).map(call => "{call.id}: {call.reason.name}")
+  in_order(pantries, reported, TrustPeriods {}, noon, time.date(noon))
+    .map(call => "{call.id}: {call.reason.name}")
 }
 
 test "a neighborhood's last trustworthy pantry comes before any that's more overdue" {
@@ -67,6 +69,49 @@ test "a neighborhood is at risk if all that it shows has aging hours or an aging
     "Older: aging",
     "Quiet: aging",
   ]
+}
+
+fn on_break(row: (Text, Pantry)) -> (Text, Pantry) {
+  week = Closing { first: time.date(noon), last: time.date(noon + 24h * 6) }
+  (row.0, Pantry { ..row.1, special_dates: [:closing(week)] })
+}
+
+test "a neighbor that's on a break doesn't count as trustworthy" {
+  resting = on_break(aged("Resting", "east", 1))
+  expect order_of([resting, aged("A", "east", 21)])
+    == ["A: last_trustworthy", "Resting: up_to_date"]
+  expect order_of([resting, aged("A", "east", 31)])
+    == ["A: neighborhood_has_none", "Resting: up_to_date"]
+  expect order_of([resting, aged("A", "east", 22), aged("B", "east", 21)])
+    == ["A: neighborhood_at_risk", "B: neighborhood_at_risk", "Resting: up_to_date"]
+  expect order_of([on_break(aged("A", "east", 22)), on_break(aged("B", "east", 21))])
+    == ["A: last_trustworthy", "B: last_trustworthy"]
+}
+
+type Age = Int where 0 <= it <= 40
+
+// Each neighbor has an age, and may be on a break.
+test "a pantry's own break doesn't move it" (
+  age: Age,
+  is_reported: Bool,
+  neighbors: List<(Age, Bool)>,
+) {
+  others = neighbors.map(((other_age, is_resting)) => {
+    other = aged("Other", "east", other_age)
+    if is_resting { on_break(other) } else { other }
+  })
+
+  var own = aged("Own", "east", age)
+  own.1.phone.standing = days_ago(each(1, 89))
+  reported: List<Text> = if is_reported { ["Own"] } else { [] }
+  calls = [own, on_break(own)].map(row => {
+    call = in_order(others + [row], reported, TrustPeriods {}, noon, time.date(noon))
+        .first_where(it => it.id == "Own")
+      else never
+    (call.reason, call.is_last)
+  })
+
+  expect calls[0] == calls[1]
 }
 
 test "ties go by name" {

@@ -75,6 +75,11 @@ pub fn Pantry.shown_until(self, periods: TrustPeriods, now: Moment) -> Moment? {
   min(try @trust(:hours, periods, now).deadline, try @trust(:address, periods, now).deadline)
 }
 
+// `today` is none until there's a time zone, and so no pantry is on a break until then.
+pub fn Pantry.is_on_break(self, today: Date?) -> Bool {
+  today is some(date) and special_dates.is_on_break(@special_dates, date)
+}
+
 pub type Visibility = shown | hidden | retired
 
 pub fn Pantry.visibility(self, periods: TrustPeriods, now: Moment) -> Visibility {

@@ -5,8 +5,8 @@ import tzdata
 import zone { LocalTime, Zone }
 import ../share/freshness { Days, Standing, TrustPeriods }
 import ../share/hours { Session, Weekday }
-import ../share/schedule { Schedule, When, has_closing_on }
-import ../share/special_dates { SpecialDate }
+import ../share/schedule { Schedule, When }
+import ../share/special_dates { SpecialDate, has_closing_on }
 import ./listing { Listing, Published, Status }
 import ./pantry { Pantry, Tracked }
 import ./state { State }

@@ -23,7 +23,7 @@ table explanation_for(reason: Reason) -> Str {
   :last_trustworthy      => "If one of these lapses, we have nowhere nearby to send people."
   :neighborhood_has_none => "One call could put the neighborhood back in the directory."
   :reported              => "We may be sending people to these for nothing."
-  :neighborhood_at_risk  => "Every pantry that's shown there has aging hours or an aging address."
+  :neighborhood_at_risk  => "Every pantry that's shown there has aging hours or an aging address, or is closed for the coming week."
   :hidden                => "Each comes back once its hours and address are confirmed."
   :aging                 => "Visitors still see these, with a caution or no phone number."
   :up_to_date            => "These need no call yet."
@@ -82,6 +82,9 @@ view CallRow(call: ListedCall, place: Int) {
         <FreshnessBadge freshness={question.freshness} subject={question.detail.label}/>
       }
       for detail in call.reported { <span class="badge danger">"{detail.label} reported"</span> }
+      if call.closed_through is some(date) {
+        <span class="badge closed">"Closed through {locale.date(date, :month_and_day)}"</span>
+      }
       if call.is_last and call.reason is :up_to_date {
         <span class="badge">"Last in {call.neighborhood}"</span>
       }
