@@ -2,10 +2,12 @@
 // compares what they say after each one. The proofs are each about one call, and this is about how
 // the calls fit together.
 import calls { Edit, Seen }
+import time { Date }
 import server/scenarios { TestClient, anonymous, kill, start, wait }
 import ../share/details { Detail, Value }
 import ../share/freshness { TrustPeriods }
-import ../share/hours { Weekday, opening }
+import ../share/hours { Session, Weekday, at, opening }
+import ../share/special_dates { Closing, SpecialDate, on }
 import ./account { joined, signed_in }
 import ./call_list
 import ./call_sheet { SeenDetail, look }
@@ -21,11 +23,18 @@ type Name = abbey | bethel | canal
 type Place = east | west
 type Days = Int where 1 <= it <= 3
 
+// A special date, in days from today. One-off hours are from 16:00 to 18:00.
+type Ahead = Int where -2 <= it <= 7
+type Plan = closing(from: Ahead, more_days: Extra) | one_off(Ahead)
+type Extra = Int where 0 <= it <= 9
+
 // With `is_behind`, the volunteer goes by a sheet that they opened at the last `open_sheets`.
 type Step =
   | confirm(Name, Detail, is_behind: Bool)
   | correct(Name, Detail, is_behind: Bool)
   | doubt(Name, Detail, is_behind: Bool)
+  | add_special(Name, Plan, is_behind: Bool)
+  | remove_special(Name, is_behind: Bool)
   | open_sheets
   | report(Name, Detail)
   | take_off_or_put_back(Name)
@@ -54,6 +63,7 @@ data ModelPantry {
   place: Place,
   details: List<ModelDetail>,
   is_retired: Bool = false,
+  special_dates: List<SpecialDate> = [],  // in the order that they were added
   history: List<Event> = [],
 }
 
@@ -77,14 +87,67 @@ fn Model.is_shown(self, pantry: ModelPantry) -> Bool {
   not pantry.is_retired and @is_within(3, pantry, :hours) and @is_within(3, pantry, :address)
 }
 
-fn Model.search(self, place: Place?, day: Weekday?) -> (List<Card>, Int) {
+// The steps start on Monday, March 1 at 9:00.
+fn Model.date(self, days_ahead: Int = 0) -> Date {
+  on("03-01").plus_days((@hour + 9) / 24 + days_ahead) else never
+}
+
+fn Model.special_for(self, plan: Plan) -> SpecialDate {
+  match plan {
+    :closing(from, more_days) => :closing(Closing {
+      first: @date(days_ahead: from),
+      last: @date(days_ahead: from + more_days),
+    })
+    :one_off(ahead) =>
+      :one_off(Session { date: @date(days_ahead: ahead), opens: at("16:00"), closes: at("18:00") })
+  }
+}
+
+fn days_of(special: SpecialDate) -> List<Date> {
+  match special {
+    :closing(closing) => closing.first.through(closing.last)
+    :one_off(session) => [session.date]
+  }
+}
+
+fn Model.not_over(self, special_dates: [SpecialDate]) -> List<SpecialDate> {
+  special_dates.filter(it => days_of(it).any(date => date >= @date()))
+}
+
+fn ModelPantry.is_closed(self, date: Date) -> Bool {
+  @special_dates.any(it => it is :closing(_) and days_of(it).has(date))
+}
+
+fn ModelPantry.usual_day(self) -> Weekday {
+  if @details[0].is_second { :friday } else { :monday }
+}
+
+fn weekday(date: Date) -> Weekday { Weekday.all[time.days_between(on("03-01"), date) % 7] }
+
+// The date and the starting hour of each opening that hasn't ended, in the next four weeks.
+fn Model.openings(self, pantry: ModelPantry) -> List<(Date, Int)> {
+  var openings = List<(Date, Int)>()
+  for date in @date().through(@date(days_ahead: 28)) {
+    is_one_off = pantry.special_dates.any(it => it is :one_off(_) and days_of(it).has(date))
+    if pantry.is_closed(date) or not (is_one_off or weekday(date) == pantry.usual_day()) {
+      continue
+    }
+
+    (opens, closes) = if is_one_off { (16, 18) } else { (9, 12) }
+    if date > @date() or (@hour + 9) % 24 < closes { openings.push((date, opens)) }
+  }
+
+  openings
+}
+
+fn Model.search(self, place: Place?, day: Weekday?, date: Date? = none) -> (List<Card>, Int) {
   nearby = @pantries.filter(it => not it.is_retired and (place is none or place == it.place))
-  cards = nearby
-    .filter(it => @is_shown(it))
-    .filter(
-      it => day is none or day == if it.details[0].is_second { Weekday.friday } else { :monday }
-    )
-    .map(it => Card {
+  cards = nearby.filter(it => @is_shown(it)).filter_map(it => {
+    (next_date, opens) = try @openings(it).first_where(((on_date, _)) => {
+      (day is none or day == weekday(on_date)) and (date is none or date == on_date)
+    })
+
+    some(Card {
       name: it.name.name,
       lines: Detail.all
         .filter(detail => @is_within(3, it, detail))
@@ -94,7 +157,16 @@ fn Model.search(self, place: Place?, day: Weekday?) -> (List<Card>, Int) {
             not @is_within(2, it, detail),
           )
         ),
+      opens: if (next_date, opens) <= (@date(), (@hour + 9) % 24) {
+        none
+      } else {
+        (next_date, opens)
+      },
+      special_dates: @not_over(it.special_dates)
+        .filter(special => special is :closing(_) or not it.is_closed(days_of(special)[0]))
+        .sorted_by(special => (days_of(special)[0], days_of(special).size)),
     })
+  })
 
   (cards, nearby.count(it => not @is_shown(it)))
 }
@@ -105,15 +177,27 @@ fn Model.call_list(self) -> List<CallRow> {
     group: @urgency(it).0,
     questions: Detail.all.filter(detail => not @is_within(2, it, detail)),
     reported: Detail.all.filter(detail => it.details[Int(detail)].is_reported),
+    closed_through: if it.is_closed(@date()) {
+      @date(days_ahead: @days_closed(it) - 1)
+    } else {
+      none
+    },
   })
 }
 
+// How many days in a row it's closed, starting with today.
+fn Model.days_closed(self, pantry: ModelPantry) -> Int {
+  @date().through(@date(days_ahead: 28)).find_where(date => not pantry.is_closed(date)) else never
+}
+
 fn Model.urgency(self, pantry: ModelPantry) -> (Int, Bool, Time) {
-  neighbors =
-    @pantries.count(it => it.name != pantry.name and it.place == pantry.place and @is_shown(it))
+  shown_here = @pantries.filter(it => {
+    it.place == pantry.place and @is_shown(it) and (it.name == pantry.name or @days_closed(it) < 7)
+  })
+
+  neighbors = shown_here.count(it => it.name != pantry.name)
   (is_shown, is_reported) = (@is_shown(pantry), pantry.details.any(it => it.is_reported))
   needs_call = is_reported or Detail.all.any(detail => not @is_within(2, pantry, detail))
-  shown_here = @pantries.filter(it => it.place == pantry.place and @is_shown(it))
   are_all_aging =
     shown_here.all(it => not @is_within(2, it, :hours) or not @is_within(2, it, :address))
   groups = [
@@ -133,6 +217,16 @@ fn Model.urgency(self, pantry: ModelPantry) -> (Int, Bool, Time) {
 fn Model.deadline(self, pantry: ModelPantry, detail: Detail) -> Time {
   (hour, step) = pantry.details[Int(detail)].confirmed else return (0, 0)
   (hour + 24 * @days[Int(detail)], step)
+}
+
+// A step removes the pantry's newest special date, or else tries one that it doesn't have.
+fn Model.special_in(self, step: Step) -> SpecialDate {
+  match step {
+    :add_special(_, plan, _) => @special_for(plan)
+    :remove_special(name, _) =>
+      @pantries[Int(name)].special_dates.last() else @special_for(:one_off(0))
+    else => never
+  }
 }
 
 // Returns whether the step is accepted.
@@ -157,6 +251,25 @@ fn Model.apply(edit self, step: Step, number: Int) -> Bool {
         :doubt(_, _, _) => :doubted(detail)
         else => :corrected(value_for(detail, was.is_second), value_for(detail, is_second))
       })
+    }
+    :add_special(name, _, is_behind) | :remove_special(name, is_behind) => {
+      (special, is_added) = (@special_in(step), step is :add_special(_, _, _))
+      is_over = @not_over([special]).is_empty()
+      is_full = @not_over(@pantries[Int(name)].special_dates).size == 20
+      edit pantry = @pantries[Int(name)]
+      if pantry.is_retired or (is_behind and pantry.details[0].has_changed) { return false }
+      if is_over or (is_added and is_full) or is_added == pantry.special_dates.has(special) {
+        return false
+      }
+
+      if is_added {
+        pantry.special_dates.push(special)
+      } else {
+        pantry.special_dates.retain(it => it != special)
+      }
+
+      pantry.details[0].has_changed = true
+      pantry.history.push(if is_added { :added(special) } else { :removed(special) })
     }
     :open_sheets => for edit pantry in @pantries {
       for edit detail in pantry.details { detail.has_changed = false }
@@ -187,9 +300,21 @@ fn Model.apply(edit self, step: Step, number: Int) -> Bool {
 
 // ## The server
 
-// Each line is a value, and whether it has a caution.
-data Card { name: Text, lines: List<(Value, Bool)> }
-data CallRow { name: Text, group: Int, questions: List<Detail>, reported: List<Detail> }
+// Each line is a value, and whether it has a caution. `opens` is none while it's open.
+data Card {
+  name: Text,
+  lines: List<(Value, Bool)>,
+  opens: (Date, Int)?,
+  special_dates: List<SpecialDate>,
+}
+
+data CallRow {
+  name: Text,
+  group: Int,
+  questions: List<Detail>,
+  reported: List<Detail>,
+  closed_through: Date?,
+}
 
 data Site {
   admin: TestClient,
@@ -199,15 +324,21 @@ data Site {
   sheets: List<List<Seen<SeenDetail>>> = [],
 }
 
-fn Site.search(self, place: Place?, day: Weekday?) -> (List<Card>, Int) {
-  found = anonymous().send(Server.directory.search(place.map(it => copy @place_ids[Int(it)]), day))
+fn Site.search(self, place: Place?, day: Weekday?, date: Date? = none) -> (List<Card>, Int) {
+  found = anonymous()
+    .send(Server.directory.search(place.map(it => copy @place_ids[Int(it)]), day, date: date))
   cards = found.listings.map(it => {
     var lines: List<(Value, Bool)> = [
       (:hours(it.hours.value), it.hours.is_aging),
       (:address(it.address.value), it.address.is_aging),
     ]
     if it.phone is some(phone) { lines.push((:phone(phone.value), phone.is_aging)) }
-    Card { name: it.name, lines }
+    opens: (Date, Int)? = match (it.status else never).door {
+      :open(_) => none
+      :opens(session, _) => (session.date, Int(session.opens.hour))
+    }
+
+    Card { name: it.name, lines, opens, special_dates: it.special_dates }
   })
 
   (cards.sorted_by(it => it.name[..]), found.hidden_count)
@@ -219,6 +350,7 @@ fn Site.call_list(self) -> List<CallRow> {
     group: Int(it.reason),
     questions: it.questions.map(question => question.detail),
     reported: it.reported.sorted_by(detail => Int(detail)),
+    closed_through: it.closed_through,
   })
 }
 
@@ -237,6 +369,12 @@ fn Site.apply(edit self, step: Step, model: Model) {
     }
     :doubt(name, detail, is_behind) =>
       _ = @ann.send(Server.call_sheet.doubt(@seen(name, detail, is_behind)))
+    :add_special(name, _, is_behind) => _ = @ann.send(
+      Server.call_sheet.add_special_date(@seen(name, :hours, is_behind), model.special_in(step))
+    )
+    :remove_special(name, is_behind) => _ = @ann.send(
+      Server.call_sheet.remove_special_date(@seen(name, :hours, is_behind), model.special_in(step))
+    )
     :open_sheets => @sheets = @ids.map(id => Detail.all.map(detail => look(@ann, id, detail)))
     :report(name, detail) => anonymous().send(Server.reports.add(@ids[Int(name)], detail))
     :take_off_or_put_back(name) => @admin.send(
@@ -306,6 +444,9 @@ fn compare(steps: [Step]) {
       expect site.search(none, none) == model.search(none, none)
       expect site.search(:east, :monday) == model.search(:east, :monday)
       expect site.search(:west, :friday) == model.search(:west, :friday)
+      for date in [model.date(days_ahead: -1), model.date(), on("03-05"), on("03-08")] {
+        expect site.search(none, none, date: date) == model.search(none, none, date: date)
+      }
     }
 
     for pantry in model.pantries {
@@ -341,5 +482,28 @@ test "they agree on a pantry's whole life, which passes through every group of t
     :open_sheets,
     :confirm(:canal, :address, true),
     :take_off_or_put_back(:abbey),
+  ])
+}
+
+test "they agree on special dates that overlap, cancel each other and run out" with scenarios {
+  compare([
+    :set_periods(3, 3, 1),
+    :add_special(:abbey, :one_off(0), false),
+    :add_special(:abbey, :one_off(4), true),
+    :add_special(:abbey, :one_off(4), false),
+    :add_special(:bethel, :closing(-1, 5), false),
+    :add_special(:bethel, :closing(5, 2), false),
+    :wait_eight_hours(1),
+    :add_special(:abbey, :closing(0, 9), false),
+    :wait_eight_hours(1),
+    :remove_special(:abbey, false),
+    :take_off_or_put_back(:bethel),
+    :remove_special(:bethel, false),
+    :take_off_or_put_back(:bethel),
+    :correct(:bethel, :hours, false),
+    :wait_eight_hours(3),
+    :add_special(:abbey, :closing(-2, 1), false),
+    :add_special(:abbey, :one_off(5), false),
+    :wait_eight_hours(1),
   ])
 }
