@@ -100,6 +100,12 @@ pub fn Schedule.next_session(self, today: Date, now: TimeOfDay) -> Session? {
 
   (nearest, furthest) = @days_to_try(today)
   for days_ahead in nearest..=furthest {
+    invariant every other: Session {
+      if @has_session(other) and is_to_come(other, today, now) {
+        time.days_between(today, other.date) >= days_ahead
+      }
+    }
+
     date = try today.plus_days(days_ahead)
     to_come = @sessions_on(date).filter(it => days_ahead > 0 or now < it.opens)
     if to_come.min_by(it => it.opens) is some(first) { return first }

@@ -96,6 +96,11 @@ pub fn SpecialDate.is_cancelled_by(self, special_dates: [SpecialDate]) -> Bool {
 
 // Returns those that aren't over, earliest first.
 pub fn upcoming(special_dates: [SpecialDate], today: Date) -> List<SpecialDate> {
+  claim is_permutation(result, special_dates.filter(it => not it.is_over(today)))
+  claim every later in 0..result.size {
+    every earlier in 0..later { result[earlier].first_day() <= result[later].first_day() }
+  }
+
   special_dates.filter(it => not it.is_over(today)).sorted_by(it => {
     opens = if it is :one_off(session) { session.opens.ms_since_midnight() } else { 0 }
     (it.first_day(), opens, it.last_day())

@@ -87,6 +87,12 @@ pub fn in_order(
     }
   }
 
+  prove every (_, pantry) in pantries {
+    secure.has(pantry.profile.neighborhood_id) == any (_, other) in pantries {
+      feeds_near(other, pantry, periods, now, today) and not is_aging(other, periods, now)
+    }
+  }
+
   pantries
     .filter(((_, pantry)) => not pantry.is_retired)
     .map(((id, pantry)) => {

@@ -11,7 +11,7 @@ import ./account
 import ./callers { Line }
 import ./history
 import ./pantry { Finding, Pantry }
-import ./pantry_rules { last_day_of, revision_of, standing_of, value_of }
+import ./pantry_rules { last_day_of, may_add, revision_of, standing_of, value_of }
 import ./reports
 import ./state { State, logs_only }
 
@@ -169,12 +169,14 @@ export mutation add_special_date(
       and may_add(special, was.special_dates, today))
   claim if succeeds { changes_special_dates_only(old db, db, seen.value, result) }
   claim if succeeds {
-    logs_only(old db, db, result.pantry_id, tx.user_id, tx.now, :added(special))
+    does_to_special_dates(:added(special), old db, db, seen.value, tx.now)
   }
 
   var saved = access.pantry(db, user, seen.value.pantry_id)
   saved.add_special_date(special, hours_revision(seen.value), pantries_today(db, tx.now), tx.now)
-  save_special_dates(edit db, edit tx, seen.value, saved, :added(special))
+  db.pantries.put(seen.value.pantry_id, saved)
+  db.log(edit tx, seen.value.pantry_id, :added(special))
+  SeenDetail { ..seen.value, revision: saved.hours.revision }
 }
 
 export mutation remove_special_date(
@@ -193,12 +195,14 @@ export mutation remove_special_date(
       and today <= last_day_of(special))
   claim if succeeds { changes_special_dates_only(old db, db, seen.value, result) }
   claim if succeeds {
-    logs_only(old db, db, result.pantry_id, tx.user_id, tx.now, :removed(special))
+    does_to_special_dates(:removed(special), old db, db, seen.value, tx.now)
   }
 
   var saved = access.pantry(db, user, seen.value.pantry_id)
   saved.remove_special_date(special, hours_revision(seen.value), pantries_today(db, tx.now))
-  save_special_dates(edit db, edit tx, seen.value, saved, :removed(special))
+  db.pantries.put(seen.value.pantry_id, saved)
+  db.log(edit tx, seen.value.pantry_id, :removed(special))
+  SeenDetail { ..seen.value, revision: saved.hours.revision }
 }
 
 export mutation log_no_answer(user: User, edit db: State, edit tx: Tx, id: Text) {
@@ -259,18 +263,6 @@ fn pantries_today(db: State, now: Moment) -> Date {
   db.today(now) else fail calls.invalid("A coordinator has to choose a time zone first.")
 }
 
-fn save_special_dates(
-  edit db: State,
-  edit tx: Tx,
-  seen: SeenDetail,
-  changed: Pantry,
-  event: Event,
-) -> SeenDetail {
-  db.pantries.put(seen.pantry_id, changed)
-  db.log(edit tx, seen.pantry_id, event)
-  SeenDetail { ..seen, revision: changed.hours.revision }
-}
-
 // ## What the claims mean
 
 // Whether the pantry is in the directory, and the detail hasn't changed since it was seen.
@@ -313,22 +305,8 @@ spec fn checks_only(before: State, after: State, seen: SeenDetail, standing: Sta
     })
 }
 
-// One that ends before it starts can't be built, or read from a request.
-spec fn may_add(special: SpecialDate, saved: [SpecialDate], today: Date) -> Bool {
-  today <= last_day_of(special)
-    and time.days_between(today, last_day_of(special)) <= 180
-    and saved.count(it => today <= last_day_of(it)) < 20
-    and every other in saved {
-      match (other, special) {
-        (:closing(a), :closing(b)) => (a.first, a.last) != (b.first, b.last)
-        (:one_off(a), :one_off(b)) => (a.date, a.opens, a.closes) != (b.date, b.opens, b.closes)
-        else => true
-      }
-    }
-}
-
 // Whether the hours that were seen are now out of date and `left` is current, while every standing,
-// report and other pantry is as it was. `State.rules` holds the special dates to the new entry.
+// report and other pantry is as it was.
 spec fn changes_special_dates_only(
   before: State,
   after: State,
@@ -344,4 +322,16 @@ spec fn changes_special_dates_only(
     and now.hours.revision > seen.revision
     and left == SeenDetail { ..seen, revision: now.hours.revision }
     and identical(after, State { ..before, pantries: after.pantries, history: after.history })
+}
+
+spec fn does_to_special_dates(
+  event: Event,
+  before: State,
+  after: State,
+  seen: SeenDetail,
+  at: Moment,
+) -> Bool {
+  before.pantries.row(seen.pantry_id) is some(was)
+    and after.pantries.row(seen.pantry_id) is some(now)
+    and pantry_rules.tells_special_dates(event, was.special_dates, now.special_dates, at)
 }

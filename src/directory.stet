@@ -1,6 +1,5 @@
 // The visitors' search.
 import time { Date }
-import tzdata
 import unicode
 import server/backend { Now }
 import ../share/hours { Weekday }
@@ -8,8 +7,8 @@ import ../share/schedule { When }
 import ./access
 import ./listing { Listing }
 import ./search_rules {
-  asked_about, fits, has_true_special_dates, is_near, is_never_open_when_closed, is_showable,
-  is_true_caution, is_true_listing, is_true_status, schedule_of,
+  asked_about, fits, are_true_special_dates, is_near, is_never_open_when_closed, is_showable,
+  is_true_caution, is_true_listing, is_true_status, schedule_of, zone_of,
 }
 import ./state { State }
 
@@ -42,14 +41,14 @@ export query search(
   claim succeeds and every shown in result.listings {
     db.pantries.row(shown.id) is some(saved)
       and is_near(saved, neighborhood_id)
-      and fits(saved, asked_about(day, date), db, now)
+      and fits(schedule_of(saved, asked_about(day, date)), zone_of(db), now)
       and is_true_listing(shown, saved, db, now)
   }
 
   claim succeeds and every (id, saved) in db.pantries.entries() {
     if is_showable(saved, db.periods, now)
         and is_near(saved, neighborhood_id)
-        and fits(saved, asked_about(day, date), db, now) {
+        and fits(schedule_of(saved, asked_about(day, date)), zone_of(db), now) {
       any shown in result.listings { shown.id == id }
     }
   }
@@ -64,11 +63,15 @@ export query search(
 
   // Each status goes by the pantries' own clocks, and isn't guessed if their time zone isn't known.
   claim succeeds and every shown in result.listings {
-    if db.time_zone is some(name) and tzdata.load(name) is some(local) {
+    if zone_of(db) is some(local) {
       db.pantries.row(shown.id) is some(saved)
         and is_true_status(shown.status, schedule_of(saved, asked_about(day, date)), local, now)
         and is_true_caution(shown.status, shown.hours.deadline, local, now)
-        and has_true_special_dates(shown, saved, local.to_local(now).date)
+        and are_true_special_dates(
+          shown.special_dates,
+          saved.special_dates,
+          local.to_local(now).date,
+        )
     } else {
       shown.status is none and shown.special_dates.is_empty()
     }
@@ -76,7 +79,7 @@ export query search(
 
   // The harm is that a family is sent to a pantry on a day that it has said it's shut.
   claim succeeds and every shown in result.listings {
-    if db.pantries.row(shown.id) is some(saved) and db.local_zone() is some(local) {
+    if db.pantries.row(shown.id) is some(saved) and zone_of(db) is some(local) {
       is_never_open_when_closed(shown.status, saved.special_dates, local, now)
     }
   }

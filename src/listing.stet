@@ -7,7 +7,9 @@ import ../share/hours { Hours, Session, Weekday }
 import ../share/schedule { Schedule, When }
 import ../share/special_dates { SpecialDate, upcoming }
 import ./pantry { Pantry, Tracked }
-import ./search_rules { is_true_caution, is_true_status }
+import ./search_rules {
+  are_true_special_dates, fits, is_never_open_when_closed, is_true_caution, is_true_status,
+}
 
 // A detail that's fit to show. It has its later dates too, for a page that can't reach the server
 // by then.
@@ -43,6 +45,23 @@ pub fn Listing.has_hours_on(self, day: Weekday) -> Bool { @hours.value.any(it =>
 
 // Returns the listing as a search shows it, or none if that doesn't find it.
 pub fn Listing.as_found(self, when: When, local_zone: Zone?, now: Moment) -> Listing? {
+  spec asked = Schedule { hours: @hours.value, special_dates: @special_dates, when }
+  claim (result is not none) == fits(asked, local_zone, now)
+  claim if result is some(found) {
+    found == Listing { ..self, special_dates: found.special_dates, status: found.status }
+  }
+
+  claim if result is some(found) {
+    if local_zone is some(known) {
+      is_true_status(found.status, asked, known, now)
+        and is_true_caution(found.status, @hours.deadline, known, now)
+        and is_never_open_when_closed(found.status, @special_dates, known, now)
+        and are_true_special_dates(found.special_dates, @special_dates, known.to_local(now).date)
+    } else {
+      found.status is none and found.special_dates.is_empty()
+    }
+  }
+
   local = local_zone else {
     is_found = match when {
       :any_day => true

@@ -4,6 +4,7 @@ import time { Date }
 import ../share/details { Address, Detail, Phone, Value }
 import ../share/freshness { Standing, Trust, TrustPeriods }
 import ../share/hours { Hours }
+import ./pantry_rules { has_happened, may_add, tells_special_dates }
 import ../share/special_dates { SpecialDate, is_too_far_off, max_days_ahead, max_special_dates }
 
 pub type PantryName = Text
@@ -166,19 +167,25 @@ pub fn Pantry.add_special_date(
   today: Date,
   now: Moment,
 ) {
+  claim succeeds
+    == (not (old self).is_retired
+      and seen_revision == old @hours.revision
+      and may_add(special, old @special_dates, today))
+  claim if succeeds {
+    identical(self, Pantry {
+      ..old self,
+      hours: Tracked { ..old @hours, revision: @hours.revision },
+      special_dates: @special_dates,
+    }) and @hours.revision > old @hours.revision
+  }
+
+  claim if succeeds {
+    has_happened(:added(special), old self, self, now)
+      and tells_special_dates(:added(special), old @special_dates, @special_dates, now)
+  }
+
   @check_may_change(:hours, seen_revision)
-  check_is_not_over(special, today)
-  if is_too_far_off(special.last_day(), today) {
-    fail calls.invalid("A special date has to end within {max_days_ahead} days of today.")
-  }
-
-  if @special_dates.any(it => it.repeats(special)) {
-    fail calls.invalid("That special date is already on the list.")
-  }
-
-  if @special_dates.count(it => not it.is_over(today)) >= max_special_dates {
-    fail calls.invalid("A pantry can have {max_special_dates} special dates. Remove one first.")
-  }
+  check_may_add(special, @special_dates, today)
 
   // This keeps the list short. The pantries' time zone can be changed, so it only drops those that
   // are over in every zone.
@@ -197,6 +204,23 @@ pub fn Pantry.remove_special_date(
   if not @special_dates.has(special) { fail calls.invalid("That special date isn't on the list.") }
   @special_dates.retain(it => it != special)
   @hours.revision += 1
+}
+
+fn check_may_add(special: SpecialDate, saved: [SpecialDate], today: Date) {
+  claim succeeds == may_add(special, saved, today)
+
+  check_is_not_over(special, today)
+  if is_too_far_off(special.last_day(), today) {
+    fail calls.invalid("A special date has to end within {max_days_ahead} days of today.")
+  }
+
+  if saved.any(it => it.repeats(special)) {
+    fail calls.invalid("That special date is already on the list.")
+  }
+
+  if saved.count(it => not it.is_over(today)) >= max_special_dates {
+    fail calls.invalid("A pantry can have {max_special_dates} special dates. Remove one first.")
+  }
 }
 
 fn check_is_not_over(special: SpecialDate, today: Date) {

@@ -84,31 +84,34 @@ pub fn is_checked(was: Pantry?, now: Pantry?, detail: Detail, time: Moment) -> B
 }
 
 // Whether `event` is the whole truth about what a change that's made at `time` does to a pantry's
-// details and special dates. So a note can't pass for the entry that a confirmation needs.
+// details. So a note can't pass for the entry that a confirmation needs.
 pub fn has_happened(event: Event, was: Pantry?, now: Pantry?, time: Moment) -> Bool {
   (some(before), some(after)) = (was, now) else return false
-  tells_special_dates(event, before.special_dates, after.special_dates, time)
-    and Detail.all.all(detail => {
-      (old_value, new_value) = (value_of(before, detail), value_of(after, detail))
-      standing = standing_of(after, detail)
-      match event {
-        :confirmed(subject) if subject == detail =>
-          new_value == old_value and standing == :confirmed(time)
-        :doubted(subject) if subject == detail => new_value == old_value and standing is :doubtful
-        :corrected(from, to) if to.detail() == detail =>
-          from == old_value and to == new_value and from != to and standing == :confirmed(time)
-        else => new_value == old_value and standing == standing_of(before, detail)
-      }
-    })
+  Detail.all.all(detail => {
+    (old_value, new_value) = (value_of(before, detail), value_of(after, detail))
+    standing = standing_of(after, detail)
+    match event {
+      :confirmed(subject) if subject == detail =>
+        new_value == old_value and standing == :confirmed(time)
+      :doubted(subject) if subject == detail => new_value == old_value and standing is :doubtful
+      :corrected(from, to) if to.detail() == detail =>
+        from == old_value and to == new_value and from != to and standing == :confirmed(time)
+      else => new_value == old_value and standing == standing_of(before, detail)
+    }
+  })
 }
 
-// Adding one may also drop those that are over in every time zone, which isn't a change.
-fn tells_special_dates(event: Event, was: [SpecialDate], now: [SpecialDate], at: Moment) -> Bool {
+// Whether `event` is the whole truth about what it does to the special dates. Adding one may also
+// drop those that are over in every time zone, which isn't a change.
+pub fn tells_special_dates(
+  event: Event,
+  was: [SpecialDate],
+  now: [SpecialDate],
+  at: Moment,
+) -> Bool {
   match event {
     :added(special) => not was.has(special)
-      and now.has(special)
-      and now.all(it => it == special or was.has(it))
-      and was.all(it => now.has(it) or last_day_of(it) < calendar.date(at - 24h))
+      and now == was.filter(it => last_day_of(it) >= calendar.date(at - 24h)) + [special]
     :removed(special) => was.has(special) and now == was.filter(it => it != special)
     else => now == was
   }
@@ -143,4 +146,20 @@ pub fn revision_of(pantry: Pantry, detail: Detail) -> Int {
     :address => pantry.address.revision
     :phone => pantry.phone.revision
   }
+}
+
+// One that ends before it starts can't be built, or read from a request.
+pub spec fn may_add(special: SpecialDate, saved: [SpecialDate], today: calendar.Date) -> Bool {
+  opaque
+
+  today <= last_day_of(special)
+    and calendar.days_between(today, last_day_of(special)) <= 180
+    and saved.count(it => today <= last_day_of(it)) < 20
+    and every other in saved {
+      match (other, special) {
+        (:closing(a), :closing(b)) => (a.first, a.last) != (b.first, b.last)
+        (:one_off(a), :one_off(b)) => (a.date, a.opens, a.closes) != (b.date, b.opens, b.closes)
+        else => true
+      }
+    }
 }

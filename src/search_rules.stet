@@ -37,26 +37,34 @@ pub spec fn asked_about(day: Weekday?, date: time.Date?) -> When {
   }
 }
 
-pub spec fn fits(saved: Pantry, when: When, db: State, now: Moment) -> Bool {
-  match when {
+// Without a time zone, there are no special dates and no search by date.
+pub spec fn fits(schedule: Schedule, local_zone: Zone?, now: Moment) -> Bool {
+  local = local_zone.map(it => it.to_local(now))
+  match schedule.when {
     :any_day => true
-    :weekday(day) => (any opening in saved.hours.value { opening.day == day })
-      or (db.time_zone is some(name)
-        and tzdata.load(name) is some(local_zone)
-        and any special in saved.special_dates {
-          special is :one_off(session)
-            and session.date.weekday() == Int(day) + 1
-            and is_still_on(session, local_zone.to_local(now))
-            and not has_closing_on(saved.special_dates, session.date)
-        })
-    :date(date) => db.time_zone is some(name)
-      and tzdata.load(name) is some(local_zone)
-      and 0 <= time.days_between(local_zone.to_local(now).date, date) <= 180
+    :weekday(day) => (any opening in schedule.hours { opening.day == day })
+      or (local is some(clocks) and any special in schedule.special_dates {
+        special is :one_off(session)
+          and session.date.weekday() == Int(day) + 1
+          and is_still_on(session, clocks)
+          and not has_closing_on(schedule.special_dates, session.date)
+      })
+    :date(date) => local is some(clocks)
+      and time.days_between(clocks.date, date) <= 180
       and any session: Session {
-        schedule_of(saved, when).has_session(session)
-          and is_still_on(session, local_zone.to_local(now))
+        schedule.has_session(session) and is_still_on(session, clocks)
       }
   }
+}
+
+pub spec fn zone_of(db: State) -> Zone? {
+  if db.time_zone is some(name) { tzdata.load(name) } else { none }
+}
+
+pub spec fn today_of(db: State, now: Moment) -> time.Date? {
+  opaque
+
+  (try zone_of(db)).to_local(now).date
 }
 
 pub spec fn schedule_of(saved: Pantry, when: When) -> Schedule {
@@ -169,14 +177,16 @@ spec fn is_open_at(schedule: Schedule, local: LocalTime) -> Bool {
 // ## Special dates
 
 // Whether it has just the saved ones that aren't over or cancelled, earliest first.
-pub spec fn has_true_special_dates(shown: Listing, saved: Pantry, today: time.Date) -> Bool {
-  listed = shown.special_dates
+pub spec fn are_true_special_dates(
+  listed: [SpecialDate],
+  saved: [SpecialDate],
+  today: time.Date,
+) -> Bool {
   (every special: SpecialDate {
     listed.has(special)
-      == (saved.special_dates.has(special) and match special {
+      == (saved.has(special) and match special {
         :closing(closing) => today <= closing.last
-        :one_off(session) =>
-          today <= session.date and not has_closing_on(saved.special_dates, session.date)
+        :one_off(session) => today <= session.date and not has_closing_on(saved, session.date)
       })
   })
     and every later in 0..listed.size {

@@ -14,6 +14,7 @@ import ./history { Entry, Event, team }
 import ./pantry { Pantry }
 import ./pantry_rules
 import ./roles { Role }
+import ./search_rules { today_of }
 
 // A form shows the message that follows each `where`.
 pub type UserName = Text
@@ -64,7 +65,12 @@ pub State is store.Tables
 
 // These are none until a coordinator has chosen the pantries' time zone.
 pub fn State.local_zone(self) -> Zone? { tzdata.load(try @time_zone) }
-pub fn State.today(self, now: Moment) -> Date? { (try @local_zone()).to_local(now).date }
+
+pub fn State.today(self, now: Moment) -> Date? {
+  claim result == today_of(self, now)
+
+  (try @local_zone()).to_local(now).date
+}
 
 pub fn State.log(edit self, edit tx: saved_state.Tx, pantry_id: Str, take event: Event) {
   claim logs_only(old self, self, pantry_id, tx.user_id, tx.now, old event)
@@ -263,6 +269,20 @@ pub State is saved_state.Stored {
       }),
     )
     proved require kept_truthful
+
+    kept_exact = tx.keeps_rule(
+      "a history entry says which special date was added or removed",
+      history.all_changes(before.history, ((id, _), _, stored) => {
+        stored is some(row)
+          and row.read(reader) is some(entry)
+          and before.pantries.get(id) is some(was)
+          and pantries.get(id) is some(now)
+          and pantry_rules.tells_special_dates(
+            entry.event, was.special_dates, now.special_dates, tx.now,
+          )
+      }),
+    )
+    proved require kept_exact
 
     kept_callers = tx.keeps_rule(
       "nobody starts a call in someone else's name",

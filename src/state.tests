@@ -302,7 +302,7 @@ test "a history entry says which special date was added or removed, and no other
   expect if true_stories.has((event, left)) {
     broken is none
   } else {
-    broken == "a history entry says what happened to its pantry"
+    broken == "a history entry says which special date was added or removed"
   }
 }
 
