@@ -1,6 +1,6 @@
 // A visitor's search for one particular date.
 import test_tabs { css, open_tab }
-import server/scenarios { anonymous, wait }
+import server/scenarios { anonymous, move_clock, wait }
 import ../share/hours { opening }
 import ../share/special_dates { closing, on, one_off }
 import ./account { signed_in }
@@ -124,7 +124,9 @@ test "a phone that has lost its signal drops what has ended, and has no answer f
     tab.set_network(:offline)
     wait(70s)
     expect tab.texts(css(".listing h3")) == ["Canal"]
-    wait(12h)
+    tab.hide()
+    move_clock(12h)
+    tab.show()
     expect tab.texts(css("h2, .listing")) == ["Mar 15, 2027 has passed"]
     tab.click("Search today")
     wait(10s)

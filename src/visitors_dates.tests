@@ -86,8 +86,8 @@ test "a phone that has lost its signal still goes by the pantries' own date and 
     add_special(ann, grace, one_off("03-06", "10:00", "11:00"))
     add_special(ann, grace, closing("03-07", "03-07"))
     wait_until("03-06", "16:59")
-    (any_day, saturday) = (open_tab("/"), open_tab("/?day=saturday"))
-    for tab in [copy any_day, copy saturday] { tab.set_network(:offline) }
+    saturday = open_tab("/?day=saturday")
+    saturday.set_network(:offline)
     expect saturday.is_visible("1 pantry with Saturday hours")
     wait(70s)
     expect saturday.is_visible("No pantries with Saturday hours")
@@ -95,6 +95,8 @@ test "a phone that has lost its signal still goes by the pantries' own date and 
     saturday.close()
 
     wait_until("03-07", "05:59")
+    any_day = open_tab("/", browser: "other phone")
+    any_day.set_network(:offline)
     expect any_day.count(css(".special-dates li")) == 2 and any_day.count(css(".closed-today")) == 0
     wait(70s)
     expect any_day.texts(css(".special-dates li, .closed-today")) == ["Closed Mar 7"]
