@@ -78,9 +78,7 @@ pub fn closed_through(special_dates: [SpecialDate], today: Date) -> Date? {
 
 // Whether closings cover today and all of the next six days.
 pub fn is_on_break(special_dates: [SpecialDate], today: Date) -> Bool {
-  claim result == every ahead in 0..=6 {
-    today.plus_days(ahead) is some(date) and has_closing_on(special_dates, date)
-  }
+  claim result == has_closings_all_week(special_dates, today)
 
   for ahead in 0..=6 {
     date = today.plus_days(ahead) else return false
@@ -112,6 +110,12 @@ pub fn upcoming(special_dates: [SpecialDate], today: Date) -> List<SpecialDate> 
 pub spec fn has_closing_on(special_dates: [SpecialDate], date: Date) -> Bool {
   any special in special_dates {
     special is :closing(closing) and closing.first <= date <= closing.last
+  }
+}
+
+pub spec fn has_closings_all_week(special_dates: [SpecialDate], today: Date) -> Bool {
+  every ahead in 0..=6 {
+    today.plus_days(ahead) is some(date) and has_closing_on(special_dates, date)
   }
 }
 

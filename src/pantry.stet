@@ -5,7 +5,9 @@ import ../share/details { Address, Detail, Phone, Value }
 import ../share/freshness { Standing, Trust, TrustPeriods }
 import ../share/hours { Hours }
 import ./pantry_rules { has_happened, may_add, tells_special_dates }
-import ../share/special_dates { SpecialDate, is_too_far_off, max_days_ahead, max_special_dates }
+import ../share/special_dates {
+  SpecialDate, has_closings_all_week, is_too_far_off, max_days_ahead, max_special_dates,
+}
 
 pub type PantryName = Text
   where not it.is_blank() and it.char_count() <= 100, "Enter a name of up to 100 characters."
@@ -78,6 +80,9 @@ pub fn Pantry.shown_until(self, periods: TrustPeriods, now: Moment) -> Moment? {
 
 // `today` is none until there's a time zone, and so no pantry is on a break until then.
 pub fn Pantry.is_on_break(self, today: Date?) -> Bool {
+  // The call list's claims use this too, so only this one would notice a mistake in it.
+  claim result == (today is some(date) and has_closings_all_week(@special_dates, date))
+
   today is some(date) and special_dates.is_on_break(@special_dates, date)
 }
 
