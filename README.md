@@ -1,6 +1,6 @@
 # Open Pantry
 
-A directory of food pantries that knows when each pantry's hours, address and phone number were last confirmed. Visitors search it by neighborhood and weekday, with no account. They see a caution on any detail that's aging, and don't see a pantry whose hours or address can't be trusted. Volunteers keep it fresh from a call list, and coordinators list the pantries and say how long a confirmation lasts. NOTES.md has the rules and the known limits.
+A directory of food pantries that knows when each pantry's hours, address and phone number were last confirmed. Visitors search it by neighborhood and by weekday or date, with no account. They see a caution on any detail that's aging, and don't see a pantry whose hours or address can't be trusted. Volunteers keep it fresh from a call list, and note its closings and one-off hours. Coordinators list the pantries and say how long a confirmation lasts. NOTES.md has the rules and the known limits.
 
 ## Starting it
 It's written in Stet. Its tests and `stet run --watch` need Node 22.15 or later.
@@ -13,7 +13,7 @@ Open http://127.0.0.1:8081 and sign in. Choose a time zone under Settings, add a
     stet test --scripts     # runs the tests, and opens the built page in Chromium
     stet accept             # records the saved types, after they change
 
-Start reading at src/pantry.stet, which is a pantry and what a call can do to it. src/state.stet has the rules for every change, src/access.stet says who may see what, and src/call_order.stet orders the calls. The page is in site/src/, and share/ has what both sides use.
+Start reading at src/pantry.stet, which is a pantry and what a call can do to it. src/state.stet has the rules for every change, src/access.stet says who may see what, src/call_order.stet orders the calls, and share/schedule.stet lays the special dates over the usual hours. The page is in site/src/, and share/ has what both sides use.
 
 ## What's proved
 The proofs are about the server, and about calls that return and don't panic. They take the store's word for what its tables do, sign-in's for who is calling, and the time zone library's for the local time.
@@ -22,30 +22,35 @@ The proofs are about the server, and about calls that return and don't panic. Th
 These are in src/state.stet, and cover mutations that are added later. They say nothing of rows that another release saved.
 - A change touches at most one of a pantry's three details, so confirming one never refreshes another.
 - A new confirmation is dated by the server's clock, and a new value can't keep the old one's date.
-- A detail that's corrected or becomes doubtful gets a higher revision.
-- A pantry is never deleted, starts with all three details unconfirmed, and is in a neighborhood that exists.
+- A detail that's corrected or becomes doubtful gets a higher revision, and so do the hours when the special dates change.
+- A change to the special dates makes no detail fresher and answers no report. Those of a pantry that's taken off don't change, and nor do they when it's taken off or put back.
+- A pantry is never deleted, starts with all three details unconfirmed and no special dates, and is in a neighborhood that exists.
 - A pantry that's put back has no confirmed hours, so it's hidden until someone confirms or corrects them.
-- A change to a detail adds to that pantry's history, and no entry is ever altered or removed. A new entry has the caller's id, the name that they had then and the server's time, and says just what happened to the details, including a correction's old and new values.
+- A change to a detail adds to that pantry's history, and no entry is ever altered or removed. A new entry has the caller's id, the name that they had then and the server's time, and says just what happened to the details, including a correction's old and new values, and which special date was added or removed. No other comes or goes, except that adding one drops those that ended before yesterday in UTC.
 - A report only goes when someone who's signed in confirms, corrects or doubts that detail. A new one is about a pantry that visitors can see, and isn't a repeat.
 - Only a coordinator or an admin can change the settings or the neighborhoods, or list, describe or take off a pantry. A visitor can't change a pantry at all. Nobody starts a call in someone else's name.
 
 ### The visitors' search
-- It returns every trustworthy pantry that's in the chosen neighborhood and has hours on the chosen weekday, each once. It returns no other, so never one that's been taken off, or whose hours or address are past their deadline, doubtful or unconfirmed. Its count of hidden pantries is exact, and it names the search that it answers.
-- Each listing has the saved name, neighborhood, note and details. A detail is marked as aging just when it's in the last third of its period, and the phone number is left off just when it can't be trusted.
-- Once there's a time zone, it says "Open now" just when the saved hours say so, counting only the chosen weekday's. The pantry is open until the closing time that it names, and shut at that time. It also stays open for as long as the page is allowed to go on saying it, even if the clocks change. That last part is proved for the years 1970 to 9891.
+- It returns every trustworthy pantry that's in the chosen neighborhood and fits the chosen weekday or date as NOTES.md says, each once. A date that's out of range, or has no time zone to go by, finds none. It returns no other, so never one that's been taken off, or whose hours or address are past their deadline, doubtful or unconfirmed. Its count of hidden pantries is exact, and it names the search that it answers.
+- Each listing has the saved name, neighborhood, note and details. A detail is marked as aging just when it's in the last third of its period, and the phone number is left off just when it can't be trusted. It has just the special dates that aren't over or cancelled, in order of their first days.
+- A pantry is never said to be open, or to be opening, on a date that one of its closings covers. For "Open now", that's for as long as the page may go on saying it, in the years 1970 to 9891.
+- Once there's a time zone, it says "Open now" just when the saved hours and special dates say so, counting only the chosen weekday's or date's. The pantry is open until the closing time that it names, and shut at that time. It also stays open for as long as the page is allowed to go on saying it, even if the clocks change. That last part is proved for the years 1970 to 9891.
 - The time for which a page may go on saying "Open now" can run past the hours' deadline. The page drops the whole listing then, and that's only tested.
 - An opening only goes without a caution if the pantry's clocks reach it before the hours' deadline, and only has one if it's still to come just before that deadline. Only tests say that there's no needless caution in the hour that's repeated when the clocks go back.
-- An opening that it announces is a real one that's still to come, and open pantries come before those. That a closed pantry always announces its soonest opening, how long that's good for, and the rest of the order are only tested.
+- An opening that it announces is a real one that's still to come, on the chosen weekday or date, and open pantries come before those. That a closed pantry always announces its soonest opening, how long that's good for, and the rest of the order are only tested.
 
 ### The call list
 - It has every pantry that hasn't been taken off, each once, and no other, with its saved name, number and reports.
 - Each is in the group that NOTES.md gives it. The groups are in order, and the earliest deadline is first in each, except that neighborhoods' last pantries head the up-to-date group. So a last trustworthy pantry that needs a call comes before all that aren't one.
+- A trustworthy pantry counts as its neighborhood's last if each of its neighbors is untrustworthy or on a break. That a pantry's own break doesn't move it is also tested on generated neighborhoods.
+- A row has a "Closed through" date just when a closing covers today, and it's the last day of that unbroken run.
 - Ties, the details that it says to ask about, who is on the line and the latest entry are only tested.
 
 ### A volunteer's call
-- The call sheet sends each detail's saved value with that value's revision.
+- The call sheet sends each detail's saved value with that value's revision, and just the special dates that aren't over.
 - Confirming, correcting or doubting a detail is accepted exactly when the revision is current and the pantry hasn't been taken off. A correction also has to be for the detail that was seen.
 - It changes the detail that was named, in that pantry alone, answers that detail's report, and adds one entry to the history. Nothing else changes. A correction saves what was sent, though openings may be reordered. A confirmation leaves the revision alone, so a second one is accepted too.
+- Adding a special date is accepted exactly when the hours' revision is current, the pantry hasn't been taken off, there's a time zone, and the date isn't over, over 180 days off, a repeat or the 21st. Removing one needs the first three, and that it's saved and isn't over. Either changes that pantry's list as asked, its hours' revision and the history, and nothing else. That one which ends before it starts, or has too long a reason, is refused as it's read is only tested.
 - A note or "No answer" is saved as it was sent.
 - That the page sends the revision that first appeared on the screen is only tested, in src/stale_sheet.tests, as is that the history is read back as it was saved, with the saved names.
 
@@ -60,7 +65,7 @@ These are in src/state.stet, and cover mutations that are added later. They say 
 - Nothing is added to the history unless someone is signed in, and has a name. The proofs that a visitor can't change a pantry or clear a report, and that each entry has a name, rest on that check.
 
 ## What's only tested
-- Everything on the page. The tests read back its lists, counts, dates and cautions, and check that a phone with no signal still drops a pantry at its deadline. It does that within about five seconds, or at once when it's unlocked, however slow or fast its clock is. They also check that old results aren't shown for a new search, and that ending a call loses no typing.
+- Everything on the page. The tests read back its lists, counts, dates and cautions, and check that a phone with no signal still drops a pantry at its deadline. It does that within about five seconds, or at once when it's unlocked, however slow or fast its clock is. It also drops a special date that's over, a pantry whose openings for the search have ended, and a search for a date that has passed. The tests also check that old results aren't shown for a new search, and that ending a call loses no typing.
 - That no other route confirms a detail which has changed since it was seen. src/confirming_routes.tests finds the server's routes by itself, and fails for a new one that does, or that it can't call. It leaves out a list of existing ones that confirm nothing, such as those for accounts and settings.
 - Which roles may call each query and mutation. The access test notes that it can't try each case of `call_sheet/correct`, since two of its inputs have to agree, so the test below it does.
 - That no route at all tells a visitor about a volunteer or a hidden pantry. The compiler also checks that only `State.rules` and one function can read the history, and that function needs someone who's signed in.
@@ -73,6 +78,8 @@ The page goes by the server's time, which it hears every two seconds while it's 
 - A clock that's set forward looks like time passing, so listings are dropped early by that much.
 - A clock that's set back changes nothing while the page is running. But a phone's timer may stop while it sleeps, so if the clock is set back before the page next runs, up to that much of the sleep isn't counted. "Open now" can then outlast a deadline by as much.
 - The page is behind by as long as the answer took to reach it. For the first answer, that includes the time that the page took to load.
+
+A page with no signal works out the pantries' date and time from the name of their zone. In a browser that doesn't know that name, it keeps the last answer's special dates and results, though "Open now" and the deadlines still end on time.
 
 ## Stet's parts
 The tables are extra/data_table, and the page uses the dialogs, toasts, menus and combobox. It leaves these:
