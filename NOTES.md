@@ -1,7 +1,7 @@
 # Notes
 
 ## Open questions
-None.
+- **Should a neighborhood's last trustworthy pantry drop to "Try again later" after "No answer"?** The ticket for that group lets every waiting pantry drop. But SPEC.md and a rule below put a last trustworthy pantry first, and the ticket doesn't name that rule, so it stands. Such a pantry stays in the top group, behind those there that aren't waiting, and its row says when to try again. If it should drop, that rule needs an exception.
 
 ## Rules that must always hold
 
@@ -28,8 +28,10 @@ None.
 
 ### Calls
 - A confirmation is refused if someone else has changed that detail since it appeared on the volunteer's screen, even if they've changed it back. So is a correction, and so is adding or removing a special date, which is a change to the hours.
-- On the call list, a neighborhood's last trustworthy pantry that needs a call comes before every pantry that isn't one. Its neighbors that are on a break don't count.
-- Every pantry that needs a call is on the call list, just once. One that's been taken off isn't.
+- On the call list, a neighborhood's last trustworthy pantry that needs a call comes before every pantry that isn't one, even while it's waiting. Its neighbors that are on a break don't count.
+- Every pantry that needs a call is on the call list, just once, even while it's waiting. One that's been taken off isn't.
+- No wait lasts more than two hours from the latest "No answer".
+- "No answer" makes no detail fresher, and changes nothing that visitors see.
 - Every change to a detail goes in the pantry's history, which says who did what and when, and is never rewritten.
 - No change of name alters whom a new entry in the history names. Wherever it's shown, it has the name that its author had then.
 - A visitor's report hides nothing. It lasts until a volunteer confirms, corrects or doubts that detail.
@@ -47,7 +49,7 @@ None.
 - A neighborhood's last trustworthy pantry only goes to the top of the call list when it needs a call. Until then it's first among those that are up to date.
 - After the last trustworthy pantries, the call list has those in a neighborhood with nothing to show, those that are shown and that visitors have reported, those in a neighborhood that could lose every pantry, those that are hidden, and then the rest that need a call. Within each group, the earliest deadline for hours or an address is first, and an unconfirmed or doubtful one counts as earliest.
 - A neighborhood *could lose every pantry* if it has two or more trustworthy ones, and each of them has aging hours or an aging address. They all go in that group, except that a reported one stays among the reported.
-- "I'm calling now" shows the team who is on the line for up to 15 minutes, and locks nothing. "No answer" doesn't move a pantry down the list.
+- "I'm calling now" shows the team who is on the line for up to 15 minutes, and locks nothing.
 - "No answer" and "Finish the call" ask first if a note, a correction or a special date hasn't been saved.
 - A call sheet shows the newest 100 entries of a pantry's history.
 - A phone link rings only the first number, with no extension, and letters aren't turned into digits. Two numbers with only a space or a dash between them are taken for one.
@@ -65,6 +67,14 @@ None.
 - Putting a pantry back marks its hours as doubtful if they have a confirmation, even an expired one. That's just as on the call sheet, so it goes in the history under the coordinator's name, and answers a report of the hours. The address and phone number keep their dates. Putting back a pantry that isn't off changes nothing.
 - Two neighborhoods can't share a name, and nor can two pantries in one neighborhood. Case, extra spaces, invisible characters and curly apostrophes don't make a name different. A neighborhood can only be removed if it has no pantries, counting those that were taken off.
 - A member can't be renamed or invited under a name that reads the same as another's, in that same sense, counting invited and disabled members. Two who already share a name can keep it exactly as it is, or have their invitations sent again.
+
+### Waiting after "No answer"
+- A pantry is *waiting* while it needs a call and its latest "No answer" is less than two hours old, by the server's clock. It needn't have needed a call when that was recorded.
+- Confirming or correcting any of its details after that "No answer" ends the wait, even if that detail is then doubted. Nothing else ends it early, and only another "No answer" makes it longer.
+- Its row says when the two hours are up, as in "Try again after 12:00 PM". Like the history's times, that's in the device's time zone.
+- It drops to "Try again later", just above "Up to date". A neighborhood's last trustworthy pantry only drops to the end of the top group. In either place, the wait that ends soonest is first, and ties keep their usual order.
+- When the wait ends, it goes to its usual place with no reload. A page with no signal keeps its last list until the signal is back.
+- It still counts among those that need a call, and its wait changes no other pantry's group. Anyone may still ring it and record what they hear.
 
 ### Special dates
 - A *closing* has a first and a last date, both included, and may have a reason of up to 80 characters, which visitors see. Closings may overlap.
@@ -86,5 +96,6 @@ None.
 - An admin who's added by ADMIN_EMAIL starts as "Admin" even if that's taken, so that nothing can block that way back in.
 - A name that someone has given up is free for another member, so their entries can then read alike. Each still has its author's id.
 - While a confirmation is dated over an hour ahead of the server's clock, it counts as unconfirmed. It counts as new once the clock catches up, unless someone has checked that detail meanwhile.
+- While a "No answer" is dated ahead of the server's clock, its pantry isn't waiting, since the wait could then outlast two hours. It counts as new once the clock catches up, unless someone has got through or had no answer meanwhile.
 - The only limit on visitors' reports is Stet's, of 100,000 a day from one address. A stranger can report every pantry that's shown, which puts them all ahead of the hidden ones. A repeat adds no report, but the server remembers each request for a day, which is about 50 MB at that limit.
 - Disabling a coordinator doesn't cancel their invitations. Those work for their week, unless someone deletes them under People.
