@@ -5,7 +5,7 @@ import calls
 import server/backend { Staff, User }
 import server/private_rows
 import ../share/details { Detail }
-import ./history { Entry, team }
+import ./history { Entry, Event, team }
 import ./listing { Listing, listing_for }
 import ./pantry { Pantry }
 import ./search_rules { is_near, is_showable, is_true_listing, shown_rows }
@@ -90,11 +90,26 @@ fn saved_pantry(db: State, id: Str) -> Pantry {
   db.pantries.get(id) else fail calls.not_found("There's no such pantry.")
 }
 
-// Returns a pantry's newest entries with their ids. Nothing else can look inside an entry,
-// as main.stet claims, and a query for visitors has no `User` to pass.
-pub fn history(db: State, _volunteer: User, pantry_id: Str, count: Size) -> List<(Text, Entry)> {
+// Returns a pantry's newest entries of the kinds that are wanted, with their ids. Nothing else can
+// look inside an entry, as main.stet claims, and a query for visitors has no `User` to pass.
+pub fn history(
+  db: State,
+  _volunteer: User,
+  pantry_id: Str,
+  count: Size,
+  is_wanted: pure fn(Event) -> Bool,
+) -> List<(Text, Entry)> {
   reader = private_rows.read_as(team)
-  db.history.all().under(pantry_id).reversed().limit(count).to_list().map(((key, stored)) => {
-    (key.1, copy (stored.read(reader) else panic("every entry is the team's")))
-  })
+  var found = List<(Text, Entry)>()
+  for row in db.history.all().under(pantry_id).reversed() {
+    if found.size == count { break }
+    wanted = row.read(stored => {
+      entry = stored.read(reader) else panic("every entry is the team's")
+      if is_wanted(entry.event) { some(copy entry) } else { none }
+    })
+
+    if wanted is some(entry) { found.push((row.key().1, entry)) }
+  }
+
+  found
 }

@@ -10,6 +10,7 @@ import ./call_sheet { SheetEntry }
 import ./callers { Line }
 import ./pantry { Pantry }
 import ./state { State }
+import ./waiting
 
 pub type Reason = call_order.Reason
 
@@ -23,6 +24,7 @@ pub data ListedCall {
   line: Line,
   reason: Reason,
   is_last: Bool,
+  waits_until: Moment?,  // none unless it's waiting after "No answer"
   shown_until: Moment?,
   closed_through: Date?,
   questions: List<Question>,  // the details that aren't fresh
@@ -85,6 +87,8 @@ export query get(user: User, db: State, now: Now) -> List<ListedCall> {
         and is_true_call(listed[i], ordered[i].pantry, db, now)
     }
 
+    needs_call = call.reason is not :up_to_date
+    waits_until = if needs_call { waiting.wait_end(db, user, call.id, now) } else { none }
     listed.push(ListedCall {
       id: call.id,
       name: call.pantry.profile.name,
@@ -93,6 +97,7 @@ export query get(user: User, db: State, now: Now) -> List<ListedCall> {
       line: callers.line_to(db, user, call.id, now),
       reason: call.reason,
       is_last: call.is_last,
+      waits_until,
       shown_until: call.pantry.shown_until(db.periods, now),
       closed_through: if today is some(date) {
         closed_through(call.pantry.special_dates, date)

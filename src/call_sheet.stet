@@ -91,7 +91,7 @@ export query get(user: User, db: State, now: Now, id: Text) -> Sheet {
 }
 
 pub fn newest_entries(db: State, user: User, pantry_id: Str, count: Size) -> List<SheetEntry> {
-  access.history(db, user, pantry_id, count).map(((id, entry)) => SheetEntry {
+  access.history(db, user, pantry_id, count, _ => true).map(((id, entry)) => SheetEntry {
     id,
     at: entry.at,
     name: entry.name else account.name_of(db, entry.user_id),

@@ -28,3 +28,11 @@ pub fn Event.is_check_of(self, detail: Detail) -> Bool {
     :no_answer | :noted(_) | :added(_) | :removed(_) => false
   }
 }
+
+// Whether it shows that a call was answered, or that it wasn't. The rest can be done without one.
+pub fn Event.is_outcome(self) -> Bool {
+  match self {
+    :confirmed(_) | :corrected(_, _) | :no_answer => true
+    :doubted(_) | :noted(_) | :added(_) | :removed(_) => false
+  }
+}

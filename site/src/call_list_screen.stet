@@ -90,6 +90,9 @@ view CallRow(call: ListedCall, place: Int) {
       }
     </div>
     <div class="progress">
+      if call.waits_until is some(end) {
+        <strong class="wait">"Try again after {locale.moment_time(end)}"</strong>
+      }
       if call.shown_until is some(deadline) {
         verb = if clock.now < deadline { "Will be hidden" } else { "Hidden" }
         <span class="deadline">"{verb} {wording.day_from_now(deadline, clock.now)}"</span>
