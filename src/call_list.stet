@@ -95,7 +95,7 @@ export query get(user: User, db: State, now: Now) -> List<ListedCall> {
       neighborhood: access.neighborhood_name(db, call.pantry.profile.neighborhood_id),
       phone: call.pantry.phone.value,
       line: callers.line_to(db, user, call.id, now),
-      reason: call.reason,
+      reason: if waits_until is none { call.reason } else { call_order.while_waiting(call.reason) },
       is_last: call.is_last,
       waits_until,
       shown_until: call.pantry.shown_until(db.periods, now),
@@ -115,6 +115,8 @@ export query get(user: User, db: State, now: Now) -> List<ListedCall> {
     })
   }
 
+  // The sort is stable, so ties keep their usual order, as do those that aren't waiting.
+  listed.sort_by(call => (Int(call.reason), call.waits_until else Moment.epoch()))
   listed
 }
 
@@ -145,7 +147,8 @@ spec fn urgency(call: ListedCall) -> (Int, Bool, Moment) {
     :neighborhood_at_risk => 4
     :hidden => 5
     :aging => 6
-    :up_to_date => 7
+    :try_again_later => 7
+    :up_to_date => 8
   }
 
   (group, not call.is_last, call.shown_until else Moment.epoch())

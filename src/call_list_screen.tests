@@ -52,7 +52,7 @@ test "a pantry goes to the top of an open list when the other one nearby is hidd
 }
 
 // The headings, each followed by its pantries.
-fn outline(tab: BrowserTab) -> Text { tab.texts(css("h2, .who a")).join(", ") }
+pub fn outline(tab: BrowserTab) -> Text { tab.texts(css("h2, .who a")).join(", ") }
 
 test "a neighborhood that could lose every pantry comes before the hidden ones, until one is safe" {
   play(() => {

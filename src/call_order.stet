@@ -13,14 +13,15 @@ pub type Reason =
   | neighborhood_at_risk
   | hidden
   | aging
+  | try_again_later
   | up_to_date
 
 // `is_last` says that it's its neighborhood's only trustworthy pantry, apart from any others that
 // are on a break, whether or not it's due.
 pub data Call { id: Text, pantry: Pantry, reason: Reason, is_last: Bool }
 
-// Orders every pantry that hasn't been taken off the directory. `today` is none until there's a
-// time zone.
+// Puts every pantry that hasn't been taken off the directory in its usual order, as if none were
+// waiting. `today` is none until there's a time zone.
 pub fn in_order(
   pantries: [(Text, Pantry)],
   reported_ids: [Text],
@@ -107,6 +108,13 @@ pub fn in_order(
       deadline = call.pantry.shown_until(periods, now) else Moment.epoch()
       (Int(call.reason), not call.is_last, deadline, unicode.name_key(call.pantry.profile.name))
     })
+}
+
+// The group that a waiting pantry goes in. A neighborhood's last has to stay ahead of all that
+// aren't one, so it doesn't leave its own.
+pub table while_waiting(usual: Reason) -> Reason {
+  :last_trustworthy => :last_trustworthy
+  else              => :try_again_later
 }
 
 fn is_lasting(pantry: Pantry, periods: TrustPeriods, now: Moment) -> Bool {

@@ -207,6 +207,7 @@ fn Model.urgency(self, pantry: ModelPantry) -> (Int, Bool, Time) {
     is_shown and shown_here.size >= 2 and are_all_aging,
     not is_shown,
     needs_call,
+    false,  // No step makes a pantry wait.
     true,
   ]
 

@@ -16,6 +16,7 @@ table heading_for(reason: Reason) -> Str {
   :neighborhood_at_risk  => "Neighborhood could lose every pantry"
   :hidden                => "Hidden from visitors"
   :aging                 => "Due for a check"
+  :try_again_later       => "Try again later"
   :up_to_date            => "Up to date"
 }
 
@@ -26,6 +27,7 @@ table explanation_for(reason: Reason) -> Str {
   :neighborhood_at_risk  => "Every pantry that's shown there has aging hours or an aging address, or is closed for the coming week."
   :hidden                => "Each comes back once its hours and address are confirmed."
   :aging                 => "Visitors still see these, with a caution or no phone number."
+  :try_again_later       => "These didn't answer a short while ago, so ring the others first."
   :up_to_date            => "These need no call yet."
 }
 
