@@ -35,12 +35,14 @@ type Step =
   | doubt(Name, Detail, is_behind: Bool)
   | add_special(Name, Plan, is_behind: Bool)
   | remove_special(Name, is_behind: Bool)
+  | no_answer(Name)
   | open_sheets
   | report(Name, Detail)
   | take_off_or_put_back(Name)
   | move(Name)
   | set_periods(hours: Days, address: Days, phone: Days)
   | wait_eight_hours(times: Days)
+  | wait_an_hour
   | restart
 
 type Steps = List<Step> where it.size <= 24
@@ -65,6 +67,7 @@ data ModelPantry {
   is_retired: Bool = false,
   special_dates: List<SpecialDate> = [],  // in the order that they were added
   history: List<Event> = [],
+  unanswered: Time? = none,  // its latest "No answer", unless someone has got through since
 }
 
 data Model { pantries: List<ModelPantry>, days: List<Int> = [30, 180, 90], hour: Int = 0 }
@@ -172,9 +175,10 @@ fn Model.search(self, place: Place?, day: Weekday?, date: Date? = none) -> (List
 }
 
 fn Model.call_list(self) -> List<CallRow> {
-  @pantries.filter(it => not it.is_retired).sorted_by(it => @urgency(it)).map(it => CallRow {
+  @pantries.filter(it => not it.is_retired).sorted_by(it => @place_on_list(it)).map(it => CallRow {
     name: it.name.name,
-    group: @urgency(it).0,
+    group: @place_on_list(it).0,
+    wait_ends_at_hour: @wait_end(it)?.0,
     questions: Detail.all.filter(detail => not @is_within(2, it, detail)),
     reported: Detail.all.filter(detail => it.details[Int(detail)].is_reported),
     closed_through: if it.is_closed(@date()) {
@@ -183,6 +187,23 @@ fn Model.call_list(self) -> List<CallRow> {
       none
     },
   })
+}
+
+fn Model.needs_call(self, pantry: ModelPantry) -> Bool {
+  pantry.details.any(it => it.is_reported)
+    or Detail.all.any(detail => not @is_within(2, pantry, detail))
+}
+
+fn Model.wait_end(self, pantry: ModelPantry) -> Time? {
+  (hour, step) = try pantry.unanswered
+  if @needs_call(pantry) and @hour - hour < 2 { (hour + 2, step) } else { none }
+}
+
+// Its group, then the end of its wait, and then its usual place.
+fn Model.place_on_list(self, pantry: ModelPantry) -> (Int, Time, (Int, Bool, Time)) {
+  usual = @urgency(pantry)
+  end = @wait_end(pantry) else return (usual.0, (0, 0), usual)
+  (if usual.0 == 0 { 0 } else { 6 }, end, usual)
 }
 
 // How many days in a row it's closed, starting with today.
@@ -197,7 +218,7 @@ fn Model.urgency(self, pantry: ModelPantry) -> (Int, Bool, Time) {
 
   neighbors = shown_here.count(it => it.name != pantry.name)
   (is_shown, is_reported) = (@is_shown(pantry), pantry.details.any(it => it.is_reported))
-  needs_call = is_reported or Detail.all.any(detail => not @is_within(2, pantry, detail))
+  needs_call = @needs_call(pantry)
   are_all_aging =
     shown_here.all(it => not @is_within(2, it, :hours) or not @is_within(2, it, :address))
   groups = [
@@ -207,7 +228,7 @@ fn Model.urgency(self, pantry: ModelPantry) -> (Int, Bool, Time) {
     is_shown and shown_here.size >= 2 and are_all_aging,
     not is_shown,
     needs_call,
-    false,  // No step makes a pantry wait.
+    false,  // "Try again later" is no pantry's usual group.
     true,
   ]
 
@@ -247,6 +268,7 @@ fn Model.apply(edit self, step: Step, number: Int) -> Bool {
         has_changed: was.has_changed or step is not :confirm(_, _, _),
       }
 
+      if step is not :doubt(_, _, _) { pantry.unanswered = none }
       pantry.history.push(match step {
         :confirm(_, _, _) => :confirmed(detail)
         :doubt(_, _, _) => :doubted(detail)
@@ -272,6 +294,10 @@ fn Model.apply(edit self, step: Step, number: Int) -> Bool {
       pantry.details[0].has_changed = true
       pantry.history.push(if is_added { :added(special) } else { :removed(special) })
     }
+    :no_answer(name) => {
+      @pantries[Int(name)].unanswered = (@hour, number)
+      @pantries[Int(name)].history.push(:no_answer)
+    }
     :open_sheets => for edit pantry in @pantries {
       for edit detail in pantry.details { detail.has_changed = false }
     }
@@ -293,6 +319,7 @@ fn Model.apply(edit self, step: Step, number: Int) -> Bool {
     }
     :set_periods(hours, address, phone) => @days = [hours, address, phone]
     :wait_eight_hours(times) => @hour += 8 * times
+    :wait_an_hour => @hour += 1
     :restart => {}
   }
 
@@ -312,6 +339,7 @@ data Card {
 data CallRow {
   name: Text,
   group: Int,
+  wait_ends_at_hour: Int?,
   questions: List<Detail>,
   reported: List<Detail>,
   closed_through: Date?,
@@ -349,6 +377,9 @@ fn Site.call_list(self) -> List<CallRow> {
   @ann.send(Server.call_list.get()).map(it => CallRow {
     name: it.name,
     group: Int(it.reason),
+    wait_ends_at_hour: it.waits_until.map(
+      end => (end - on("03-01").at(at("09:00"))).ms() / 1h.ms()
+    ),
     questions: it.questions.map(question => question.detail),
     reported: it.reported.sorted_by(detail => Int(detail)),
     closed_through: it.closed_through,
@@ -376,6 +407,7 @@ fn Site.apply(edit self, step: Step, model: Model) {
     :remove_special(name, is_behind) => _ = @ann.send(
       Server.call_sheet.remove_special_date(@seen(name, :hours, is_behind), model.special_in(step))
     )
+    :no_answer(name) => @ann.send(Server.call_sheet.log_no_answer(@ids[Int(name)]))
     :open_sheets => @sheets = @ids.map(id => Detail.all.map(detail => look(@ann, id, detail)))
     :report(name, detail) => anonymous().send(Server.reports.add(@ids[Int(name)], detail))
     :take_off_or_put_back(name) => @admin.send(
@@ -393,6 +425,7 @@ fn Site.apply(edit self, step: Step, model: Model) {
     :set_periods(hours, address, phone) =>
       set_policy(@admin, "UTC", TrustPeriods { hours, address, phone })
     :wait_eight_hours(times) => wait(8h * times)
+    :wait_an_hour => wait(1h)
     :restart => {
       kill()
       start([])
@@ -462,7 +495,7 @@ test "the server agrees with a plain model" (steps: Steps) with scenarios {
   compare(steps)
 }
 
-test "they agree on a pantry's whole life, which passes through every group of the call list"
+test "they agree on a pantry's whole life, which passes through every usual group of the call list"
     with scenarios {
   compare([
     :report(:abbey, :phone),
@@ -506,5 +539,28 @@ test "they agree on special dates that overlap, cancel each other and run out" w
     :add_special(:abbey, :closing(-2, 1), false),
     :add_special(:abbey, :one_off(5), false),
     :wait_eight_hours(1),
+  ])
+}
+
+test "they agree on waits that start late, start again, end early and run out" with scenarios {
+  compare([
+    :no_answer(:bethel),
+    :no_answer(:canal),
+    :report(:canal, :phone),
+    :doubt(:bethel, :hours, false),
+    :wait_an_hour,
+    :report(:abbey, :hours),
+    :no_answer(:abbey),
+    :no_answer(:canal),
+    :confirm(:bethel, :hours, true),
+    :restart,
+    :wait_an_hour,
+    :take_off_or_put_back(:abbey),
+    :take_off_or_put_back(:abbey),
+    :no_answer(:bethel),
+    :correct(:abbey, :address, false),
+    :wait_an_hour,
+    :move(:bethel),
+    :wait_an_hour,
   ])
 }
