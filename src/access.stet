@@ -99,9 +99,30 @@ pub fn history(
   count: Size,
   is_wanted: pure fn(Event) -> Bool,
 ) -> List<(Text, Entry)> {
+  claim every (id, entry) in result {
+    saved_entry(db, pantry_id, id) == entry and is_wanted(entry.event)
+  }
+
+  // It starts with the newest that's wanted, if there is one.
+  claim every id: Text {
+    if count > 0 and saved_entry(db, pantry_id, id) is some(entry) and is_wanted(entry.event) {
+      result.first() is some((newest_id, _)) and id <= newest_id
+    }
+  }
+
   reader = private_rows.read_as(team)
   var found = List<(Text, Entry)>()
   for row in db.history.all().under(pantry_id).reversed() {
+    invariant every id: Text {
+      if saved_entry(db, pantry_id, id) is some(entry) and is_wanted(entry.event) {
+        if found.first() is some((newest_id, _)) {
+          id <= newest_id
+        } else {
+          _rest.rows_left().get((pantry_id, id)) is not none
+        }
+      }
+    }
+
     if found.size == count { break }
     wanted = row.read(stored => {
       entry = stored.read(reader) else panic("every entry is the team's")
@@ -112,4 +133,8 @@ pub fn history(
   }
 
   found
+}
+
+pub spec fn saved_entry(db: State, pantry_id: Str, id: Str) -> Entry? {
+  (try db.history.row((pantry_id, id))).read(private_rows.read_as(team))
 }

@@ -58,6 +58,13 @@ export query get(user: User, db: State, now: Now) -> List<ListedCall> {
     }
   }
 
+  // Nor may "No answer" put a pantry out of mind for more than two hours.
+  claim succeeds and every call in result {
+    if call.reason is :try_again_later or call.waits_until is not none {
+      call.waits_until is some(end) and now < end <= now + 2h
+    }
+  }
+
   // Nor may a neighbor that's shut all week make a pantry look less urgent than it is.
   claim succeeds and every call in result {
     if db.pantries.row(call.id) is some(saved)
@@ -75,13 +82,20 @@ export query get(user: User, db: State, now: Now) -> List<ListedCall> {
   prove db.pantries.entries().all_distinct(row => row.0)
   prove every call in ordered { db.pantries.row(call.id) == call.pantry }
   prove every id: Text { reports.keys().has(id) == (db.reports.row(id) is not none) }
+  prove every call in ordered {
+    if call.pantry.is_trustworthy(db.periods, now) and every (id, other) in db.pantries.entries() {
+      id == call.id or not call_order.feeds_near(other, call.pantry, db.periods, now, today)
+    } {
+      call.is_last
+    }
+  }
 
   // This is a loop since the prover can't follow a `map` that reads the history.
   var listed = List<ListedCall>()
   for done, call in ordered {
     invariant listed.size == done and every i in 0..done {
       listed[i].id == ordered[i].id
-        and listed[i].reason == ordered[i].reason
+        and listed[i].reason == group_of(ordered[i].reason, listed[i].waits_until)
         and listed[i].is_last == ordered[i].is_last
         and listed[i].shown_until == ordered[i].pantry.shown_until(db.periods, now)
         and is_true_call(listed[i], ordered[i].pantry, db, now)
@@ -115,21 +129,49 @@ export query get(user: User, db: State, now: Now) -> List<ListedCall> {
     })
   }
 
-  // The sort is stable, so ties keep their usual order, as do those that aren't waiting.
-  listed.sort_by(call => (Int(call.reason), call.waits_until else Moment.epoch()))
-  listed
+  with_waits_last(listed)
+}
+
+// Takes the calls in their usual order, and moves those that are waiting down to their places.
+fn with_waits_last(take usual: List<ListedCall>) -> List<ListedCall> {
+  claim is_permutation(result, old usual)
+  claim every later in 0..result.size {
+    every earlier in 0..later { place_of(result[earlier]) <= place_of(result[later]) }
+  }
+
+  // Ties keep their usual order, and so do those that aren't waiting.
+  claim every later in 0..result.size {
+    every earlier in 0..later {
+      if place_of(result[earlier]) == place_of(result[later]) {
+        appears_before(old usual, result[earlier], result[later])
+      }
+    }
+  }
+
+  var calls = usual
+  calls.sort_by(call => place_of(call))
+  calls
+}
+
+fn place_of(call: ListedCall) -> (Int, Bool, Moment) {
+  (Int(call.reason), call.waits_until is not none, call.waits_until else Moment.epoch())
 }
 
 // ## What the claims mean
 
 spec fn is_true_call(call: ListedCall, saved: Pantry, db: State, now: Moment) -> Bool {
   (all, reported, today) = (db.pantries.entries(), db.reports.row(call.id), db.today(now))
+  usual = call_order.reason_by_rules(saved, all, reported is not none, db.periods, now, today)
   call.name == saved.profile.name
     and call.phone == saved.phone.value
     and call.reported == (reported else [])
     and call.is_last == call_order.is_last_trustworthy(saved, all, db.periods, now, today)
-    and call.reason
-      == call_order.reason_by_rules(saved, all, reported is not none, db.periods, now, today)
+    and call.reason == group_of(usual, call.waits_until)
+    and if usual is :up_to_date {
+      call.waits_until is none
+    } else {
+      waiting.is_true_wait(call.waits_until, db, call.id, now)
+    }
     and call.shown_until == saved.shown_until(db.periods, now)
     and match today {
       some(date) => is_closed_through(call.closed_through, saved.special_dates, date)
@@ -137,8 +179,12 @@ spec fn is_true_call(call: ListedCall, saved: Pantry, db: State, now: Moment) ->
     }
 }
 
+spec fn group_of(usual: Reason, waits_until: Moment?) -> Reason {
+  if waits_until is none or usual is :last_trustworthy { usual } else { :try_again_later }
+}
+
 // A pantry whose hours or address has no deadline counts as the most overdue.
-spec fn urgency(call: ListedCall) -> (Int, Bool, Moment) {
+spec fn urgency(call: ListedCall) -> (Int, Bool, Bool, Moment) {
   // The code goes by the order of Reason's cases. This notices if they're moved.
   group = match call.reason {
     :last_trustworthy => 1
@@ -151,5 +197,6 @@ spec fn urgency(call: ListedCall) -> (Int, Bool, Moment) {
     :up_to_date => 8
   }
 
-  (group, not call.is_last, call.shown_until else Moment.epoch())
+  if call.waits_until is some(end) { return (group, true, true, end) }
+  (group, false, not call.is_last, call.shown_until else Moment.epoch())
 }

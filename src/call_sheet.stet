@@ -209,6 +209,9 @@ export mutation log_no_answer(user: User, edit db: State, edit tx: Tx, id: Text)
   claim succeeds == ((old db).pantries.row(id) is not none)
   claim if succeeds { logs_only(old db, db, id, tx.user_id, tx.now, :no_answer) }
 
+  // So it makes no detail fresher, and by privacy.stet it changes no reply to a visitor.
+  claim identical(db, State { ..old db, history: db.history, callers: db.callers })
+
   _ = access.pantry(db, user, id)
   db.log(edit tx, id, :no_answer)
   callers.hang_up(edit db, user, id, tx.now)
