@@ -13,7 +13,7 @@ Open http://127.0.0.1:8081 and sign in. Choose a time zone under Settings, add a
     stet test --scripts     # runs the tests, and opens the built page in Chromium
     stet accept             # records the saved types, after they change
 
-Start reading at src/pantry.stet, which is a pantry and what a call can do to it. src/state.stet has the rules for every change, src/access.stet says who may see what, src/call_order.stet orders the calls, and share/schedule.stet lays the special dates over the usual hours. The page is in site/src/, and share/ has what both sides use.
+Start reading at src/pantry.stet, which is a pantry and what a call can do to it. src/state.stet has the rules for every change, src/access.stet says who may see what, src/call_order.stet orders the calls, src/waiting.stet says which of them can wait, and share/schedule.stet lays the special dates over the usual hours. The page is in site/src/, and share/ has what both sides use.
 
 ## What's proved
 The proofs are about the server, and about calls that return and don't panic. They take the store's word for what its tables do, sign-in's for who is calling, and the time zone library's for the local time.
@@ -41,7 +41,8 @@ These are in src/state.stet, and cover mutations that are added later. They say 
 
 ### The call list
 - It has every pantry that hasn't been taken off, each once, and no other, with its saved name, number and reports.
-- Each is in the group that NOTES.md gives it. The groups are in order, and the earliest deadline is first in each, except that neighborhoods' last pantries head the up-to-date group. So a last trustworthy pantry that needs a call comes before all that aren't one.
+- Each is in the group that NOTES.md gives it, which no other pantry's wait changes. The groups are in order, and the earliest deadline is first in each, except that neighborhoods' last pantries head the up-to-date group, and those that are waiting come last in theirs, with the soonest end first. So a last trustworthy pantry that needs a call comes before all that aren't one, even while it's waiting.
+- A pantry is waiting just when it needs a call, its latest "No answer" is under two hours old and isn't dated ahead, and no confirmation or correction follows that in its history. The wait ends two hours after that "No answer", so it never has more than two hours left. "Latest" goes by the entries' ids, and it's only tested that those follow the order of the calls.
 - A trustworthy pantry counts as its neighborhood's last if each of its neighbors is untrustworthy or on a break. That a pantry's own break doesn't move it is also tested on generated neighborhoods.
 - A row has a "Closed through" date just when a closing covers today, and it's the last day of that unbroken run.
 - Ties, the details that it says to ask about, who is on the line and the latest entry are only tested.
@@ -51,7 +52,7 @@ These are in src/state.stet, and cover mutations that are added later. They say 
 - Confirming, correcting or doubting a detail is accepted exactly when the revision is current and the pantry hasn't been taken off. A correction also has to be for the detail that was seen.
 - It changes the detail that was named, in that pantry alone, answers that detail's report, and adds one entry to the history. Nothing else changes. A correction saves what was sent, though openings may be reordered. A confirmation leaves the revision alone, so a second one is accepted too.
 - Adding a special date is accepted exactly when the hours' revision is current, the pantry hasn't been taken off, there's a time zone, and the date isn't over, over 180 days off, a repeat or the 21st. Removing one needs the first three, and that it's saved and isn't over. Either changes that pantry's list as asked, its hours' revision and the history, and nothing else. That one which ends before it starts, or has too long a reason, is refused as it's read is only tested.
-- A note or "No answer" is saved as it was sent.
+- A note or "No answer" is saved as it was sent. "No answer" changes nothing but the history and who is on the line, so it makes no detail fresher, and changes none of the replies to visitors that are listed below.
 - That the page sends the revision that first appeared on the screen is only tested, in src/stale_sheet.tests, as is that the history is read back as it was saved, with the saved names.
 
 ### Visitors and coordinators
@@ -65,7 +66,7 @@ These are in src/state.stet, and cover mutations that are added later. They say 
 - Nothing is added to the history unless someone is signed in, and has a name. The proofs that a visitor can't change a pantry or clear a report, and that each entry has a name, rest on that check.
 
 ## What's only tested
-- Everything on the page. The tests read back its lists, counts, dates and cautions, and check that a phone with no signal still drops a pantry at its deadline. It does that within about five seconds, or at once when it's unlocked, however slow or fast its clock is. It also drops a special date that's over, a pantry whose openings for the search have ended, and a search for a date that has passed. The tests also check that old results aren't shown for a new search, and that ending a call loses no typing.
+- Everything on the page. The tests read back its lists, counts, dates and cautions, and check that a phone with no signal still drops a pantry at its deadline. It does that within about five seconds, or at once when it's unlocked, however slow or fast its clock is. It also drops a special date that's over, a pantry whose openings for the search have ended, and a search for a date that has passed. The tests also check that old results aren't shown for a new search, that ending a call loses no typing, and that a waiting pantry goes back to its place with no reload.
 - That no other route confirms a detail which has changed since it was seen. src/confirming_routes.tests finds the server's routes by itself, and fails for a new one that does, or that it can't call. It leaves out a list of existing ones that confirm nothing, such as those for accounts and settings.
 - Which roles may call each query and mutation. The access test notes that it can't try each case of `call_sheet/correct`, since two of its inputs have to agree, so the test below it does.
 - That no route at all tells a visitor about a volunteer or a hidden pantry. The compiler also checks that only `State.rules` and one function can read the history, and that function needs someone who's signed in.
