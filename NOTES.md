@@ -47,7 +47,7 @@
 - When someone else changes a detail on an open call sheet, the volunteer has to press "I've seen the change", or open the sheet again by a link or a reload, before they can act on it. Going Back or Forward to it doesn't count as opening it again.
 - A pantry *needs a call* if any of its details isn't fresh, or a visitor has reported one.
 - A neighborhood's last trustworthy pantry only goes to the top of the call list when it needs a call. Until then it's first among those that are up to date.
-- After the last trustworthy pantries, the call list has those in a neighborhood with nothing to show, those that are shown and that visitors have reported, those in a neighborhood that could lose every pantry, those that are hidden, and then the rest that need a call. Within each group, the earliest deadline for hours or an address is first, and an unconfirmed or doubtful one counts as earliest.
+- After the last trustworthy pantries, the call list has those in a neighborhood with nothing to show, those that are shown and that visitors have reported, those in a neighborhood that could lose every pantry, those that are hidden, and then the rest that need a call. Within each group, the earliest deadline for hours or an address is first, and an unconfirmed or doubtful one counts as earliest. That's each pantry's *usual* place, which it leaves while it's waiting.
 - A neighborhood *could lose every pantry* if it has two or more trustworthy ones, and each of them has aging hours or an aging address. They all go in that group, except that a reported one stays among the reported.
 - "I'm calling now" shows the team who is on the line for up to 15 minutes, and locks nothing.
 - "No answer" and "Finish the call" ask first if a note, a correction or a special date hasn't been saved.
