@@ -16,50 +16,71 @@ Open http://127.0.0.1:8081 and sign in. Choose a time zone under Settings, add a
 Start reading at src/pantry.stet, which is a pantry and what a call can do to it. src/state.stet has the rules for every change, src/access.stet says who may see what, src/call_order.stet orders the calls, src/waiting.stet says which of them can wait, and share/schedule.stet lays the special dates over the usual hours. The page is in site/src/, and share/ has what both sides use.
 
 ## What's proved
-The proofs are about the server, and about calls that return and don't panic. They take the store's word for what its tables do, sign-in's for who is calling, and the time zone library's for the local time.
+The proofs are about the server, and not about what the page sends it or draws from its answers. They cover calls that return and don't panic. They take the store's word for what its tables do, sign-in's for who is calling, and the time zone library's for the local time. What they say about how long "Open now" lasts is for the years 1970 to 9891.
+
+A pantry's three *details* are its hours, address and phone number. Each has a *revision*, a number by which the server tells whether it has changed since a volunteer saw it. NOTES.md explains the other terms.
 
 ### Every change that the server can make
-These are in src/state.stet, and cover mutations that are added later. They say nothing of rows that another release saved.
-- A change touches at most one of a pantry's three details, so confirming one never refreshes another.
+These are in src/state.stet, and cover routes that are added later. They say nothing of data that another release saved.
+- A change touches at most one of a pantry's details, so confirming one never refreshes another.
 - A new confirmation is dated by the server's clock, and a new value can't keep the old one's date.
-- A detail that's corrected or becomes doubtful gets a higher revision, and so do the hours when the special dates change.
-- A change to the special dates makes no detail fresher and answers no report. Those of a pantry that's taken off don't change, and nor do they when it's taken off or put back.
-- A pantry is never deleted, starts with all three details unconfirmed and no special dates, and is in a neighborhood that exists.
+- A detail gets a higher revision when its value changes or it becomes doubtful. So do the hours when the special dates change.
+- A change to the special dates makes no detail fresher, and clears no visitor's report.
+- A pantry's special dates don't change while it's off the directory, or when it's taken off or put back.
+- A pantry is never deleted, and is in a neighborhood that exists. It starts with no detail confirmed and no special dates.
 - A pantry that's put back has no confirmed hours, so it's hidden until someone confirms or corrects them.
-- A change to a detail adds to that pantry's history, and no entry is ever altered or removed. A new entry has the caller's id, the name that they had then and the server's time, and says just what happened to the details, including a correction's old and new values, and which special date was added or removed. No other comes or goes, except that adding one drops those that ended before yesterday in UTC.
-- A report only goes when someone who's signed in confirms, corrects or doubts that detail. A new one is about a pantry that visitors can see, and isn't a repeat.
+- Every change to a detail goes in that pantry's history, and no entry is ever altered or removed.
+- A new entry says who made it, under the name that they had then, and when. It says just what happened to the details, with a correction's old and new values, or which special date was added or removed.
+- Adding a special date also clears away those that ended before yesterday in UTC, and the entry doesn't list them.
+- A visitor's report only goes when someone who's signed in confirms, corrects or doubts that detail. A new report is about a pantry that visitors can see, and isn't a repeat.
 - Only a coordinator or an admin can change the settings or the neighborhoods, or list, describe or take off a pantry. A visitor can't change a pantry at all. Nobody starts a call in someone else's name.
 
 ### The visitors' search
-- It returns every trustworthy pantry that's in the chosen neighborhood and fits the chosen weekday or date as NOTES.md says, each once. A date that's out of range, or has no time zone to go by, finds none. It returns no other, so never one that's been taken off, or whose hours or address are past their deadline, doubtful or unconfirmed. Its count of hidden pantries is exact, and it names the search that it answers.
-- Each listing has the saved name, neighborhood, note and details. A detail is marked as aging just when it's in the last third of its period, and the phone number is left off just when it can't be trusted. It has just the special dates that aren't over or cancelled, in order of their first days.
-- A pantry is never said to be open, or to be opening, on a date that one of its closings covers. For "Open now", that's for as long as the page may go on saying it, in the years 1970 to 9891.
-- Once there's a time zone, it says "Open now" just when the saved hours and special dates say so, counting only the chosen weekday's or date's. The pantry is open until the closing time that it names, and shut at that time. It also stays open for as long as the page is allowed to go on saying it, even if the clocks change. That last part is proved for the years 1970 to 9891.
-- The time for which a page may go on saying "Open now" can run past the hours' deadline. The page drops the whole listing then, and that's only tested.
-- An opening only goes without a caution if the pantry's clocks reach it before the hours' deadline, and only has one if it's still to come just before that deadline. Only tests say that there's no needless caution in the hour that's repeated when the clocks go back.
-- An opening that it announces is a real one that's still to come, on the chosen weekday or date, and open pantries come before those. That a closed pantry always announces its soonest opening, how long that's good for, and the rest of the order are only tested.
+- It finds every trustworthy pantry that's in the chosen neighborhood and fits the chosen weekday or date, each once, and no other. So it never finds one that's been taken off, or whose hours or address are past their deadline, doubtful or unconfirmed.
+- A search by date finds nothing if the date is out of range, or no time zone has been chosen.
+- Its count of hidden pantries is exact, and its answer says which search it's for.
+- Each listing has the saved name, neighborhood, note and details. A detail is marked as aging just when it's in the last third of its period, and the phone number is left off just when it can't be trusted.
+- Once there's a time zone, a listing has just the special dates that aren't over or cancelled, earliest first.
+- A pantry is never said to be open, or to be opening, on a date that one of its closings covers.
+- Once there's a time zone, it says "Open now" just when the saved hours and special dates say so, counting only the chosen weekday or date. The pantry is open until the closing time that's given, and shut at that time.
+- It tells the page how long it may go on saying "Open now", and the saved hours and special dates have the pantry open for all of that time, even if the clocks change. That can run past the hours' deadline. The page drops the listing at the deadline, which is only tested.
+- A next opening is a real one that's still to come, on the chosen weekday or date. Pantries that are open come before those that open later.
+- A next opening comes with a caution if it starts at or after the hours' deadline, and otherwise has none. In the hour that's repeated when the clocks go back, it's only tested that there's no needless caution.
+
+Only tested: that a closed pantry always gives its soonest opening, how long the page may go on showing that, the rest of the order, and the time zone and today's date that are sent with the results.
 
 ### The call list
 - It has every pantry that hasn't been taken off, each once, and no other, with its saved name, number and reports.
-- Each is in the group that NOTES.md gives it, which no other pantry's wait changes. The groups are in order, and the earliest deadline is first in each, except that neighborhoods' last pantries head the up-to-date group, and those that are waiting come last in theirs, with the soonest end first. So a last trustworthy pantry that needs a call comes before all that aren't one, even while it's waiting.
-- A pantry is waiting just when it needs a call, its latest "No answer" is under two hours old and isn't dated ahead, and no confirmation or correction follows that in its history. The wait ends two hours after that "No answer", so it never has more than two hours left. "Latest" goes by the entries' ids, and it's only tested that those follow the order of the calls.
-- A trustworthy pantry counts as its neighborhood's last if each of its neighbors is untrustworthy or on a break. That a pantry's own break doesn't move it is also tested on generated neighborhoods.
-- A row has a "Closed through" date just when a closing covers today, and it's the last day of that unbroken run.
-- Ties, the details that it says to ask about, who is on the line and the latest entry are only tested.
+- Each is in the group that NOTES.md gives it, and the groups are in order. One pantry's wait doesn't change another's group.
+- A neighborhood's last trustworthy pantry that needs a call comes before all that aren't one, even while it's waiting. It counts as the last if each of its neighbors is untrustworthy or on a break.
+- Within a group, the earliest deadline for hours or an address is first, with two exceptions. Those that are waiting come last, with the wait that ends soonest first. And neighborhoods' last pantries head the up-to-date group.
+- A pantry is waiting just when it needs a call, its latest "No answer" is under two hours old, and nobody has confirmed or corrected one of its details since. The wait ends two hours after that "No answer". One that's dated ahead of the server's clock doesn't count yet.
+- A row has a "Closed through" date just when a closing covers today, and it's the last day of that unbroken run of closings.
+
+Only tested: ties, which details it says to ask about, who is on the line, and the last call that each row shows. So is that the history keeps calls in the order that they were made, which the rule on waiting relies on.
 
 ### A volunteer's call
-- The call sheet sends each detail's saved value with that value's revision, and just the special dates that aren't over.
-- Confirming, correcting or doubting a detail is accepted exactly when the revision is current and the pantry hasn't been taken off. A correction also has to be for the detail that was seen.
-- It changes the detail that was named, in that pantry alone, answers that detail's report, and adds one entry to the history. Nothing else changes. A correction saves what was sent, though openings may be reordered. A confirmation leaves the revision alone, so a second one is accepted too.
-- Adding a special date is accepted exactly when the hours' revision is current, the pantry hasn't been taken off, there's a time zone, and the date isn't over, over 180 days off, a repeat or the 21st. Removing one needs the first three, and that it's saved and isn't over. Either changes that pantry's list as asked, its hours' revision and the history, and nothing else. That one which ends before it starts, or has too long a reason, is refused as it's read is only tested.
-- A note or "No answer" is saved as it was sent. "No answer" changes nothing but the history and who is on the line, so it makes no detail fresher, and changes none of the replies to visitors that are listed below.
-- That the page sends the revision that first appeared on the screen is only tested, in src/stale_sheet.tests, as is that the history is read back as it was saved, with the saved names.
+- The call sheet is sent each detail's saved value with that value's revision, and just the special dates that aren't over.
+- Confirming, correcting or doubting a detail is accepted exactly when the page sends its current revision and the pantry hasn't been taken off. A correction also has to be the right kind of value, such as an address for the address.
+- That changes only the one detail, clears any report of it, and goes in the history. A confirmation leaves the revision alone, so a second one is accepted too.
+- A correction replaces the whole detail with what was sent, though openings may be reordered. Nothing proves that the form started from the latest hours, and REVIEWS.md has a case in which it doesn't.
+- Adding or removing a special date needs the hours' current revision, a time zone, and a pantry that hasn't been taken off. Given those, adding one is accepted exactly when it isn't over, a repeat or the 21st, and ends within 180 days. Removing one is accepted exactly when it's on the list and isn't over.
+- Either of those changes that pantry's special dates as asked, its hours' revision and the history, and nothing else.
+- A note or "No answer" is saved as it was sent. "No answer" changes only the history and who is on the line. So it makes no detail fresher, and changes none of the replies to visitors that are listed below.
+
+Only tested:
+- That the page sends the revision that the volunteer saw, which is the one that first appeared on their screen until they press "I've seen the change" or change the detail themselves (src/stale_sheet.tests).
+- The rest of the call sheet: how fresh each detail is, who checked it, whether it's been reported, whether visitors can see the pantry, and the history as it's read back.
+- That a special date is refused if it ends before it starts, or its reason is too long.
 
 ### Visitors and coordinators
-- The replies to a visitor's search, list of neighborhoods, report and `account.me` depend only on the time, the settings, the neighborhoods and the pantries that are shown, apart from the count of hidden ones. So they give away nothing else about a hidden pantry, or about volunteers, their notes, their calls or other people's reports. That includes refusals. src/privacy.stet lists those four by hand. It doesn't cover signing in, resetting a password, how long a reply takes, or when an open page is told to refresh or told the time, which can show that someone has just saved something.
+- Four replies to a visitor give away nothing about volunteers, their notes or their calls, about other people's reports, or about hidden pantries except how many there are. They are the search, the list of neighborhoods, the reply to a report, and the one that says whether they're signed in. That includes refusals. src/privacy.stet lists the four by hand.
+- That proof doesn't cover signing in, resetting a password, or timing. When an open page is refreshed, for example, can show that someone has just saved something.
 - A report is accepted exactly when its pantry is shown, and changes nothing but that report.
-- If listing a pantry, describing it, taking it off or putting it back succeeds, it changes no other pantry. Describing it and taking it off leave its details alone. Putting it back marks confirmed hours as doubtful, with an entry in the caller's name, and leaves its address and phone number alone. Putting back one that wasn't off changes nothing. A new pantry's details, a description and the settings are saved as they were sent. Saving the settings changes nothing else. That valid forms are accepted is only tested.
-- Joining without an invitation always fails. Invitations themselves are only tested.
+- Listing a pantry, describing it, taking it off or putting it back changes no other pantry. Describing it and taking it off leave its details alone.
+- Putting a pantry back marks confirmed hours as doubtful, with an entry in the coordinator's name, and leaves its address and phone number alone. Putting back one that wasn't off changes nothing.
+- A new pantry's details, a description and the settings are saved as they were sent, and saving the settings changes nothing else. That valid forms are accepted is only tested.
+- The route for joining by yourself always refuses. Invitations, passwords, giving out roles and disabling people are only tested.
 
 ## What's checked on every call
 - Only a coordinator can set someone else's name, and two neighborhoods' names can't differ only in case.
