@@ -39,3 +39,41 @@ Two more aren't in NOTES.md:
 - **Accounts:** a coordinator inviting an address that's taken or that an invited admin has, and deleting an account that's in use.
 
 I didn't try a real mail relay, or a phone whose clock is set back while it sleeps.
+
+## 2027-01-09, a second review, of commit fd726cd
+The code is as it was for the review above, so its three bugs still stand. This one looked elsewhere, and both of its bugs need an unusual start.
+
+### Bugs, worst first
+1. **After the data is restored, an open call sheet confirms someone else's change unasked.**
+   - *Input:* Copy the data while Grace's address is 12 Mill St. Bo then corrects it to 1 Oak St, and Ann signs in, opens its sheet and presses "I'm calling now". The server is started on the copy, and Ann signs in again in the dialog over her sheet. Bo corrects the address to 9 Elm St, and Ann presses "Confirm".
+   - *Right answer:* The sheet says that the address has changed, and her confirmation is refused until she has seen that. SPEC.md refuses one "if someone else has changed that detail since it appeared on their screen".
+   - *What it did:* The card went from 1 Oak St to 12 Mill St to 9 Elm St with no notice. Her confirmation of 9 Elm St was accepted, and went in the history under her name. Before Bo's second correction, "Confirm" was refused with "Look at their change first", but there was no "I've seen the change" to press.
+   - Seen on the built server in Chromium. `out/backup` can't be built here, so the copy was of a stopped server's folder. It also happens if her session outlasts the restore.
+2. **A phone link runs a short number into what follows it, and cuts some long ones short.**
+   - *Input:* The phone numbers `211 / 312-555-0142`, `211 (24 hours)` and `1•800•555•0142`.
+   - *Right answer:* The links ring 211, 211 and 18005550142. NOTES.md says that a link "rings only the first number", and only excepts two with a space or a dash between them. `211 or 312-555-0142`, `312-555-0142 / 312-555-0199` and `312•555•0142` are all right.
+   - *What it did:* They ring 2113125550142, 21124 and 1800555. `1/800/555/0142` rings 1800555 too.
+
+### For the owner to decide
+NOTES.md or README.md names each of these. I tried them, and they could hurt someone.
+- **A search by date can fold that date's own hours away.** Grace has closings on March 4, 8 and 11, and one-off hours from 9:00 to 10:00 on March 15. A search for March 15 shows "Opens Monday, Mar 15 at 9:00 AM" and "Mondays 9:00 AM – 12:00 PM". The 10:00 closing is behind "Show 2 more dates", so a family may come at 11:00. In a search for any day, a four-week closing that was three days off was folded away behind three one-off hours.
+- **A volunteer can make a change that no screen traces to them.** Bo renamed himself "аnn", with a Cyrillic а, corrected an address, and took his name back. The history reads as if Ann did it, and no screen has the author's id. After he confirmed the phone number 100 times, even an admin's call sheet had neither that entry nor the old address.
+- **Clearing the time zone takes every closing off the listings, with no question.** A pantry that was closed from March 1 to 20 then showed just its usual hours, with "Confirmed today".
+- **A server's clock that's ahead can erase a closing for good.** With the clock ten days fast on March 1, adding a special date cleared a closing for March 4 to 8. Once the clock was right, the listing said "Opens Thursday, Mar 4 at 9:00 AM", and the history had no removal.
+- **A phone with no signal can say "Open now" after the deadline,** if its clock is set back while it sleeps. In a scene, it did so 50 minutes after. The hours had their caution, and the page said that it couldn't be brought up to date.
+
+Three more aren't in NOTES.md:
+- **Settings accepts the time zone "EST", which has no summer time.** It's a natural thing to type in New York. On March 22 at 12:30 PM there, a pantry that had closed at noon said "Open now, until 12:00 PM". It would be an hour out from March to November.
+- A link to a neighborhood that has been removed says "No pantries", with a blank picker and no reason. It does offer "Try all neighborhoods".
+- Hours can't end at midnight. 6:00 PM to 12:00 AM gets "The closing time has to be after the opening time", with no hint to enter 11:59 PM.
+
+### Also tried, with nothing wrong
+- **Mail, through a small relay on the loopback address:** a refused address and a stalled one among good ones, a relay that was down until after a restart, and no mail settings at all. An address that was refused stays "invited", and the page doesn't say that its mail failed.
+- **Accounts:** two admins demoting each other at once, 30 times, the link of someone who was disabled while invited, and an ADMIN_EMAIL that an invited member has.
+- **The data:** an upgrade from commit 115da89 with a visitor's tab and a call sheet open, a second server on the same folder, and a log that was cut in half. The last two didn't start, and said why.
+- **Real keys in Chromium:** typing and retyping a search's date, a two-digit year, removing and adding rows of hours round a mistake, and a time zone that's typed but not chosen. Every zone that Chromium names is in the server's list.
+- **A change under someone's hands:** a pantry taken off and put back under an open form, a correction under the "Mark as doubtful" dialog, a new row under "Remove", a second coordinator in Settings, and a jump from one call sheet to another by the browser's history.
+- **Outages:** five minutes in the middle of a correction, a report with no signal, and a note that's typed while "No answer" is on its way.
+- **Looks:** markup, Arabic and long names in a listing, searching a table of 129 pantries, and the directory and the team's screens at 340 pixels wide, where none ran off the side.
+
+I didn't try a real phone, a relay that needs TLS or a login, or a browser that doesn't know the pantries' time zone.
