@@ -1,8 +1,5 @@
 # Notes
 
-## Open questions
-- **Should a neighborhood's last trustworthy pantry drop to "Try again later" after "No answer"?** The ticket for that group lets every waiting pantry drop. But SPEC.md and a rule below put a last trustworthy pantry first, and the ticket doesn't name that rule, so it stands. Such a pantry stays in the top group, behind those there that aren't waiting, and its row says when to try again. If it should drop, that rule needs an exception.
-
 ## Rules that must always hold
 
 ### Who may do what
