@@ -1,7 +1,7 @@
 // A volunteer has the hours' form open while someone else changes the hours.
 import test_tabs { BrowserTab, css }
 import server/scenarios { TestClient, wait }
-import ../share/hours { Hours, opening }
+import ../share/hours { Hours, at, opening }
 import ../share/special_dates { closing }
 import ./account { joined }
 import ./call_sheet { add_special, look }
@@ -77,4 +77,104 @@ test "a form keeps its typing after someone else's special date" {
       == ["Mondays 9:00 AM – 12:00 PM", "Thursdays 9:00 AM – 1:00 PM"]
     expect tab.texts(css(".special-dates li > span")) == ["Closed Mar 8"]
   })
+}
+
+// ## Any order of changes, typing and presses
+
+type Usual = original | later_monday | only_friday
+type Typing = closing_time | added_row | removed_row
+
+type Step =
+  | bo_corrects(Usual)
+  | bo_doubts
+  | bo_adds_a_closing
+  | ann_types(Typing)
+  | ann_sees_the_change
+  | ann_opens_the_form_again
+  | ann_reloads
+
+type Steps = List<Step> where it.size <= 6
+
+table hours_for(usual: Usual) -> Hours {
+  :original     => [opening(:monday, "09:00", "12:00"), opening(:thursday, "09:00", "12:00")]
+  :later_monday => [opening(:monday, "14:00", "16:00"), opening(:thursday, "09:00", "12:00")]
+  :only_friday  => [opening(:friday, "09:00", "12:00")]
+}
+
+// Whatever Ann enters closes at 8:00 PM, which none of Bo's openings do.
+fn enter(tab: BrowserTab, typing: Typing) {
+  last = tab.count(css(".opening"))
+  match typing {
+    :closing_time => tab.type("Closes {last}", "20:00")
+    :added_row => {
+      tab.click("Add another time")
+      tab.type("Opens {last + 1}", "19:00")
+      tab.type("Closes {last + 1}", "20:00")
+    }
+    :removed_row => if last > 1 { tab.click("Remove opening {last}") }
+  }
+}
+
+fn save_after(steps: [Step]) {
+  play(() => {
+    (OnePantry { ann, grace, .. }, bo) = (only_grace(), joined("bo"))
+    tab = ann.open_tab("/pantries/{grace}")
+    tab.click("Change the hours")
+    var usual = Usual.original, started_from = Usual.original, untouched = form_rows(tab)
+    for number, step in steps + [:ann_sees_the_change] {
+      match step {
+        :bo_corrects(corrected) => {
+          correct_hours(bo, grace, hours_for(corrected))
+          usual = corrected
+        }
+        :bo_doubts => _ = bo.send(Server.call_sheet.doubt(look(bo, grace, :hours)))
+        :bo_adds_a_closing => add_special(bo, grace, closing("04-01", "04-1{number}"))
+        :ann_types(typing) => enter(tab, typing)
+        :ann_opens_the_form_again | :ann_reloads => {
+          if step is :ann_reloads { tab.reload() } else { tab.click("Cancel") }
+          wait(1s)
+          tab.click("Change the hours")
+          (started_from, untouched) = (usual, form_rows(tab))
+        }
+        :ann_sees_the_change => if tab.is_visible("I've seen the change to the hours") {
+          typed = form_rows(tab)
+          see_the_change(tab)
+          expect tab.is_visible(cleared) == (usual != started_from and typed != untouched)
+          if usual == started_from {
+            expect form_rows(tab) == typed
+          } else {
+            (started_from, untouched) = (usual, form_rows(tab))
+            expect untouched.size == hours_for(usual).size
+          }
+        }
+      }
+
+      wait(5s)
+    }
+
+    tab.click("Save and confirm")
+    sheet = bo.send(Server.call_sheet.get(grace))
+    expect sheet.history[0].name == "ann"
+      and sheet.details[0].value is :hours(saved)
+      and saved.all(it => hours_for(usual).has(it) or it.closes == at("20:00"))
+  })
+}
+
+test "each opening that's saved is one of the latest, or one that the volunteer entered" {
+  set_time_limit(5m)
+  (typing, change) = (
+    Step.ann_types(each(Typing.all)),
+    each<Step>(:bo_corrects(:later_monday), :bo_corrects(:only_friday), :bo_doubts),
+  )
+
+  save_after([typing, change])
+}
+
+test "that holds for a form that was opened between a change and its undoing" {
+  save_after([:bo_corrects(:later_monday), :ann_opens_the_form_again, :bo_corrects(:original)])
+}
+
+test "that holds whatever the two of them do" (steps: Steps) {
+  set_time_limit(5m)
+  save_after(steps)
 }
