@@ -25,6 +25,7 @@
 
 ### Calls
 - A confirmation is refused if someone else has changed that detail since it appeared on the volunteer's screen, even if they've changed it back. So is a correction, and so is adding or removing a special date, which is a change to the hours.
+- Saving the hours never brings back an opening that someone else corrected, unless the volunteer enters it again.
 - On the call list, a neighborhood's last trustworthy pantry that needs a call comes before every pantry that isn't one, even while it's waiting. Its neighbors that are on a break don't count.
 - Every pantry that needs a call is on the call list, just once, even while it's waiting. One that's been taken off isn't.
 - No wait lasts more than two hours from the latest "No answer".
@@ -42,6 +43,7 @@
 - A correction also confirms the new value. Marking a detail as doubtful ends its trust at once.
 - Correcting a detail or marking it as doubtful is a change, and confirming it isn't. If two volunteers confirm the same hours, both are accepted.
 - When someone else changes a detail on an open call sheet, the volunteer has to press "I've seen the change", or open the sheet again by a link or a reload, before they can act on it. Going Back or Forward to it doesn't count as opening it again.
+- If the usual hours differ from those that an open form started from, "I've seen the change" starts the form again from the new ones, and says so if that clears any typing. Otherwise the typing stays, as it does in every other form.
 - A pantry *needs a call* if any of its details isn't fresh, or a visitor has reported one.
 - A neighborhood's last trustworthy pantry only goes to the top of the call list when it needs a call. Until then it's first among those that are up to date.
 - After the last trustworthy pantries, the call list has those in a neighborhood with nothing to show, those that are shown and that visitors have reported, those in a neighborhood that could lose every pantry, those that are hidden, and then the rest that need a call. Within each group, the earliest deadline for hours or an address is first, and an unconfirmed or doubtful one counts as earliest. That's each pantry's *usual* place, which it leaves while it's waiting.

@@ -63,13 +63,14 @@ Only tested: ties, which details it says to ask about, who is on the line, and t
 - The call sheet is sent each detail's saved value with that value's revision, and just the special dates that aren't over.
 - Confirming, correcting or doubting a detail is accepted exactly when the page sends its current revision and the pantry hasn't been taken off. A correction also has to be the right kind of value, such as an address for the address.
 - That changes only the one detail, clears any report of it, and goes in the history. A confirmation leaves the revision alone, so a second one is accepted too.
-- A correction replaces the whole detail with what was sent, though openings may be reordered. Nothing proves that the form started from the latest hours, and REVIEWS.md has a case in which it doesn't.
+- A correction replaces the whole detail with what was sent, though openings may be reordered.
 - Adding or removing a special date needs the hours' current revision, a time zone, and a pantry that hasn't been taken off. Given those, adding one is accepted exactly when it isn't over, a repeat or the 21st, and ends within 180 days. Removing one is accepted exactly when it's on the list and isn't over.
 - Either of those changes that pantry's special dates as asked, its hours' revision and the history, and nothing else.
 - A note or "No answer" is saved as it was sent. "No answer" changes only the history and who is on the line. So it makes no detail fresher, and changes none of the replies to visitors that are listed below.
 
 Only tested:
 - That the page sends the revision that the volunteer saw, which is the one that first appeared on their screen until they press "I've seen the change" or change the detail themselves (src/stale_sheet.tests).
+- That a form for the hours can only be saved if it started from the latest ones, so that it doesn't undo someone else's correction (src/open_hours_form.tests).
 - The rest of the call sheet: how fresh each detail is, who checked it, whether it's been reported, whether visitors can see the pantry, and the history as it's read back.
 - That a special date is refused if it ends before it starts, or its reason is too long.
 

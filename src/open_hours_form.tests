@@ -89,9 +89,11 @@ type Step =
   | bo_doubts
   | bo_adds_a_closing
   | ann_types(Typing)
+  | ann_saves_too_soon
   | ann_sees_the_change
   | ann_opens_the_form_again
   | ann_reloads
+  | ann_leaves_and_goes_back
 
 type Steps = List<Step> where it.size <= 6
 
@@ -130,8 +132,20 @@ fn save_after(steps: [Step]) {
         :bo_doubts => _ = bo.send(Server.call_sheet.doubt(look(bo, grace, :hours)))
         :bo_adds_a_closing => add_special(bo, grace, closing("04-01", "04-1{number}"))
         :ann_types(typing) => enter(tab, typing)
-        :ann_opens_the_form_again | :ann_reloads => {
-          if step is :ann_reloads { tab.reload() } else { tab.click("Cancel") }
+        :ann_saves_too_soon => if tab.is_visible("I've seen the change to the hours") {
+          tab.click("Save and confirm")
+          expect tab.screen().contains("Someone else has changed the hours")
+        }
+        :ann_opens_the_form_again | :ann_reloads | :ann_leaves_and_goes_back => {
+          match step {
+            :ann_opens_the_form_again => tab.click("Cancel")
+            :ann_reloads => tab.reload()
+            else => {
+              tab.click("Back to the call list")
+              tab.back()
+            }
+          }
+
           wait(1s)
           tab.click("Change the hours")
           (started_from, untouched) = (usual, form_rows(tab))

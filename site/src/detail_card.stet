@@ -1,5 +1,6 @@
 // One detail on the call sheet, with the buttons that say what the volunteer heard.
 import calls { Seen }
+import form_state
 import icons { Icon }
 import router
 import time { Date }
@@ -51,7 +52,24 @@ pub view DetailCard(
 
   // allow(unchecked-edit): a refresh doesn't change `seen`, and only the volunteer's own press does.
   live decision = Seen.of(@seen)
-  var is_correcting = false
+
+  // What the correction form started from, or none if that isn't open.
+  var form_start: Value? = none
+  var was_typing_cleared = false
+
+  fn start_form() {
+    @form_start = shown.value
+    @was_typing_cleared = false
+  }
+
+  // The hours are saved whole, so a form that kept its old rows would undo the change in those that
+  // the volunteer hasn't touched.
+  fn see_the_change() {
+    @seen = shown.seen
+    is_form_behind = @form_start is some(:hours(_)) and @form_start != shown.value
+    @was_typing_cleared = is_form_behind and form_state.is_dirty("correction-hours")
+    if is_form_behind { @form_start = shown.value }
+  }
 
   fn confirm() {
     await Server.call_sheet.confirm(@decision)
@@ -60,7 +78,7 @@ pub view DetailCard(
 
   fn corrected(saved: SeenDetail) {
     @seen = saved
-    @is_correcting = false
+    @form_start = none
     toasts.show("{@detail.label} saved and confirmed", kind: :success)
   }
 
@@ -89,20 +107,23 @@ pub view DetailCard(
     if shown.seen.revision > @seen.revision {
       <div class="alert warning changed" role="alert">
         <p>"This has changed since you opened the pantry. Go by what it says now."</p>
-        <button
-          aria-label="I've seen the change to the {@detail.noun}"
-          on.click={@seen = shown.seen}
-        >
+        <button aria-label="I've seen the change to the {@detail.noun}" on.click={see_the_change()}>
           "I've seen the change"
         </button>
       </div>
     }
-    if @is_correcting {
+    if @form_start is some(start) {
+      if @was_typing_cleared {
+        <p class="alert warning" role="alert">
+          "The hours changed, so your typing was cleared. This form now has the new hours."
+        </p>
+      }
       <CorrectionForm
+        key="{start}"
         seen={@decision}
-        current={shown.value}
+        current={if start is :hours(_) { start } else { shown.value }}
         on.save={corrected(value)}
-        on.cancel={@is_correcting = false}
+        on.cancel={@form_start = none}
       />
     } else if not is_locked {
       <div class="row">
@@ -113,7 +134,7 @@ pub view DetailCard(
         >
           <Icon name={icons.check}/>"Confirm"
         </button>
-        <button aria-label="Change the {@detail.noun}" on.click={@is_correcting = true}>
+        <button aria-label="Change the {@detail.noun}" on.click={start_form()}>
           <Icon name={icons.pencil}/>"Change"
         </button>
         if shown.trust.freshness is not :doubtful {
