@@ -84,7 +84,8 @@
 - Adding or removing one goes in the history, with its dates. It confirms nothing and answers no report.
 - Special dates stay when the hours are confirmed, corrected or doubted, and when the pantry is taken off or put back.
 - "Open now", "Opens", "May open" and the order of the results follow them, however far off the next opening is.
-- A listing shows them earliest first, apart from cancelled hours, which only the call sheet has. After three, the rest are a tap away. A closing that covers today stands out.
+- A listing shows them earliest first, apart from cancelled hours, which only the call sheet has. A closing that covers today stands out.
+- With no tap, a listing shows its first three, and every one that covers today, one of the next six days, the date that was searched for or the date of the next opening that it names. A button counts the rest, and is absent if there are none.
 - A search by weekday finds a pantry by its usual hours, even during a closing, or by one-off hours on that weekday which haven't ended and aren't cancelled. The coverage table only counts usual hours.
 - In place of a weekday, a visitor can choose a date from today to 180 days ahead. Only that date's openings count for the wording and the order. For any other date, the page says so, lists nothing and offers today. If an address has both a weekday and a date, the date counts.
 - A pantry is *on a break* while closings cover today and all of the next six days. It's shown, ages and needs calls as before. When a pantry is given its group and its place on the call list, its neighbors that are on a break don't count as trustworthy. Its own break doesn't move it.

@@ -88,7 +88,7 @@ Only tested:
 - Nothing is added to the history unless someone is signed in, and has a name. The proofs that a visitor can't change a pantry or clear a report, and that each entry has a name, rest on that check.
 
 ## What's only tested
-- Everything on the page. The tests read back its lists, counts, dates and cautions, and check that a phone with no signal still drops a pantry at its deadline. It does that within about five seconds, or at once when it's unlocked, however slow or fast its clock is. It also drops a special date that's over, a pantry whose openings for the search have ended, and a search for a date that has passed. The tests also check that old results aren't shown for a new search, that ending a call loses no typing, and that a waiting pantry goes back to its place with no reload.
+- Everything on the page. The tests read back its lists, counts, dates and cautions, and check that a phone with no signal still drops a pantry at its deadline. It does that within about five seconds, or at once when it's unlocked, however slow or fast its clock is. It also drops a special date that's over, a pantry whose openings for the search have ended, and a search for a date that has passed. The tests also check which special dates a listing folds away, that old results aren't shown for a new search, that ending a call loses no typing, and that a waiting pantry goes back to its place with no reload.
 - That no other route confirms a detail which has changed since it was seen. src/confirming_routes.tests finds the server's routes by itself, and fails for a new one that does, or that it can't call. It leaves out a list of existing ones that confirm nothing, such as those for accounts and settings.
 - Which roles may call each query and mutation. The access test notes that it can't try each case of `call_sheet/correct`, since two of its inputs have to agree, so the test below it does.
 - That no route at all tells a visitor about a volunteer or a hidden pantry. The compiler also checks that only `State.rules` and one function can read the history, and that function needs someone who's signed in.

@@ -96,6 +96,19 @@ test "a search by date shows that date's own hours with no tap" {
   })
 }
 
+test "they stay on a phone that has had no signal for so long that it names no opening" {
+  play(() => {
+    OnePantry { ann, grace, .. } = only_grace()
+    for day in ["03-04", "03-08", "03-11"] { add_special(ann, grace, closing(day, day)) }
+    add_special(ann, grace, one_off("03-15", "09:00", "10:00"))
+    wait_until("03-01", "23:59")
+    tab = open_tab("/?date=2027-03-15", browser: "visitor")
+    tab.set_network(:offline)
+    wait(70s)
+    expect tab.count(css(".door")) == 0 and tab.is_visible("Mar 15 only: 9:00 AM – 10:00 AM")
+  })
+}
+
 test "a closing that starts within six days is shown with no tap" {
   (first_day, last_line) = each(("03-07", "Closed Mar 7 to Mar 31"), ("03-08", "Show 1 more date"))
   play(() => {

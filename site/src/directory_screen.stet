@@ -121,6 +121,7 @@ view DirectoryScreen(
     <Cards
       listings={@listings}
       chosen_day={if @date is none { @day } else { none }}
+      chosen_date={@date}
       today={@today}
     />
   }
@@ -151,12 +152,17 @@ fn is_still_found(listing: Listing, when: When, local: (Date, TimeOfDay)?) -> Bo
 // A city can have hundreds of pantries, which is more than an old phone draws quickly.
 const cards_at_a_time = 24
 
-view Cards(listings: [Listing], chosen_day: Weekday?, today: Date?) {
+view Cards(listings: [Listing], chosen_day: Weekday?, chosen_date: Date?, today: Date?) {
   var limit = cards_at_a_time
 
   <ul class="listings">
     for index, listing in listings if index < @limit {
-      <ListingCard listing={listing} chosen_day={chosen_day} today={today}/>
+      <ListingCard
+        listing={listing}
+        chosen_day={chosen_day}
+        chosen_date={chosen_date}
+        today={today}
+      />
     }
   </ul>
   if listings.size > @limit {

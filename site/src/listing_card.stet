@@ -11,7 +11,7 @@ import ./report_menu { ReportMenu }
 import ./special_dates_list { SpecialDatesList }
 import ./wording
 
-pub view ListingCard(listing: Listing, chosen_day: Weekday?, today: Date?) {
+pub view ListingCard(listing: Listing, chosen_day: Weekday?, chosen_date: Date?, today: Date?) {
   live phone = if listing.phone is some(phone) and clock.now < phone.deadline {
     phone
   } else {
@@ -19,10 +19,17 @@ pub view ListingCard(listing: Listing, chosen_day: Weekday?, today: Date?) {
   }
 
   live advice = if @phone is none { "This may have changed." } else { "Please call before you go." }
+  live status = if listing.status is some(status) and clock.now < status.good_until {
+    status
+  } else {
+    none
+  }
+
+  live opens_on = if @status?.door is some(:opens(session, _)) { session.date } else { none }
 
   <li class="card listing">
     <hgroup><h3>{listing.name}</h3><p>{listing.neighborhood}</p></hgroup>
-    if listing.status is some(status) and clock.now < status.good_until {
+    if @status is some(status) {
       if status.is_too_far_ahead {
         <p class="door caution"><Icon name={icons.triangle_alert}/>{door_text(status)}</p>
       } else {
@@ -33,7 +40,11 @@ pub view ListingCard(listing: Listing, chosen_day: Weekday?, today: Date?) {
       <HoursList hours={listing.hours.value} chosen_day={chosen_day}/>
       <Age detail={listing.hours} advice={@advice}/>
       if today is some(date) {
-        <SpecialDatesList special_dates={listing.special_dates} today={date}/>
+        <SpecialDatesList
+          special_dates={listing.special_dates}
+          today={date}
+          visit_dates={[chosen_date, @opens_on].filter_map(it => it)}
+        />
       }
     </Line>
     <Line icon={icons.map_pin} detail={:address}>
