@@ -85,6 +85,7 @@
 - Special dates stay when the hours are confirmed, corrected or doubted, and when the pantry is taken off or put back.
 - "Open now", "Opens", "May open" and the order of the results follow them, however far off the next opening is.
 - A listing shows them earliest first, apart from cancelled hours, which only the call sheet has. A closing that covers today stands out.
+- If a closing's first and last dates are in different years, the listing and the call sheet give both years. The history always does.
 - With no tap, a listing shows its first three, and every one that covers today, one of the next six days, the date that was searched for or the date of the next opening that it names. A button counts the rest, and is absent if there are none.
 - A search by weekday finds a pantry by its usual hours, even during a closing, or by one-off hours on that weekday which haven't ended and aren't cancelled. The coverage table only counts usual hours.
 - In place of a weekday, a visitor can choose a date from today to 180 days ahead. Only that date's openings count for the wording and the order. For any other date, the page says so, lists nothing and offers today. If an address has both a weekday and a date, the date counts.

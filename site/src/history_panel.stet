@@ -43,8 +43,8 @@ view EntryRow(entry: SheetEntry) {
         <ins><ValueText value={now}/></ins>
       }
       :noted(note) => <p class="note">{note}</p>
-      :added(special) => <ins>{wording.special_date_text(special, style: :medium)}</ins>
-      :removed(special) => <del>{wording.special_date_text(special, style: :medium)}</del>
+      :added(special) => <ins>{wording.special_date_text(special, always_has_years: true)}</ins>
+      :removed(special) => <del>{wording.special_date_text(special, always_has_years: true)}</del>
       else => {}
     }
     <small class="muted">{locale.date_time(entry.at)}</small>

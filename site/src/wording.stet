@@ -22,7 +22,9 @@ pub fn day_and_date(date: time.Date) -> Text {
   "{locale.date(date, :weekday)}, {locale.date(date, :month_and_day)}"
 }
 
-pub fn special_date_text(special: SpecialDate, style: DateStyle = :month_and_day) -> Text {
+pub fn special_date_text(special: SpecialDate, always_has_years: Bool = false) -> Text {
+  has_years = always_has_years or special.first_day().year != special.last_day().year
+  style: DateStyle = if has_years { :medium } else { :month_and_day }
   match special {
     :closing(closing) => {
       var text: Text = "Closed {locale.date(closing.first, style)}"
