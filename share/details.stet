@@ -12,7 +12,19 @@ pub type Address = Text
   where not it.is_blank() and it.char_count() <= 200, "Enter an address of up to 200 characters."
 
 pub type Phone = Text
-  where it.char_count() <= 40 and dialed(it).size >= 3, "Enter a phone number, such as 555-0142."
+  where it.char_count() <= 40 and has_a_number(it), "Enter a phone number, such as 555-0142."
+
+// Whether three digits, or a plus and two, come before any word or any sign for an extension. This
+// accepts more than can be rung, since a person can make sense of "211 (24 hours)".
+fn has_a_number(phone: Str) -> Bool {
+  var keys = 0
+  for character in phone.chars {
+    if character is 'a'..='z' | 'A'..='Z' | ',' | ';' | '#' { break }
+    if character.is_digit() or (character == '+' and keys == 0) { keys += 1 }
+  }
+
+  keys >= 3
+}
 
 // What one of the details says.
 pub type Value = hours(Hours) | address(Address) | phone(Phone)
