@@ -23,6 +23,9 @@
 - A pantry is never shown as open, or as opening, on a date that one of its closings covers.
 - No special date makes a detail fresher, or shows visitors anything about a hidden pantry.
 
+### Phone links
+- A phone link rings all of the number that's shown, and nothing else. README.md says which numbers are links.
+
 ### Calls
 - A confirmation is refused if someone else has changed that detail since it appeared on the volunteer's screen, even if they've changed it back. So is a correction, and so is adding or removing a special date, which is a change to the hours.
 - Saving the hours never brings back an opening that someone else corrected, unless the volunteer enters it again.
@@ -51,7 +54,6 @@
 - "I'm calling now" shows the team who is on the line for up to 15 minutes, and locks nothing.
 - "No answer" and "Finish the call" ask first if a note, a correction or a special date hasn't been saved.
 - A call sheet shows the newest 100 entries of a pantry's history.
-- A phone link rings only the first number, with no extension, and letters aren't turned into digits. Two numbers with only a space or a dash between them are taken for one.
 - Hours are weekly, or in certain weeks of the month, and can't run past midnight. A search by weekday includes both kinds.
 - If openings touch or overlap, "Open now" names the end of the last one.
 - An opening that starts at or after the hours' deadline reads as a caution, as in "May open Monday, Apr 5 at 9:00 AM. Not confirmed that far ahead." The listing keeps its place.

@@ -93,7 +93,7 @@ Only tested:
 - Which roles may call each query and mutation. The access test notes that it can't try each case of `call_sheet/correct`, since two of its inputs have to agree, so the test below it does.
 - That no route at all tells a visitor about a volunteer or a hidden pantry. The compiler also checks that only `State.rules` and one function can read the history, and that function needs someone who's signed in.
 - That the calls fit together. src/model.tests plays generated steps on the server and on a plain model, and compares their searches, call lists, refusals and histories.
-- The coverage table, the table of pantries, the number that a phone link rings, and that two neighborhoods, or two pantries in one, can't have names that read the same. Nor can a member be renamed or invited under another's.
+- The coverage table, the table of pantries, which phone numbers are links and what they ring, and that two neighborhoods, or two pantries in one, can't have names that read the same. Nor can a member be renamed or invited under another's.
 - Volunteers and visitors acting at once, screens that are out of date, lost replies, crashes and restarts.
 
 ## A phone's clock
@@ -103,6 +103,16 @@ The page goes by the server's time, which it hears every two seconds while it's 
 - The page is behind by as long as the answer took to reach it. For the first answer, that includes the time that the page took to load.
 
 A page with no signal works out the pantries' date and time from the name of their zone. In a browser that doesn't know that name, it keeps the last answer's special dates and results, though "Open now" and the deadlines still end on time.
+
+## Phone links
+On a listing and on the call sheet, a phone number is a link only if all of it is one plain number:
+- That's 3 to 11 digits, or 3 to 15 after a leading "+", with nothing else but spaces, dashes, dots and round brackets. After a "+", "(0)" is left out, and isn't counted.
+- An extension may follow, which isn't rung. It's "x", "ext", "ext." or "extension", in any case, and digits. A comma may come before it.
+
+Anything else is shown as it was typed, with no link. The forms accept more than that, such as "211 (24 hours)". These are the limits:
+- Nothing checks that the digits are a real number, or just one. If other digits follow with only those signs between, and there are few enough in all, they're rung too, as in "555-0142 9-5" or "211 555-0142".
+- Some real numbers get no link, such as "1-800-555-FOOD", "312/555-0142", "(+44) 20 7946 0958", "555-0142 (ext. 4)", one of 12 digits with no "+", or one that was pasted with an invisible mark.
+- A 0 after a country code is only left out if it's written as "(0)".
 
 ## Stet's parts
 The tables are extra/data_table, and the page uses the dialogs, toasts, menus and combobox. It leaves these:

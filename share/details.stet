@@ -37,30 +37,53 @@ pub fn Value.detail(self) -> Detail {
   }
 }
 
-// Returns the keys to press. It stops at a word, and once there are enough for a whole number, at
-// any sign that doesn't join digits. So an extension or a second number isn't run into the first.
-pub fn dialed(phone: Str) -> Text {
-  var keys = ""
-  for character in phone.chars {
-    if character.is_digit() or (character == '+' and keys.is_empty()) {
-      keys.push_char(character)
-    } else if character is 'a'..='z' | 'A'..='Z' | ',' | ';' | '#' {
-      break
-    } else if is_long_enough(keys) and not joins_digits(character) {
-      break
+// Returns the keys to press, or none unless all of `phone` is one plain number. No link is better
+// than a guess.
+pub fn dialed(phone: Str) -> Text? {
+  number = (try without_extension(simplified(phone))).trim()
+  if number.strip_prefix("+") is some(abroad) {
+    "+{try digits_of(abroad.replace("(0)", ""), 15)}"
+  } else {
+    digits_of(number, 11)
+  }
+}
+
+// Returns it in lowercase, with every kind of space and dash as the plain one.
+fn simplified(phone: Str) -> Text {
+  var text = ""
+  for character in phone.lower_ascii().chars {
+    text.push_char(match character {
+      '\u{2010}'..='\u{2015}' | '\u{2212}' => '-'
+      else => if character.is_space() { ' ' } else { character }
+    })
+  }
+
+  text
+}
+
+// Returns none if there's more to the extension than its digits.
+fn without_extension(phone: Str) -> Text? {
+  for word in ["extension", "ext.", "ext", "x"] {
+    (before, some(after)) = phone.cut_text(word) else continue
+    (number, extension) = (before.trim(), after.trim())
+    if extension.is_empty() or not extension.bytes.all(it => it.is_digit()) { return none }
+    return number.strip_suffix(",") else number
+  }
+
+  phone
+}
+
+fn digits_of(number: Str, most: Int) -> Text? {
+  var digits = ""
+  for character in number.chars {
+    if character.is_digit() {
+      digits.push_char(character)
+    } else if character is not ' ' | '-' | '.' | '(' | ')' {
+      return none
     }
   }
 
-  keys
-}
-
-// A slash or a bracket before this may only be setting off the area code.
-fn is_long_enough(keys: Str) -> Bool {
-  keys.size >= if keys.starts_with("+") { 11 } else { 7 }
-}
-
-fn joins_digits(character: Char) -> Bool {
-  character.is_space() or character is '-' | '.' | ')' | '\u{2010}'..='\u{2015}' | '\u{2212}'
+  if 3 <= digits.size <= most { digits } else { none }
 }
 
 expect dialed("+1 (312) 555-0142") == "+13125550142"

@@ -1,51 +1,3 @@
-test "a second number isn't run into the first" {
-  expect dialed("555-0142 / 555-0143") == "5550142"
-}
-
-// Ways that people write one number. Each # is a digit.
-const layouts = [
-  "###-####",
-  "(###) ###-####",
-  "###/###-####",
-  "###.###.####",
-  "+# (###) ###–####",
-  "+## ## #### ####",
-  "+## #####/#####",
-  "+## (#####) #####",
-  "###\u{a0}###\u{2011}####",
-]
-
-fn goes_between_digits(character: Char) -> Bool {
-  character.is_space() or character is '-' | '.' | ')' | '\u{2010}'..='\u{2015}' | '\u{2212}'
-}
-
-test "a link rings just the number, whatever follows it" (
-  digits: [u8; 12],
-  mark: Char,
-  rest: Text,
-) {
-  var written = "", keys = "", used = 0
-  for character in each(layouts).chars {
-    if character == '#' {
-      digit = "{digits[used] % 10}"
-      written.add(digit)
-      keys.add(digit)
-      used += 1
-    } else {
-      written.push_char(character)
-      if character == '+' { keys.add("+") }
-    }
-  }
-
-  expect dialed(written) == keys
-  if not mark.is_digit() and not goes_between_digits(mark) {
-    expect dialed("{written} {mark}9{rest}") == keys
-  }
-}
-
-// What a link rings, or none if there's no link.
-fn rung(phone: Str) -> Text? { dialed(phone) }
-
 type Digit = Int where 0 <= it <= 9
 type Gap = Int where 0 <= it < gaps.size
 
@@ -68,30 +20,30 @@ fn written(digits: Digits) -> Text { digits.map(((gap, digit)) => "{gaps[gap]}{d
 
 test "a link rings all of a number's digits, if it has a number's worth" (digits: Digits) {
   (extension, keys) = (each(extensions), digits.map(((_, digit)) => "{digit}").join(""))
-  expect rung("{written(digits)}{extension}")
+  expect dialed("{written(digits)}{extension}")
     == if 3 <= keys.size <= 11 { some(keys) } else { none }
 
   abroad = if 1 <= keys.size <= 13 { some("+44{keys}") } else { none }
   if not written(digits).contains("(0)") {
-    expect rung("{each("+44", " +44", "+44 (0)")}{written(digits)}{extension}") == abroad
+    expect dialed("{each("+44", " +44", "+44 (0)")}{written(digits)}{extension}") == abroad
   }
 }
 
 test "a number has from 3 to 11 digits, or up to 15 after a plus" {
   keys = "5".repeat(each(0..=17))
-  expect rung(keys) == if 3 <= keys.size <= 11 { some(keys) } else { none }
-  expect rung("+{keys}") == if 3 <= keys.size <= 15 { some("+{keys}") } else { none }
+  expect dialed(keys) == if 3 <= keys.size <= 11 { some(keys) } else { none }
+  expect dialed("+{keys}") == if 3 <= keys.size <= 15 { some("+{keys}") } else { none }
 }
 
 test "any other character, wherever it is, means that there's no link" (mark: Char, place: u8) {
   number = each("211", "+1 (312) 555-0142", "555-0142 ext. 4")
   at = Int(place) % (number.size + 1)
   may_belong = mark.is_digit() or mark.is_space() or "+-.(),xX‐‑‒–—―−".contains("{mark}")
-  if not may_belong { expect rung("{number[..at]}{mark}{number[at..]}") == none }
+  if not may_belong { expect dialed("{number[..at]}{mark}{number[at..]}") is none }
 }
 
-test "a plus, a comma or an extension that's out of place means that there's no link" {
-  expect rung(
+test "a sign or an extension that's out of place means that there's no link" {
+  expect dialed(
     each(
       "(+44) 20 7946 0958",
       "++44 20 7946 0958",
@@ -109,6 +61,13 @@ test "a plus, a comma or an extension that's out of place means that there's no 
       "555-0142 fax 0143",
       "555-0142 next 4",
       "12 x345",
+      "\u{feff}211",
     )
-  ) == none
+  ) is none
+}
+
+test "a form accepts a number that can't be rung, so long as it starts like one" {
+  expect Phone.of(each("211 (24 hours)", "+12", "1/2/3", "5".repeat(40))) is not none
+  expect Phone.of(each("12", "1+2", "call 555-0142", "12,3", "12;3", "#123", "5".repeat(41)))
+    is none
 }

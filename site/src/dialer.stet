@@ -2,9 +2,9 @@
 import icons { Icon }
 import router
 import widgets/dialog
-import ../../share/details { dialed }
 import ../../src/callers { Line }
 import ../../src/call_sheet
+import ./phone_link { PhoneLink }
 
 pub view Dialer(pantry_id: Str, phone: Str, line: Line, has_unsaved_work: Bool) {
   // Stet keeps what's typed when a link is followed, but takes `router.push` for a Cancel.
@@ -32,7 +32,7 @@ pub view Dialer(pantry_id: Str, phone: Str, line: Line, has_unsaved_work: Bool) 
   }
 
   <div class="card dialer">
-    <a class="number" href="tel:{dialed(phone)}"><Icon name={icons.phone}/>{phone}</a>
+    <div class="number"><Icon name={icons.phone}/><PhoneLink phone={phone}/></div>
     <p role="status" class={if line is :busy(_) { "alert warning" } else { "muted" }}>
       match line {
         :free => "Tell the team that you're calling, so that nobody else rings too."

@@ -2,11 +2,12 @@
 import icons { Icon }
 import locale
 import time { Date }
-import ../../share/details { Detail, dialed }
+import ../../share/details { Detail }
 import ../../share/hours { Weekday }
 import ../../src/listing { Listing, Published, Status }
 import ./clock
 import ./hours_list { HoursList }
+import ./phone_link { PhoneLink }
 import ./report_menu { ReportMenu }
 import ./special_dates_list { SpecialDatesList }
 import ./wording
@@ -59,7 +60,7 @@ pub view ListingCard(listing: Listing, chosen_day: Weekday?, chosen_date: Date?,
     </Line>
     <Line icon={icons.phone} detail={:phone}>
       if @phone is some(phone) {
-        <a href="tel:{dialed(phone.value)}">{phone.value}</a>
+        <PhoneLink phone={phone.value}/>
         <Age detail={phone} advice="This may have changed."/>
       } else {
         <span class="muted">"We don't have a confirmed number."</span>
