@@ -1,9 +1,12 @@
 // The server is started on an earlier copy of its data, under a call sheet that was left open.
+import calls { Seen }
 import test_tabs { BrowserTab, css }
-import server/scenarios { TestClient, kill, main_host, start, wait }
-import ../share/details { Address }
+import server/scenarios { Reply, TestClient, kill, main_host, start, wait }
+import ../share/details { Address, Detail, Value }
+import ../share/hours { opening }
+import ../share/special_dates { closing }
 import ./account { joined, sign_in_by_form, signed_in }
-import ./call_sheet { look }
+import ./call_sheet { SeenDetail, add_special, look }
 import ./main { play }
 import ./town { OnePantry, only_grace }
 
@@ -72,4 +75,124 @@ test "a restart on the same data is no change" {
     tab.click("Confirm the address")
     expect bo.send(Server.call_sheet.get(grace)).details[1].checked_by == "ann"
   })
+}
+
+// ## Any order of changes, copies and restores
+
+type Step =
+  | correct
+  | doubt
+  | add_a_closing
+  | copy_it
+  | restore_first
+  | restore_latest
+  | see_the_change
+  | leave_and_go_back
+
+type Steps = List<Step> where it.size <= 6
+
+fn value_for(detail: Detail, number: Int) -> Value {
+  match detail {
+    :hours => :hours([opening(:friday, "09:00", "10:1{number}")])
+    :address => :address("{number} Elm St")
+    :phone => :phone("555-019{number}")
+  }
+}
+
+fn expect_refusals(volunteer: TestClient, seen: Seen<SeenDetail>) {
+  var replies = List<Reply>()
+  replies.push(volunteer.post_call(Server.call_sheet.confirm(seen)))
+  replies.push(volunteer.post_call(Server.call_sheet.doubt(seen)))
+  replies.push(
+    volunteer.post_call(Server.call_sheet.correct(seen, value_for(seen.value.detail, 9)))
+  )
+  if seen.value.detail is :hours {
+    special = closing("04-01", "04-01")
+    replies.push(volunteer.post_call(Server.call_sheet.add_special_date(seen, special)))
+    replies.push(volunteer.post_call(Server.call_sheet.remove_special_date(seen, special)))
+  }
+
+  expect replies.all(it => it.contains("Someone else has changed"))
+}
+
+// The detail's *version* is the number of the step that last changed it, which a restore brings
+// back.
+fn press_after(detail: Detail, steps: [Step]) {
+  play(() => {
+    (OnePantry { ann, grace, .. }, bo) = (only_grace(), joined("bo"))
+    (tab, button) = (ann.open_tab("/pantries/{grace}"), "I've seen the change to the {detail.noun}")
+    var version = -1, has_changed = false
+    var copies: List<(Int, Files)> = [(version, copy_the_data())]
+    var screens: List<(Int, Seen<SeenDetail>)> = [(version, look(ann, grace, detail))]
+    for number, step in steps {
+      was = version
+      match step {
+        :correct => {
+          _ = bo.send(Server.call_sheet.correct(look(bo, grace, detail), value_for(detail, number)))
+          version = number
+        }
+        :doubt => {
+          _ = bo.send(Server.call_sheet.doubt(look(bo, grace, detail)))
+          version = number
+        }
+        :add_a_closing => {
+          add_special(bo, grace, closing("04-01", "04-1{number}"))
+          if detail is :hours { version = number }
+        }
+        :copy_it => copies.push((version, copy_the_data()))
+        :restore_first | :restore_latest => {
+          (copied_version, files) = copies[if step is :restore_first { 0 } else { copies.size - 1 }]
+          restore(files)
+          version = copied_version
+        }
+        :see_the_change => if has_changed {
+          tab.click(button)
+          has_changed = false
+        }
+        :leave_and_go_back => {
+          tab.click("Back to the call list")
+          tab.back()
+        }
+      }
+
+      wait(20s)
+      has_changed = has_changed or version != was
+      expect tab.is_visible(button) == has_changed
+      screens.push((version, look(ann, grace, detail)))
+    }
+
+    history = bo.send(Server.call_sheet.get(grace)).history
+    for (seen_version, seen) in screens {
+      if seen_version != version { expect_refusals(ann, seen) }
+    }
+
+    if has_changed {
+      tab.click("Confirm the {detail.noun}")
+      expect tab.screen().contains("Someone else has changed the {detail.noun}")
+      tab.click(button)
+      wait(1s)
+    }
+
+    expect bo.send(Server.call_sheet.get(grace)).history == history
+    tab.click("Confirm the {detail.noun}")
+    expect bo.send(Server.call_sheet.get(grace)).history.size == history.size + 1
+  })
+}
+
+test "no kind of change can pass for one that a restore has undone" {
+  set_time_limit(5m)
+  (detail, change) = (each(Detail.all), each<Step>(:correct, :doubt, :add_a_closing))
+  press_after(detail, [change, :see_the_change, :restore_first, change])
+}
+
+test "a change still has to be seen if a restore has undone it, even after going Back" {
+  press_after(:address, [:correct, :restore_first, :leave_and_go_back])
+}
+
+test "a press is refused just when its detail has changed, whatever is restored" (
+  detail: Detail,
+  steps: Steps,
+) {
+  set_time_limit(5m)
+  press_after(detail, steps)
 }
