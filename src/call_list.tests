@@ -30,7 +30,7 @@ fn riverside() -> State {
 
 fn get_no_answer(edit db: State, ids: [Str], at: Moment) {
   var tx = fake_tx("ann", at)
-  for id in ids { db.log(edit tx, id, :no_answer) }
+  for id in ids { _ = db.log(edit tx, id, :no_answer) }
 }
 
 fn order_at(db: State, now: Moment) -> Text {

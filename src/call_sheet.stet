@@ -10,7 +10,7 @@ import ./access
 import ./account
 import ./callers { Line }
 import ./history
-import ./pantry { Finding, Pantry }
+import ./pantry { Finding, Pantry, Revision }
 import ./pantry_rules { last_day_of, may_add, revision_of, standing_of, value_of }
 import ./reports
 import ./state { State, logs_only }
@@ -19,7 +19,7 @@ pub type CallNote = history.CallNote
 pub type Event = history.Event
 
 // A detail as it appeared on a volunteer's screen. The page passes this back with what they found.
-pub data SeenDetail { pantry_id: Text, detail: Detail, revision: Int }
+pub data SeenDetail { pantry_id: Text, detail: Detail, revision: Revision }
 
 // `checked_by` is whoever last confirmed, corrected or doubted it, if that's in the history shown.
 pub data SheetDetail {
@@ -78,7 +78,7 @@ export query get(user: User, db: State, now: Now, id: Text) -> Sheet {
     line: callers.line_to(db, user, id, now),
     visibility: saved.visibility(db.periods, now),
     details: Detail.all.map(detail => SheetDetail {
-      seen: SeenDetail { pantry_id: id, detail, revision: saved.detail(detail).revision },
+      seen: SeenDetail { pantry_id: id, detail, revision: saved.detail(detail).revision() },
       value: saved.detail(detail).value,
       trust: saved.trust(detail, db.periods, now),
       checked_by: entries.first_where(it => it.event.is_check_of(detail))?.name,
@@ -173,10 +173,11 @@ export mutation add_special_date(
   }
 
   var saved = access.pantry(db, user, seen.value.pantry_id)
-  saved.add_special_date(special, hours_revision(seen.value), pantries_today(db, tx.now), tx.now)
+  (revision, today) = (hours_revision(seen.value), pantries_today(db, tx.now))
+  entry_id = db.log(edit tx, seen.value.pantry_id, :added(special))
+  saved.add_special_date(special, revision, entry_id, today, tx.now)
   db.pantries.put(seen.value.pantry_id, saved)
-  db.log(edit tx, seen.value.pantry_id, :added(special))
-  SeenDetail { ..seen.value, revision: saved.hours.revision }
+  SeenDetail { ..seen.value, revision: saved.hours.revision() }
 }
 
 export mutation remove_special_date(
@@ -199,10 +200,11 @@ export mutation remove_special_date(
   }
 
   var saved = access.pantry(db, user, seen.value.pantry_id)
-  saved.remove_special_date(special, hours_revision(seen.value), pantries_today(db, tx.now))
+  (revision, today) = (hours_revision(seen.value), pantries_today(db, tx.now))
+  entry_id = db.log(edit tx, seen.value.pantry_id, :removed(special))
+  saved.remove_special_date(special, revision, entry_id, today)
   db.pantries.put(seen.value.pantry_id, saved)
-  db.log(edit tx, seen.value.pantry_id, :removed(special))
-  SeenDetail { ..seen.value, revision: saved.hours.revision }
+  SeenDetail { ..seen.value, revision: saved.hours.revision() }
 }
 
 export mutation log_no_answer(user: User, edit db: State, edit tx: Tx, id: Text) {
@@ -213,7 +215,7 @@ export mutation log_no_answer(user: User, edit db: State, edit tx: Tx, id: Text)
   claim identical(db, State { ..old db, history: db.history, callers: db.callers })
 
   _ = access.pantry(db, user, id)
-  db.log(edit tx, id, :no_answer)
+  _ = db.log(edit tx, id, :no_answer)
   callers.hang_up(edit db, user, id, tx.now)
 }
 
@@ -222,7 +224,7 @@ export mutation add_note(user: User, edit db: State, edit tx: Tx, id: Text, note
   claim if succeeds { logs_only(old db, db, id, tx.user_id, tx.now, :noted(note)) }
 
   _ = access.pantry(db, user, id)
-  db.log(edit tx, id, :noted(note))
+  _ = db.log(edit tx, id, :noted(note))
 }
 
 // Returns the detail as the volunteer has left it, so that their own change doesn't stop their
@@ -238,15 +240,16 @@ fn record(
     logged = event_for(finding, value_of(was, finding.detail()))
     logs_only(old db, db, seen.pantry_id, tx.user_id, tx.now, logged)
       and pantry_rules.has_happened(logged, was, db.pantries.row(seen.pantry_id), tx.now)
+      and does_to_special_dates(logged, old db, db, seen, tx.now)
   }
 
   var saved = access.pantry(db, user, seen.pantry_id)
   event = event_for(finding, saved.detail(finding.detail()).value)
-  saved.record(finding, seen.revision, tx.now)
+  entry_id = db.log(edit tx, seen.pantry_id, event)
+  saved.record(finding, seen.revision, entry_id, tx.now)
   db.pantries.put(seen.pantry_id, saved)
-  db.log(edit tx, seen.pantry_id, event)
   reports.answer(edit db, seen.pantry_id, seen.detail)
-  SeenDetail { ..seen, revision: saved.detail(seen.detail).revision }
+  SeenDetail { ..seen, revision: saved.detail(seen.detail).revision() }
 }
 
 fn event_for(finding: Finding, was: Value) -> Event {
@@ -257,7 +260,7 @@ fn event_for(finding: Finding, was: Value) -> Event {
   }
 }
 
-fn hours_revision(seen: SeenDetail) -> Int {
+fn hours_revision(seen: SeenDetail) -> Revision {
   if seen.detail is not :hours { fail calls.invalid("Special dates are part of the hours.") }
   seen.revision
 }
@@ -322,8 +325,8 @@ spec fn changes_special_dates_only(
     and now == Pantry { ..was, hours: now.hours, special_dates: now.special_dates }
     and now.hours.value == was.hours.value
     and now.hours.standing == was.hours.standing
-    and now.hours.revision > seen.revision
-    and left == SeenDetail { ..seen, revision: now.hours.revision }
+    and now.hours.revision_number > seen.revision.number
+    and left == SeenDetail { ..seen, revision: revision_of(now, :hours) }
     and identical(after, State { ..before, pantries: after.pantries, history: after.history })
 }
 

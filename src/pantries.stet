@@ -127,7 +127,7 @@ export mutation set_retired(staff: Staff, edit db: State, edit tx: Tx, id: Text,
   saved = access.pantry_to_manage(db, staff, id)
   db.pantries.put(id, Pantry { ..saved, is_retired })
   if saved.is_retired and not is_retired and saved.hours.standing is :confirmed(_) {
-    old_hours = SeenDetail { pantry_id: id, detail: :hours, revision: saved.hours.revision }
+    old_hours = SeenDetail { pantry_id: id, detail: :hours, revision: saved.hours.revision() }
     _ = call_sheet.doubt(User.of_staff(staff), edit db, edit tx, Seen.of(old_hours))
   }
 }

@@ -1,6 +1,7 @@
 // A pantry as it's saved, and what a volunteer's call can do to it.
 import calls
 import time { Date }
+import server/store
 import ../share/details { Address, Detail, Phone, Value }
 import ../share/freshness { Standing, Trust, TrustPeriods }
 import ../share/hours { Hours }
@@ -17,10 +18,23 @@ pub type VisitorNote = Text where it.char_count() <= 300, "Keep this to 300 char
 // The part of a listing that a coordinator writes, and that has no deadline.
 pub data Profile { name: PantryName, neighborhood_id: Text, visitor_note: VisitorNote }
 
-// `revision` goes up whenever the detail is corrected or marked as doubtful, and the hours' also
-// when a special date is added or removed. Comparing values wouldn't do, since that misses one that
-// has been changed and then changed back.
-pub data Tracked<T> { value: T, standing: Standing = :unconfirmed, revision: Int = 1 }
+// A detail gets a new one whenever it's corrected or marked as doubtful, and the hours also when a
+// special date is added or removed. Comparing values wouldn't do, since that misses one that has
+// been changed and then changed back. Nor would the number alone, since a restore winds that back.
+pub data Revision { number: Int, change_id: Text }
+
+pub data Tracked<T> {
+  value: T,
+  standing: Standing = :unconfirmed,
+  revision_number: Int = 1,
+  change_id: Text = "",  // that of the last change's entry in the history, if that's known
+}
+
+pub Tracked<T: store.Row> is store.Row { revision_number as "revision" }
+
+pub fn Tracked.revision<T>(self) -> Revision {
+  Revision { number: @revision_number, change_id: @change_id }
+}
 
 pub data Pantry {
   profile: Profile,
@@ -41,7 +55,7 @@ pub fn Pantry.detail(self, detail: Detail) -> Tracked<Value> {
 }
 
 fn Tracked.with_value<T>(self, take value: Value) -> Tracked<Value> {
-  Tracked { value, standing: @standing, revision: @revision }
+  Tracked { value, standing: @standing, revision_number: @revision_number, change_id: @change_id }
 }
 
 pub fn Pantry.trust(self, detail: Detail, periods: TrustPeriods, now: Moment) -> Trust {
@@ -103,10 +117,17 @@ pub fn Finding.detail(self) -> Detail {
   }
 }
 
-// `seen_revision` is the one that the detail had on the volunteer's screen.
-pub fn Pantry.record(edit self, finding: Finding, seen_revision: Int, now: Moment) {
+// `seen_revision` is the one that the detail had on the volunteer's screen, and `entry_id` is that
+// of the finding's entry in the history.
+pub fn Pantry.record(
+  edit self,
+  finding: Finding,
+  seen_revision: Revision,
+  entry_id: Str,
+  now: Moment,
+) {
   spec was = (old self).detail(finding.detail())
-  claim succeeds == (not (old self).is_retired and seen_revision == was.revision)
+  claim succeeds == (not (old self).is_retired and seen_revision == was.revision())
   claim if fails { self == old self }
   claim every other: Detail {
     other == finding.detail() or @detail(other) == (old self).detail(other)
@@ -126,21 +147,21 @@ pub fn Pantry.record(edit self, finding: Finding, seen_revision: Int, now: Momen
     :confirmed(:hours) => @hours.confirm(now)
     :confirmed(:address) => @address.confirm(now)
     :confirmed(:phone) => @phone.confirm(now)
-    :corrected(:hours(value)) => @hours.correct(value, now)
-    :corrected(:address(value)) => @address.correct(value, now)
-    :corrected(:phone(value)) => @phone.correct(value, now)
-    :doubted(:hours) => @hours.doubt()
-    :doubted(:address) => @address.doubt()
-    :doubted(:phone) => @phone.doubt()
+    :corrected(:hours(value)) => @hours.correct(value, entry_id, now)
+    :corrected(:address(value)) => @address.correct(value, entry_id, now)
+    :corrected(:phone(value)) => @phone.correct(value, entry_id, now)
+    :doubted(:hours) => @hours.doubt(entry_id)
+    :doubted(:address) => @address.doubt(entry_id)
+    :doubted(:phone) => @phone.doubt(entry_id)
   }
 }
 
-fn Pantry.check_may_change(self, detail: Detail, seen_revision: Int) {
+fn Pantry.check_may_change(self, detail: Detail, seen_revision: Revision) {
   if @is_retired {
     fail calls.invalid("{@profile.name} has been taken off the directory.")
   }
 
-  if seen_revision != @detail(detail).revision { fail changed_since(detail) }
+  if seen_revision != @detail(detail).revision() { fail changed_since(detail) }
 }
 
 fn changed_since(detail: Detail) -> calls.CallError {
@@ -151,15 +172,20 @@ fn changed_since(detail: Detail) -> calls.CallError {
 
 fn Tracked.confirm<T>(edit self, now: Moment) { @standing = :confirmed(now) }
 
-fn Tracked.correct<T: Equal + Copy>(edit self, take value: T, now: Moment) {
-  if value != @value { @revision += 1 }
+fn Tracked.correct<T: Equal + Copy>(edit self, take value: T, entry_id: Str, now: Moment) {
+  if value != @value { @revise(entry_id) }
   @value = value
   @confirm(now)
 }
 
-fn Tracked.doubt<T>(edit self) {
+fn Tracked.doubt<T>(edit self, entry_id: Str) {
   @standing = :doubtful
-  @revision += 1
+  @revise(entry_id)
+}
+
+fn Tracked.revise<T>(edit self, entry_id: Str) {
+  @revision_number += 1
+  @change_id = entry_id
 }
 
 // ## Special dates
@@ -168,20 +194,21 @@ fn Tracked.doubt<T>(edit self) {
 pub fn Pantry.add_special_date(
   edit self,
   special: SpecialDate,
-  seen_revision: Int,
+  seen_revision: Revision,
+  entry_id: Str,
   today: Date,
   now: Moment,
 ) {
   claim succeeds
     == (not (old self).is_retired
-      and seen_revision == old @hours.revision
+      and seen_revision == (old self).hours.revision()
       and may_add(special, old @special_dates, today))
   claim if succeeds {
     identical(self, Pantry {
       ..old self,
-      hours: Tracked { ..old @hours, revision: @hours.revision },
+      hours: Tracked { ..old @hours, revision_number: @hours.revision_number, change_id: entry_id },
       special_dates: @special_dates,
-    }) and @hours.revision > old @hours.revision
+    }) and @hours.revision_number > old @hours.revision_number
   }
 
   claim if succeeds {
@@ -195,20 +222,21 @@ pub fn Pantry.add_special_date(
   // This keeps the list short. The pantries' time zone can be changed, so it only drops those that
   // are over in every zone.
   @special_dates = @special_dates.filter(it => not it.is_over(time.date(now - 24h))) + [special]
-  @hours.revision += 1
+  @hours.revise(entry_id)
 }
 
 pub fn Pantry.remove_special_date(
   edit self,
   special: SpecialDate,
-  seen_revision: Int,
+  seen_revision: Revision,
+  entry_id: Str,
   today: Date,
 ) {
   @check_may_change(:hours, seen_revision)
   check_is_not_over(special, today)
   if not @special_dates.has(special) { fail calls.invalid("That special date isn't on the list.") }
   @special_dates.retain(it => it != special)
-  @hours.revision += 1
+  @hours.revise(entry_id)
 }
 
 fn check_may_add(special: SpecialDate, saved: [SpecialDate], today: Date) {

@@ -6,7 +6,7 @@ import ../share/details { Detail, Value }
 import ../share/freshness { Standing }
 import ../share/special_dates { SpecialDate }
 import ./history { Event }
-import ./pantry { Pantry, Tracked }
+import ./pantry { Pantry, Revision, Tracked }
 
 pub fn changed_details(was: Pantry?, now: Pantry?) -> Int {
   (some(before), some(after)) = (was, now) else return 0
@@ -50,7 +50,7 @@ pub fn is_revised(was: Pantry?, now: Pantry?) -> Bool {
   (some(before), some(after)) = (was, now) else return true
   has_own_revision(before.hours, after.hours)
     and (before.special_dates == after.special_dates
-      or after.hours.revision > before.hours.revision)
+      or after.hours.revision_number > before.hours.revision_number)
     and has_own_revision(before.address, after.address)
     and has_own_revision(before.phone, after.phone)
 }
@@ -58,7 +58,11 @@ pub fn is_revised(was: Pantry?, now: Pantry?) -> Bool {
 fn has_own_revision<T: Equal>(was: Tracked<T>, now: Tracked<T>) -> Bool {
   is_changed =
     now.value != was.value or (now.standing is :doubtful and was.standing is not :doubtful)
-  if is_changed { now.revision > was.revision } else { now.revision >= was.revision }
+  if is_changed {
+    now.revision_number > was.revision_number
+  } else {
+    now.revision_number >= was.revision_number
+  }
 }
 
 // Whether a change to the special dates, if there is one, leaves every detail as fresh as it was.
@@ -78,7 +82,7 @@ pub fn is_checked(was: Pantry?, now: Pantry?, detail: Detail, time: Moment) -> B
   (some(before), some(after)) = (was, now) else return false
   before.special_dates == after.special_dates and match standing_of(after, detail) {
     :confirmed(at) => at == time
-    :doubtful => revision_of(after, detail) > revision_of(before, detail)
+    :doubtful => revision_of(after, detail).number > revision_of(before, detail).number
     :unconfirmed => false
   }
 }
@@ -140,11 +144,14 @@ pub fn standing_of(pantry: Pantry, detail: Detail) -> Standing {
   }
 }
 
-pub fn revision_of(pantry: Pantry, detail: Detail) -> Int {
+pub fn revision_of(pantry: Pantry, detail: Detail) -> Revision {
   match detail {
-    :hours => pantry.hours.revision
-    :address => pantry.address.revision
-    :phone => pantry.phone.revision
+    :hours => Revision { number: pantry.hours.revision_number, change_id: pantry.hours.change_id }
+    :address => Revision {
+      number: pantry.address.revision_number,
+      change_id: pantry.address.change_id,
+    }
+    :phone => Revision { number: pantry.phone.revision_number, change_id: pantry.phone.change_id }
   }
 }
 

@@ -5,7 +5,7 @@ import server/scenarios { TestClient, anonymous, kill, start }
 import ../share/hours { opening }
 import ../share/special_dates { SpecialDate, closing, one_off }
 import ./account { joined }
-import ./call_sheet { Event, add_special, confirm_details, look, remove_special }
+import ./call_sheet { Event, SeenDetail, add_special, confirm_details, look, remove_special }
 import ./main { play }
 import ./pantries
 import ./policy { Policy, set_policy }
@@ -76,9 +76,10 @@ test "a visitor can't add or remove one, and nor can a volunteer who has only se
     OnePantry { ann, grace, .. } = only_grace()
     (saved, other) = (closing("03-08", "03-08"), closing("03-09", "03-09"))
     add_special(ann, grace, saved)
-    _ = ann.send(Server.call_sheet.doubt(look(ann, grace, :address)))
-    (hours, address) = (look(ann, grace, :hours), look(ann, grace, :address))
-    expect hours.value.revision == address.value.revision
+    hours = look(ann, grace, :hours)
+
+    // This has the hours' revision, so that only its detail is wrong.
+    address = calls.Seen.of(SeenDetail { ..hours.value, detail: :address })
 
     expect anonymous().send(Server.call_sheet.add_special_date(hours, other)) fails e
       and e.kind is :signed_out

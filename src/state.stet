@@ -72,13 +72,18 @@ pub fn State.today(self, now: Moment) -> Date? {
   (try @local_zone()).to_local(now).date
 }
 
-pub fn State.log(edit self, edit tx: saved_state.Tx, pantry_id: Str, take event: Event) {
+// Returns the new entry's id.
+pub fn State.log(edit self, edit tx: saved_state.Tx, pantry_id: Str, take event: Event) -> Text {
   claim logs_only(old self, self, pantry_id, tx.user_id, tx.now, old event)
+  claim (old self).history.row((pantry_id, result)) is none
+    and @history.differs_only_at((old self).history, (pantry_id, result))
 
   if tx.user_id == "" { panic("only a volunteer's call is logged") }
   name = @names.get(tx.user_id) else panic("every account is given a name")
   entry = Entry { at: tx.now, user_id: tx.user_id, name, event }
-  @history.insert((pantry_id, tx.new_id()), Private(team, entry))
+  entry_id = tx.new_id()
+  @history.insert((pantry_id, entry_id), Private(team, entry))
+  entry_id
 }
 
 // Whether the history has gained that user's entry, under that pantry, and is otherwise as it was.
@@ -224,6 +229,21 @@ pub State is saved_state.Stored {
       }),
     )
     proved require kept_logged
+
+    // A restore winds back a revision's number, but an entry's id is never given out again.
+    kept_unique = tx.keeps_rule(
+      "a new revision has the id of its entry in the history",
+      pantries.all_changes(before.pantries, (id, was, now) => {
+        (some(earlier), some(later)) = (was, now) else return true
+        Detail.all.all(detail => {
+          revision = pantry_rules.revision_of(later, detail)
+          revision == pantry_rules.revision_of(earlier, detail)
+            or (history.has((id, revision.change_id))
+              and not before.history.has((id, revision.change_id)))
+        })
+      }),
+    )
+    proved require kept_unique
 
     kept_history = tx.keeps_rule(
       "the history is never rewritten",

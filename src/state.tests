@@ -159,7 +159,8 @@ test "a detail is dated by when it was confirmed" {
   moved: pantry.Tracked<Address> = pantry.Tracked {
     value: "9 Elm St",
     standing: days_ago(1),
-    revision: 2,
+    revision_number: 2,
+    change_id: "2",
   }
 
   expect broken_by_call(it => { it.address = moved }) == rule
@@ -168,9 +169,24 @@ test "a detail is dated by when it was confirmed" {
 test "a detail that's changed gets a new revision" {
   rule = "a detail that's changed gets a new revision"
   expect broken_by_call(it => { it.hours.standing = :doubtful }) == rule
-  expect broken_by_call(it => { it.phone.revision = 0 }) == rule
+  expect broken_by_call(it => { it.phone.revision_number = 0 }) == rule
   moved: pantry.Tracked<Address> = pantry.Tracked { value: "9 Elm St", standing: days_ago(0) }
   expect broken_by_call(it => { it.address = moved }) == rule
+}
+
+test "a new revision has the id of its entry in the history" {
+  (detail, change_id) = (each(Detail.all), each("", "1", "2", "3"))
+  broken = broken_by_call(event: :no_answer, it => match detail {
+    :hours => it.hours = pantry.Tracked { ..it.hours, revision_number: 2, change_id }
+    :address => it.address = pantry.Tracked { ..it.address, revision_number: 2, change_id }
+    :phone => it.phone = pantry.Tracked { ..it.phone, revision_number: 2, change_id }
+  })
+
+  expect if change_id == "2" {
+    broken is none
+  } else {
+    broken == "a new revision has the id of its entry in the history"
+  }
 }
 
 test "every change to a detail goes in the history, which is never rewritten" {
@@ -236,12 +252,14 @@ test "a history entry says what happened to its pantry" {
       :doubted(:address) => it.address = pantry.Tracked {
         value: "12 Mill St",
         standing: :doubtful,
-        revision: 2,
+        revision_number: 2,
+        change_id: "2",
       }
       :corrected(_, _) => it.address = pantry.Tracked {
         value: "9 Elm St",
         standing: days_ago(0),
-        revision: 2,
+        revision_number: 2,
+        change_id: "2",
       }
       else => {}
     })
@@ -254,7 +272,8 @@ test "a history entry says what happened to its pantry" {
 
 fn set_special_dates(edit pantry: Pantry, special_dates: List<SpecialDate>) {
   pantry.special_dates = special_dates
-  pantry.hours.revision += 1
+  pantry.hours.revision_number += 1
+  pantry.hours.change_id = "2"
 }
 
 test "no special date makes a detail fresher" {
@@ -327,7 +346,8 @@ fn broken_by_answer(event: Event, left: List<Detail>) -> Text? {
       if event is :confirmed(_) { it.hours.standing = days_ago(0) }
       if event is :doubted(_) {
         it.hours.standing = :doubtful
-        it.hours.revision += 1
+        it.hours.revision_number += 1
+        it.hours.change_id = "2"
       }
 
       if event is :removed(_) { set_special_dates(edit it, []) }

@@ -22,8 +22,7 @@ var last_seen = Map<(Text, Detail), SeenDetail>()
 
 fn first_seen(drawn: SeenDetail) -> SeenDetail {
   if router.arrival is :back_forward
-      and @last_seen.get((drawn.pantry_id, drawn.detail)) is some(earlier)
-      and earlier.revision < drawn.revision {
+      and @last_seen.get((drawn.pantry_id, drawn.detail)) is some(earlier) {
     copy earlier
   } else {
     copy drawn
@@ -104,7 +103,7 @@ pub view DetailCard(
     if shown.is_reported {
       <p class="alert danger">"A visitor says that this is wrong."</p>
     }
-    if shown.seen.revision > @seen.revision {
+    if shown.seen != @seen {
       <div class="alert warning changed" role="alert">
         <p>"This has changed since you opened the pantry. Go by what it says now."</p>
         <button aria-label="I've seen the change to the {@detail.noun}" on.click={see_the_change()}>
