@@ -27,7 +27,7 @@
 - A phone link rings all of the number that's shown, and nothing else. README.md says which numbers are links.
 
 ### Calls
-- A confirmation is refused if someone else has changed that detail since it appeared on the volunteer's screen, even if they've changed it back. So is a correction, and so is adding or removing a special date, which is a change to the hours.
+- A confirmation is refused if someone else has changed that detail since it appeared on the volunteer's screen, even if they've changed it back, and even across a restore. So is a correction or a doubt, and so is adding or removing a special date, which is a change to the hours.
 - Saving the hours never brings back an opening that someone else corrected, unless the volunteer enters it again.
 - On the call list, a neighborhood's last trustworthy pantry that needs a call comes before every pantry that isn't one, even while it's waiting. Its neighbors that are on a break don't count.
 - Every pantry that needs a call is on the call list, just once, even while it's waiting. One that's been taken off isn't.
@@ -45,6 +45,7 @@
 - A detail is *aging* for the last third of its period, and has expired from the moment of its deadline.
 - A correction also confirms the new value. Marking a detail as doubtful ends its trust at once.
 - Correcting a detail or marking it as doubtful is a change, and confirming it isn't. If two volunteers confirm the same hours, both are accepted.
+- Starting the server on a copy of its data is a change to each detail that has been changed since the copy was made. An ordinary restart is no change.
 - When someone else changes a detail on an open call sheet, the volunteer has to press "I've seen the change", or open the sheet again by a link or a reload, before they can act on it. Going Back or Forward to it doesn't count as opening it again.
 - If the usual hours differ from those that an open form started from, "I've seen the change" starts the form again from the new ones, and says so if that clears any typing. Otherwise the typing stays, as it does in every other form.
 - A pantry *needs a call* if any of its details isn't fresh, or a visitor has reported one.
@@ -96,6 +97,7 @@
 
 ### Known limits
 - An entry that was saved before entries kept names shows its author's current name.
+- A detail that was last changed by a release from before revisions had ids is only known by its number of changes. So restoring one copy over another isn't noticed if that release changed it equally often in both, but differently.
 - An admin who's added by ADMIN_EMAIL starts as "Admin" even if that's taken, so that nothing can block that way back in.
 - A name that someone has given up is free for another member, so their entries can then read alike. Each still has its author's id.
 - While a confirmation is dated over an hour ahead of the server's clock, it counts as unconfirmed. It counts as new once the clock catches up, unless someone has checked that detail meanwhile.

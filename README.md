@@ -18,13 +18,13 @@ Start reading at src/pantry.stet, which is a pantry and what a call can do to it
 ## What's proved
 The proofs are about the server, and not about what the page sends it or draws from its answers. They cover calls that return and don't panic. They take the store's word for what its tables do, sign-in's for who is calling, and the time zone library's for the local time. What they say about how long "Open now" lasts is for the years 1970 to 9891.
 
-A pantry's three *details* are its hours, address and phone number. Each has a *revision*, a number by which the server tells whether it has changed since a volunteer saw it. NOTES.md explains the other terms.
+A pantry's three *details* are its hours, address and phone number. Each has a *revision*, by which the server tells whether it has changed since a volunteer saw it. That's a number and an id, since restoring a copy of the data winds the number back. NOTES.md explains the other terms.
 
 ### Every change that the server can make
 These are in src/state.stet, and cover routes that are added later. They say nothing of data that another release saved.
 - A change touches at most one of a pantry's details, so confirming one never refreshes another.
 - A new confirmation is dated by the server's clock, and a new value can't keep the old one's date.
-- A detail gets a higher revision when its value changes or it becomes doubtful. So do the hours when the special dates change.
+- A detail gets a revision with a higher number when its value changes or it becomes doubtful. So do the hours when the special dates change. Each new revision has the id of a new entry in that pantry's history. That no id is given out again after a restore is only tested.
 - A change to the special dates makes no detail fresher, and clears no visitor's report.
 - A pantry's special dates don't change while it's off the directory, or when it's taken off or put back.
 - A pantry is never deleted, and is in a neighborhood that exists. It starts with no detail confirmed and no special dates.
@@ -69,7 +69,7 @@ Only tested: ties, which details it says to ask about, who is on the line, and t
 - A note or "No answer" is saved as it was sent. "No answer" changes only the history and who is on the line. So it makes no detail fresher, and changes none of the replies to visitors that are listed below.
 
 Only tested:
-- That the page sends the revision that the volunteer saw, which is the one that first appeared on their screen until they press "I've seen the change" or change the detail themselves (src/stale_sheet.tests).
+- That the page sends the revision that the volunteer saw, which is the one that first appeared on their screen until they press "I've seen the change" or change the detail themselves (src/stale_sheet.tests). A change still has to be seen if a restore has undone it, so long as it reached their screen (src/restore.tests).
 - That a form for the hours can only be saved if it started from the latest ones, so that it doesn't undo someone else's correction (src/open_hours_form.tests).
 - The rest of the call sheet: how fresh each detail is, who checked it, whether it's been reported, whether visitors can see the pantry, and the history as it's read back.
 - That a special date is refused if it ends before it starts, or its reason is too long.
@@ -94,7 +94,7 @@ Only tested:
 - That no route at all tells a visitor about a volunteer or a hidden pantry. The compiler also checks that only `State.rules` and one function can read the history, and that function needs someone who's signed in.
 - That the calls fit together. src/model.tests plays generated steps on the server and on a plain model, and compares their searches, call lists, refusals and histories.
 - The coverage table, the table of pantries, which phone numbers are links and what they ring, and that two neighborhoods, or two pantries in one, can't have names that read the same. Nor can a member be renamed or invited under another's.
-- Volunteers and visitors acting at once, screens that are out of date, lost replies, crashes and restarts.
+- Volunteers and visitors acting at once, screens that are out of date, lost replies, crashes, restarts and restores.
 
 ## A phone's clock
 The page goes by the server's time, which it hears every two seconds while it's showing and has a signal. It counts on from there by whichever has moved further, the phone's clock or its timer that can't be reset. So a steadily slow or fast clock changes nothing. These are the limits, and each ends within seconds of the signal's return:

@@ -155,6 +155,23 @@ test "a correction is saved once, and isn't taken for someone else's, whatever t
   })
 }
 
+test "nor is it taken for someone else's if its reply is lost in a long outage" {
+  play(() => {
+    town = sample_town()
+    tab = town.ann.open_tab("/pantries/{town.corner}")
+    tab.click("Change the address")
+    tab.type("New address", "1 Oak St")
+    tab.set_network(:lost_reply(1))
+    tab.click("Save and confirm")
+    tab.set_network(:offline)
+    wait(2m)
+    tab.set_network(:ok)
+    wait(45s)
+    expect town.ann.send(Server.call_sheet.get(town.corner)).history.size == 1
+    expect tab.is_visible("1 Oak St") and not tab.screen().contains("changed")
+  })
+}
+
 test "the history has each call's findings and notes, newest first" {
   play(() => {
     town = sample_town()

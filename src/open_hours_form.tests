@@ -6,6 +6,7 @@ import ../share/special_dates { closing }
 import ./account { joined }
 import ./call_sheet { add_special, look }
 import ./main { play }
+import ./restore { copy_the_data, restore }
 import ./town { OnePantry, only_grace }
 
 with scenarios, test_tabs
@@ -76,6 +77,22 @@ test "a form keeps its typing after someone else's special date" {
     expect tab.texts(css(".value li"))
       == ["Mondays 9:00 AM – 12:00 PM", "Thursdays 9:00 AM – 1:00 PM"]
     expect tab.texts(css(".special-dates li > span")) == ["Closed Mar 8"]
+  })
+}
+
+test "a form doesn't bring back hours that a restore has undone" {
+  play(() => {
+    (OnePantry { ann, grace, .. }, bo) = (only_grace(), joined("bo"))
+    (copied, tab) = (copy_the_data(), ann.open_tab("/pantries/{grace}"))
+    correct_hours(bo, grace, [opening(:friday, "09:00", "12:00")])
+    wait(20s)
+    tab.click("Change the hours")
+    restore(copied)
+    wait(20s)
+    tab.click("Save and confirm")
+    expect tab.screen().contains("Someone else has changed the hours")
+    see_the_change(tab)
+    expect form_rows(tab) == ["monday 09:00 12:00", "thursday 09:00 12:00"]
   })
 }
 

@@ -12,16 +12,16 @@ import ./town { OnePantry, only_grace }
 
 with scenarios, test_tabs
 
-type Files = Map<Text, List<u8>>
+pub type Files = Map<Text, List<u8>>
 
-fn copy_the_data() -> Files {
+pub fn copy_the_data() -> Files {
   kill()
   files = main_host().edit_disk(disk => copy disk.files)
   start([])
   files
 }
 
-fn restore(files: Files) {
+pub fn restore(files: Files) {
   kill()
   main_host().edit_disk(disk => { disk.files = copy files })
   start([])
