@@ -43,8 +43,9 @@ pub view DetailCard(
   // ten minutes, and a volunteer can be on hold for longer.
   var seen = first_seen(shown.seen)
 
-  // A restore can undo a change that the volunteer has been shown, and the server then knows nothing
-  // of either. So once this is behind, it takes a number that no revision has, and stays behind.
+  // A restore can undo a change that the volunteer has been shown, and the server then knows
+  // nothing of either. So once this is behind, it takes a number that no revision has, and stays
+  // behind.
   task stay_behind {
     restart on shown.seen, @seen
 
