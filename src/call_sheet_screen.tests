@@ -1,9 +1,10 @@
 import test_tabs { BrowserTab, css, open_tab }
 import server/scenarios { becomes_true, wait }
 import ../share/hours { opening }
+import ./account { joined }
 import ./call_sheet { look }
 import ./main { play }
-import ./town { sample_town }
+import ./town { OnePantry, only_grace, sample_town }
 
 with scenarios, test_tabs
 
@@ -141,6 +142,45 @@ test "a correction that's half typed doesn't overwrite someone else's unasked" {
   })
 }
 
+test "an address form that has no typing takes someone else's correction, once that's been seen" {
+  play(() => {
+    (OnePantry { ann, grace, .. }, bo) = (only_grace(), joined("bo"))
+    tab = ann.open_tab("/pantries/{grace}")
+    tab.click("Change the address")
+    _ = bo.send(Server.call_sheet.correct(look(bo, grace, :address), :address("9 Elm St")))
+    wait(5s)
+    expect tab.value("New address") == "9 Elm St"
+    tab.click("Save and confirm")
+    expect tab.screen().contains("Someone else has changed the address")
+
+    tab.click("I've seen the change to the address")
+    wait(1s)
+    expect not tab.screen().contains("cleared")
+    tab.click("Save and confirm")
+    expect tab.texts(css(".detail-address .value")) == ["9 Elm St"]
+    expect tab.texts(css(".what"))[..2] == ["ann confirmed the address", "bo corrected the address"]
+    expect not tab.screen().contains("cleared")
+  })
+}
+
+test "saving the same openings in another order is a confirmation, and not a change" {
+  play(() => {
+    (OnePantry { ann, grace, .. }, bo) = (only_grace(), joined("bo"))
+    (anns, bos) = (ann.open_tab("/pantries/{grace}"), bo.open_tab("/pantries/{grace}"))
+    bos.click("Change the hours")
+    bos.type("Day 1", "Thursday")
+    bos.type("Day 2", "Monday")
+    bos.click("Save and confirm")
+    wait(5s)
+    expect anns.count(css(".changed")) == 0
+
+    anns.click("Confirm the hours")
+    expect anns.texts(css(".value li"))
+      == ["Mondays 9:00 AM – 12:00 PM", "Thursdays 9:00 AM – 12:00 PM"]
+    expect anns.texts(css(".what"))[..2] == ["ann confirmed the hours", "bo confirmed the hours"]
+  })
+}
+
 test "a correction is saved once, and isn't taken for someone else's, whatever the network does" {
   play(() => {
     town = sample_town()
@@ -185,5 +225,24 @@ test "the history has each call's findings and notes, newest first" {
       == ["ann left a note", "ann confirmed the phone number", "Admin corrected the address"]
     expect tab.texts(css(".note")) == ["Ask for Rosa."] and tab.value("Note for the team") == ""
     expect tab.texts(css("del")) == ["7 Market Sq"] and tab.texts(css("ins")) == ["9 Elm St"]
+  })
+}
+
+test "a sheet has the newest 100 entries, and only names whoever checked a detail in one of those" {
+  play(() => {
+    (OnePantry { ann, grace, .. }, bo) = (only_grace(), joined("bo"))
+    for number in 1..=97 { bo.send(Server.call_sheet.add_note(grace, "Note {number}")) }
+    tab = ann.open_tab("/pantries/{grace}")
+    others: List<Text> = [
+      "Confirmed today by ann. Expires in 180 days.",
+      "Confirmed today by ann. Expires in 90 days.",
+    ]
+    expect tab.count(css(".what")) == 100
+    expect tab.texts(css(".trust")) == ["Confirmed today by ann. Expires in 30 days."] + others
+
+    bo.send(Server.call_sheet.add_note(grace, "Note 98"))
+    wait(5s)
+    expect tab.count(css(".what")) == 100
+    expect tab.texts(css(".trust")) == ["Confirmed today. Expires in 30 days."] + others
   })
 }

@@ -72,6 +72,20 @@ test "a date takes the weekday's place, and is in the heading and the address" {
   })
 }
 
+test "hours only stand out in a search for their weekday, and not if it has a date too" {
+  play(() => {
+    _ = only_grace()
+    expect texts_at("/?day=thursday", ".chosen") == ["Thursdays 9:00 AM – 12:00 PM"]
+    both = "/?day=monday&date=2027-03-04"
+    for address in ["/", "/?date=2027-03-04", both] {
+      expect texts_at(address, ".hours li").size == 2 and texts_at(address, ".chosen").is_empty()
+    }
+
+    expect texts_at(both, "h2, .door")
+      == ["1 pantry with hours on Thursday, Mar 4", "Opens Thursday, Mar 4 at 9:00 AM"]
+  })
+}
+
 test "a date that's out of range lists nothing, and today is offered" {
   (date, heading) =
     each(("03-08", "Mar 8, 2027 has passed"), ("09-13", "Sep 13, 2027 is too far ahead"))

@@ -1,13 +1,13 @@
 import tasks
 import test_tabs { css, open_tab }
-import server/scenarios { anonymous }
-import ./account { signed_in }
+import server/scenarios { anonymous, wait }
+import ./account { joined, signed_in }
 import ./call_list
 import ./call_sheet { confirm_details, look }
 import ./directory
 import ./main { play }
 import ./pantries { add_pantry }
-import ./town { sample_town }
+import ./town { only_grace, sample_town }
 
 with scenarios
 
@@ -30,6 +30,31 @@ test "a visitor's report puts a fresh pantry on the call list, until that detail
     tab.click("Confirm the hours")
     tab.click("Back to the call list")
     expect tab.texts(css(".group-up_to_date .who a")) == ["Canal Street"]
+  })
+}
+
+test "a number that's been doubted can't be doubted again, or reported" with test_tabs {
+  play(() => {
+    (grace, visitor) = (only_grace().grace, open_tab("/", browser: "visitor"))
+    complaints: List<Text> = [
+      "It wasn't open at these hours",
+      "It isn't at this address",
+      "The phone number doesn't work",
+    ]
+    visitor.click("Something wrong with Grace?")
+    expect visitor.texts(css("[role=menuitem]")) == complaints
+    visitor.press("escape")
+
+    sheet = joined("bo").open_tab("/pantries/{grace}")
+    sheet.click("Mark the phone number as doubtful")
+    sheet.click(css("dialog button", text: "Mark as doubtful"))
+    expect sheet.texts(css(".detail-phone .trust")) == ["Marked as doubtful by bo."]
+    expect sheet.texts(css(".detail-phone button")) == ["Confirm", "Change"]
+
+    wait(5s)
+    expect visitor.texts(css(".line-phone")) == ["We don't have a confirmed number."]
+    visitor.click("Something wrong with Grace?")
+    expect visitor.texts(css("[role=menuitem]")) == complaints[..2]
   })
 }
 

@@ -1,9 +1,11 @@
 // Nothing that a volunteer has entered on a call sheet may be lost without their saying so.
 import test_tabs { BrowserTab, css }
 import server/scenarios { wait }
+import ./account { sign_in_by_form }
 import ./call_sheet
 import ./main { play }
-import ./town { sample_town }
+import ./people { invited }
+import ./town { OnePantry, only_grace, sample_town }
 
 with scenarios, test_tabs
 
@@ -96,5 +98,24 @@ test "a volunteer can leave without saving, and isn't asked about a form that th
     sheet = town.ann.send(Server.call_sheet.get(town.bethel))
     expect sheet.history[0].event is :no_answer
       and sheet.details[1].value == :address("410 Summit Ave")
+  })
+}
+
+test "a note outlasts a session that ends, and can be added after signing in again" {
+  play(() => {
+    (OnePantry { admin, grace, .. }, (bo, bo_id)) = (only_grace(), invited("bo"))
+    tab = bo.open_tab("/pantries/{grace}")
+    tab.type("Note for the team", "Ask for Sam.")
+    admin.send(Server.people.set_disabled(bo_id, true))
+    wait(5s)
+    expect tab.is_visible("Your session has ended.") and tab.is_visible("Sign in")
+    expect not tab.screen().contains("Create an account")
+
+    admin.send(Server.people.set_disabled(bo_id, false))
+    sign_in_by_form(tab, "bo", "a-password")
+    expect tab.value("Note for the team") == "Ask for Sam."
+    tab.click("Add note")
+    expect tab.texts(css(".what"))[0] == "bo left a note"
+    expect tab.texts(css(".note")) == ["Ask for Sam."]
   })
 }

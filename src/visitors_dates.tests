@@ -79,6 +79,23 @@ test "a listing has its first three special dates, and the rest are a tap away" 
   })
 }
 
+test "those that have been unfolded can be folded again" {
+  play(() => {
+    OnePantry { ann, grace, .. } = only_grace()
+    for day in ["03-08", "03-11", "03-15", "03-18", "03-22"] {
+      add_special(ann, grace, closing(day, day))
+    }
+
+    (tab, lines) = (open_tab("/", browser: "visitor"), css(".special-dates :is(li, button)"))
+    first: List<Text> = ["Closed Mar 8", "Closed Mar 11", "Closed Mar 15"]
+    expect tab.texts(lines) == first + ["Show 2 more dates"]
+    tab.click("Show 2 more dates")
+    expect tab.texts(lines) == first + ["Closed Mar 18", "Closed Mar 22", "Show fewer dates"]
+    tab.click("Show fewer dates")
+    expect tab.texts(lines) == first + ["Show 2 more dates"]
+  })
+}
+
 // Returns a listing's special dates, and then its button if it has one.
 fn with_no_tap(address: Str) -> List<Text> {
   texts_at(address, ".special-dates li, .special-dates button")

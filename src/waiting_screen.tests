@@ -3,12 +3,13 @@ import test_tabs { BrowserTab, css }
 import server/scenarios { anonymous, becomes_true, kill, start, wait }
 import ../share/hours { opening }
 import ../share/special_dates { closing }
+import ./account { joined }
 import ./call_list_screen { outline }
 import ./call_sheet { add_special, confirm_details, look }
 import ./directory
 import ./main { play }
 import ./reports
-import ./town { sample_town, wait_until }
+import ./town { OnePantry, only_grace, sample_town, wait_until }
 import ./waiting { Riverside, riverside }
 
 with scenarios, test_tabs
@@ -184,5 +185,25 @@ test "a neighborhood's last pantry stays in the top group while it waits, behind
     tab.reload()
     expect outline(tab) == "{top}, Bethel Church, Grace Kitchen, {rest}"
     expect waits(tab) == ["Try again after 11:00 AM", "Try again after 11:01 AM"]
+  })
+}
+
+test "a row that's waiting also gives its deadline, and says who is calling" {
+  play(() => {
+    (OnePantry { ann, grace, .. }, bo) = (only_grace(), joined("bo"))
+    anns = ann.open_tab("/calls")
+    expect anns.is_visible("Every pantry is up to date. Thank you!")
+
+    anonymous().send(Server.reports.add(grace, :hours))
+    ann.send(Server.call_sheet.log_no_answer(grace))
+    bos = bo.open_tab("/pantries/{grace}")
+    bos.click("I'm calling now")
+    bos.click("Back to the call list")
+    wait(5s)
+    for (tab, line) in [(anns, "bo is calling now"), (bos, "You're calling now")] {
+      expect outline(tab) == "Last trustworthy pantry in its neighborhood, Grace"
+      expect tab.texts(css(".progress > *"))
+        == ["Try again after 11:00 AM", "Will be hidden in 30 days", line]
+    }
   })
 }
