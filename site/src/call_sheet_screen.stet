@@ -1,7 +1,5 @@
 // The screen that a volunteer has open while they phone a pantry.
-import form_state
 import icons { Icon }
-import ../../share/details { Detail }
 import ../../src/account
 import ../../src/call_sheet
 import ../../src/pantries { Visibility }
@@ -9,13 +7,12 @@ import ./detail_card { DetailCard }
 import ./dialer { Dialer }
 import ./history_panel { HistoryPanel }
 import ./layout { Layout }
+import ./sheet_forms { SheetForm }
 
 view CallSheetScreen(id: Text) at "/pantries/{id}" in Layout {
   live me = await Server.account.profile()
   live sheet = await Server.call_sheet.get(id)
-  live has_unsaved_work = form_state.is_dirty("note-form")
-    or form_state.is_dirty("special-date-form")
-    or Detail.all.any(detail => form_state.is_dirty("correction-{detail.name}"))
+  live has_unsaved_work = SheetForm.all.any(it => it.has_unsaved_typing())
 
   <title>{@sheet.name}</title>
   <header>

@@ -1,8 +1,5 @@
 // One detail on the call sheet, with the buttons that say what the volunteer heard.
-import calls { Seen }
-import form_state
 import icons { Icon }
-import router
 import time { Date }
 import widgets/dialog
 import widgets/toasts
@@ -10,24 +7,12 @@ import ../../share/details { Detail, Value }
 import ../../share/special_dates { SpecialDate }
 import ../../src/call_sheet { SeenDetail, SheetDetail }
 import ./clock
-import ./correction_form { CorrectionForm }
+import ./correction_form { CorrectionForm, correction_of }
 import ./freshness_badge { FreshnessBadge }
 import ./hours_list { HoursList }
+import ./sighting { sighting_of }
 import ./special_dates_panel { SpecialDatesPanel }
 import ./wording
-
-// Back and Forward can draw a sheet as it was left, and then start it over when newer details come.
-// A card's own vars don't outlast that, so this has each card's `seen` too, by pantry and detail.
-var last_seen = Map<(Text, Detail), SeenDetail>()
-
-fn first_seen(drawn: SeenDetail) -> SeenDetail {
-  if router.arrival is :back_forward
-      and @last_seen.get((drawn.pantry_id, drawn.detail)) is some(earlier) {
-    copy earlier
-  } else {
-    copy drawn
-  }
-}
 
 // The special dates are on the hours' card, since a change to either is a change to both.
 pub view DetailCard(
@@ -37,56 +22,22 @@ pub view DetailCard(
   is_locked: Bool,
 ) {
   live detail = shown.seen.detail
+  live sighting = sighting_of(shown.seen)
+  live correction = correction_of(shown.value)
 
-  // This is the detail as it first appeared, and the server refuses a press that's based on it once
-  // someone else has changed it. `calls.deciding_on` wouldn't do, since that forgets a change after
-  // ten minutes, and a volunteer can be on hold for longer.
-  var seen = first_seen(shown.seen)
-
-  // A restore can undo a change that the volunteer has been shown, and the server then knows
-  // nothing of either. So once this is behind, it takes a number that no revision has, and stays
-  // behind.
-  task stay_behind {
-    restart on shown.seen, @seen
-
-    if shown.seen != @seen { @seen.revision.number = 0 }
-  }
-
-  task remember {
-    restart on @seen
-
-    @last_seen[(@seen.pantry_id, @seen.detail)] = @seen
-  }
-
-  // allow(unchecked-edit): a refresh doesn't change `seen`, and only the volunteer's own press does.
-  live decision = Seen.of(@seen)
-
-  // What the correction form started from, or none if that isn't open.
-  var form_start: Value? = none
-  var was_typing_cleared = false
-
-  fn start_form() {
-    @form_start = shown.value
-    @was_typing_cleared = false
-  }
-
-  // The hours are saved whole, so a form that kept its old rows would undo the change in those that
-  // the volunteer hasn't touched.
   fn see_the_change() {
-    @seen = shown.seen
-    is_form_behind = @form_start is some(:hours(_)) and @form_start != shown.value
-    @was_typing_cleared = is_form_behind and form_state.is_dirty("correction-hours")
-    if is_form_behind { @form_start = shown.value }
+    @sighting.catch_up(shown.seen)
+    @correction.catch_up()
   }
 
   fn confirm() {
-    await Server.call_sheet.confirm(@decision)
+    await Server.call_sheet.confirm(@sighting.seen)
     toasts.show("{@detail.label} confirmed", kind: :success)
   }
 
   fn corrected(saved: SeenDetail) {
-    @seen = saved
-    @form_start = none
+    @sighting.catch_up(saved)
+    @correction.close()
     toasts.show("{@detail.label} saved and confirmed", kind: :success)
   }
 
@@ -98,7 +49,7 @@ pub view DetailCard(
       accept: "Mark as doubtful",
       is_destructive: true,
     ) {
-      @seen = await Server.call_sheet.doubt(@decision)
+      @sighting.catch_up(await Server.call_sheet.doubt(@sighting.seen))
     }
   }
 
@@ -112,26 +63,21 @@ pub view DetailCard(
     if shown.is_reported {
       <p class="alert danger">"A visitor says that this is wrong."</p>
     }
-    if shown.seen != @seen {
-      <div class="alert warning changed" role="alert">
-        <p>"This has changed since you opened the pantry. Go by what it says now."</p>
-        <button aria-label="I've seen the change to the {@detail.noun}" on.click={see_the_change()}>
-          "I've seen the change"
-        </button>
-      </div>
+    if @sighting.is_behind {
+      <ChangeNotice detail={@detail} on.see={see_the_change()}/>
     }
-    if @form_start is some(start) {
-      if @was_typing_cleared {
+    if @correction.is_open {
+      if @correction.was_typing_cleared {
         <p class="alert warning" role="alert">
           "The hours changed, so your typing was cleared. This form now has the new hours."
         </p>
       }
       <CorrectionForm
-        key="{start}"
-        seen={@decision}
-        current={if start is :hours(_) { start } else { shown.value }}
+        key="{@correction.started_from}"
+        seen={@sighting.seen}
+        start={@correction.start}
         on.save={corrected(value)}
-        on.cancel={@form_start = none}
+        on.cancel={@correction.close()}
       />
     } else if not is_locked {
       <div class="row">
@@ -142,7 +88,7 @@ pub view DetailCard(
         >
           <Icon name={icons.check}/>"Confirm"
         </button>
-        <button aria-label="Change the {@detail.noun}" on.click={start_form()}>
+        <button aria-label="Change the {@detail.noun}" on.click={@correction.open()}>
           <Icon name={icons.pencil}/>"Change"
         </button>
         if shown.trust.freshness is not :doubtful {
@@ -158,14 +104,23 @@ pub view DetailCard(
     }
     if @detail is :hours {
       <SpecialDatesPanel
-        seen={@decision}
+        seen={@sighting.seen}
         listed={special_dates}
         today={today}
         is_locked={is_locked}
-        on.save={@seen = value}
+        on.save={@sighting.catch_up(value)}
       />
     }
   </li>
+}
+
+view ChangeNotice(detail: Detail, on.see) {
+  <div class="alert warning changed" role="alert">
+    <p>"This has changed since you opened the pantry. Go by what it says now."</p>
+    <button aria-label="I've seen the change to the {detail.noun}" on.click={on.see()}>
+      "I've seen the change"
+    </button>
+  </div>
 }
 
 table effect_of_doubt(detail: Detail) -> Str {

@@ -2,13 +2,14 @@
 import locale
 import ../../src/call_sheet { SheetEntry }
 import ./detail_card { ValueText }
+import ./sheet_forms { SheetForm }
 import ./wording
 
 pub view HistoryPanel(pantry_id: Str, entries: [SheetEntry]) {
   <div class="card history">
     <h2>"History"</h2>
     <form
-      id="note-form"
+      id={SheetForm.note.id}
       on.submit={
         await Server.call_sheet.add_note(pantry_id, form)
         form.reset()

@@ -7,6 +7,7 @@ import ../../share/hours { Session }
 import ../../share/special_dates { Closing, SpecialDate }
 import ../../src/call_sheet { SeenDetail }
 import ./layout { Field }
+import ./sheet_forms { SheetForm }
 import ./wording
 
 type Kind = closing | one_off
@@ -65,7 +66,7 @@ pub view SpecialDatesPanel(
       <p class="muted">"These can be added once a coordinator has chosen a time zone."</p>
     } else if @adding is some(kind) {
       <form
-        id="special-date-form"
+        id={SheetForm.special_date.id}
         autocomplete="off"
         on.submit={match kind {
           :closing => await add_closing(seen, form)
