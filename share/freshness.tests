@@ -1,4 +1,4 @@
-const noon = Moment.from_seconds(1_800_014_400)
+import ./sample_dates { noon }
 
 fn after(age: Duration) -> Freshness { Standing.confirmed(noon).trust(30, noon + age).freshness }
 

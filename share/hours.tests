@@ -1,14 +1,9 @@
-pub fn at(clock: Str) -> TimeOfDay { TimeOfDay.parse(clock) else panic("not a time") }
-fn on(date: Str) -> Date { Date.parse(date) else panic("not a date") }
-
-pub fn opening(day: Weekday, opens: Str, closes: Str, weeks: Weeks = :weekly) -> Opening {
-  Opening { weeks, day, opens: at(opens), closes: at(closes) }
-}
+import ./sample_dates { on, opening }
 
 // March 2027 begins on a Monday, so it has five of those.
 fn mondays_in_march(weeks: Weeks) -> List<Int> {
   monday = opening(:monday, "10:00", "12:00", weeks)
-  on("2027-03-01").through(on("2027-03-31")).filter(it => monday.falls_on(it)).map(it => it.day)
+  on("03-01").through(on("03-31")).filter(it => monday.falls_on(it)).map(it => it.day)
 }
 
 test "a monthly opening falls only in its own weeks" {
@@ -23,7 +18,7 @@ test "a monthly opening falls only in its own weeks" {
 }
 
 test "the seventh is in a month's first week, and the last week is its last seven days" {
-  expect opening(:sunday, "10:00", "12:00", :first).falls_on(on("2027-03-07"))
-  expect not opening(:wednesday, "10:00", "12:00", :last).falls_on(on("2027-03-24"))
-  expect opening(:thursday, "10:00", "12:00", :last).falls_on(on("2027-03-25"))
+  expect opening(:sunday, "10:00", "12:00", :first).falls_on(on("03-07"))
+  expect not opening(:wednesday, "10:00", "12:00", :last).falls_on(on("03-24"))
+  expect opening(:thursday, "10:00", "12:00", :last).falls_on(on("03-25"))
 }

@@ -1,5 +1,6 @@
-import ./hours { Weeks, at, opening }
-import ./special_dates { Closing, closing, on, one_off }
+import ./hours { Weeks }
+import ./sample_dates { at, closing, on, one_off, opening }
+import ./special_dates { Closing }
 
 test "a pantry is open from its opening time until just before it closes" {
   hours = [opening(:monday, "14:00", "16:00"), opening(:monday, "10:00", "12:00")]

@@ -1,17 +1,4 @@
-import ./hours { at }
-
-// The tests' dates are in 2027, and are written as "03-08".
-pub fn on(month_and_day: Str) -> Date {
-  Date.parse("2027-{month_and_day}") else panic("not a date")
-}
-
-pub fn closing(first: Str, last: Str, reason: ClosingReason = "") -> SpecialDate {
-  :closing(Closing { first: on(first), last: on(last), reason })
-}
-
-pub fn one_off(date: Str, opens: Str, closes: Str) -> SpecialDate {
-  :one_off(Session { date: on(date), opens: at(opens), closes: at(closes) })
-}
+import ./sample_dates { closing, on, one_off }
 
 test "a special date is over after its last day" {
   special = each(closing("03-01", "03-08"), one_off("03-08", "09:00", "10:00"))

@@ -3,16 +3,18 @@ import server/access_test { Customer }
 import server/scenarios { TestClient, anonymous }
 import server/two_worlds
 import ../share/details { Value }
-import ../share/hours { opening }
-import ../share/special_dates { closing, one_off }
-import ./account { joined, signed_in }
-import ./call_sheet { add_special, confirm_details, look, remove_special }
-import ./main { play }
-import ./pantries { Profile, add_pantry, neighborhood_id }
-import ./people { invited }
-import ./policy { set_policy }
+import ../share/sample_dates { closing, one_off, opening }
+import ./account
+import ./call_sheet
 import ./callers
+import ./main { play }
+import ./pantries { Profile }
+import ./people
 import ./reset
+import ./steps {
+  add_pantry, add_special, confirm_details, invited, joined, look, neighborhood_id, remove_special,
+  set_policy, signed_in,
+}
 
 // The whole team works on the same pantries, so this is about roles. It finds each export by
 // itself, and fails if one serves somebody whom `set_up_users` says it should refuse.

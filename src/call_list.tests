@@ -2,7 +2,9 @@
 import server/backend { fake_user }
 import server/saved_state { fake_tx }
 import ../share/freshness { Standing }
-import ./pantry { PantryName, days_ago, noon, sample_pantry }
+import ../share/sample_dates { noon }
+import ./pantry { PantryName }
+import ./samples { days_ago, sample_pantry }
 import ./state { Neighborhood }
 
 // One neighborhood, whose usual order isn't that of its ids, its names or its deadlines.

@@ -1,14 +1,15 @@
-import test_tabs { BrowserTab, css, open_tab }
+import test_tabs { css, open_tab }
 import server/scenarios { anonymous, becomes_true, wait }
 import ../share/freshness { TrustPeriods }
-import ../share/special_dates { closing }
-import ./account { joined, sign_in_by_form, signed_in }
-import ./call_sheet { add_special, confirm_details, look }
+import ../share/sample_dates { closing }
+import ./call_sheet
 import ./main { play }
-import ./pantries { add_pantry }
-import ./policy { set_policy }
 import ./reports
-import ./town { OnePantry, only_grace, sample_town, wait_until }
+import ./screens { outline, sign_in_by_form }
+import ./steps {
+  add_pantry, add_special, confirm_details, joined, look, set_policy, signed_in, wait_until,
+}
+import ./town { OnePantry, only_grace, sample_town }
 
 with scenarios, test_tabs
 
@@ -50,9 +51,6 @@ test "a pantry goes to the top of an open list when the other one nearby is hidd
     expect becomes_true(3s, () => tab.texts(css(".who a"))[0] == "Grace Kitchen")
   })
 }
-
-// The headings, each followed by its pantries.
-pub fn outline(tab: BrowserTab) -> Text { tab.texts(css("h2, .who a")).join(", ") }
 
 test "a neighborhood that could lose every pantry comes before the hidden ones, until one is safe" {
   play(() => {

@@ -1,5 +1,7 @@
+import ../share/sample_dates { noon }
 import ../share/special_dates { Closing }
-import ./pantry { PantryName, days_ago, noon, sample_pantry }
+import ./pantry { PantryName }
+import ./samples { days_ago, sample_pantry }
 
 // With the usual periods, hours are aging after 20 days and expire after 30.
 fn aged(name: PantryName, neighborhood: Str, hours_age: Int) -> (Text, Pantry) {

@@ -1,30 +1,11 @@
 import tasks
 import server/scenarios { TestClient, kill, start, wait }
 import ../share/freshness { Freshness }
-import ./account { joined, signed_in }
 import ./main { play }
-import ./pantries { add_pantry }
+import ./pantries
+import ./steps { add_pantry, confirm_details, joined, look, signed_in }
 
 with scenarios
-
-// Returns a detail as it would appear on this volunteer's screen now.
-pub fn look(volunteer: TestClient, id: Str, detail: Detail) -> Seen<SeenDetail> {
-  Seen.of(volunteer.send(Server.call_sheet.get(id)).details[Int(detail)].seen)
-}
-
-pub fn confirm_details(volunteer: TestClient, id: Str, details: [Detail] = Detail.all) {
-  for detail in details {
-    volunteer.send(Server.call_sheet.confirm(look(volunteer, id, detail)))
-  }
-}
-
-pub fn add_special(volunteer: TestClient, id: Str, special: SpecialDate) {
-  _ = volunteer.send(Server.call_sheet.add_special_date(look(volunteer, id, :hours), special))
-}
-
-pub fn remove_special(volunteer: TestClient, id: Str, special: SpecialDate) {
-  _ = volunteer.send(Server.call_sheet.remove_special_date(look(volunteer, id, :hours), special))
-}
 
 fn freshness_of(volunteer: TestClient, id: Str) -> List<Freshness> {
   volunteer.send(Server.call_sheet.get(id)).details.map(it => it.trust.freshness)

@@ -1,9 +1,9 @@
 import test_tabs { BrowserTab, css, open_tab }
 import server/scenarios { becomes_true, wait }
-import ../share/hours { opening }
-import ./account { joined }
-import ./call_sheet { look }
+import ../share/sample_dates { opening }
+import ./call_sheet
 import ./main { play }
+import ./steps { joined, look }
 import ./town { OnePantry, only_grace, sample_town }
 
 with scenarios, test_tabs

@@ -1,9 +1,9 @@
 import tasks
 import test_tabs { css }
 import server/scenarios { becomes_true, wait }
+import ./call_sheet
 import ./main { play }
 import ./town { sample_town }
-import ./call_sheet
 
 with scenarios
 

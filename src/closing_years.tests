@@ -2,12 +2,12 @@
 import test_tabs { BrowserTab, css }
 import time { Date }
 import server/scenarios { wait }
-import ../share/special_dates { Closing, on }
-import ./account { signed_in }
-import ./call_sheet { add_special, confirm_details }
+import ../share/sample_dates { on }
+import ../share/special_dates { Closing }
 import ./main { play }
-import ./town { OnePantry, only_grace, wait_until }
-import ./visitors_dates { texts_at }
+import ./screens { texts_at }
+import ./steps { add_special, confirm_details, signed_in, wait_until }
+import ./town { OnePantry, only_grace }
 
 with scenarios, test_tabs
 

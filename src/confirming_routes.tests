@@ -3,14 +3,11 @@
 // later, and sends it only what a volunteer saw.
 import server/scenarios { Reply, TestClient, served_routes, wait }
 import ../share/details { Detail, Value }
-import ../share/hours { opening }
-import ../share/special_dates { closing }
-import ./call_sheet { add_special, confirm_details, look }
+import ../share/sample_dates { closing, opening }
+import ./call_sheet
 import ./callers
 import ./main { play }
-import ./pantries { add_pantry }
-import ./people { invited }
-import ./policy { set_policy }
+import ./steps { add_pantry, add_special, confirm_details, invited, look, set_policy }
 
 with scenarios
 

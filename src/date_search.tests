@@ -1,16 +1,12 @@
 // A visitor's search for one particular date.
 import test_tabs { css, open_tab }
 import server/scenarios { anonymous, move_clock, wait }
-import ../share/hours { opening }
-import ../share/special_dates { closing, on, one_off }
-import ./account { signed_in }
-import ./call_sheet { add_special, confirm_details }
+import ../share/sample_dates { closing, on, one_off, opening }
 import ./directory
 import ./main { play }
-import ./pantries { add_pantry }
-import ./policy { set_policy }
-import ./town { OnePantry, only_grace, wait_until }
-import ./visitors_dates { doors_at, texts_at }
+import ./screens { doors_at, texts_at }
+import ./steps { add_pantry, add_special, confirm_details, set_policy, signed_in, wait_until }
+import ./town { OnePantry, only_grace }
 
 with scenarios, test_tabs
 

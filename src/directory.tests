@@ -1,13 +1,11 @@
 import server/scenarios { anonymous, wait }
 import ../share/details { Detail }
 import ../share/freshness { TrustPeriods }
-import ../share/hours { at, opening }
-import ../share/special_dates { on }
-import ./account { signed_in }
-import ./call_sheet { confirm_details, look }
+import ../share/sample_dates { at, on, opening }
+import ./call_sheet
 import ./main { play }
-import ./pantries { add_pantry, neighborhood_id }
-import ./policy { set_policy }
+import ./pantries
+import ./steps { add_pantry, confirm_details, look, neighborhood_id, set_policy, signed_in }
 
 with scenarios
 

@@ -1,14 +1,13 @@
 import test_tabs { BrowserTab, css, open_tab }
 import server/scenarios { anonymous, becomes_true, move_clock, wait }
 import ../share/freshness { TrustPeriods }
-import ../share/hours { Weekday, opening }
-import ./account { signed_in }
-import ./call_sheet { confirm_details, look }
+import ../share/hours { Weekday }
+import ../share/sample_dates { opening }
+import ./call_sheet
 import ./directory
 import ./main { play }
-import ./pantries { add_pantry }
-import ./policy { set_policy }
-import ./town { sample_town }
+import ./steps { add_pantry, confirm_details, look, set_policy, signed_in }
+import ./town { Riverside, sample_town }
 
 with scenarios, test_tabs
 

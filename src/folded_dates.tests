@@ -4,10 +4,11 @@ import test_tabs { css, open_tab }
 import time { Date }
 import server/scenarios { anonymous }
 import ../share/hours { Weekday }
-import ../share/special_dates { SpecialDate, closing, on, one_off }
-import ./call_sheet { add_special }
+import ../share/sample_dates { closing, on, one_off }
+import ../share/special_dates { SpecialDate }
 import ./directory
 import ./main { play }
+import ./steps { add_special }
 import ./town { OnePantry, only_grace }
 
 with scenarios, test_tabs

@@ -1,5 +1,5 @@
 import tzdata
-import ../share/hours { at, opening }
+import ../share/sample_dates { at, opening }
 
 fn chicago() -> Zone {
   tzdata.load("America/Chicago") else panic("that's a real zone")

@@ -3,12 +3,12 @@ import calls { Edit }
 import tasks
 import test_tabs { css }
 import server/scenarios { TestClient, checkpoint }
-import ./account { UserName, joined, mailed_code, signed_in }
+import ./account { UserName }
 import ./call_list
-import ./call_sheet { confirm_details }
+import ./call_sheet
 import ./main { play }
-import ./pantries { add_pantry }
-import ./people { invited }
+import ./people
+import ./steps { add_pantry, confirm_details, invited, joined, mailed_code, signed_in }
 
 with scenarios, test_tabs
 

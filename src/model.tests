@@ -6,18 +6,20 @@ import time { Date }
 import server/scenarios { TestClient, anonymous, kill, start, wait }
 import ../share/details { Detail, Value }
 import ../share/freshness { TrustPeriods }
-import ../share/hours { Session, Weekday, at, opening }
-import ../share/special_dates { Closing, SpecialDate, on }
-import ./account { joined, signed_in }
+import ../share/hours { Session, Weekday }
+import ../share/sample_dates { at, closing, on, one_off, opening }
+import ../share/special_dates { Closing, SpecialDate }
 import ./call_list
-import ./call_sheet { SeenDetail, look }
+import ./call_sheet { SeenDetail }
 import ./directory
 import ./history { Event }
 import ./main { play }
-import ./pantries { Profile, add_pantry, neighborhood_id }
+import ./pantries { Profile }
 import ./pantry { PantryName }
-import ./policy { set_policy }
 import ./reports
+import ./steps {
+  add_pantry, add_special, joined, look, neighborhood_id, remove_special, set_policy, signed_in,
+}
 
 type Name = abbey | bethel | canal
 type Place = east | west

@@ -1,11 +1,11 @@
 // Names that a person would take for the same are the same, wherever one is saved.
 import calls { Edit }
 import server/scenarios { TestClient }
-import ./account { signed_in }
 import ./main { play }
 import ./neighborhoods { NamedNeighborhood, NeighborhoodName }
-import ./pantries { Profile, add_pantry }
+import ./pantries { Profile }
 import ./pantry { PantryName }
+import ./steps { add_pantry, signed_in }
 
 with scenarios
 

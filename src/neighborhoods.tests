@@ -1,8 +1,7 @@
 import test_tabs { css }
 import server/scenarios { anonymous }
-import ./account { joined, signed_in }
 import ./main { play }
-import ./pantries { add_pantry }
+import ./steps { add_pantry, joined, signed_in }
 import ./town { sample_town }
 
 with scenarios

@@ -1,12 +1,11 @@
 // A volunteer has the hours' form open while someone else changes the hours.
 import test_tabs { BrowserTab, css }
 import server/scenarios { TestClient, wait }
-import ../share/hours { Hours, at, opening }
-import ../share/special_dates { closing }
-import ./account { joined }
-import ./call_sheet { add_special, look }
+import ../share/hours { Hours }
+import ../share/sample_dates { at, closing, opening }
+import ./call_sheet
 import ./main { play }
-import ./restore { copy_the_data, restore }
+import ./steps { add_special, copy_the_data, joined, look, restore }
 import ./town { OnePantry, only_grace }
 
 with scenarios, test_tabs

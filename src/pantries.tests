@@ -1,37 +1,12 @@
 import test_tabs { css, open_tab }
-import server/scenarios { TestClient, wait }
+import server/scenarios { wait }
 import ../share/freshness { TrustPeriods }
-import ../share/hours { opening }
-import ./account { joined, signed_in }
-import ./call_sheet { confirm_details, look }
+import ./call_sheet
 import ./main { play }
-import ./neighborhoods
 import ./pantry { PantryName }
-import ./policy { set_policy }
+import ./steps { add_pantry, confirm_details, joined, look, neighborhood_id, set_policy, signed_in }
 
 with scenarios
-
-// Returns the id of the neighborhood that has this name, after adding it if there's none.
-pub fn neighborhood_id(coordinator: TestClient, name: Str) -> Text {
-  known = coordinator.send(Server.neighborhoods.list())
-  known.first_where(it => it.name == name)?.id else coordinator.send(Server.neighborhoods.add(name))
-}
-
-// Lists a pantry, and returns its id. Unless it's given other hours, it opens on Monday mornings.
-pub fn add_pantry(
-  coordinator: TestClient,
-  name: PantryName,
-  neighborhood: Str,
-  hours: Hours = [opening(:monday, "09:00", "12:00")],
-) -> Text {
-  profile = Profile {
-    name,
-    neighborhood_id: neighborhood_id(coordinator, neighborhood),
-    visitor_note: "",
-  }
-
-  coordinator.send(Server.pantries.add(profile, "12 Mill St", "555-0100", hours))
-}
 
 test "a new pantry is hidden, with nothing confirmed" {
   play(() => {

@@ -1,9 +1,9 @@
 import test_tabs { css, open_tab }
 import server/scenarios
-import ./account { signed_in }
-import ./call_sheet { confirm_details }
+import ./call_sheet
 import ./main { play }
-import ./pantries { add_pantry }
+import ./pantries
+import ./steps { add_pantry, confirm_details, signed_in }
 import ./town { sample_town }
 
 with scenarios, test_tabs

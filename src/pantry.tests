@@ -1,22 +1,5 @@
-import ../share/hours { opening }
-import ../share/special_dates { closing, on, one_off }
-
-pub const noon = Moment.from_seconds(1_800_014_400)
-
-pub fn days_ago(days: Int) -> Standing { :confirmed(noon - 24h * days) }
-
-// A pantry whose details were all confirmed yesterday.
-pub fn sample_pantry(
-  name: PantryName = "Grace Pantry",
-  neighborhood_id: Str = "riverside",
-) -> Pantry {
-  Pantry {
-    profile: Profile { name, neighborhood_id, visitor_note: "" },
-    hours: Tracked { value: [opening(:monday, "10:00", "12:00")], standing: days_ago(1) },
-    address: Tracked { value: "12 Mill St", standing: days_ago(1) },
-    phone: Tracked { value: "555-0100", standing: days_ago(1) },
-  }
-}
+import ../share/sample_dates { closing, noon, on, one_off }
+import ./samples { days_ago, sample_pantry }
 
 const first = Revision { number: 1, change_id: "" }
 

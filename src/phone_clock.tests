@@ -3,13 +3,11 @@ import net
 import tasks
 import test_tabs { BrowserTab, css, open_tab }
 import server/scenarios { TestClient, anonymous, becomes_true, main_host, move_clock, wait }
-import ../share/hours { opening }
-import ./account { signed_in }
-import ./call_sheet { confirm_details }
+import ../share/sample_dates { opening }
 import ./directory
 import ./main { run_server }
-import ./pantries { add_pantry }
-import ./policy { set_policy }
+import ./pantries
+import ./steps { add_pantry, confirm_details, set_policy, signed_in }
 
 with scenarios, test_tabs
 

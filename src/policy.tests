@@ -1,25 +1,11 @@
 import test_tabs { css, open_blank_tab, open_tab }
-import server/scenarios { TestClient }
-import ./account { sign_in_by_form, signed_in }
+import server/scenarios
 import ./main { play }
+import ./screens { sign_in_by_form }
+import ./steps { set_policy, signed_in }
 import ./town { sample_town }
 
 with scenarios
-
-pub fn set_policy(
-  coordinator: TestClient,
-  time_zone: Str,
-  periods: TrustPeriods = TrustPeriods {},
-) {
-  TrustPeriods { hours, address, phone } = periods
-  was = coordinator.send(Server.policy.get())
-  _ = coordinator.send(Server.policy.set(Edit.of(was, Policy {
-    hours,
-    address,
-    phone,
-    time_zone: Text(time_zone),
-  })))
-}
 
 test "a time zone has to be a real one" {
   play(() => {

@@ -1,12 +1,11 @@
 import tasks
 import test_tabs { css, open_tab }
 import server/scenarios { anonymous, wait }
-import ./account { joined, signed_in }
 import ./call_list
-import ./call_sheet { confirm_details, look }
+import ./call_sheet
 import ./directory
 import ./main { play }
-import ./pantries { add_pantry }
+import ./steps { add_pantry, confirm_details, joined, look, signed_in }
 import ./town { only_grace, sample_town }
 
 with scenarios

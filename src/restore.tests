@@ -1,31 +1,16 @@
 // The server is started on an earlier copy of its data, under a call sheet that was left open.
 import calls { Seen }
 import test_tabs { BrowserTab, css }
-import server/scenarios { Reply, TestClient, kill, main_host, start, wait }
+import server/scenarios { Reply, TestClient, wait }
 import ../share/details { Address, Detail, Value }
-import ../share/hours { opening }
-import ../share/special_dates { closing }
-import ./account { joined, sign_in_by_form, signed_in }
-import ./call_sheet { SeenDetail, add_special, look }
+import ../share/sample_dates { closing, opening }
+import ./call_sheet { SeenDetail }
 import ./main { play }
+import ./screens { sign_in_by_form }
+import ./steps { Files, add_special, copy_the_data, joined, look, restore, signed_in }
 import ./town { OnePantry, only_grace }
 
 with scenarios, test_tabs
-
-pub type Files = Map<Text, List<u8>>
-
-pub fn copy_the_data() -> Files {
-  kill()
-  files = main_host().edit_disk(disk => copy disk.files)
-  start([])
-  files
-}
-
-pub fn restore(files: Files) {
-  kill()
-  main_host().edit_disk(disk => { disk.files = copy files })
-  start([])
-}
 
 fn correct_address(volunteer: TestClient, id: Str, address: Address) {
   _ = volunteer.send(Server.call_sheet.correct(look(volunteer, id, :address), :address(address)))

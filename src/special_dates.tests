@@ -2,15 +2,17 @@
 import calls { Edit }
 import tasks
 import server/scenarios { TestClient, anonymous, kill, start }
-import ../share/hours { opening }
-import ../share/special_dates { SpecialDate, closing, one_off }
-import ./account { joined }
-import ./call_sheet { Event, SeenDetail, add_special, confirm_details, look, remove_special }
+import ../share/sample_dates { closing, one_off, opening }
+import ../share/special_dates { SpecialDate }
+import ./call_sheet { Event, SeenDetail }
 import ./main { play }
 import ./pantries
-import ./policy { Policy, set_policy }
+import ./policy { Policy }
 import ./reports
-import ./town { OnePantry, only_grace, wait_until }
+import ./steps {
+  add_special, confirm_details, joined, look, remove_special, set_policy, wait_until,
+}
+import ./town { OnePantry, only_grace }
 
 with scenarios
 

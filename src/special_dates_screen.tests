@@ -1,11 +1,11 @@
 // Special dates on the call sheet.
 import test_tabs { BrowserTab, css }
 import server/scenarios { wait }
-import ../share/special_dates { closing, one_off }
-import ./account { signed_in }
-import ./call_sheet { add_special }
+import ../share/sample_dates { closing, one_off }
+import ./call_sheet
 import ./main { play }
-import ./pantries { add_pantry }
+import ./pantries
+import ./steps { add_pantry, add_special, signed_in }
 import ./town { OnePantry, only_grace }
 
 with scenarios, test_tabs

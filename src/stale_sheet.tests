@@ -4,10 +4,9 @@
 import test_tabs { BrowserTab, css }
 import server/scenarios { kill, start, wait }
 import ../share/details { Address }
-import ./account { joined, signed_in }
-import ./call_sheet { look }
+import ./call_sheet
 import ./main { play }
-import ./pantries { add_pantry }
+import ./steps { add_pantry, joined, look, signed_in }
 
 with scenarios, test_tabs
 

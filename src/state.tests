@@ -2,8 +2,9 @@
 // would notice if a rule were weakened or removed.
 import ../share/details { Address }
 import ../share/freshness { Standing }
-import ../share/special_dates { SpecialDate, closing }
-import ./pantry { days_ago, noon, sample_pantry }
+import ../share/sample_dates { closing, noon }
+import ../share/special_dates { SpecialDate }
+import ./samples { days_ago, sample_pantry }
 
 fn holiday() -> SpecialDate { closing("03-08", "03-08") }
 fn repairs() -> SpecialDate { closing("04-01", "04-09") }

@@ -1,5 +1,18 @@
-// A small town for the tests of the screens. It's Monday, March 22, just after 09:00, and the trust
-// periods are the usual 30 days for hours, 180 for an address and 90 for a phone number.
+// The towns that scenes start from. `stet eval src/main.stet` can use them for screenshots too.
+import server/scenarios { TestClient, wait }
+import ../share/details { Address, Phone }
+import ../share/hours { Hours }
+import ../share/sample_dates { opening }
+import ./call_sheet
+import ./pantries { Profile }
+import ./pantry { PantryName, VisitorNote }
+import ./steps {
+  add_pantry, confirm_details, invited, joined, look, neighborhood_id, set_policy, signed_in,
+  wait_until,
+}
+
+// It's Monday, March 22, just after 09:00, and the trust periods are the usual 30 days for hours,
+// 180 for an address and 90 for a phone number.
 //
 // Neighborhood  Pantry            Hours        Address      Phone
 // Hilltop       Bethel Church     21 days old  21 days old  21 days old
@@ -7,17 +20,6 @@
 // Riverside     Canal Street      today        today        today
 // Riverside     Grace Kitchen     21 days old  today        doubtful
 // Riverside     Mill Road         doubtful     21 days old  21 days old
-import server/scenarios { TestClient, wait }
-import ../share/details { Address, Phone }
-import ../share/hours { Hours, at, opening }
-import ../share/special_dates { on }
-import ./account { signed_in }
-import ./call_sheet { confirm_details, look }
-import ./pantries { Profile, add_pantry, neighborhood_id }
-import ./pantry { PantryName, VisitorNote }
-import ./people { invited }
-import ./policy { set_policy }
-
 pub data Town {
   admin: TestClient,
   ann: TestClient,  // a volunteer
@@ -91,11 +93,6 @@ pub fn only_grace() -> OnePantry {
   OnePantry { admin, ann, grace }
 }
 
-// Waits until that time in UTC.
-pub fn wait_until(month_and_day: Str, clock: Str) {
-  wait(on(month_and_day).at(at(clock)) - Clock.now())
-}
-
 fn list(
   admin: TestClient,
   name: PantryName,
@@ -108,3 +105,38 @@ fn list(
   profile = Profile { name, neighborhood_id: neighborhood_id(admin, neighborhood), visitor_note }
   admin.send(Server.pantries.add(profile, address, phone, hours))
 }
+
+// It's Monday, March 22 at 10:00, in UTC. Grace was confirmed in full on March 1, Mill on March 2
+// and Canal today. Oak never has been.
+pub data Riverside {
+  admin: TestClient,
+  ann: TestClient,
+  bo: TestClient,
+  grace: Text,
+  mill: Text,
+  canal: Text,
+  oak: Text,
+}
+
+pub fn riverside() -> Riverside {
+  admin = signed_in("admin")
+  set_policy(admin, "UTC")
+  town = Riverside {
+    admin,
+    ann: joined("ann"),
+    bo: joined("bo"),
+    grace: add_pantry(admin, "Grace", "Riverside"),
+    mill: add_pantry(admin, "Mill", "Riverside"),
+    canal: add_pantry(admin, "Canal", "Riverside"),
+    oak: add_pantry(admin, "Oak", "Riverside"),
+  }
+
+  confirm_details(town.ann, town.grace)
+  wait_until("03-02", "09:00")
+  confirm_details(town.ann, town.mill)
+  wait_until("03-22", "10:00")
+  confirm_details(town.ann, town.canal)
+  town
+}
+
+pub fn Riverside.get_no_answer(self, id: Str) { @ann.send(Server.call_sheet.log_no_answer(id)) }

@@ -1,10 +1,11 @@
 // Nothing that a volunteer has entered on a call sheet may be lost without their saying so.
 import test_tabs { BrowserTab, css }
 import server/scenarios { wait }
-import ./account { sign_in_by_form }
 import ./call_sheet
 import ./main { play }
-import ./people { invited }
+import ./people
+import ./screens { sign_in_by_form }
+import ./steps { invited }
 import ./town { OnePantry, only_grace, sample_town }
 
 with scenarios, test_tabs

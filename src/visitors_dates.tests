@@ -1,28 +1,17 @@
 // What visitors are told about a pantry that has special dates.
-import test_tabs { BrowserTab, css, open_tab }
+import test_tabs { css, open_tab }
 import server/scenarios { wait }
-import ../share/hours { opening }
-import ../share/special_dates { closing, one_off }
-import ./account { signed_in }
-import ./call_sheet { add_special, confirm_details, look, remove_special }
+import ../share/sample_dates { closing, one_off, opening }
+import ./call_sheet
 import ./main { play }
-import ./pantries { add_pantry }
-import ./policy { set_policy }
-import ./town { OnePantry, only_grace, wait_until }
+import ./pantries
+import ./screens { doors_at, texts_at }
+import ./steps {
+  add_pantry, add_special, confirm_details, look, remove_special, set_policy, signed_in, wait_until,
+}
+import ./town { OnePantry, only_grace }
 
 with scenarios, test_tabs
-
-pub fn texts_at(address: Str, selector: Str) -> List<Text> {
-  tab = open_tab(address, browser: "visitor")
-  texts = tab.texts(css(selector))
-  tab.close()
-  texts
-}
-
-// Each line is a listing's name and what it says about its door.
-pub fn doors_at(address: Str) -> List<Text> {
-  texts_at(address, ".listing h3, .door").chunks(2).map(it => it.join(": "))
-}
 
 fn special_dates_shown() -> List<Text> { texts_at("/", ".special-dates li") }
 

@@ -1,57 +1,23 @@
 import tasks
 import test_tabs { css, open_blank_tab }
-import server/scenarios { TestClient, move_clock, wait }
+import server/scenarios { move_clock, wait }
 import ../share/details { Detail }
-import ../share/special_dates { closing }
-import ./account { joined, sign_in_by_form, signed_in }
+import ../share/sample_dates { closing }
 import ./call_list
-import ./call_sheet { add_special, confirm_details, look, remove_special }
+import ./call_sheet
 import ./callers
 import ./main { play }
-import ./pantries { add_pantry }
-import ./policy { set_policy }
-import ./town { wait_until }
+import ./pantries
+import ./screens { sign_in_by_form }
+import ./steps { add_special, confirm_details, look, remove_special, set_policy, wait_until }
+import ./town { Riverside, riverside }
 
 with scenarios
 
-// It's Monday, March 22 at 10:00, in UTC. Grace was confirmed in full on March 1, Mill on March 2
-// and Canal today. Oak never has been.
-pub data Riverside {
-  admin: TestClient,
-  ann: TestClient,
-  bo: TestClient,
-  grace: Text,
-  mill: Text,
-  canal: Text,
-  oak: Text,
-}
-
-pub fn riverside() -> Riverside {
-  admin = signed_in("admin")
-  set_policy(admin, "UTC")
-  town = Riverside {
-    admin,
-    ann: joined("ann"),
-    bo: joined("bo"),
-    grace: add_pantry(admin, "Grace", "Riverside"),
-    mill: add_pantry(admin, "Mill", "Riverside"),
-    canal: add_pantry(admin, "Canal", "Riverside"),
-    oak: add_pantry(admin, "Oak", "Riverside"),
-  }
-
-  confirm_details(town.ann, town.grace)
-  wait_until("03-02", "09:00")
-  confirm_details(town.ann, town.mill)
-  wait_until("03-22", "10:00")
-  confirm_details(town.ann, town.canal)
-  town
-}
-
-pub fn Riverside.get_no_answer(self, id: Str) { @ann.send(Server.call_sheet.log_no_answer(id)) }
-
 // The time of day at which the pantry's wait ends, in UTC.
-fn Riverside.wait_of(self, id: Str) -> Text? {
-  call = @bo.send(Server.call_list.get()).first_where(it => it.id == id) else panic("not listed")
+fn wait_of(town: Riverside, id: Str) -> Text? {
+  call =
+    town.bo.send(Server.call_list.get()).first_where(it => it.id == id) else panic("not listed")
   Text("{try call.waits_until}"[11..16])
 }
 
@@ -59,14 +25,14 @@ test "a wait ends two hours after the latest 'No answer', and is for that pantry
   play(() => {
     town = riverside()
     town.get_no_answer(town.oak)
-    expect town.wait_of(town.oak) == "12:00" and town.wait_of(town.grace) is none
+    expect wait_of(town, town.oak) == "12:00" and wait_of(town, town.grace) is none
 
     wait_until("03-22", "11:00")
     town.get_no_answer(town.oak)
     wait(2h - 1s)
-    expect town.wait_of(town.oak) == "13:00"
+    expect wait_of(town, town.oak) == "13:00"
     wait(1s)
-    expect town.wait_of(town.oak) is none
+    expect wait_of(town, town.oak) is none
   })
 }
 
@@ -83,9 +49,9 @@ test "getting through ends the wait, even if that detail is then doubted" {
       confirm_details(town.bo, town.oak, [detail])
     }
 
-    expect town.wait_of(town.oak) is none
+    expect wait_of(town, town.oak) is none
     _ = town.bo.send(Server.call_sheet.doubt(look(town.bo, town.oak, detail)))
-    expect town.wait_of(town.oak) is none
+    expect wait_of(town, town.oak) is none
   })
 }
 
@@ -107,7 +73,7 @@ test "nothing else ends it or makes it longer, even more notes than a call sheet
     }
 
     confirm_details(town.bo, town.mill)
-    expect town.wait_of(town.grace) == "12:00"
+    expect wait_of(town, town.grace) == "12:00"
   })
 }
 
@@ -118,10 +84,10 @@ test "a 'No answer' from while the server's clock was fast doesn't hold a pantry
     move_clock(error)
     town.get_no_answer(town.oak)
     move_clock(-error)
-    expect town.wait_of(town.oak) is none
+    expect wait_of(town, town.oak) is none
 
     town.get_no_answer(town.oak)
-    expect town.wait_of(town.oak) == "12:00"
+    expect wait_of(town, town.oak) == "12:00"
   })
 }
 
@@ -139,7 +105,7 @@ test "if a confirmation races a 'No answer', the one that's saved last decides" 
 
     expect replies.all(reply => reply.status() == 200)
     latest = town.bo.send(Server.call_sheet.get(town.oak)).history[0]
-    expect town.wait_of(town.oak) == if latest.event is :no_answer { some("12:00") } else { none }
+    expect wait_of(town, town.oak) == if latest.event is :no_answer { some("12:00") } else { none }
   })
 }
 

@@ -1,16 +1,14 @@
 // How the call list shows the pantries that are waiting after "No answer".
 import test_tabs { BrowserTab, css }
 import server/scenarios { anonymous, becomes_true, kill, start, wait }
-import ../share/hours { opening }
-import ../share/special_dates { closing }
-import ./account { joined }
-import ./call_list_screen { outline }
-import ./call_sheet { add_special, confirm_details, look }
+import ../share/sample_dates { closing, opening }
+import ./call_sheet
 import ./directory
 import ./main { play }
 import ./reports
-import ./town { OnePantry, only_grace, sample_town, wait_until }
-import ./waiting { Riverside, riverside }
+import ./screens { outline }
+import ./steps { add_special, confirm_details, joined, look, wait_until }
+import ./town { OnePantry, Riverside, only_grace, riverside, sample_town }
 
 with scenarios, test_tabs
 
