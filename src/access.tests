@@ -2,7 +2,7 @@ import calls { Edit }
 import server/access_test { Customer }
 import server/scenarios { TestClient, anonymous }
 import server/two_worlds
-import ../share/details { Value }
+import ../share/details { Detail }
 import ../share/sample_dates { closing, one_off, opening }
 import ./account
 import ./call_sheet
@@ -11,9 +11,10 @@ import ./main { play }
 import ./pantries { Profile }
 import ./people
 import ./reset
+import ./samples { sample_correction }
 import ./steps {
-  add_pantry, add_special, confirm_details, invited, joined, look, neighborhood_id, remove_special,
-  set_policy, signed_in,
+  add_pantry, add_special, confirm_details, correct_detail, invited, joined, look, neighborhood_id,
+  remove_special, set_policy, signed_in,
 }
 
 // The whole team works on the same pantries, so this is about roles. It finds each export by
@@ -27,16 +28,11 @@ test "each route refuses those who may not use it" with scenarios {
   ])
 }
 
-// One for each detail.
-fn corrections() -> List<Value> {
-  [:hours([opening(:friday, "13:00", "14:00")]), :address("1 Oak St"), :phone("555-0177")]
-}
-
 // The test above changes one input at a time, and a correction's `seen` and `value` have to be
 // about the same detail. So it notes that it can't try each case, and this one does.
 test "each kind of correction is refused to outsiders, and accepted from every role"
     with scenarios {
-  value = each(corrections())
+  value = sample_correction(each(Detail.all))
   play(() => {
     users = set_up_users("ann")
     admin = users.staff[0]
@@ -54,7 +50,7 @@ test "each kind of correction is refused to outsiders, and accepted from every r
 
     for number, member in users.people + users.staff {
       own = add_pantry(admin, "Pantry {number}", "Riverside")
-      _ = member.send(Server.call_sheet.correct(look(member, own, value.detail()), value))
+      correct_detail(member, own, value)
       expect admin.send(Server.call_sheet.get(own)).details[Int(value.detail())].value == value
     }
   })
@@ -178,10 +174,7 @@ fn set_up_users(name: Str) -> Customer {
   admin.send(Server.people.set_disabled(leaver_id, true))
   set_policy(admin, "America/Chicago")
   id = add_pantry(admin, "{name} pantry", "{name} hill")
-  for value in corrections() {
-    _ = volunteer.send(Server.call_sheet.correct(look(volunteer, id, value.detail()), value))
-  }
-
+  for detail in Detail.all { correct_detail(volunteer, id, sample_correction(detail)) }
   for special in [closing("03-08", "03-09"), one_off("03-06", "10:00", "11:00")] {
     add_special(volunteer, id, special)
     remove_special(volunteer, id, special)

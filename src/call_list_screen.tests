@@ -7,7 +7,7 @@ import ./main { play }
 import ./reports
 import ./screens { outline, sign_in_by_form }
 import ./steps {
-  add_pantry, add_special, confirm_details, joined, look, set_policy, signed_in, wait_until,
+  add_pantry, add_special, confirm_details, doubt_detail, joined, set_policy, signed_in, wait_until,
 }
 import ./town { OnePantry, only_grace, sample_town }
 
@@ -47,7 +47,7 @@ test "a pantry goes to the top of an open list when the other one nearby is hidd
     tab = town.admin.open_tab("/calls")
     expect tab.texts(css(".who a"))[0] == "Corner Cupboard" and tab.is_visible("Last in Hilltop")
 
-    _ = town.ann.send(Server.call_sheet.doubt(look(town.ann, town.canal, :address)))
+    doubt_detail(town.ann, town.canal, :address)
     expect becomes_true(3s, () => tab.texts(css(".who a"))[0] == "Grace Kitchen")
   })
 }
@@ -102,7 +102,7 @@ test "a pantry's neighbors can't count on it while it's closed for all of the co
     expect tab.texts(css(".who a, .closed"))[3..] == ["Canal", "Closed through Mar 28"]
 
     if is_doubted {
-      _ = ann.send(Server.call_sheet.doubt(look(ann, grace, :hours)))
+      doubt_detail(ann, grace, :hours)
       tab.reload()
       expect tab.texts(css(".group-neighborhood_has_none .who a")) == ["Grace"]
     } else {

@@ -3,7 +3,7 @@ import server/scenarios { TestClient, kill, start, wait }
 import ../share/freshness { Freshness }
 import ./main { play }
 import ./pantries
-import ./steps { add_pantry, confirm_details, joined, look, signed_in }
+import ./steps { add_pantry, confirm_details, correct_detail, joined, look, signed_in }
 
 with scenarios
 
@@ -29,7 +29,7 @@ test "nothing is saved from a screen that's behind, even after a restart" {
     (id, ann, bo) =
       (add_pantry(signed_in("admin"), "Grace", "Riverside"), joined("ann"), joined("bo"))
     (address, phone) = (look(ann, id, :address), look(ann, id, :phone))
-    _ = bo.send(Server.call_sheet.correct(look(bo, id, :address), :address("9 Elm St")))
+    correct_detail(bo, id, :address("9 Elm St"))
     kill()
     start([])
 

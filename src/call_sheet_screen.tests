@@ -3,7 +3,7 @@ import server/scenarios { becomes_true, wait }
 import ../share/sample_dates { opening }
 import ./call_sheet
 import ./main { play }
-import ./steps { joined, look }
+import ./steps { correct_detail, joined }
 import ./town { OnePantry, only_grace, sample_town }
 
 with scenarios, test_tabs
@@ -76,9 +76,7 @@ test "a confirmation is refused if someone else's correction overtakes it" {
     tab = town.ann.open_tab("/pantries/{town.corner}")
     tab.set_network(:late_request(2s))
     tab.click("Confirm the address")
-    _ = town.admin.send(
-      Server.call_sheet.correct(look(town.admin, town.corner, :address), :address("9 Elm St"))
-    )
+    correct_detail(town.admin, town.corner, :address("9 Elm St"))
     expect becomes_true(5s, () => tab.screen().contains("Someone else has changed the address"))
     expect tab.is_visible("9 Elm St")
     expect town.ann.send(Server.call_sheet.get(town.corner)).history.size == 1
@@ -90,9 +88,7 @@ test "a confirmation is refused until the volunteer has seen a change, however l
     town = sample_town()
     tab = town.ann.open_tab("/pantries/{town.corner}")
     changed = [opening(:friday, "13:00", "15:00")]
-    _ = town.admin.send(
-      Server.call_sheet.correct(look(town.admin, town.corner, :hours), :hours(changed))
-    )
+    correct_detail(town.admin, town.corner, :hours(changed))
     wait(each(5s, 15m))
     tab.click("Confirm the address")
     tab.click("Confirm the hours")
@@ -110,9 +106,7 @@ test "a confirmation is refused if the sheet that Back brought up was out of dat
     town = sample_town()
     tab = town.ann.open_tab("/pantries/{town.corner}")
     tab.click("Back to the call list")
-    _ = town.admin.send(
-      Server.call_sheet.correct(look(town.admin, town.corner, :address), :address("9 Elm St"))
-    )
+    correct_detail(town.admin, town.corner, :address("9 Elm St"))
     tab.set_network(:offline)
     tab.back()
     expect becomes_true(5s, () => tab.texts(css(".detail-address .value")) == ["7 Market Sq"])
@@ -131,9 +125,7 @@ test "a correction that's half typed doesn't overwrite someone else's unasked" {
     tab = town.ann.open_tab("/pantries/{town.corner}")
     tab.click("Change the address")
     tab.type("New address", "1 Oak St")
-    _ = town.admin.send(
-      Server.call_sheet.correct(look(town.admin, town.corner, :address), :address("9 Elm St"))
-    )
+    correct_detail(town.admin, town.corner, :address("9 Elm St"))
     wait(5s)
     tab.click("Save and confirm")
     expect tab.screen().contains("Someone else has changed the address")
@@ -147,7 +139,7 @@ test "an address form that has no typing takes someone else's correction, once t
     (OnePantry { ann, grace, .. }, bo) = (only_grace(), joined("bo"))
     tab = ann.open_tab("/pantries/{grace}")
     tab.click("Change the address")
-    _ = bo.send(Server.call_sheet.correct(look(bo, grace, :address), :address("9 Elm St")))
+    correct_detail(bo, grace, :address("9 Elm St"))
     wait(5s)
     expect tab.value("New address") == "9 Elm St"
     tab.click("Save and confirm")
@@ -215,8 +207,7 @@ test "nor is it taken for someone else's if its reply is lost in a long outage" 
 test "the history has each call's findings and notes, newest first" {
   play(() => {
     town = sample_town()
-    seen = look(town.admin, town.corner, :address)
-    _ = town.admin.send(Server.call_sheet.correct(seen, :address("9 Elm St")))
+    correct_detail(town.admin, town.corner, :address("9 Elm St"))
     tab = town.ann.open_tab("/pantries/{town.corner}")
     tab.click("Confirm the phone number")
     tab.type("Note for the team", "Ask for Rosa.")

@@ -1,36 +1,32 @@
 // The dates that people read for a closing have to be the ones that the search goes by.
-import test_tabs { BrowserTab, css }
+import test_tabs
 import time { Date }
 import server/scenarios { wait }
 import ../share/sample_dates { on }
 import ../share/special_dates { Closing }
 import ./main { play }
-import ./screens { texts_at }
+import ./screens { enter_closing, special_dates_on, texts_at }
 import ./steps { add_special, confirm_details, signed_in, wait_until }
 import ./town { OnePantry, only_grace }
 
 with scenarios, test_tabs
 
-fn add_closing(tab: BrowserTab, first: Str, last: Str) {
-  tab.click("Add a closing")
-  tab.type("First date closed", first)
-  tab.type("Last date closed", last)
-  tab.click("Add the special date")
-  wait(1s)
-}
-
 test "a closing that runs into another year gives both years" {
   play(() => {
     OnePantry { ann, grace, .. } = only_grace()
     sheet = ann.open_tab("/pantries/{grace}")
-    add_closing(sheet, "2026-03-25", "2027-03-26")
-    expect sheet.texts(css(".special-dates li > span")) == ["Closed Mar 25, 2026 to Mar 26, 2027"]
+    enter_closing(sheet, "2026-03-25", "2027-03-26")
+    sheet.click("Add the special date")
+    wait(1s)
+    expect special_dates_on(sheet) == ["Closed Mar 25, 2026 to Mar 26, 2027"]
     expect texts_at("/", ".closed-today") == ["Closed Mar 25, 2026 to Mar 26, 2027"]
 
     sheet.click("Remove Closed Mar 25, 2026 to Mar 26, 2027")
     wait(1s)
-    add_closing(sheet, "2027-03-25", "2027-03-26")
-    expect sheet.texts(css(".special-dates li > span")) == ["Closed Mar 25 to Mar 26"]
+    enter_closing(sheet, "2027-03-25", "2027-03-26")
+    sheet.click("Add the special date")
+    wait(1s)
+    expect special_dates_on(sheet) == ["Closed Mar 25 to Mar 26"]
     expect texts_at("/", ".special-dates li") == ["Closed Mar 25 to Mar 26"]
   })
 }
@@ -78,7 +74,7 @@ test "any closing reads as its own dates, and only has years if they differ" (
     add_special(admin, grace, :closing(saved))
 
     listed = texts_at("/", ".special-dates li")
-    expect admin.open_tab("/pantries/{grace}").texts(css(".special-dates li > span")) == listed
+    expect special_dates_on(admin.open_tab("/pantries/{grace}")) == listed
     expect as_read(listed[0], on(day)) == saved
     expect listed[0].has(',') == (saved.first.year != saved.last.year)
   })

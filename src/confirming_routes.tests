@@ -2,12 +2,15 @@
 // has to check that itself. This finds every route that the server has, including any that's added
 // later, and sends it only what a volunteer saw.
 import server/scenarios { Reply, TestClient, served_routes, wait }
-import ../share/details { Detail, Value }
-import ../share/sample_dates { closing, opening }
+import ../share/details { Detail }
+import ../share/sample_dates { closing }
 import ./call_sheet
 import ./callers
 import ./main { play }
-import ./steps { add_pantry, add_special, confirm_details, invited, look, set_policy }
+import ./samples { sample_correction }
+import ./steps {
+  add_pantry, add_special, confirm_details, correct_detail, invited, joined, set_policy,
+}
 
 with scenarios
 
@@ -65,16 +68,10 @@ fn call_with(volunteer: TestClient, route: Str, arguments: Map<Text, Text>) -> B
   }
 }
 
-table corrected(detail: Detail) -> Value {
-  :hours   => :hours([opening(:friday, "13:00", "14:00")])
-  :address => :address("9 Elm St")
-  :phone   => :phone("555-0199")
-}
-
 // Returns the routes by which Ann confirms a detail, with or without Bo's correcting it after she
 // has seen it. She's an admin, so that no route refuses her for her role.
 fn routes_that_confirm(detail: Detail, is_corrected: Bool) -> List<Text> {
-  (ann, bo) = (invited("ann", :admin).0, invited("bo").0)
+  (ann, bo) = (invited("ann", :admin).0, joined("bo"))
   set_policy(ann, "UTC")
   var confirming = List<Text>(), untried = List<Text>()
   for number, (method, path) in served_routes() {
@@ -85,9 +82,7 @@ fn routes_that_confirm(detail: Detail, is_corrected: Bool) -> List<Text> {
     add_special(bo, id, closing("03-08", "03-08"))
     ann.send(Server.callers.start(id))
     arguments = arguments_from(ann.post_call(Server.call_sheet.get(id)), detail)
-    if is_corrected {
-      _ = bo.send(Server.call_sheet.correct(look(bo, id, detail), corrected(detail)))
-    }
+    if is_corrected { correct_detail(bo, id, sample_correction(detail)) }
 
     was = bo.send(Server.call_sheet.get(id)).details[Int(detail)].trust.confirmed_at
 

@@ -2,10 +2,9 @@ import server/scenarios { anonymous, wait }
 import ../share/details { Detail }
 import ../share/freshness { TrustPeriods }
 import ../share/sample_dates { at, on, opening }
-import ./call_sheet
 import ./main { play }
 import ./pantries
-import ./steps { add_pantry, confirm_details, look, neighborhood_id, set_policy, signed_in }
+import ./steps { add_pantry, confirm_details, doubt_detail, neighborhood_id, set_policy, signed_in }
 
 with scenarios
 
@@ -58,7 +57,7 @@ test "a doubtful detail hides a pantry until it's confirmed again" {
     admin = signed_in("admin")
     (id, detail) = (add_pantry(admin, "Grace", "Riverside"), each<Detail>(:hours, :address))
     confirm_details(admin, id)
-    _ = admin.send(Server.call_sheet.doubt(look(admin, id, detail)))
+    doubt_detail(admin, id, detail)
     expect everything().listings.is_empty()
     confirm_details(admin, id, [detail])
     expect everything().listings.size == 1

@@ -3,11 +3,10 @@ import server/scenarios { anonymous, becomes_true, move_clock, wait }
 import ../share/freshness { TrustPeriods }
 import ../share/hours { Weekday }
 import ../share/sample_dates { opening }
-import ./call_sheet
 import ./directory
 import ./main { play }
-import ./steps { add_pantry, confirm_details, look, set_policy, signed_in }
-import ./town { Riverside, sample_town }
+import ./steps { add_pantry, confirm_details, doubt_detail, set_policy, signed_in }
+import ./town { sample_town }
 
 with scenarios, test_tabs
 
@@ -116,7 +115,7 @@ test "a visitor narrows the search, and is helped out of an empty one" {
 test "a pantry leaves an open screen when a volunteer doubts its hours" {
   play(() => {
     (town, tab) = (sample_town(), open_tab("/"))
-    _ = town.ann.send(Server.call_sheet.doubt(look(town.ann, town.canal, :hours)))
+    doubt_detail(town.ann, town.canal, :hours)
     expect becomes_true(3s, () => not tab.is_visible("Canal Street"))
   })
 }

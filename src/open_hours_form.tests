@@ -1,20 +1,17 @@
 // A volunteer has the hours' form open while someone else changes the hours.
 import test_tabs { BrowserTab, css }
-import server/scenarios { TestClient, wait }
+import server/scenarios { wait }
 import ../share/hours { Hours }
 import ../share/sample_dates { at, closing, opening }
 import ./call_sheet
 import ./main { play }
-import ./steps { add_special, copy_the_data, joined, look, restore }
+import ./screens { special_dates_on }
+import ./steps { add_special, copy_the_data, correct_detail, doubt_detail, joined, restore }
 import ./town { OnePantry, only_grace }
 
 with scenarios, test_tabs
 
 const cleared = "The hours changed, so your typing was cleared. This form now has the new hours."
-
-fn correct_hours(volunteer: TestClient, id: Str, hours: Hours) {
-  _ = volunteer.send(Server.call_sheet.correct(look(volunteer, id, :hours), :hours(hours)))
-}
 
 fn see_the_change(tab: BrowserTab) {
   wait(5s)
@@ -33,10 +30,10 @@ test "a form starts again from someone else's correction, and says that its typi
     (OnePantry { ann, grace, .. }, bo) = (only_grace(), joined("bo"))
     tab = ann.open_tab("/pantries/{grace}")
     tab.click("Change the hours")
-    correct_hours(bo, grace, [
+    correct_detail(bo, grace, :hours([
       opening(:monday, "14:00", "16:00"),
       opening(:thursday, "09:00", "12:00"),
-    ])
+    ]))
     tab.type("Closes 2", "13:00")
     see_the_change(tab)
     expect form_rows(tab) == ["monday 14:00 16:00", "thursday 09:00 12:00"]
@@ -55,7 +52,7 @@ test "a form that has no typing takes the new rows, and says nothing of typing" 
     (OnePantry { ann, grace, .. }, bo) = (only_grace(), joined("bo"))
     tab = ann.open_tab("/pantries/{grace}")
     tab.click("Change the hours")
-    correct_hours(bo, grace, [opening(:friday, "09:00", "12:00")])
+    correct_detail(bo, grace, :hours([opening(:friday, "09:00", "12:00")]))
     see_the_change(tab)
     expect form_rows(tab) == ["friday 09:00 12:00"] and not tab.is_visible(cleared)
     tab.click("Save and confirm")
@@ -75,7 +72,7 @@ test "a form keeps its typing after someone else's special date" {
     tab.click("Save and confirm")
     expect tab.texts(css(".value li"))
       == ["Mondays 9:00 AM – 12:00 PM", "Thursdays 9:00 AM – 1:00 PM"]
-    expect tab.texts(css(".special-dates li > span")) == ["Closed Mar 8"]
+    expect special_dates_on(tab) == ["Closed Mar 8"]
   })
 }
 
@@ -83,7 +80,7 @@ test "a form doesn't bring back hours that a restore has undone" {
   play(() => {
     (OnePantry { ann, grace, .. }, bo) = (only_grace(), joined("bo"))
     (copied, tab) = (copy_the_data(), ann.open_tab("/pantries/{grace}"))
-    correct_hours(bo, grace, [opening(:friday, "09:00", "12:00")])
+    correct_detail(bo, grace, :hours([opening(:friday, "09:00", "12:00")]))
     wait(20s)
     tab.click("Change the hours")
     restore(copied)
@@ -142,10 +139,10 @@ fn save_after(steps: [Step]) {
     for number, step in steps + [:ann_sees_the_change] {
       match step {
         :bo_corrects(corrected) => {
-          correct_hours(bo, grace, hours_for(corrected))
+          correct_detail(bo, grace, :hours(hours_for(corrected)))
           usual = corrected
         }
-        :bo_doubts => _ = bo.send(Server.call_sheet.doubt(look(bo, grace, :hours)))
+        :bo_doubts => doubt_detail(bo, grace, :hours)
         :bo_adds_a_closing => add_special(bo, grace, closing("04-01", "04-1{number}"))
         :ann_types(typing) => enter(tab, typing)
         :ann_saves_too_soon => if tab.is_visible("I've seen the change to the hours") {

@@ -2,19 +2,18 @@
 import calls { Seen }
 import test_tabs { BrowserTab, css }
 import server/scenarios { Reply, TestClient, wait }
-import ../share/details { Address, Detail, Value }
-import ../share/sample_dates { closing, opening }
+import ../share/details { Detail }
+import ../share/sample_dates { closing }
 import ./call_sheet { SeenDetail }
 import ./main { play }
+import ./samples { sample_correction }
 import ./screens { sign_in_by_form }
-import ./steps { Files, add_special, copy_the_data, joined, look, restore, signed_in }
+import ./steps {
+  Files, add_special, copy_the_data, correct_detail, doubt_detail, joined, look, restore, signed_in,
+}
 import ./town { OnePantry, only_grace }
 
 with scenarios, test_tabs
-
-fn correct_address(volunteer: TestClient, id: Str, address: Address) {
-  _ = volunteer.send(Server.call_sheet.correct(look(volunteer, id, :address), :address(address)))
-}
 
 fn expect_notice_and_refusal(tab: BrowserTab, address: Str) {
   wait(20s)
@@ -29,7 +28,7 @@ test "a restore is a change, and a later correction doesn't hide it" {
   play(() => {
     (OnePantry { ann, grace, .. }, bo) = (only_grace(), joined("bo"))
     copied = copy_the_data()
-    correct_address(bo, grace, "1 Oak St")
+    correct_detail(bo, grace, :address("1 Oak St"))
     tab = (if is_signed_out { signed_in("ann") } else { ann }).open_tab("/pantries/{grace}")
     restore(copied)
     if is_signed_out {
@@ -38,7 +37,7 @@ test "a restore is a change, and a later correction doesn't hide it" {
     }
 
     expect_notice_and_refusal(tab, "12 Mill St")
-    correct_address(bo, grace, "9 Elm St")
+    correct_detail(bo, grace, :address("9 Elm St"))
     expect_notice_and_refusal(tab, "9 Elm St")
     expect bo.send(Server.call_sheet.get(grace)).history.map(it => it.name)
       == ["bo", "ann", "ann", "ann"]
@@ -52,7 +51,7 @@ test "a restore is a change, and a later correction doesn't hide it" {
 test "a restart on the same data is no change" {
   play(() => {
     (OnePantry { ann, grace, .. }, bo) = (only_grace(), joined("bo"))
-    correct_address(bo, grace, "1 Oak St")
+    correct_detail(bo, grace, :address("1 Oak St"))
     tab = ann.open_tab("/pantries/{grace}")
     restore(copy_the_data())
     wait(20s)
@@ -76,20 +75,12 @@ type Step =
 
 type Steps = List<Step> where it.size <= 6
 
-fn value_for(detail: Detail, number: Int) -> Value {
-  match detail {
-    :hours => :hours([opening(:friday, "09:00", "10:1{number}")])
-    :address => :address("{number} Elm St")
-    :phone => :phone("555-019{number}")
-  }
-}
-
 fn expect_refusals(volunteer: TestClient, seen: Seen<SeenDetail>) {
   var replies = List<Reply>()
   replies.push(volunteer.post_call(Server.call_sheet.confirm(seen)))
   replies.push(volunteer.post_call(Server.call_sheet.doubt(seen)))
   replies.push(
-    volunteer.post_call(Server.call_sheet.correct(seen, value_for(seen.value.detail, 9)))
+    volunteer.post_call(Server.call_sheet.correct(seen, sample_correction(seen.value.detail)))
   )
   if seen.value.detail is :hours {
     special = closing("04-01", "04-01")
@@ -113,11 +104,11 @@ fn press_after(detail: Detail, steps: [Step]) {
       was = version
       match step {
         :correct => {
-          _ = bo.send(Server.call_sheet.correct(look(bo, grace, detail), value_for(detail, number)))
+          correct_detail(bo, grace, sample_correction(detail, number))
           version = number
         }
         :doubt => {
-          _ = bo.send(Server.call_sheet.doubt(look(bo, grace, detail)))
+          doubt_detail(bo, grace, detail)
           version = number
         }
         :add_a_closing => {

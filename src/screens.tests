@@ -22,3 +22,14 @@ pub fn doors_at(address: Str) -> List<Text> {
 
 // The call list's headings, each followed by its pantries.
 pub fn outline(tab: BrowserTab) -> Text { tab.texts(css("h2, .who a")).join(", ") }
+
+// Fills in the call sheet's form for a closing, and doesn't send it. The dates have their years.
+pub fn enter_closing(sheet: BrowserTab, first: Str, last: Str) {
+  sheet.click("Add a closing")
+  sheet.type("First date closed", first)
+  sheet.type("Last date closed", last)
+}
+
+pub fn special_dates_on(sheet: BrowserTab) -> List<Text> {
+  sheet.texts(css(".special-dates li > span"))
+}

@@ -10,7 +10,8 @@ import ./pantries
 import ./policy { Policy }
 import ./reports
 import ./steps {
-  add_special, confirm_details, joined, look, remove_special, set_policy, wait_until,
+  add_special, confirm_details, correct_detail, doubt_detail, joined, look, remove_special,
+  set_policy, wait_until,
 }
 import ./town { OnePantry, only_grace }
 
@@ -137,13 +138,8 @@ test "they stay through every other change and a restart, and leave by themselve
     shut = closing("03-09", "03-09")
     add_special(ann, grace, shut)
     confirm_details(ann, grace)
-    _ = ann.send(Server.call_sheet.doubt(look(ann, grace, :hours)))
-    _ = ann.send(
-      Server.call_sheet.correct(
-        look(ann, grace, :hours),
-        :hours([opening(:friday, "09:00", "10:00")]),
-      )
-    )
+    doubt_detail(ann, grace, :hours)
+    correct_detail(ann, grace, :hours([opening(:friday, "09:00", "10:00")]))
 
     admin.send(Server.pantries.set_retired(grace, true))
     is_off = "Grace has been taken off the directory."

@@ -1,22 +1,15 @@
 // Special dates on the call sheet.
-import test_tabs { BrowserTab, css }
+import test_tabs { css }
 import server/scenarios { wait }
 import ../share/sample_dates { closing, one_off }
 import ./call_sheet
 import ./main { play }
 import ./pantries
+import ./screens { enter_closing, special_dates_on }
 import ./steps { add_pantry, add_special, signed_in }
 import ./town { OnePantry, only_grace }
 
 with scenarios, test_tabs
-
-fn enter_closing(tab: BrowserTab, first: Str, last: Str) {
-  tab.click("Add a closing")
-  tab.type("First date closed", "2027-{first}")
-  tab.type("Last date closed", "2027-{last}")
-}
-
-fn listed(tab: BrowserTab) -> List<Text> { tab.texts(css(".special-dates li > span")) }
 
 test "a volunteer adds and removes special dates, and none of that stops their next press" {
   play(() => {
@@ -29,17 +22,17 @@ test "a volunteer adds and removes special dates, and none of that stops their n
     tab.type("Closes", "11:00")
     tab.click("Add the special date")
     wait(1s)
-    enter_closing(tab, "03-05", "03-07")
+    enter_closing(tab, "2027-03-05", "2027-03-07")
     tab.type("Reason, which visitors see (optional)", "Repairs")
     tab.click("Add the special date")
-    expect listed(tab) == [
+    expect special_dates_on(tab) == [
       "Closed Mar 5 to Mar 7: Repairs",
       "Mar 6 only: 10:00 AM – 11:00 AM Cancelled by a closing",
     ]
 
     wait(1s)
     tab.click("Remove Closed Mar 5 to Mar 7: Repairs")
-    expect listed(tab) == ["Mar 6 only: 10:00 AM – 11:00 AM"]
+    expect special_dates_on(tab) == ["Mar 6 only: 10:00 AM – 11:00 AM"]
     tab.click("Confirm the hours")
     expect tab.texts(css(".what"))[..4] == [
       "ann confirmed the hours",
@@ -55,9 +48,9 @@ test "a volunteer adds and removes special dates, and none of that stops their n
 
 test "the form says why a closing is refused, and keeps what was typed" {
   (first, last, message) = each(
-    ("03-09", "03-08", "The last date can't be before the first."),
-    ("02-22", "02-28", "That special date is already over."),
-    ("08-01", "08-29", "A special date has to end within 180 days of today."),
+    ("2027-03-09", "2027-03-08", "The last date can't be before the first."),
+    ("2027-02-22", "2027-02-28", "That special date is already over."),
+    ("2027-08-01", "2027-08-29", "A special date has to end within 180 days of today."),
   )
 
   play(() => {
@@ -65,7 +58,7 @@ test "the form says why a closing is refused, and keeps what was typed" {
     tab = ann.open_tab("/pantries/{grace}")
     enter_closing(tab, first, last)
     tab.click("Add the special date")
-    expect tab.screen().contains(message) and tab.value("Last date closed") == "2027-{last}"
+    expect tab.screen().contains(message) and tab.value("Last date closed") == last
     expect ann.send(Server.call_sheet.get(grace)).history.size == 3
   })
 }
@@ -76,7 +69,7 @@ test "after someone else's special date, the hours wait until the volunteer has 
     OnePantry { admin, ann, grace } = only_grace()
     add_special(ann, grace, closing("03-08", "03-08"))
     tab = ann.open_tab("/pantries/{grace}")
-    enter_closing(tab, "03-15", "03-16")
+    enter_closing(tab, "2027-03-15", "2027-03-16")
     add_special(admin, grace, one_off("03-06", "10:00", "11:00"))
     wait(15m)
     tab.click(press)
@@ -94,12 +87,12 @@ test "a special date is saved once, and isn't taken for someone else's, whatever
   play(() => {
     OnePantry { ann, grace, .. } = only_grace()
     tab = ann.open_tab("/pantries/{grace}")
-    enter_closing(tab, "03-08", "03-08")
+    enter_closing(tab, "2027-03-08", "2027-03-08")
     tab.set_network(each(:lost_request(1), :lost_reply(1), :repeat(5s)))
     tab.click("Add the special date")
     wait(45s)
     expect ann.send(Server.call_sheet.get(grace)).history.size == 4
-    expect listed(tab) == ["Closed Mar 8"] and not tab.screen().contains("changed")
+    expect special_dates_on(tab) == ["Closed Mar 8"] and not tab.screen().contains("changed")
   })
 }
 
@@ -114,6 +107,7 @@ test "there's nothing to press without a time zone, or for a pantry that's taken
     add_special(admin, grace, closing("03-08", "03-08"))
     admin.send(Server.pantries.set_retired(grace, true))
     tab.visit("/pantries/{grace}")
-    expect listed(tab) == ["Closed Mar 8"] and tab.count(css(".special-dates button")) == 0
+    expect special_dates_on(tab) == ["Closed Mar 8"]
+      and tab.count(css(".special-dates button")) == 0
   })
 }

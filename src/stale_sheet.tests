@@ -6,7 +6,7 @@ import server/scenarios { kill, start, wait }
 import ../share/details { Address }
 import ./call_sheet
 import ./main { play }
-import ./steps { add_pantry, joined, look, signed_in }
+import ./steps { add_pantry, correct_detail, joined, signed_in }
 
 with scenarios, test_tabs
 
@@ -102,7 +102,7 @@ fn confirm_after(steps: [(Step, Bool)]) {
       came_up = take_step(tab, step, () => {
         if is_corrected {
           address = Address.of(saved) else never
-          _ = admin.send(Server.call_sheet.correct(look(admin, id, :address), :address(address)))
+          correct_detail(admin, id, :address(address))
         }
       })
 

@@ -8,7 +8,7 @@ import server/scenarios {
   Checkpoint, TestClient, anonymous, as_user, becomes_true, checkpoint, kill, last_as_reply,
   main_host, start, wait,
 }
-import ../share/details { Detail }
+import ../share/details { Address, Detail, Phone, Value }
 import ../share/freshness { TrustPeriods }
 import ../share/hours { Hours }
 import ../share/sample_dates { at, on, opening }
@@ -17,7 +17,7 @@ import ./account
 import ./call_sheet { SeenDetail }
 import ./neighborhoods
 import ./pantries { Profile }
-import ./pantry { PantryName }
+import ./pantry { PantryName, VisitorNote }
 import ./people
 import ./policy { Policy }
 import ./reset
@@ -86,14 +86,17 @@ pub fn add_pantry(
   name: PantryName,
   neighborhood: Str,
   hours: Hours = [opening(:monday, "09:00", "12:00")],
+  address: Address = "12 Mill St",
+  phone: Phone = "555-0100",
+  visitor_note: VisitorNote = "",
 ) -> Text {
   profile = Profile {
     name,
     neighborhood_id: neighborhood_id(coordinator, neighborhood),
-    visitor_note: "",
+    visitor_note,
   }
 
-  coordinator.send(Server.pantries.add(profile, "12 Mill St", "555-0100", hours))
+  coordinator.send(Server.pantries.add(profile, address, phone, hours))
 }
 
 // ## A volunteer
@@ -107,6 +110,14 @@ pub fn confirm_details(volunteer: TestClient, id: Str, details: [Detail] = Detai
   for detail in details {
     volunteer.send(Server.call_sheet.confirm(look(volunteer, id, detail)))
   }
+}
+
+pub fn correct_detail(volunteer: TestClient, id: Str, value: Value) {
+  _ = volunteer.send(Server.call_sheet.correct(look(volunteer, id, value.detail()), value))
+}
+
+pub fn doubt_detail(volunteer: TestClient, id: Str, detail: Detail) {
+  _ = volunteer.send(Server.call_sheet.doubt(look(volunteer, id, detail)))
 }
 
 pub fn add_special(volunteer: TestClient, id: Str, special: SpecialDate) {

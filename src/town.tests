@@ -1,14 +1,9 @@
 // The towns that scenes start from. `stet eval src/main.stet` can use them for screenshots too.
 import server/scenarios { TestClient, wait }
-import ../share/details { Address, Phone }
-import ../share/hours { Hours }
 import ../share/sample_dates { opening }
 import ./call_sheet
-import ./pantries { Profile }
-import ./pantry { PantryName, VisitorNote }
 import ./steps {
-  add_pantry, confirm_details, invited, joined, look, neighborhood_id, set_policy, signed_in,
-  wait_until,
+  add_pantry, confirm_details, doubt_detail, joined, set_policy, signed_in, wait_until,
 }
 
 // It's Monday, March 22, just after 09:00, and the trust periods are the usual 30 days for hours,
@@ -35,48 +30,60 @@ pub fn sample_town() -> Town {
   set_policy(admin, "UTC")
   town = Town {
     admin,
-    ann: invited("ann").0,
-    bethel: list(
+    ann: joined("ann"),
+    bethel: add_pantry(
       admin,
       "Bethel Church",
       "Hilltop",
-      "410 Summit Ave",
-      "(312) 555-0147",
       [
         opening(:wednesday, "16:00", "19:00"),
         opening(:saturday, "09:00", "11:30", :second_and_fourth),
       ],
-      "Use the side door. No ID is needed.",
+      address: "410 Summit Ave",
+      phone: "(312) 555-0147",
+      visitor_note: "Use the side door. No ID is needed.",
     ),
-    corner: list(admin, "Corner Cupboard", "Old Town", "7 Market Sq", "(312) 555-0163", [
-      opening(:thursday, "13:00", "15:00"),
-    ]),
-    canal: list(
+    corner: add_pantry(
+      admin,
+      "Corner Cupboard",
+      "Old Town",
+      [opening(:thursday, "13:00", "15:00")],
+      address: "7 Market Sq",
+      phone: "(312) 555-0163",
+    ),
+    canal: add_pantry(
       admin,
       "Canal Street",
       "Riverside",
-      "88 Canal St",
-      "(312) 555-0110 ext. 4",
-      [
-        opening(:friday, "14:00", "17:00"),
-        opening(:monday, "09:00", "12:00"),
-      ],
-      "Bring your own bags. Se habla español.",
+      [opening(:friday, "14:00", "17:00"), opening(:monday, "09:00", "12:00")],
+      address: "88 Canal St",
+      phone: "(312) 555-0110 ext. 4",
+      visitor_note: "Bring your own bags. Se habla español.",
     ),
-    grace: list(admin, "Grace Kitchen", "Riverside", "25 Ferry Ln", "(312) 555-0125", [
-      opening(:tuesday, "10:00", "13:00"),
-    ]),
-    mill: list(admin, "Mill Road", "Riverside", "1200 Mill Rd", "(312) 555-0188", [
-      opening(:monday, "08:00", "18:00"),
-    ]),
+    grace: add_pantry(
+      admin,
+      "Grace Kitchen",
+      "Riverside",
+      [opening(:tuesday, "10:00", "13:00")],
+      address: "25 Ferry Ln",
+      phone: "(312) 555-0125",
+    ),
+    mill: add_pantry(
+      admin,
+      "Mill Road",
+      "Riverside",
+      [opening(:monday, "08:00", "18:00")],
+      address: "1200 Mill Rd",
+      phone: "(312) 555-0188",
+    ),
   }
 
   for id in [town.bethel[..], town.grace, town.mill] { confirm_details(town.ann, id) }
   wait(24h * 21)
   confirm_details(town.ann, town.canal)
   confirm_details(town.ann, town.grace, [:address])
-  _ = town.ann.send(Server.call_sheet.doubt(look(town.ann, town.grace, :phone)))
-  _ = town.ann.send(Server.call_sheet.doubt(look(town.ann, town.mill, :hours)))
+  doubt_detail(town.ann, town.grace, :phone)
+  doubt_detail(town.ann, town.mill, :hours)
   town
 }
 
@@ -85,25 +92,12 @@ pub fn sample_town() -> Town {
 pub data OnePantry { admin: TestClient, ann: TestClient, grace: Text }
 
 pub fn only_grace() -> OnePantry {
-  (admin, ann) = (signed_in("admin"), invited("ann").0)
+  (admin, ann) = (signed_in("admin"), joined("ann"))
   set_policy(admin, "UTC")
   hours = [opening(:monday, "09:00", "12:00"), opening(:thursday, "09:00", "12:00")]
   grace = add_pantry(admin, "Grace", "Riverside", hours)
   confirm_details(ann, grace)
   OnePantry { admin, ann, grace }
-}
-
-fn list(
-  admin: TestClient,
-  name: PantryName,
-  neighborhood: Str,
-  address: Address,
-  phone: Phone,
-  hours: Hours,
-  visitor_note: VisitorNote = "",
-) -> Text {
-  profile = Profile { name, neighborhood_id: neighborhood_id(admin, neighborhood), visitor_note }
-  admin.send(Server.pantries.add(profile, address, phone, hours))
 }
 
 // It's Monday, March 22 at 10:00, in UTC. Grace was confirmed in full on March 1, Mill on March 2

@@ -4,7 +4,7 @@ import server/scenarios { wait }
 import ./call_sheet
 import ./main { play }
 import ./people
-import ./screens { sign_in_by_form }
+import ./screens { enter_closing, sign_in_by_form }
 import ./steps { invited }
 import ./town { OnePantry, only_grace, sample_town }
 
@@ -35,11 +35,7 @@ fn enter(tab: BrowserTab, work: Work) {
       tab.click("Change the hours")
       tab.click("Remove opening 2")
     }
-    :special_date => {
-      tab.click("Add a closing")
-      tab.type("First date closed", "2027-04-01")
-      tab.type("Last date closed", "2027-04-02")
-    }
+    :special_date => enter_closing(tab, "2027-04-01", "2027-04-02")
   }
 }
 

@@ -2,12 +2,12 @@
 import test_tabs { css, open_tab }
 import server/scenarios { wait }
 import ../share/sample_dates { closing, one_off, opening }
-import ./call_sheet
 import ./main { play }
 import ./pantries
 import ./screens { doors_at, texts_at }
 import ./steps {
-  add_pantry, add_special, confirm_details, look, remove_special, set_policy, signed_in, wait_until,
+  add_pantry, add_special, confirm_details, correct_detail, remove_special, set_policy, signed_in,
+  wait_until,
 }
 import ./town { OnePantry, only_grace }
 
@@ -252,7 +252,7 @@ test "a closing is hidden with its pantry, and applies to the hours that it come
     tab.close()
 
     tuesdays = [opening(:tuesday, "09:00", "12:00")]
-    _ = ann.send(Server.call_sheet.correct(look(ann, grace, :hours), :hours(tuesdays)))
+    correct_detail(ann, grace, :hours(tuesdays))
     wait_until("03-09", "09:30")
     expect doors_at("/") == ["Grace: Opens Tuesday, Mar 16 at 9:00 AM"]
     expect special_dates_shown() == ["Closed Mar 9"]

@@ -9,7 +9,10 @@ import ./callers
 import ./main { play }
 import ./pantries
 import ./screens { sign_in_by_form }
-import ./steps { add_special, confirm_details, look, remove_special, set_policy, wait_until }
+import ./steps {
+  add_special, confirm_details, correct_detail, doubt_detail, look, remove_special, set_policy,
+  wait_until,
+}
 import ./town { Riverside, riverside }
 
 with scenarios
@@ -42,15 +45,13 @@ test "getting through ends the wait, even if that detail is then doubted" {
     town = riverside()
     town.get_no_answer(town.oak)
     if is_corrected {
-      _ = town.bo.send(
-        Server.call_sheet.correct(look(town.bo, town.oak, detail), :phone("555-0199"))
-      )
+      correct_detail(town.bo, town.oak, :phone("555-0199"))
     } else {
       confirm_details(town.bo, town.oak, [detail])
     }
 
     expect wait_of(town, town.oak) is none
-    _ = town.bo.send(Server.call_sheet.doubt(look(town.bo, town.oak, detail)))
+    doubt_detail(town.bo, town.oak, detail)
     expect wait_of(town, town.oak) is none
   })
 }

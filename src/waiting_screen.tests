@@ -7,7 +7,7 @@ import ./directory
 import ./main { play }
 import ./reports
 import ./screens { outline }
-import ./steps { add_special, confirm_details, joined, look, wait_until }
+import ./steps { add_special, confirm_details, correct_detail, doubt_detail, joined, wait_until }
 import ./town { OnePantry, Riverside, only_grace, riverside, sample_town }
 
 with scenarios, test_tabs
@@ -93,7 +93,7 @@ test "a note, a doubt, a closing and 'I'm calling now' leave the wait, and a con
     town.get_no_answer(town.oak)
     wait_until("03-22", "10:10")
     town.ann.send(Server.call_sheet.add_note(town.oak, "Try the side office."))
-    _ = town.ann.send(Server.call_sheet.doubt(look(town.ann, town.oak, :phone)))
+    doubt_detail(town.ann, town.oak, :phone)
     add_special(town.ann, town.oak, closing("03-29", "03-29"))
     expect read_list(town) == [oak_waits, "Try again after 12:00 PM"]
 
@@ -159,7 +159,7 @@ test "a confirmation from before the 'No answer' doesn't end the wait, and a cor
 
     wait_until("03-22", "10:15")
     hours = [opening(:friday, "09:00", "12:00")]
-    _ = town.ann.send(Server.call_sheet.correct(look(town.ann, town.oak, :hours), :hours(hours)))
+    correct_detail(town.ann, town.oak, :hours(hours))
     expect read_list(town) == ["Due for a check, Grace, Mill, Oak, Up to date, Canal"]
   })
 }
@@ -167,7 +167,7 @@ test "a confirmation from before the 'No answer' doesn't end the wait, and a cor
 test "a neighborhood's last pantry stays in the top group while it waits, behind the others there" {
   play(() => {
     town = sample_town()
-    _ = town.ann.send(Server.call_sheet.doubt(look(town.ann, town.canal, :hours)))
+    doubt_detail(town.ann, town.canal, :hours)
     tab = town.ann.open_tab("/calls")
     top = "Last trustworthy pantry in its neighborhood"
     rest = "Neighborhood has nothing to show, Corner Cupboard, Hidden from visitors, Canal Street, Mill Road"
