@@ -174,8 +174,8 @@ export mutation add_special_date(
 
   var saved = access.pantry(db, user, seen.value.pantry_id)
   (revision, today) = (hours_revision(seen.value), pantries_today(db, tx.now))
-  entry_id = db.log(edit tx, seen.value.pantry_id, :added(special))
-  saved.add_special_date(special, revision, entry_id, today, tx.now)
+  change_id = db.log(edit tx, seen.value.pantry_id, :added(special))
+  saved.add_special_date(special, revision, change_id, today, tx.now)
   db.pantries.put(seen.value.pantry_id, saved)
   SeenDetail { ..seen.value, revision: saved.hours.revision() }
 }
@@ -201,8 +201,8 @@ export mutation remove_special_date(
 
   var saved = access.pantry(db, user, seen.value.pantry_id)
   (revision, today) = (hours_revision(seen.value), pantries_today(db, tx.now))
-  entry_id = db.log(edit tx, seen.value.pantry_id, :removed(special))
-  saved.remove_special_date(special, revision, entry_id, today)
+  change_id = db.log(edit tx, seen.value.pantry_id, :removed(special))
+  saved.remove_special_date(special, revision, change_id, today)
   db.pantries.put(seen.value.pantry_id, saved)
   SeenDetail { ..seen.value, revision: saved.hours.revision() }
 }
@@ -245,8 +245,8 @@ fn record(
 
   var saved = access.pantry(db, user, seen.pantry_id)
   event = event_for(finding, saved.detail(finding.detail()).value)
-  entry_id = db.log(edit tx, seen.pantry_id, event)
-  saved.record(finding, seen.revision, entry_id, tx.now)
+  change_id = db.log(edit tx, seen.pantry_id, event)
+  saved.record(finding, seen.revision, change_id, tx.now)
   db.pantries.put(seen.pantry_id, saved)
   reports.answer(edit db, seen.pantry_id, seen.detail)
   SeenDetail { ..seen, revision: saved.detail(seen.detail).revision() }
@@ -295,12 +295,12 @@ spec fn says_the_same(saved: Value, typed: Value) -> Bool {
 spec fn checks_only(before: State, after: State, seen: SeenDetail, standing: Standing) -> Bool {
   after.pantries.differs_only_at(before.pantries, seen.pantry_id)
     and before.pantries.row(seen.pantry_id) is some(was)
-    and after.pantries.row(seen.pantry_id) is some(now)
-    and standing_of(now, seen.detail) == standing
-    and now == match seen.detail {
-      :hours => Pantry { ..was, hours: now.hours }
-      :address => Pantry { ..was, address: now.address }
-      :phone => Pantry { ..was, phone: now.phone }
+    and after.pantries.row(seen.pantry_id) is some(saved)
+    and standing_of(saved, seen.detail) == standing
+    and saved == match seen.detail {
+      :hours => Pantry { ..was, hours: saved.hours }
+      :address => Pantry { ..was, address: saved.address }
+      :phone => Pantry { ..was, phone: saved.phone }
     }
     and reports.answers_only(before, after, seen.pantry_id, seen.detail)
     and identical(after, State {
@@ -321,12 +321,12 @@ spec fn changes_special_dates_only(
 ) -> Bool {
   after.pantries.differs_only_at(before.pantries, seen.pantry_id)
     and before.pantries.row(seen.pantry_id) is some(was)
-    and after.pantries.row(seen.pantry_id) is some(now)
-    and now == Pantry { ..was, hours: now.hours, special_dates: now.special_dates }
-    and now.hours.value == was.hours.value
-    and now.hours.standing == was.hours.standing
-    and now.hours.revision_number > seen.revision.number
-    and left == SeenDetail { ..seen, revision: revision_of(now, :hours) }
+    and after.pantries.row(seen.pantry_id) is some(saved)
+    and saved == Pantry { ..was, hours: saved.hours, special_dates: saved.special_dates }
+    and saved.hours.value == was.hours.value
+    and saved.hours.standing == was.hours.standing
+    and saved.hours.revision_number > seen.revision.number
+    and left == SeenDetail { ..seen, revision: revision_of(saved, :hours) }
     and identical(after, State { ..before, pantries: after.pantries, history: after.history })
 }
 
@@ -335,9 +335,9 @@ spec fn does_to_special_dates(
   before: State,
   after: State,
   seen: SeenDetail,
-  at: Moment,
+  now: Moment,
 ) -> Bool {
   before.pantries.row(seen.pantry_id) is some(was)
-    and after.pantries.row(seen.pantry_id) is some(now)
-    and pantry_rules.tells_special_dates(event, was.special_dates, now.special_dates, at)
+    and after.pantries.row(seen.pantry_id) is some(saved)
+    and pantry_rules.tells_special_dates(event, was.special_dates, saved.special_dates, now)
 }

@@ -24,7 +24,7 @@ pub const team = "team"
 pub fn Event.is_check_of(self, detail: Detail) -> Bool {
   match self {
     :confirmed(subject) | :doubted(subject) => subject == detail
-    :corrected(_, now) => now.detail() == detail
+    :corrected(_, value) => value.detail() == detail
     :no_answer | :noted(_) | :added(_) | :removed(_) => false
   }
 }

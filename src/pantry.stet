@@ -21,13 +21,18 @@ pub data Profile { name: PantryName, neighborhood_id: Text, visitor_note: Visito
 // A detail gets a new one whenever it's corrected or marked as doubtful, and the hours also when a
 // special date is added or removed. Comparing values wouldn't do, since that misses one that has
 // been changed and then changed back. Nor would the number alone, since a restore winds that back.
+//
+// A change's id is that of its entry in the history, which is never given out again. It's "" for a
+// detail that has never been changed, or was last changed by a release that kept no ids.
 pub data Revision { number: Int, change_id: Text }
 
+// The revision is saved as two fields, since older rows have only its number. A `Revision` in their
+// place would take a migration of every pantry. Code reads the two together, with `revision()`.
 pub data Tracked<T> {
   value: T,
   standing: Standing = :unconfirmed,
   revision_number: Int = 1,
-  change_id: Text = "",  // that of the last change's entry in the history, if that's known
+  change_id: Text = "",
 }
 
 pub Tracked<T: store.Row> is store.Row { revision_number as "revision" }
@@ -117,13 +122,13 @@ pub fn Finding.detail(self) -> Detail {
   }
 }
 
-// `seen_revision` is the one that the detail had on the volunteer's screen, and `entry_id` is that
-// of the finding's entry in the history.
+// `seen_revision` is the one that the detail had on the volunteer's screen, and `change_id` goes
+// into its new one, if the finding is a change.
 pub fn Pantry.record(
   edit self,
   finding: Finding,
   seen_revision: Revision,
-  entry_id: Str,
+  change_id: Str,
   now: Moment,
 ) {
   spec was = (old self).detail(finding.detail())
@@ -147,12 +152,12 @@ pub fn Pantry.record(
     :confirmed(:hours) => @hours.confirm(now)
     :confirmed(:address) => @address.confirm(now)
     :confirmed(:phone) => @phone.confirm(now)
-    :corrected(:hours(value)) => @hours.correct(value, entry_id, now)
-    :corrected(:address(value)) => @address.correct(value, entry_id, now)
-    :corrected(:phone(value)) => @phone.correct(value, entry_id, now)
-    :doubted(:hours) => @hours.doubt(entry_id)
-    :doubted(:address) => @address.doubt(entry_id)
-    :doubted(:phone) => @phone.doubt(entry_id)
+    :corrected(:hours(value)) => @hours.correct(value, change_id, now)
+    :corrected(:address(value)) => @address.correct(value, change_id, now)
+    :corrected(:phone(value)) => @phone.correct(value, change_id, now)
+    :doubted(:hours) => @hours.doubt(change_id)
+    :doubted(:address) => @address.doubt(change_id)
+    :doubted(:phone) => @phone.doubt(change_id)
   }
 }
 
@@ -172,20 +177,20 @@ fn changed_since(detail: Detail) -> calls.CallError {
 
 fn Tracked.confirm<T>(edit self, now: Moment) { @standing = :confirmed(now) }
 
-fn Tracked.correct<T: Equal + Copy>(edit self, take value: T, entry_id: Str, now: Moment) {
-  if value != @value { @revise(entry_id) }
+fn Tracked.correct<T: Equal + Copy>(edit self, take value: T, change_id: Str, now: Moment) {
+  if value != @value { @revise(change_id) }
   @value = value
   @confirm(now)
 }
 
-fn Tracked.doubt<T>(edit self, entry_id: Str) {
+fn Tracked.doubt<T>(edit self, change_id: Str) {
   @standing = :doubtful
-  @revise(entry_id)
+  @revise(change_id)
 }
 
-fn Tracked.revise<T>(edit self, entry_id: Str) {
+fn Tracked.revise<T>(edit self, change_id: Str) {
   @revision_number += 1
-  @change_id = entry_id
+  @change_id = change_id
 }
 
 // ## Special dates
@@ -195,7 +200,7 @@ pub fn Pantry.add_special_date(
   edit self,
   special: SpecialDate,
   seen_revision: Revision,
-  entry_id: Str,
+  change_id: Str,
   today: Date,
   now: Moment,
 ) {
@@ -206,7 +211,7 @@ pub fn Pantry.add_special_date(
   claim if succeeds {
     identical(self, Pantry {
       ..old self,
-      hours: Tracked { ..old @hours, revision_number: @hours.revision_number, change_id: entry_id },
+      hours: Tracked { ..old @hours, revision_number: @hours.revision_number, change_id },
       special_dates: @special_dates,
     }) and @hours.revision_number > old @hours.revision_number
   }
@@ -222,21 +227,21 @@ pub fn Pantry.add_special_date(
   // This keeps the list short. The pantries' time zone can be changed, so it only drops those that
   // are over in every zone.
   @special_dates = @special_dates.filter(it => not it.is_over(time.date(now - 24h))) + [special]
-  @hours.revise(entry_id)
+  @hours.revise(change_id)
 }
 
 pub fn Pantry.remove_special_date(
   edit self,
   special: SpecialDate,
   seen_revision: Revision,
-  entry_id: Str,
+  change_id: Str,
   today: Date,
 ) {
   @check_may_change(:hours, seen_revision)
   check_is_not_over(special, today)
   if not @special_dates.has(special) { fail calls.invalid("That special date isn't on the list.") }
   @special_dates.retain(it => it != special)
-  @hours.revise(entry_id)
+  @hours.revise(change_id)
 }
 
 fn check_may_add(special: SpecialDate, saved: [SpecialDate], today: Date) {
