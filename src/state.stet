@@ -1,5 +1,6 @@
-// What the server saves, and the rules that every change has to follow. Rows are held in memory,
-// and each change is synced to a log on disk before the reply is sent.
+// What the server saves. Rows are held in memory, and each change is synced to a log on disk before
+// the reply is sent. `State.rules` runs after every change, and its sections are in
+// state_rules.stet.
 import time { Date }
 import tzdata
 import unicode
@@ -12,9 +13,9 @@ import ../share/details { Detail }
 import ../share/freshness { TrustPeriods }
 import ./history { Entry, Event, team }
 import ./pantry { Pantry }
-import ./pantry_rules
 import ./roles { Role }
 import ./search_rules { today_of }
+import ./state_rules
 
 // A form shows the message that follows each `where`.
 pub type UserName = Text
@@ -119,236 +120,40 @@ pub State is saved_state.Stored {
   keeps_jobs = true
   staff_role = Role.coordinator.rank()  // The lowest rank for an export that takes `Staff`.
 
-  // This runs after every change, whichever mutation made it. If a rule is broken, nothing is
-  // saved. `proved require` has `stet prove` show that no mutation can break one.
+  // This runs after every change, whichever mutation made it.
   fn rules(before: State, after: State, edit tx: saved_state.Tx) {
-    State { periods, time_zone, names, neighborhoods, pantries, history, callers, reports } = after
-    is_coordinator = tx.role >= Role.coordinator.rank()
+    // A new table won't compile until it's listed here, so that it isn't left with no rules.
+    State {
+      periods: _,
+      time_zone: _,
+      names: _,
+      neighborhoods: _,
+      pantries,
+      history: _,
+      callers: _,
+      reports: _,
+    } = after
 
-    only_own_name = names.all_changes(before.names, (member_id, _, _) => member_id == tx.user_id)
-    tx.guard_rule("only a coordinator can set someone else's name", only_own_name or is_coordinator)
-
-    kept_neighborhoods = tx.keeps_rule(
-      "only a coordinator can change the neighborhoods",
-      neighborhoods.all_changes(before.neighborhoods, (_, _, _) => is_coordinator),
-    )
-    proved require kept_neighborhoods
-
-    kept_policy = tx.keeps_rule(
-      "only a coordinator can set the trust periods and the time zone",
-      is_coordinator or (periods == before.periods and time_zone == before.time_zone),
-    )
-    proved require kept_policy
-
-    kept_listings = tx.keeps_rule(
-      "only a coordinator can list a pantry, describe it or take it off",
-      pantries.all_changes(before.pantries, (_, was, now) => {
-        is_coordinator or (was?.profile == now?.profile and was?.is_retired == now?.is_retired)
-      }),
-    )
-    proved require kept_listings
-
-    kept_pantries = tx.keeps_rule(
+    // One `proved require` has to be in this function. Stet then passes those in the sections on to
+    // the mutations too, and doesn't ask for them here, of any two states at all.
+    nobody_deletes_a_pantry = tx.keeps_rule(
       "a pantry is never deleted",
-      pantries.all_changes(before.pantries, (_, _, now) => now is not none),
+      pantries.all_changes(before.pantries, (_, _, new_row) => new_row is not none),
     )
-    proved require kept_pantries
+    proved require nobody_deletes_a_pantry
 
-    kept_signed_in = tx.keeps_rule(
-      "a visitor can't change a pantry",
-      pantries.all_changes(before.pantries, (_, _, _) => is_coordinator or tx.user_id != ""),
-    )
-    proved require kept_signed_in
-
-    kept_separate = tx.keeps_rule(
-      "confirming one detail never refreshes another",
-      pantries.all_changes(
-        before.pantries,
-        (_, was, now) => pantry_rules.changed_details(was, now) <= 1,
-      ),
-    )
-    proved require kept_separate
-
-    kept_dated = tx.keeps_rule(
-      "a detail is dated by when it was confirmed",
-      pantries.all_changes(
-        before.pantries,
-        (_, was, now) => pantry_rules.is_dated(was, now, tx.now),
-      ),
-    )
-    proved require kept_dated
-
-    kept_unconfirmed = tx.keeps_rule(
-      "a new pantry's details are unconfirmed",
-      pantries.all_changes(
-        before.pantries,
-        (_, was, now) => pantry_rules.starts_unconfirmed(was, now),
-      ),
-    )
-    proved require kept_unconfirmed
-
-    // With the rule on dates, this keeps it hidden until someone confirms or corrects its hours.
-    kept_hidden = tx.keeps_rule(
-      "a pantry that's put back has no confirmed hours",
-      pantries.all_changes(
-        before.pantries,
-        (_, was, now) => pantry_rules.comes_back_unconfirmed(was, now),
-      ),
-    )
-    proved require kept_hidden
-
-    kept_aging = tx.keeps_rule(
-      "no special date makes a detail fresher",
-      pantries.all_changes(
-        before.pantries,
-        (_, was, now) => pantry_rules.special_dates_confirm_nothing(was, now),
-      ),
-    )
-    proved require kept_aging
-
-    kept_special_dates = tx.keeps_rule(
-      "a pantry that's taken off keeps its special dates as they are",
-      pantries.all_changes(
-        before.pantries,
-        (_, was, now) => pantry_rules.keeps_special_dates_while_off(was, now),
-      ),
-    )
-    proved require kept_special_dates
-
-    kept_revised = tx.keeps_rule(
-      "a detail that's changed gets a new revision",
-      pantries.all_changes(before.pantries, (_, was, now) => pantry_rules.is_revised(was, now)),
-    )
-    proved require kept_revised
-
-    kept_logged = tx.keeps_rule(
-      "every change to a detail goes in the history",
-      pantries.all_changes(before.pantries, (id, was, now) => {
-        pantry_rules.changed_details(was, now) == 0
-          or history.count_under(id) > before.history.count_under(id)
-      }),
-    )
-    proved require kept_logged
-
-    // A restore winds back a revision's number, but an entry's id is never given out again.
-    kept_unique = tx.keeps_rule(
-      "a new revision has the id of its entry in the history",
-      pantries.all_changes(before.pantries, (id, was, now) => {
-        (some(earlier), some(later)) = (was, now) else return true
-        Detail.all.all(detail => {
-          revision = pantry_rules.revision_of(later, detail)
-          revision == pantry_rules.revision_of(earlier, detail)
-            or (history.has((id, revision.change_id))
-              and not before.history.has((id, revision.change_id)))
-        })
-      }),
-    )
-    proved require kept_unique
-
-    kept_history = tx.keeps_rule(
-      "the history is never rewritten",
-      history.all_old_rows(before.history, _ => false),
-    )
-    proved require kept_history
-
-    reader = private_rows.read_as(team)
-    kept_signed = tx.keeps_rule(
-      "a history entry says who made it, and when",
-      history.all_changes(before.history, (_, _, stored) => {
-        stored is some(row)
-          and row.read(reader) is some(entry)
-          and tx.user_id != ""
-          and entry.user_id == tx.user_id
-          and entry.at == tx.now
-      }),
-    )
-    proved require kept_signed
-
-    kept_named = tx.keeps_rule(
-      "a history entry has the name that its author had when they made it",
-      history.all_changes(before.history, (_, _, stored) => {
-        stored is some(row)
-          and row.read(reader) is some(entry)
-          and entry.name is some(name)
-          and before.names.get(tx.user_id) == name
-      }),
-    )
-    proved require kept_named
-
-    kept_truthful = tx.keeps_rule(
-      "a history entry says what happened to its pantry",
-      history.all_changes(before.history, ((id, _), _, stored) => {
-        stored is some(row)
-          and row.read(reader) is some(entry)
-          and pantry_rules.has_happened(
-            entry.event,
-            before.pantries.get(id),
-            pantries.get(id),
-            tx.now,
-          )
-      }),
-    )
-    proved require kept_truthful
-
-    kept_exact = tx.keeps_rule(
-      "a history entry says which special date was added or removed",
-      history.all_changes(before.history, ((id, _), _, stored) => {
-        stored is some(row)
-          and row.read(reader) is some(entry)
-          and before.pantries.get(id) is some(was)
-          and pantries.get(id) is some(now)
-          and pantry_rules.tells_special_dates(
-            entry.event, was.special_dates, now.special_dates, tx.now,
-          )
-      }),
-    )
-    proved require kept_exact
-
-    kept_callers = tx.keeps_rule(
-      "nobody starts a call in someone else's name",
-      callers.all_new_values(before.callers, caller => caller.user_id, id => id == tx.user_id),
-    )
-    proved require kept_callers
-
-    kept_reports = tx.keeps_rule(
-      "a report lasts until a volunteer checks that detail",
-      reports.all_changes(before.reports, (id, was, now) => {
-        Detail.all.all(detail => {
-          was?.has(detail) != true
-            or now?.has(detail) == true
-            or (tx.user_id != ""
-              and history.count_under(id) > before.history.count_under(id)
-              and pantry_rules.is_checked(
-                before.pantries.get(id),
-                pantries.get(id),
-                detail,
-                tx.now,
-              ))
-        })
-      }),
-    )
-    proved require kept_reports
-
-    // Anyone can send a report, so this is what stops a stranger from filling the table.
-    kept_reported = tx.keeps_rule(
-      "a new report is about a pantry that visitors can see, and isn't a repeat",
-      reports.all_changes(before.reports, (id, was, now) => {
-        Detail.all.all(detail => {
-          report_count(now, detail) <= report_count(was, detail)
-            or (report_count(now, detail) == 1
-              and pantries.get(id) is some(pantry)
-              and pantry.is_trustworthy(periods, tx.now))
-        })
-      }),
-    )
-    proved require kept_reported
+    state_rules.check_roles(before, after, edit tx)
+    state_rules.check_freshness(before, after, edit tx)
+    state_rules.check_revisions(before, after, edit tx)
+    state_rules.check_history(before, after, edit tx)
+    state_rules.check_reports(before, after, edit tx)
   }
 
   // These are true of all the rows, and a new release tests them when it starts.
   fn invariants(before: State, after: State, edit checks: saved_state.Checks) {
     State { neighborhoods, pantries, reports, .. } = after
 
-    kept_placed = checks.keeps_rule(
+    neighborhood_exists = checks.keeps_rule(
       "a pantry's neighborhood exists",
       pantries.all_new_values(
         before.pantries,
@@ -356,22 +161,22 @@ pub State is saved_state.Stored {
         id => neighborhoods.has(id),
       ),
     )
-    proved require kept_placed
+    proved require neighborhood_exists
 
-    kept_occupied = checks.keeps_rule(
+    neighborhood_stays = checks.keeps_rule(
       "a neighborhood that has pantries isn't removed",
       neighborhoods.all_changes(before.neighborhoods, (id, _, _) => {
         neighborhoods.has(id) or pantries.count_by(it => it.neighborhood, id) == 0
       }),
     )
-    proved require kept_occupied
+    proved require neighborhood_stays
 
     // An empty row would keep its pantry on the call list with nothing to ask about.
-    kept_specific = checks.keeps_rule(
+    report_names_a_detail = checks.keeps_rule(
       "a report names a detail",
-      reports.all_changes(before.reports, (_, _, now) => now?.is_empty() != true),
+      reports.all_changes(before.reports, (_, _, new_row) => new_row?.is_empty() != true),
     )
-    proved require kept_specific
+    proved require report_names_a_detail
   }
 }
 
