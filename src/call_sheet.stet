@@ -172,12 +172,11 @@ export mutation add_special_date(
     does_to_special_dates(:added(special), old db, db, seen.value, tx.now)
   }
 
-  var saved = access.pantry(db, user, seen.value.pantry_id)
-  (revision, today) = (hours_revision(seen.value), pantries_today(db, tx.now))
-  change_id = db.log(edit tx, seen.value.pantry_id, :added(special))
-  saved.add_special_date(special, revision, change_id, today, tx.now)
-  db.pantries.put(seen.value.pantry_id, saved)
-  SeenDetail { ..seen.value, revision: saved.hours.revision() }
+  (saved, now) = (access.pantry(db, user, seen.value.pantry_id), tx.now)
+  today = today_for_special_dates(db, seen.value, now)
+  log_and_apply(edit db, edit tx, seen.value, saved, :added(special), (it, change_id) => {
+    it.add_special_date(special, seen.value.revision, change_id, today, now)
+  })
 }
 
 export mutation remove_special_date(
@@ -199,12 +198,11 @@ export mutation remove_special_date(
     does_to_special_dates(:removed(special), old db, db, seen.value, tx.now)
   }
 
-  var saved = access.pantry(db, user, seen.value.pantry_id)
-  (revision, today) = (hours_revision(seen.value), pantries_today(db, tx.now))
-  change_id = db.log(edit tx, seen.value.pantry_id, :removed(special))
-  saved.remove_special_date(special, revision, change_id, today)
-  db.pantries.put(seen.value.pantry_id, saved)
-  SeenDetail { ..seen.value, revision: saved.hours.revision() }
+  saved = access.pantry(db, user, seen.value.pantry_id)
+  today = today_for_special_dates(db, seen.value, tx.now)
+  log_and_apply(edit db, edit tx, seen.value, saved, :removed(special), (it, change_id) => {
+    it.remove_special_date(special, seen.value.revision, change_id, today)
+  })
 }
 
 export mutation log_no_answer(user: User, edit db: State, edit tx: Tx, id: Text) {
@@ -227,8 +225,7 @@ export mutation add_note(user: User, edit db: State, edit tx: Tx, id: Text, note
   _ = db.log(edit tx, id, :noted(note))
 }
 
-// Returns the detail as the volunteer has left it, so that their own change doesn't stop their
-// next.
+// Returns the detail as the volunteer has left it.
 fn record(
   edit db: State,
   edit tx: Tx,
@@ -243,13 +240,37 @@ fn record(
       and does_to_special_dates(logged, old db, db, seen, tx.now)
   }
 
-  var saved = access.pantry(db, user, seen.pantry_id)
+  (saved, now) = (access.pantry(db, user, seen.pantry_id), tx.now)
   event = event_for(finding, saved.detail(finding.detail()).value)
-  change_id = db.log(edit tx, seen.pantry_id, event)
-  saved.record(finding, seen.revision, change_id, tx.now)
-  db.pantries.put(seen.pantry_id, saved)
+  left = log_and_apply(edit db, edit tx, seen, saved, event, (it, change_id) => {
+    it.record(finding, seen.revision, change_id, now)
+  })
+
   reports.answer(edit db, seen.pantry_id, seen.detail)
-  SeenDetail { ..seen, revision: saved.detail(seen.detail).revision() }
+  left
+}
+
+// Logs `event`, and saves the pantry as `apply` leaves it. Returns the detail with the revision
+// that it then has, so that the volunteer's own change doesn't stop their next.
+//
+// The entry comes first, since a new revision needs its id, and `apply` may still refuse. That's
+// safe because a mutation is one transaction: if it fails, nothing is saved, not even the entry.
+//
+// It's `inline` so that the proofs of `State.rules` can follow it from each mutation.
+inline fn log_and_apply(
+  edit db: State,
+  edit tx: Tx,
+  seen: SeenDetail,
+  take saved: Pantry,
+  take event: Event,
+  apply: fn(edit Pantry, Str) fails calls.CallError,
+) -> SeenDetail {
+  change_id = db.log(edit tx, seen.pantry_id, event)
+  var changed = saved
+  apply(edit changed, change_id)
+  left = SeenDetail { ..seen, revision: changed.detail(seen.detail).revision() }
+  db.pantries.put(seen.pantry_id, changed)
+  left
 }
 
 fn event_for(finding: Finding, was: Value) -> Event {
@@ -260,12 +281,9 @@ fn event_for(finding: Finding, was: Value) -> Event {
   }
 }
 
-fn hours_revision(seen: SeenDetail) -> Revision {
+// Returns the pantries' date, having checked that a special date can be changed from what was seen.
+fn today_for_special_dates(db: State, seen: SeenDetail, now: Moment) -> Date {
   if seen.detail is not :hours { fail calls.invalid("Special dates are part of the hours.") }
-  seen.revision
-}
-
-fn pantries_today(db: State, now: Moment) -> Date {
   db.today(now) else fail calls.invalid("A coordinator has to choose a time zone first.")
 }
 

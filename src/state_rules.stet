@@ -169,7 +169,12 @@ pub fn check_history(before: State, after: State, edit tx: Tx) {
   says_what_happened = tx.keeps_rule(
     "a history entry says what happened to its pantry",
     all_new_entries(before, after, (id, entry) => {
-      pantry_rules.has_happened(entry.event, before.pantries.get(id), after.pantries.get(id), tx.now)
+      pantry_rules.has_happened(
+        entry.event,
+        before.pantries.get(id),
+        after.pantries.get(id),
+        tx.now,
+      )
     }),
   )
   proved require says_what_happened
@@ -207,7 +212,12 @@ pub fn check_reports(before: State, after: State, edit tx: Tx) {
           or new_row?.has(detail) == true
           or (tx.user_id != ""
             and after.history.count_under(id) > before.history.count_under(id)
-            and pantry_rules.is_checked(before.pantries.get(id), after.pantries.get(id), detail, tx.now))
+            and pantry_rules.is_checked(
+              before.pantries.get(id),
+              after.pantries.get(id),
+              detail,
+              tx.now,
+            ))
       })
     }),
   )
