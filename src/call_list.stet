@@ -70,7 +70,7 @@ export query get(user: User, db: State, now: Now) -> List<ListedCall> {
     if db.pantries.row(call.id) is some(saved)
         and saved.is_trustworthy(db.periods, now)
         and every (id, other) in db.pantries.entries() {
-          id == call.id or not call_order.feeds_near(other, saved, db.periods, now, db.today(now))
+          id == call.id or not call_order.counts_near(other, saved, db.periods, now, db.today(now))
         } {
       call.is_last
     }
@@ -84,7 +84,7 @@ export query get(user: User, db: State, now: Now) -> List<ListedCall> {
   prove every id: Text { reports.keys().has(id) == (db.reports.row(id) is not none) }
   prove every call in ordered {
     if call.pantry.is_trustworthy(db.periods, now) and every (id, other) in db.pantries.entries() {
-      id == call.id or not call_order.feeds_near(other, call.pantry, db.periods, now, today)
+      id == call.id or not call_order.counts_near(other, call.pantry, db.periods, now, today)
     } {
       call.is_last
     }

@@ -66,20 +66,22 @@ pub fn in_order(
     }
   }
 
-  // A pantry that's on a break feeds nobody, so its neighbors can't count on it.
-  served = pantries
+  // Each of these has a pantry's neighborhood for each such pantry that isn't on a break. One that
+  // is on a break feeds nobody, so its neighbors can't count on it.
+  trustworthy = pantries
     .filter(((_, pantry)) => pantry.is_trustworthy(periods, now) and not pantry.is_on_break(today))
     .map(((_, pantry)) => pantry.profile.neighborhood_id)
-
-  // The neighborhoods that aren't about to lose every pantry.
-  secure = pantries
-    .filter(((_, pantry)) => is_lasting(pantry, periods, now) and not pantry.is_on_break(today))
+  not_aging = pantries
+    .filter(
+      ((_, pantry)) => has_fresh_hours_and_address(pantry, periods, now)
+        and not pantry.is_on_break(today)
+    )
     .map(((_, pantry)) => pantry.profile.neighborhood_id)
 
-  // The code counts a pantry's neighbors in `served`, and the claims count them in `pantries`.
+  // The code counts a pantry's neighbors in those lists, and the claims count them in `pantries`.
   prove every (_, pantry) in pantries {
-    served.count(it => it == pantry.profile.neighborhood_id)
-      == feeding_near(pantry, pantries, periods, now, today)
+    trustworthy.count(it => it == pantry.profile.neighborhood_id)
+      == counting_near(pantry, pantries, periods, now, today)
   }
 
   prove every (_, pantry) in pantries {
@@ -89,8 +91,8 @@ pub fn in_order(
   }
 
   prove every (_, pantry) in pantries {
-    secure.has(pantry.profile.neighborhood_id) == any (_, other) in pantries {
-      feeds_near(other, pantry, periods, now, today) and not is_aging(other, periods, now)
+    not_aging.has(pantry.profile.neighborhood_id) == any (_, other) in pantries {
+      counts_near(other, pantry, periods, now, today) and not is_aging(other, periods, now)
     }
   }
 
@@ -98,11 +100,11 @@ pub fn in_order(
     .filter(((_, pantry)) => not pantry.is_retired)
     .map(((id, pantry)) => {
       // Its own break doesn't move it, so it's counted even if those lists have left it out.
-      is_left_out = pantry.is_trustworthy(periods, now) and pantry.is_on_break(today)
-      nearby = served.count(it => it == pantry.profile.neighborhood_id)
-        + if is_left_out { 1 } else { 0 }
-      is_secure = secure.has(pantry.profile.neighborhood_id) or is_lasting(pantry, periods, now)
-      call_to(id, pantry, nearby, is_secure, reported_ids.has(id), periods, now)
+      itself = if pantry.is_trustworthy(periods, now) and pantry.is_on_break(today) { 1 } else { 0 }
+      nearby = trustworthy.count(it => it == pantry.profile.neighborhood_id) + itself
+      are_all_aging = not not_aging.has(pantry.profile.neighborhood_id)
+        and not has_fresh_hours_and_address(pantry, periods, now)
+      call_to(id, pantry, nearby, are_all_aging, reported_ids.has(id), periods, now)
     })
     .sorted_by(call => {
       deadline = call.pantry.shown_until(periods, now) else Moment.epoch()
@@ -117,19 +119,19 @@ pub table while_waiting(usual: Reason) -> Reason {
   else              => :try_again_later
 }
 
-fn is_lasting(pantry: Pantry, periods: TrustPeriods, now: Moment) -> Bool {
+fn has_fresh_hours_and_address(pantry: Pantry, periods: TrustPeriods, now: Moment) -> Bool {
   not pantry.is_retired
     and pantry.trust(:hours, periods, now).freshness is :fresh
     and pantry.trust(:address, periods, now).freshness is :fresh
 }
 
 // `nearby` is how many trustworthy pantries its neighborhood has, counting itself but no other
-// that's on a break.
+// that's on a break. `are_all_aging` says that each of those has aging hours or an aging address.
 fn call_to(
   id: Str,
   pantry: Pantry,
   nearby: Int,
-  is_secure: Bool,
+  are_all_aging: Bool,
   is_reported: Bool,
   periods: TrustPeriods,
   now: Moment,
@@ -139,7 +141,7 @@ fn call_to(
   Call {
     id,
     pantry,
-    reason: reason_for(is_fresh, is_reported, is_trustworthy, nearby, is_secure),
+    reason: reason_for(is_fresh, is_reported, is_trustworthy, nearby, are_all_aging),
     is_last: is_trustworthy and nearby == 1,
   }
 }
@@ -149,16 +151,18 @@ table reason_for(
   is_reported: Bool,
   is_trustworthy: Bool,
   nearby: Int,
-  is_secure: Bool,
+  are_all_aging: Bool,
 ) -> Reason {
   true | false | _     | _ | _     => :up_to_date
   _    | _     | true  | 1 | _     => :last_trustworthy
   _    | _     | false | 0 | _     => :neighborhood_has_none
   _    | true  | true  | _ | _     => :reported
-  _    | _     | true  | _ | false => :neighborhood_at_risk
+  _    | _     | true  | _ | true  => :neighborhood_at_risk
   _    | _     | false | _ | _     => :hidden
-  _    | _     | true  | _ | true  => :aging
+  _    | _     | true  | _ | false => :aging
 }
+
+// ## What the claims mean
 
 spec fn urgency(call: Call, periods: TrustPeriods, now: Moment) -> (Int, Bool, Moment) {
   (Int(call.reason), not call.is_last, call.pantry.shown_until(periods, now) else Moment.epoch())
@@ -196,7 +200,7 @@ spec fn could_lose_all(
   trustworthy_near(pantry, all, periods, now, today) >= 2
     and is_aging(pantry, periods, now)
     and every (_, other) in all {
-      if feeds_near(other, pantry, periods, now, today) { is_aging(other, periods, now) }
+      if counts_near(other, pantry, periods, now, today) { is_aging(other, periods, now) }
     }
 }
 
@@ -230,21 +234,22 @@ spec fn trustworthy_near(
   now: Moment,
   today: Date?,
 ) -> Int {
-  is_resting = pantry.is_trustworthy(periods, now) and pantry.is_on_break(today)
-  feeding_near(pantry, all, periods, now, today) + if is_resting { 1 } else { 0 }
+  itself = if pantry.is_trustworthy(periods, now) and pantry.is_on_break(today) { 1 } else { 0 }
+  counting_near(pantry, all, periods, now, today) + itself
 }
 
-spec fn feeding_near(
+spec fn counting_near(
   pantry: Pantry,
   all: [(Text, Pantry)],
   periods: TrustPeriods,
   now: Moment,
   today: Date?,
 ) -> Int {
-  all.count(((_, other)) => feeds_near(other, pantry, periods, now, today))
+  all.count(((_, other)) => counts_near(other, pantry, periods, now, today))
 }
 
-pub spec fn feeds_near(
+// Whether `other` is a trustworthy pantry in this one's neighborhood, and isn't on a break.
+pub spec fn counts_near(
   other: Pantry,
   pantry: Pantry,
   periods: TrustPeriods,

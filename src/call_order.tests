@@ -79,13 +79,11 @@ fn on_break(row: (Text, Pantry)) -> (Text, Pantry) {
 }
 
 test "a neighbor that's on a break doesn't count as trustworthy" {
-  resting = on_break(aged("Resting", "east", 1))
-  expect order_of([resting, aged("A", "east", 21)])
-    == ["A: last_trustworthy", "Resting: up_to_date"]
-  expect order_of([resting, aged("A", "east", 31)])
-    == ["A: neighborhood_has_none", "Resting: up_to_date"]
-  expect order_of([resting, aged("A", "east", 22), aged("B", "east", 21)])
-    == ["A: neighborhood_at_risk", "B: neighborhood_at_risk", "Resting: up_to_date"]
+  shut = on_break(aged("Shut", "east", 1))
+  expect order_of([shut, aged("A", "east", 21)]) == ["A: last_trustworthy", "Shut: up_to_date"]
+  expect order_of([shut, aged("A", "east", 31)]) == ["A: neighborhood_has_none", "Shut: up_to_date"]
+  expect order_of([shut, aged("A", "east", 22), aged("B", "east", 21)])
+    == ["A: neighborhood_at_risk", "B: neighborhood_at_risk", "Shut: up_to_date"]
   expect order_of([on_break(aged("A", "east", 22)), on_break(aged("B", "east", 21))])
     == ["A: last_trustworthy", "B: last_trustworthy"]
 }
@@ -98,9 +96,9 @@ test "a pantry's own break doesn't move it" (
   is_reported: Bool,
   neighbors: List<(Age, Bool)>,
 ) {
-  others = neighbors.map(((other_age, is_resting)) => {
+  others = neighbors.map(((other_age, is_on_break)) => {
     other = aged("Other", "east", other_age)
-    if is_resting { on_break(other) } else { other }
+    if is_on_break { on_break(other) } else { other }
   })
 
   var own = aged("Own", "east", age)
