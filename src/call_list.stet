@@ -5,7 +5,7 @@ import ../share/details { Detail }
 import ../share/freshness { Freshness }
 import ../share/special_dates { closed_through, is_closed_through }
 import ./access
-import ./call_order
+import ./call_order { Call, group_of }
 import ./call_sheet { SheetEntry }
 import ./callers { Line }
 import ./pantry { Pantry }
@@ -67,22 +67,58 @@ export query get(user: User, db: State, now: Now) -> List<ListedCall> {
 
   // Nor may a neighbor that's shut all week make a pantry look less urgent than it is.
   claim succeeds and every call in result {
-    if db.pantries.row(call.id) is some(saved)
-        and saved.is_trustworthy(db.periods, now)
-        and every (id, other) in db.pantries.entries() {
-          id == call.id or not call_order.counts_near(other, saved, db.periods, now, db.today(now))
-        } {
+    if db.pantries.row(call.id) is some(saved) and stands_alone(call.id, saved, db, now) {
       call.is_last
     }
   }
 
   (reports, today) = (access.reports(db, user), db.today(now))
-  ordered =
-    call_order.in_order(access.all_pantries(db, user), reports.keys(), db.periods, now, today)
-  prove db.pantries.entries().all_distinct(row => row.0)
-  prove every call in ordered { db.pantries.row(call.id) == call.pantry }
   prove every id: Text { reports.keys().has(id) == (db.reports.row(id) is not none) }
-  prove every call in ordered {
+  calls =
+    call_order.in_order(calls_with_waits(db, user, reports.keys(), now, today), db.periods, now)
+
+  // This is a loop since the prover can't follow a `map` that reads the history.
+  var rows = List<ListedCall>()
+  for done, call in calls {
+    invariant rows.size == done and every i in 0..done { is_row_of(rows[i], calls[i], db, now) }
+
+    rows.push(row_for(call, reports.get(call.id) else [], db, user, now, today))
+  }
+
+  rows
+}
+
+// Returns a call for each pantry that belongs on the list, in no particular order.
+fn calls_with_waits(
+  db: State,
+  user: User,
+  reported_ids: [Text],
+  now: Moment,
+  today: Date?,
+) -> List<Call> {
+  proved require today == db.today(now)
+  proved require every id: Text { reported_ids.has(id) == (db.reports.row(id) is not none) }
+  claim every (id, saved) in db.pantries.entries() {
+    saved.is_retired or any call in result { call.id == id }
+  }
+
+  claim result.all_distinct(call => call.id)
+  claim every call in result {
+    db.pantries.row(call.id) == call.pantry
+      and not call.pantry.is_retired
+      and has_true_rank(call, db, now)
+  }
+
+  claim every call in result {
+    call.is_last or not stands_alone(call.id, call.pantry, db, now)
+  }
+
+  var calls =
+    call_order.calls_to(access.all_pantries(db, user), reported_ids, db.periods, now, today)
+  spec usual = calls
+  prove db.pantries.entries().all_distinct(row => row.0)
+  prove every call in usual { db.pantries.row(call.id) == call.pantry }
+  prove every call in usual {
     if call.pantry.is_trustworthy(db.periods, now) and every (id, other) in db.pantries.entries() {
       id == call.id or not call_order.counts_near(other, call.pantry, db.periods, now, today)
     } {
@@ -90,71 +126,57 @@ export query get(user: User, db: State, now: Now) -> List<ListedCall> {
     }
   }
 
-  // This is a loop since the prover can't follow a `map` that reads the history.
-  var listed = List<ListedCall>()
-  for done, call in ordered {
-    invariant listed.size == done and every i in 0..done {
-      listed[i].id == ordered[i].id
-        and listed[i].reason == group_of(ordered[i].reason, listed[i].waits_until)
-        and listed[i].is_last == ordered[i].is_last
-        and listed[i].shown_until == ordered[i].pantry.shown_until(db.periods, now)
-        and is_true_call(listed[i], ordered[i].pantry, db, now)
+  for done in 0..calls.size {
+    invariant calls.size == usual.size and every i in 0..calls.size {
+      calls[i] == Call { ..usual[i], waits_until: calls[i].waits_until }
+        and if i < done and usual[i].usual_reason is not :up_to_date {
+          waiting.is_true_wait(calls[i].waits_until, db, usual[i].id, now)
+        } else {
+          calls[i].waits_until is none
+        }
     }
 
-    needs_call = call.reason is not :up_to_date
-    waits_until = if needs_call { waiting.wait_end(db, user, call.id, now) } else { none }
-    listed.push(ListedCall {
-      id: call.id,
-      name: call.pantry.profile.name,
-      neighborhood: access.neighborhood_name(db, call.pantry.profile.neighborhood_id),
-      phone: call.pantry.phone.value,
-      line: callers.line_to(db, user, call.id, now),
-      reason: if waits_until is none { call.reason } else { call_order.while_waiting(call.reason) },
-      is_last: call.is_last,
-      waits_until,
-      shown_until: call.pantry.shown_until(db.periods, now),
-      closed_through: if today is some(date) {
-        closed_through(call.pantry.special_dates, date)
-      } else {
-        none
-      },
-      questions: Detail.all
-        .map(detail => Question {
-          detail,
-          freshness: call.pantry.trust(detail, db.periods, now).freshness,
-        })
-        .filter(question => question.freshness is not :fresh),
-      reported: reports.get(call.id) else [],
-      latest: call_sheet.newest_entries(db, user, call.id, 1).first(),
-    })
-  }
-
-  with_waits_last(listed)
-}
-
-// Takes the calls in their usual order, and moves those that are waiting down to their places.
-fn with_waits_last(take usual: List<ListedCall>) -> List<ListedCall> {
-  claim is_permutation(result, old usual)
-  claim every later in 0..result.size {
-    every earlier in 0..later { place_of(result[earlier]) <= place_of(result[later]) }
-  }
-
-  // Ties keep their usual order, and so do those that aren't waiting.
-  claim every later in 0..result.size {
-    every earlier in 0..later {
-      if place_of(result[earlier]) == place_of(result[later]) {
-        appears_before(old usual, result[earlier], result[later])
-      }
+    if calls[done].is_needed() {
+      calls[done].waits_until = waiting.wait_end(db, user, calls[done].id, now)
     }
   }
 
-  var calls = usual
-  calls.sort_by(call => place_of(call))
   calls
 }
 
-fn place_of(call: ListedCall) -> (Int, Bool, Moment) {
-  (Int(call.reason), call.waits_until is not none, call.waits_until else Moment.epoch())
+fn row_for(
+  call: Call,
+  take reported: List<Detail>,
+  db: State,
+  user: User,
+  now: Moment,
+  today: Date?,
+) -> ListedCall {
+  Call { id, pantry, is_last, waits_until, .. } = call
+  ListedCall {
+    id,
+    name: pantry.profile.name,
+    neighborhood: access.neighborhood_name(db, pantry.profile.neighborhood_id),
+    phone: pantry.phone.value,
+    line: callers.line_to(db, user, id, now),
+    reason: call.reason(),
+    is_last,
+    waits_until,
+    shown_until: pantry.shown_until(db.periods, now),
+    closed_through: if today is some(date) {
+      closed_through(pantry.special_dates, date)
+    } else {
+      none
+    },
+    questions: Detail.all
+      .map(detail => Question {
+        detail,
+        freshness: pantry.trust(detail, db.periods, now).freshness,
+      })
+      .filter(question => question.freshness is not :fresh),
+    reported,
+    latest: call_sheet.newest_entries(db, user, id, 1).first(),
+  }
 }
 
 // ## What the claims mean
@@ -179,8 +201,36 @@ spec fn is_true_call(call: ListedCall, saved: Pantry, db: State, now: Moment) ->
     }
 }
 
-spec fn group_of(usual: Reason, waits_until: Moment?) -> Reason {
-  if waits_until is none or usual is :last_trustworthy { usual } else { :try_again_later }
+// Whether it's trustworthy, and each of its neighbors is untrustworthy or on a break.
+spec fn stands_alone(pantry_id: Text, saved: Pantry, db: State, now: Moment) -> Bool {
+  saved.is_trustworthy(db.periods, now) and every (id, other) in db.pantries.entries() {
+    id == pantry_id or not call_order.counts_near(other, saved, db.periods, now, db.today(now))
+  }
+}
+
+// Whether its usual group, its wait and `is_last` are what the saved rows make them.
+spec fn has_true_rank(call: Call, db: State, now: Moment) -> Bool {
+  (all, today) = (db.pantries.entries(), db.today(now))
+  is_reported = db.reports.row(call.id) is not none
+  call.usual_reason
+      == call_order.reason_by_rules(call.pantry, all, is_reported, db.periods, now, today)
+    and call.is_last == call_order.is_last_trustworthy(call.pantry, all, db.periods, now, today)
+    and (call.usual_reason is :last_trustworthy)
+      == (call.is_last and call.usual_reason is not :up_to_date)
+    and if call.usual_reason is :up_to_date {
+      call.waits_until is none
+    } else {
+      waiting.is_true_wait(call.waits_until, db, call.id, now)
+    }
+}
+
+spec fn is_row_of(row: ListedCall, call: Call, db: State, now: Moment) -> Bool {
+  row.id == call.id
+    and row.reason == group_of(call.usual_reason, call.waits_until)
+    and row.is_last == call.is_last
+    and row.waits_until == call.waits_until
+    and row.shown_until == call.pantry.shown_until(db.periods, now)
+    and is_true_call(row, call.pantry, db, now)
 }
 
 // A pantry whose hours or address has no deadline counts as the most overdue.

@@ -1,4 +1,5 @@
-// Which calls to make first.
+// Which calls to make first. `calls_to` gives each pantry its usual group, and `in_order` is all
+// the sorting that the call list does.
 import time { Date }
 import unicode
 import ../share/details { Detail }
@@ -18,11 +19,53 @@ pub type Reason =
 
 // `is_last` says that it's its neighborhood's only trustworthy pantry, apart from any others that
 // are on a break, whether or not it's due.
-pub data Call { id: Text, pantry: Pantry, reason: Reason, is_last: Bool }
+pub data Call {
+  id: Text,
+  pantry: Pantry,
+  usual_reason: Reason,
+  is_last: Bool,
+  waits_until: Moment? = none,  // none unless it's waiting after "No answer"
+}
 
-// Puts every pantry that hasn't been taken off the directory in its usual order, as if none were
-// waiting. `today` is none until there's a time zone.
-pub fn in_order(
+pub fn Call.is_needed(self) -> Bool { @usual_reason is not :up_to_date }
+
+// The group that it's listed in. A neighborhood's last pantry has to stay ahead of all that aren't
+// one, so it doesn't leave its own while it's waiting.
+pub fn Call.reason(self) -> Reason {
+  match (@usual_reason, @waits_until) {
+    (:last_trustworthy, _) | (_, none) => @usual_reason
+    else => :try_again_later
+  }
+}
+
+// ## The order
+
+pub fn in_order(take calls: List<Call>, periods: TrustPeriods, now: Moment) -> List<Call> {
+  claim is_permutation(result, old calls)
+  claim every later in 0..result.size {
+    every earlier in 0..later {
+      urgency(result[earlier], periods, now) <= urgency(result[later], periods, now)
+    }
+  }
+
+  // In each group, those that are waiting come last, by when their waits end. Ties keep their usual
+  // order, and so do those that aren't waiting.
+  var ordered = calls
+  ordered.sort_by(call => {
+    wait = (call.waits_until is not none, call.waits_until else Moment.epoch())
+    deadline = call.pantry.shown_until(periods, now) else Moment.epoch()
+    usual = (Int(call.usual_reason), not call.is_last, deadline)
+    (Int(call.reason()), wait, usual, unicode.name_key(call.pantry.profile.name))
+  })
+
+  ordered
+}
+
+// ## The usual groups
+
+// Returns a call for every pantry that hasn't been taken off the directory, with none of them
+// waiting yet. `today` is none until there's a time zone.
+pub fn calls_to(
   pantries: [(Text, Pantry)],
   reported_ids: [Text],
   periods: TrustPeriods,
@@ -34,23 +77,17 @@ pub fn in_order(
   }
 
   claim every call in result {
-    not call.pantry.is_retired and pantries.has((call.id, call.pantry))
+    not call.pantry.is_retired and pantries.has((call.id, call.pantry)) and call.waits_until is none
   }
 
   claim if pantries.all_distinct(row => row.0) { result.all_distinct(call => call.id) }
   claim every call in result {
-    call.reason
+    call.usual_reason
       == reason_by_rules(call.pantry, pantries, reported_ids.has(call.id), periods, now, today)
   }
 
-  claim every later in 0..result.size {
-    every earlier in 0..later {
-      urgency(result[earlier], periods, now) <= urgency(result[later], periods, now)
-    }
-  }
-
   claim every call in result {
-    (call.reason is :up_to_date)
+    (call.usual_reason is :up_to_date)
       == (is_all_fresh(call.pantry, periods, now) and not reported_ids.has(call.id))
   }
 
@@ -58,16 +95,14 @@ pub fn in_order(
     call.is_last == is_last_trustworthy(call.pantry, pantries, periods, now, today)
   }
 
-  claim every later in 0..result.size {
-    every earlier in 0..later {
-      if result[later].is_last and result[later].reason is not :up_to_date {
-        result[earlier].is_last and result[earlier].reason is not :up_to_date
-      }
-    }
+  // The top group has each neighborhood's last pantry that needs a call, and no other.
+  claim every call in result {
+    (call.usual_reason is :last_trustworthy)
+      == (call.is_last and call.usual_reason is not :up_to_date)
   }
 
-  // Each of these has a pantry's neighborhood for each such pantry that isn't on a break. One that
-  // is on a break feeds nobody, so its neighbors can't count on it.
+  // The neighborhood of each pantry that's trustworthy, and of each that isn't even aging. A pantry
+  // that's on a break feeds nobody, so its neighbors can't count on it, and it's in neither list.
   trustworthy = pantries
     .filter(((_, pantry)) => pantry.is_trustworthy(periods, now) and not pantry.is_on_break(today))
     .map(((_, pantry)) => pantry.profile.neighborhood_id)
@@ -96,27 +131,14 @@ pub fn in_order(
     }
   }
 
-  pantries
-    .filter(((_, pantry)) => not pantry.is_retired)
-    .map(((id, pantry)) => {
-      // Its own break doesn't move it, so it's counted even if those lists have left it out.
-      itself = if pantry.is_trustworthy(periods, now) and pantry.is_on_break(today) { 1 } else { 0 }
-      nearby = trustworthy.count(it => it == pantry.profile.neighborhood_id) + itself
-      are_all_aging = not not_aging.has(pantry.profile.neighborhood_id)
-        and not has_fresh_hours_and_address(pantry, periods, now)
-      call_to(id, pantry, nearby, are_all_aging, reported_ids.has(id), periods, now)
-    })
-    .sorted_by(call => {
-      deadline = call.pantry.shown_until(periods, now) else Moment.epoch()
-      (Int(call.reason), not call.is_last, deadline, unicode.name_key(call.pantry.profile.name))
-    })
-}
-
-// The group that a waiting pantry goes in. A neighborhood's last has to stay ahead of all that
-// aren't one, so it doesn't leave its own.
-pub table while_waiting(usual: Reason) -> Reason {
-  :last_trustworthy => :last_trustworthy
-  else              => :try_again_later
+  pantries.filter(((_, pantry)) => not pantry.is_retired).map(((id, pantry)) => {
+    // Its own break doesn't move it, so it's counted even if those lists have left it out.
+    itself = if pantry.is_trustworthy(periods, now) and pantry.is_on_break(today) { 1 } else { 0 }
+    nearby = trustworthy.count(it => it == pantry.profile.neighborhood_id) + itself
+    are_all_aging = not not_aging.has(pantry.profile.neighborhood_id)
+      and not has_fresh_hours_and_address(pantry, periods, now)
+    call_to(id, pantry, nearby, are_all_aging, reported_ids.has(id), periods, now)
+  })
 }
 
 fn has_fresh_hours_and_address(pantry: Pantry, periods: TrustPeriods, now: Moment) -> Bool {
@@ -141,7 +163,7 @@ fn call_to(
   Call {
     id,
     pantry,
-    reason: reason_for(is_fresh, is_reported, is_trustworthy, nearby, are_all_aging),
+    usual_reason: reason_for(is_fresh, is_reported, is_trustworthy, nearby, are_all_aging),
     is_last: is_trustworthy and nearby == 1,
   }
 }
@@ -164,8 +186,26 @@ table reason_for(
 
 // ## What the claims mean
 
-spec fn urgency(call: Call, periods: TrustPeriods, now: Moment) -> (Int, Bool, Moment) {
-  (Int(call.reason), not call.is_last, call.pantry.shown_until(periods, now) else Moment.epoch())
+// Its group, then the end of its wait, then its usual place, and then its name.
+spec fn urgency(
+  call: Call,
+  periods: TrustPeriods,
+  now: Moment,
+) -> (Int, (Bool, Moment), (Int, Bool, Moment), Text) {
+  (
+    Int(group_of(call.usual_reason, call.waits_until)),
+    (call.waits_until is not none, call.waits_until else Moment.epoch()),
+    (
+      Int(call.usual_reason),
+      not call.is_last,
+      call.pantry.shown_until(periods, now) else Moment.epoch(),
+    ),
+    unicode.name_key(call.pantry.profile.name),
+  )
+}
+
+pub spec fn group_of(usual: Reason, waits_until: Moment?) -> Reason {
+  if waits_until is none or usual is :last_trustworthy { usual } else { :try_again_later }
 }
 
 // The group that NOTES.md puts a pantry in.

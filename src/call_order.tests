@@ -11,8 +11,8 @@ fn aged(name: PantryName, neighborhood: Str, hours_age: Int) -> (Text, Pantry) {
 }
 
 fn order_of(pantries: [(Text, Pantry)], reported: [Text] = []) -> List<Text> {
-  in_order(pantries, reported, TrustPeriods {}, noon, time.date(noon))
-    .map(call => "{call.id}: {call.reason.name}")
+  calls = calls_to(pantries, reported, TrustPeriods {}, noon, time.date(noon))
+  in_order(calls, TrustPeriods {}, noon).map(call => "{call.id}: {call.reason().name}")
 }
 
 test "a neighborhood's last trustworthy pantry comes before any that's more overdue" {
@@ -105,10 +105,10 @@ test "a pantry's own break doesn't move it" (
   own.1.phone.standing = days_ago(each(1, 89))
   reported: List<Text> = if is_reported { ["Own"] } else { [] }
   calls = [own, on_break(own)].map(row => {
-    call = in_order(others + [row], reported, TrustPeriods {}, noon, time.date(noon))
+    call = calls_to(others + [row], reported, TrustPeriods {}, noon, time.date(noon))
         .first_where(it => it.id == "Own")
       else never
-    (call.reason, call.is_last)
+    (call.reason(), call.is_last)
   })
 
   expect calls[0] == calls[1]
