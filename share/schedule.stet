@@ -6,13 +6,21 @@ import ./special_dates { SpecialDate, has_closing_on, is_closed, is_too_far_off 
 // The dates that a visitor has asked about.
 pub type When = any_day | weekday(Weekday) | date(Date)
 
-// A date takes the place of a weekday.
+// From a page's address or a request, which can have both. A date takes the place of a weekday.
 pub fn When.new(day: Weekday?, date: Date? = none) -> When {
   match (day, date) {
     (_, some(chosen)) => :date(chosen)
     (some(chosen), none) => :weekday(chosen)
     (none, none) => :any_day
   }
+}
+
+pub fn When.chosen_weekday(self) -> Weekday? {
+  if self is :weekday(day) { day } else { none }
+}
+
+pub fn When.chosen_date(self) -> Date? {
+  if self is :date(date) { date } else { none }
 }
 
 fn When.includes(self, date: Date) -> Bool {

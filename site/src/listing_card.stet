@@ -3,7 +3,7 @@ import icons { Icon }
 import locale
 import time { Date }
 import ../../share/details { Detail }
-import ../../share/hours { Weekday }
+import ../../share/schedule { When }
 import ../../src/listing { Listing, Published, Status }
 import ./clock
 import ./hours_list { HoursList }
@@ -12,7 +12,7 @@ import ./report_menu { ReportMenu }
 import ./special_dates_list { SpecialDatesList }
 import ./wording
 
-pub view ListingCard(listing: Listing, chosen_day: Weekday?, chosen_date: Date?, today: Date?) {
+pub view ListingCard(listing: Listing, when: When, today: Date?) {
   live phone = if listing.phone is some(phone) and clock.now < phone.deadline {
     phone
   } else {
@@ -38,13 +38,13 @@ pub view ListingCard(listing: Listing, chosen_day: Weekday?, chosen_date: Date?,
       }
     }
     <Line icon={icons.clock} detail={:hours}>
-      <HoursList hours={listing.hours.value} chosen_day={chosen_day}/>
+      <HoursList hours={listing.hours.value} when={when}/>
       <Age detail={listing.hours} advice={@advice}/>
       if today is some(date) {
         <SpecialDatesList
           special_dates={listing.special_dates}
           today={date}
-          visit_dates={[chosen_date, @opens_on].filter_map(it => it)}
+          visit_dates={[when.chosen_date(), @opens_on].filter_map(it => it)}
         />
       }
     </Line>
