@@ -64,6 +64,8 @@ pub fn Opening.falls_on(self, date: Date) -> Bool {
   @day == weekday_of(date) and @weeks.includes(date)
 }
 
+pub fn has_opening_on(hours: [Opening], day: Weekday) -> Bool { hours.any(it => it.day == day) }
+
 pub fn in_week_order(hours: Hours) -> Hours {
   claim is_permutation(result, hours)
 

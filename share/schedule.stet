@@ -1,6 +1,6 @@
 // When a pantry is really open, once its special dates are laid over its usual hours.
 import time { Date, TimeOfDay }
-import ./hours { Opening, Session, Weekday, weekday_of }
+import ./hours { Opening, Session, Weekday, has_opening_on, weekday_of }
 import ./special_dates { SpecialDate, has_closing_on, is_closed, is_too_far_off }
 
 // The dates that a visitor has asked about.
@@ -56,7 +56,7 @@ fn Schedule.sessions_on(self, date: Date) -> List<Session> {
 pub fn Schedule.is_found(self, today: Date, now: TimeOfDay) -> Bool {
   match @when {
     :any_day => true
-    :weekday(day) => @hours.any(it => it.day == day) or @special_dates.any(it => {
+    :weekday(day) => has_opening_on(@hours, day) or @special_dates.any(it => {
       it is :one_off(session)
         and weekday_of(session.date) == day
         and not session.has_ended(today, now)

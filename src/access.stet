@@ -2,13 +2,18 @@
 // themselves. Every account is a volunteer's, so an export that takes a `User` is for the whole
 // team, and one that takes `Staff` is for coordinators.
 import calls
+import zone { Zone }
 import server/backend { Staff, User }
 import server/private_rows
 import ../share/details { Detail }
+import ../share/hours { Hours }
+import ../share/schedule { When }
 import ./history { Entry, Event, team }
 import ./listing { Listing, listing_for }
 import ./pantry { Pantry }
-import ./search_rules { is_near, is_showable, is_true_listing, shown_rows }
+import ./search_rules {
+  fits, has_true_outlook, is_near, is_showable, is_true_listing, schedule_of, shown_rows,
+}
 import ./state { Caller, Neighborhood, State }
 
 // ## For anyone
@@ -19,17 +24,26 @@ pub fn neighborhood_name(db: State, id: Str) -> Text {
   db.neighborhoods.get(id)?.name else panic("a pantry's neighborhood exists")
 }
 
-// Returns the pantries that visitors may see, in one neighborhood or else in all of them.
-pub fn listings(db: State, neighborhood_id: Text?, now: Moment) -> List<Listing> {
+// Returns the pantries that a visitor's search finds, in one neighborhood or else in all of them.
+pub fn listings(
+  db: State,
+  neighborhood_id: Text?,
+  when: When,
+  local_zone: Zone?,
+  now: Moment,
+) -> List<Listing> {
   claim every shown in result {
     db.pantries.row(shown.id) is some(saved)
       and is_near(saved, neighborhood_id)
+      and fits(schedule_of(saved, when), local_zone, now)
       and is_true_listing(shown, saved, db, now)
-      and shown.special_dates == saved.special_dates
+      and has_true_outlook(shown, schedule_of(saved, when), local_zone, now)
   }
 
   claim every (id, saved) in db.pantries.entries() {
-    if is_showable(saved, db.periods, now) and is_near(saved, neighborhood_id) {
+    if is_showable(saved, db.periods, now)
+        and is_near(saved, neighborhood_id)
+        and fits(schedule_of(saved, when), local_zone, now) {
       any shown in result { shown.id == id }
     }
   }
@@ -40,8 +54,16 @@ pub fn listings(db: State, neighborhood_id: Text?, now: Moment) -> List<Listing>
   prove db.pantries.entries().all_distinct(row => row.0)
   prove nearby.all_distinct(row => row.0)
   nearby.filter_map(((id, saved)) => {
-    listing_for(id, saved, neighborhood_name(db, saved.profile.neighborhood_id), db.periods, now)
+    neighborhood = neighborhood_name(db, saved.profile.neighborhood_id)
+    listing_for(id, saved, neighborhood, db.periods, when, local_zone, now)
   })
+}
+
+// Returns the usual hours of each pantry that visitors may see in that neighborhood.
+pub fn shown_hours(db: State, neighborhood_id: Text, now: Moment) -> List<Hours> {
+  shown_pantries(db, now)
+    .filter(((_, saved)) => is_in(saved, neighborhood_id))
+    .map(((_, saved)) => saved.hours.value)
 }
 
 fn shown_pantries(db: State, now: Moment) -> List<(Text, Pantry)> {

@@ -15,7 +15,7 @@ import ./state { State }
 pub data Calendar { time_zone: Text, today: Date }
 
 pub data Found {
-  // The search that this answers. A page still has the last answer while it waits for the next.
+  // The request that this answers. A page still has the last answer while it waits for the next.
   neighborhood_id: Text? = none,
   day: Weekday? = none,
   date: Date? = none,
@@ -93,9 +93,7 @@ export query search(
     }
   }
 
-  (when, local_zone) = (When(day, date: date), db.local_zone())
-  var listings =
-    access.listings(db, neighborhood_id, now).filter_map(it => it.as_found(when, local_zone, now))
+  var listings = access.listings(db, neighborhood_id, When(day, date: date), db.local_zone(), now)
   listings.sort_by(it => (wait_for(it), unicode.name_key(it.name)))
   Found {
     neighborhood_id,

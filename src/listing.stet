@@ -3,12 +3,13 @@ import time
 import zone { LocalTime, Zone }
 import ../share/details { Address, Phone }
 import ../share/freshness { Days, TrustPeriods, fresh_for }
-import ../share/hours { Hours, Session, Weekday }
+import ../share/hours { Hours, Session, has_opening_on }
 import ../share/schedule { Schedule, When }
 import ../share/special_dates { SpecialDate, upcoming }
 import ./pantry { Pantry, Tracked }
 import ./search_rules {
-  are_true_special_dates, fits, is_never_open_when_closed, is_true_caution, is_true_status,
+  are_true_special_dates, fits, has_true_outlook, is_never_open_when_closed, is_true_caution,
+  is_true_status, schedule_of,
 }
 
 // A detail that's fit to show. It has its later dates too, for a page that can't reach the server
@@ -27,82 +28,90 @@ pub type Door = open(until: time.TimeOfDay) | opens(session: Session, days_ahead
 // `is_too_far_ahead` says that its next opening starts at or after the hours' deadline.
 pub data Status { door: Door, good_until: Moment, is_too_far_ahead: Bool = false }
 
-// This starts with all of the pantry's special dates and no status, and `as_found` works out both.
-// It has neither until a coordinator has said which time zone the pantries are in.
+// It has no special dates and no status until a coordinator has chosen the pantries' time zone.
 pub data Listing {
   key id: Text,
   name: Text,
   neighborhood: Text,
   visitor_note: Text,
   hours: Published<Hours>,
-  special_dates: List<SpecialDate>,
+  special_dates: List<SpecialDate>,  // those that aren't over or cancelled, earliest first
   address: Published<Address>,
   phone: Published<Phone>?,
   status: Status? = none,
 }
 
-pub fn Listing.has_hours_on(self, day: Weekday) -> Bool { @hours.value.any(it => it.day == day) }
-
-// Returns the listing as a search shows it, or none if that doesn't find it.
-pub fn Listing.as_found(self, when: When, local_zone: Zone?, now: Moment) -> Listing? {
-  spec asked = Schedule { hours: @hours.value, special_dates: @special_dates, when }
-  claim (result is not none) == fits(asked, local_zone, now)
+// Returns none for a pantry that visitors mustn't see, or that the search doesn't find.
+pub fn listing_for(
+  id: Str,
+  pantry: Pantry,
+  neighborhood: Str,
+  periods: TrustPeriods,
+  when: When,
+  local_zone: Zone?,
+  now: Moment,
+) -> Listing? {
+  claim (result is not none)
+    == (pantry.is_trustworthy(periods, now) and fits(schedule_of(pantry, when), local_zone, now))
   claim if result is some(found) {
-    found == Listing { ..self, special_dates: found.special_dates, status: found.status }
+    found.id == id and has_true_outlook(found, schedule_of(pantry, when), local_zone, now)
   }
 
+  if pantry.is_retired { return none }
+  hours = try published(pantry.hours, periods.hours, now)
+  schedule = Schedule { hours: pantry.hours.value, special_dates: pantry.special_dates, when }
+  Outlook { special_dates, status } =
+    take (try outlook_for(schedule, hours.deadline, local_zone, now))
+  Listing {
+    id,
+    name: pantry.profile.name,
+    neighborhood,
+    visitor_note: pantry.profile.visitor_note,
+    hours,
+    special_dates,
+    address: try published(pantry.address, periods.address, now),
+    phone: published(pantry.phone, periods.phone, now),
+    status,
+  }
+}
+
+// The part of a listing that goes by the pantries' calendar and clocks.
+data Outlook { special_dates: List<SpecialDate>, status: Status? }
+
+// Returns none if the search doesn't find the pantry. `deadline` is that of its hours.
+fn outlook_for(schedule: Schedule, deadline: Moment, local_zone: Zone?, now: Moment) -> Outlook? {
+  claim (result is not none) == fits(schedule, local_zone, now)
   claim if result is some(found) {
     if local_zone is some(known) {
-      is_true_status(found.status, asked, known, now)
-        and is_true_caution(found.status, @hours.deadline, known, now)
-        and is_never_open_when_closed(found.status, @special_dates, known, now)
-        and are_true_special_dates(found.special_dates, @special_dates, known.to_local(now).date)
+      is_true_status(found.status, schedule, known, now)
+        and is_true_caution(found.status, deadline, known, now)
+        and is_never_open_when_closed(found.status, schedule.special_dates, known, now)
+        and are_true_special_dates(
+          found.special_dates,
+          schedule.special_dates,
+          known.to_local(now).date,
+        )
     } else {
       found.status is none and found.special_dates.is_empty()
     }
   }
 
   local = local_zone else {
-    is_found = match when {
+    is_found = match schedule.when {
       :any_day => true
-      :weekday(day) => @has_hours_on(day)
+      :weekday(day) => has_opening_on(schedule.hours, day)
       :date(_) => false
     }
 
-    return if is_found { Listing { ..self, special_dates: [], status: none } } else { none }
+    return if is_found { Outlook { special_dates: [], status: none } } else { none }
   }
 
   LocalTime { date: today, time: time_of_day } = local.to_local(now)
-  schedule = Schedule { hours: @hours.value, special_dates: @special_dates, when }
   if not schedule.is_found(today, time_of_day) { return none }
-  Listing {
-    ..self,
-    special_dates: upcoming(@special_dates, today)
-      .filter(it => not it.is_cancelled_by(@special_dates)),
-    status: status_of(schedule, @hours.deadline, local, now),
-  }
-}
-
-// Returns none for a pantry that visitors mustn't see.
-pub fn listing_for(
-  id: Str,
-  pantry: Pantry,
-  neighborhood: Str,
-  periods: TrustPeriods,
-  now: Moment,
-) -> Listing? {
-  claim (result is not none) == pantry.is_trustworthy(periods, now)
-
-  if pantry.is_retired { return none }
-  Listing {
-    id,
-    name: pantry.profile.name,
-    neighborhood,
-    visitor_note: pantry.profile.visitor_note,
-    hours: try published(pantry.hours, periods.hours, now),
-    special_dates: pantry.special_dates,
-    address: try published(pantry.address, periods.address, now),
-    phone: published(pantry.phone, periods.phone, now),
+  Outlook {
+    special_dates: upcoming(schedule.special_dates, today)
+      .filter(it => not it.is_cancelled_by(schedule.special_dates)),
+    status: status_of(schedule, deadline, local, now),
   }
 }
 

@@ -2,7 +2,7 @@
 import calls { Edit, Seen }
 import unicode
 import server/backend { Now, Staff, Tx }
-import ../share/hours { Weekday }
+import ../share/hours { Weekday, has_opening_on }
 import ./access
 import ./names { reading_key }
 import ./state { Neighborhood, State }
@@ -28,12 +28,12 @@ pub data Coverage {
 
 export query coverage(_: Staff, db: State, now: Now) -> List<Coverage> {
   list(db).map(neighborhood => {
-    shown = access.listings(db, neighborhood.id, now)
+    shown = access.shown_hours(db, neighborhood.id, now)
     Coverage {
       neighborhood,
       shown: shown.size,
       hidden: access.hidden_count(db, neighborhood.id, now),
-      open_on: Weekday.all.map(day => shown.count(it => it.has_hours_on(day))),
+      open_on: Weekday.all.map(day => shown.count(hours => has_opening_on(hours, day))),
       may_remove: is_empty(db, neighborhood.id),
     }
   })

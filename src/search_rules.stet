@@ -105,6 +105,24 @@ spec fn is_safe_to_show<T: Equal>(
     and shown.is_aging == (now >= at + 16h * days)
 }
 
+// Whether its status and its special dates are true. It has neither without a time zone.
+pub spec fn has_true_outlook(
+  shown: Listing,
+  schedule: Schedule,
+  local_zone: Zone?,
+  now: Moment,
+) -> Bool {
+  known = local_zone else return shown.status is none and shown.special_dates.is_empty()
+  is_true_status(shown.status, schedule, known, now)
+    and is_true_caution(shown.status, shown.hours.deadline, known, now)
+    and is_never_open_when_closed(shown.status, schedule.special_dates, known, now)
+    and are_true_special_dates(
+      shown.special_dates,
+      schedule.special_dates,
+      known.to_local(now).date,
+    )
+}
+
 // ## Open now
 
 // Whether it says "Open now" just when the pantry is, and names a real closing or opening time.
