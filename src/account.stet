@@ -1,8 +1,6 @@
-// Joining, signing in, and a user's own account.
+// Signing in, and a user's own account.
 import calls { Edit }
 import server/backend { Password, Session, User }
-import ../share/joining { anyone_may_join }
-import ./account_mail
 import ./names { reading_key }
 import ./roles { Role }
 import ./state { database, State }
@@ -51,10 +49,9 @@ export mutation set_name(user: User, edit db: State, change: Edit<UserName>) -> 
   name
 }
 
-// The page calls this twice: the first call mails a code, and the second brings it. Without that, a
-// stranger could take someone's address, and be given their records by staff who go by it. The
-// function that's passed last runs in the transaction that adds the user. It can refuse them or
-// save rows.
+// Every account is a volunteer's, and may change what visitors are told, so a coordinator has to
+// invite each one. The page never calls this, and it tells anyone who does why they can't join.
+// allow(unread): a request is still read by these names, so that it gets the same refusal as ever.
 export mutation join(
   edit session: Session,
   name: UserName,
@@ -66,11 +63,7 @@ export mutation join(
 
   claim fails  // Nobody becomes a volunteer without an invitation.
 
-  if not anyone_may_join { fail calls.forbidden("You need an invitation to join.") }
-  account_mail.check_can_send()
-  backend.sign_up_with_code(edit session, email, password, code, database, (draft, user) => {
-    draft.state.names.insert(user.id, name)
-  })
+  fail calls.forbidden("You need an invitation to join.")
 }
 
 export mutation sign_in(edit session: Session, email: Text, password: Password) by anyone {
