@@ -104,3 +104,9 @@
 - While a "No answer" is dated ahead of the server's clock, its pantry isn't waiting, since the wait could then outlast two hours. It counts as new once the clock catches up, unless someone has got through or had no answer meanwhile.
 - The only limit on visitors' reports is Stet's, of 100,000 a day from one address. A stranger can report every pantry that's shown, which puts them all ahead of the hidden ones. A repeat adds no report, but the server remembers each request for a day, which is about 50 MB at that limit.
 - Disabling a coordinator doesn't cancel their invitations. Those work for their week, unless someone deletes them under People.
+- A time zone such as "EST" has no summer time, so a coordinator should choose a city.
+- Hours can't end at 12:00 AM. The latest is 11:59 PM.
+- A link to a neighborhood that has been removed says "No pantries", with no reason.
+- A half-typed correction to a phone number is lost at a reload.
+- A look-alike letter from another alphabet makes a name different.
+- Adding a special date clears away those that ended before yesterday in UTC, with no entry in the history. So while the server's clock is days ahead, it can clear away a closing for good.
