@@ -11,7 +11,8 @@
 ### Freshness
 - Confirming one detail never refreshes another. No special date or "No answer" makes a detail fresher, and "No answer" changes nothing that visitors see.
 - A detail is dated by when it was confirmed. Nobody can choose that date.
-- A pantry is *trustworthy* unless its hours or its address are past their deadline, doubtful or not yet confirmed. Visitors never see one that isn't, or that's been taken off, even on a phone whose clock is steadily wrong.
+- A pantry is *trustworthy* unless its hours or its address are past their deadline, doubtful or not yet confirmed. Visitors never see one that isn't, or that's been taken off.
+- A pantry whose hours are past their deadline is never shown as open, even on a phone whose clock is steadily wrong.
 - A new pantry's details are unconfirmed, and one that's put back stays hidden until someone confirms or corrects its hours.
 - An aging detail always comes with a caution.
 - A search finds every trustworthy pantry in its neighborhood that has hours on its weekday, or an opening on its date that hasn't ended, and no other.
@@ -66,7 +67,7 @@
 - A neighborhood *could lose every pantry* if it has two or more trustworthy ones, and each of them has aging hours or an aging address. They all go in that group, except that a reported one stays among the reported.
 - A pantry is *on a break* while closings cover today and all of the next six days. When its neighbors are given their groups and places, it doesn't count as trustworthy. Its own break doesn't move it.
 - A pantry that's closed today says "Closed through Mar 28", with the last day of that unbroken run of closings.
-- A pantry is *waiting* while it needs a call and its latest "No answer" is less than two hours old, by the server's clock. It needn't have needed a call when that was recorded. Only confirming or correcting one of its details ends the wait early, even if that detail is then doubted.
+- A pantry is *waiting* while it needs a call and its latest "No answer" is less than two hours old, by the server's clock. It needn't have needed a call when that was recorded. Only confirming or correcting one of its details after that ends the wait early, even if that detail is then doubted.
 - While it's waiting, it drops to "Try again later", just above "Up to date", or to the end of the top group if it's its neighborhood's last. In either place, the wait that ends soonest is first, and ties keep their usual order. It's counted among those that need a call, and moves no other pantry to another group.
 - Its row says when the wait ends, as in "Try again after 12:00 PM". Like the history's times, that's in the device's time zone. It then goes to its usual place with no reload, or once the page has a signal again.
 

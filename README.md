@@ -30,7 +30,7 @@ NOTES.md has the rules in full, and the known limits. AGENTS.md is where a progr
 - A visitor's report lasts until a volunteer confirms, corrects or doubts that detail.
 - A visitor can't change a pantry. Only a coordinator or an admin can change the settings or the neighborhoods, or list, describe or take off a pantry.
 
-**A search** finds every trustworthy pantry that fits it, and no other. So it never finds one whose hours or address are past their deadline, doubtful or unconfirmed.
+**A search** finds every trustworthy pantry that fits it, and no other. So it never finds one that's been taken off, or whose hours or address are past their deadline, doubtful or unconfirmed.
 - A listing has the saved details, and marks just those that are aging. It leaves off a phone number that can't be trusted. The count of hidden pantries is exact.
 - Once there's a time zone, a listing says "Open now" just when the hours and special dates say so, counting only the chosen weekday or date. It's never open, or opening, on a date that one of its closings covers.
 - A next opening is a real one, and has a caution if it starts at or after the hours' deadline. That it's always the soonest is only tested.
